@@ -1,0 +1,16 @@
+// Money is counted in whole cents, so that nothing is lost to rounding.
+
+// The most that a price, a fee or a saving can be, which is a million dollars.
+pub const max_amount = 100_000_000
+
+pub type Amount = Int where 0 <= it <= max_amount
+pub type Price = Int where 1 <= it <= max_amount
+
+pub fn dollars(cents: Int) -> Text {
+  sign = if cents < 0 { "−" } else { "" }
+  "{sign}${(cents.abs() / 100).with_commas()}.{(cents.abs() % 100).zero_pad(2)}"
+}
+
+expect dollars(0) == "$0.00"
+expect dollars(123_405) == "$1,234.05"
+expect dollars(-7) == "−$0.07"

@@ -1,0 +1,68 @@
+// An order as it was placed: what was bought, under which offers, and how it was paid for.
+import ./money { Amount, Price }
+
+pub table Category | label: Str {
+  clothing         | "Clothing"
+  home             | "Home"
+  electronics      | "Electronics"
+  beauty           | "Beauty"
+  food             | "Food"
+  custom           | "Personalized"
+}
+
+// One physical thing. Three of a kind are three items, since each can go back for its own reason.
+pub data Item {
+  key id: Int,
+  name: Text,
+  price: Price,
+  category: Category = :home,
+  is_final_sale: Bool = false,
+}
+
+pub type SetSize = Int where 2 <= it <= 20
+pub type Percent = Int where 1 <= it <= 100
+
+// A bundle takes a sum off a complete set. In a multi-buy, such as 3 for 2, the cheapest item of
+// each set is free.
+pub type Offer = full_price | bundle(saving: Amount) | multi_buy(set_size: SetSize)
+
+// Items that were sold under one offer. An item is in one group, so offers can't overlap.
+pub data Group { name: Text = "", offer: Offer = :full_price, items: List<Item> }
+
+pub type Discount = fixed(Amount) | percent(Percent)
+
+// A coupon's minimum is measured after the groups' offers.
+pub data Coupon { discount: Discount, minimum: Amount = 0 }
+
+// The minimum for free shipping is measured after the coupon.
+pub data Shipping { fee: Amount = 0, free_from: Amount? = none }
+
+pub data Order {
+  groups: List<Group>,
+  coupon: Coupon? = none,
+  shipping: Shipping = Shipping {},
+  // The store credit that was put toward the order. The card paid the rest.
+  store_credit: Amount = 0,
+}
+
+pub fn Order.items(self) -> List<Item> { @groups.flat_map(group => group.items) }
+
+pub type Reason = unwanted | faulty
+
+// The items that have gone back for money or credit, by id. All the others are kept.
+pub type Gone = Map<Int, Reason>
+
+pub fn Item.kept_price(self, gone: Gone) -> Int {
+  if gone.has(@id) { 0 } else { @price }
+}
+
+pub fn Item.faulty_price(self, gone: Gone) -> Int {
+  if gone.get(@id) == :faulty { @price } else { 0 }
+}
+
+// A fault isn't the shopper's doing, so a faulty item counts toward offers even once it has gone.
+pub fn Item.counts(self, gone: Gone) -> Bool { gone.get(@id) != :unwanted }
+
+pub fn Item.counted_price(self, gone: Gone) -> Int {
+  if @counts(gone) { @price } else { 0 }
+}

@@ -1,0 +1,49 @@
+// Prices the part of an order that's kept. With nothing gone, that's what was paid at checkout.
+import ./offers
+import ./order { Coupon, Gone, Order }
+
+pub fn paid(order: Order) -> Int { cost(order, Gone()) }
+
+// What the shopper should end up paying for the items that haven't gone back.
+pub fn cost(order: Order, gone: Gone) -> Int { after_coupon(order, gone) + shipping(order, gone) }
+
+pub fn kept_value(order: Order, gone: Gone) -> Int {
+  order.groups.sum(group => offers.kept_value(group, gone))
+}
+
+pub fn faulty_value(order: Order, gone: Gone) -> Int {
+  order.groups.sum(group => offers.faulty_value(group, gone))
+}
+
+pub fn after_offers(order: Order, gone: Gone) -> Int {
+  order.groups.sum(group => offers.group_cost(group, gone))
+}
+
+pub fn after_coupon(order: Order, gone: Gone) -> Int {
+  after_offers(order, gone) - coupon_saving(order, gone)
+}
+
+// The order's coupon, if the whole order reached its minimum.
+pub fn earned_coupon(order: Order) -> Coupon? {
+  coupon = try order.coupon
+  if after_offers(order, Gone()) >= coupon.minimum { coupon } else { none }
+}
+
+pub fn coupon_saving(order: Order, gone: Gone) -> Int {
+  coupon = earned_coupon(order) else return 0
+  offers.coupon_saving(coupon, after_offers(order, gone), faulty_value(order, gone))
+}
+
+// The minimum for free shipping, if the whole order reached it.
+pub fn earned_free_shipping(order: Order) -> Int? {
+  minimum = try order.shipping.free_from
+  if after_coupon(order, Gone()) >= minimum { minimum } else { none }
+}
+
+// Someone who keeps nothing pays for no shipping.
+pub fn shipping(order: Order, gone: Gone) -> Int {
+  if kept_value(order, gone) == 0 { return 0 }
+  minimum = earned_free_shipping(order) else return order.shipping.fee
+  short = offers.shortfall(minimum, after_coupon(order, gone), faulty_value(order, gone))
+  min(order.shipping.fee, short)
+}
