@@ -3,7 +3,10 @@
 // If an offer simply ended, returning a $5 item could lose a $20 saving, and the shopper would owe
 // money for sending it back. So an offer never takes back more than the shopper falls short by.
 // That makes the bill fall, or stay, with each item that goes, which the ledger relies on.
-import ./order { Coupon, Discount, Gone, Group, Item, SetSize }
+import ./money { max_amount }
+import ./order { Coupon, Discount, Gone, Group, Item, SetSize, extends }
+
+part lemmas/offers
 
 pub fn kept_value(group: Group, gone: Gone) -> Int {
   group.items.sum(item => item.kept_price(gone))
@@ -36,8 +39,13 @@ pub fn unwanted_value(items: [Item], gone: Gone) -> Int {
 pub fn dearest_first(items: [Item]) -> List<Item> { items.sorted_by(item => -item.price) }
 
 pub fn free_value(ranked: [Item], set_size: SetSize, gone: Gone) -> Int {
+  claim result == free_in(ranked, set_size, gone)
+
   var counted = 0, free = 0
-  for item in ranked {
+  for at, item in ranked {
+    invariant counted == counted_in(ranked[..at], gone)
+    invariant free == free_in(ranked[..at], set_size, gone)
+
     if not item.counts(gone) { continue }
     counted += 1
     if counted % set_size == 0 { free += item.price }

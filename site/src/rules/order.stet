@@ -1,6 +1,8 @@
 // An order as it was placed: what was bought, under which offers, and how it was paid for.
 import ./money { Amount, Price }
 
+pub const max_items = 200
+
 pub table Category | label: Str {
   clothing         | "Clothing"
   home             | "Home"
@@ -28,6 +30,7 @@ pub type Offer = full_price | bundle(saving: Amount) | multi_buy(set_size: SetSi
 
 // Items that were sold under one offer. An item is in one group, so offers can't overlap.
 pub data Group { name: Text = "", offer: Offer = :full_price, items: List<Item> }
+  where items.size <= max_items
 
 pub type Discount = fixed(Amount) | percent(Percent)
 
@@ -43,7 +46,7 @@ pub data Order {
   shipping: Shipping = Shipping {},
   // The store credit that was put toward the order. The card paid the rest.
   store_credit: Amount = 0,
-}
+} where groups.size <= max_items
 
 pub fn Order.items(self) -> List<Item> { @groups.flat_map(group => group.items) }
 
@@ -51,6 +54,13 @@ pub type Reason = unwanted | faulty
 
 // The items that have gone back for money or credit, by id. All the others are kept.
 pub type Gone = Map<Int, Reason>
+
+// Says that everything in `earlier` is in `later` too, for the same reason.
+pub spec fn extends(later: Gone, earlier: Gone) -> Bool {
+  every id: Int {
+    if earlier.has(id) { later.get(id) == earlier.get(id) }
+  }
+}
 
 pub fn Item.kept_price(self, gone: Gone) -> Int {
   if gone.has(@id) { 0 } else { @price }

@@ -1,6 +1,6 @@
 // Prices the part of an order that's kept. With nothing gone, that's what was paid at checkout.
 import ./offers
-import ./order { Coupon, Gone, Order }
+import ./order { Coupon, Gone, Order, extends }
 
 pub fn paid(order: Order) -> Int { cost(order, Gone()) }
 
@@ -46,4 +46,23 @@ pub fn shipping(order: Order, gone: Gone) -> Int {
   minimum = earned_free_shipping(order) else return order.shipping.fee
   short = offers.shortfall(minimum, after_coupon(order, gone), faulty_value(order, gone))
   min(order.shipping.fee, short)
+}
+
+// Sending more back never raises the bill, and the bill is never negative.
+pub proof fn cost_only_falls(order: Order, earlier: Gone, later: Gone) {
+  require extends(later, earlier)
+  claim 0 <= cost(order, later) <= cost(order, earlier)
+
+  prove every group in order.groups {
+    0 <= offers.group_cost(group, later) <= offers.group_cost(group, earlier)
+      and 0 <= offers.kept_value(group, later) <= offers.kept_value(group, earlier)
+      and 0 <= offers.faulty_value(group, earlier) <= offers.faulty_value(group, later)
+  } by {
+    offers.group_cost_only_falls(group, earlier, later)
+  }
+
+  prove 0 <= after_offers(order, later) <= after_offers(order, earlier)
+  prove 0 <= kept_value(order, later) <= kept_value(order, earlier)
+  prove 0 <= faulty_value(order, earlier) <= faulty_value(order, later)
+  prove 0 <= after_coupon(order, later) <= after_coupon(order, earlier)
 }

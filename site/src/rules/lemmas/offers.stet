@@ -1,0 +1,93 @@
+part of offers
+
+spec fn counted_in(items: [Item], gone: Gone) -> Int { items.count(item => item.counts(gone)) }
+
+spec fn free_in(ranked: [Item], set_size: SetSize, gone: Gone) -> Int {
+  claim 0 <= result <= ranked.size * max_amount
+
+  last = ranked.last() else return 0
+  is_free = last.counts(gone) and counted_in(ranked, gone) % set_size == 0
+  free_in(ranked[..ranked.size - 1], set_size, gone) + (if is_free { last.price } else { 0 })
+}
+
+spec fn charged_in(ranked: [Item], set_size: SetSize, gone: Gone) -> Int {
+  ranked.sum(item => item.counted_price(gone)) - free_in(ranked, set_size, gone)
+}
+
+spec fn charged_count(ranked: [Item], set_size: SetSize, gone: Gone) -> Int {
+  counted_in(ranked, gone) - counted_in(ranked, gone) / set_size
+}
+
+// A multi-buy's charge falls by at least its lowest price for each item fewer that's charged for.
+proof fn multi_buy_only_falls(
+  ranked: [Item],
+  set_size: SetSize,
+  earlier: Gone,
+  later: Gone,
+  lowest: Int,
+) {
+  require extends(later, earlier)
+  require every i in 1..ranked.size { ranked[i - 1].price >= ranked[i].price }
+  require lowest >= 0 and (ranked.is_empty() or lowest <= ranked[ranked.size - 1].price)
+
+  spec fewer = charged_count(ranked, set_size, earlier) - charged_count(ranked, set_size, later)
+  claim counted_in(ranked, later) <= counted_in(ranked, earlier)
+  claim charged_in(ranked, set_size, earlier) - charged_in(ranked, set_size, later)
+    >= lowest * fewer
+
+  if ranked.last() is some(last) {
+    rest = ranked[..ranked.size - 1]
+    multi_buy_only_falls(rest, set_size, earlier, later, last.price)
+    last_is_charged_or_free(ranked, set_size, earlier)
+    last_is_charged_or_free(ranked, set_size, later)
+    fewer_items_fewer_charges(counted_in(ranked, later), counted_in(ranked, earlier), set_size)
+    prove last.price * fewer >= lowest * fewer
+  }
+}
+
+proof fn last_is_charged_or_free(ranked: [Item], set_size: SetSize, gone: Gone) {
+  require ranked.size > 0
+
+  spec rest = ranked[..ranked.size - 1]
+  spec added = charged_count(ranked, set_size, gone) - charged_count(rest, set_size, gone)
+  claim charged_in(ranked, set_size, gone)
+    == charged_in(rest, set_size, gone) + ranked[ranked.size - 1].price * added
+
+  one_more_item(counted_in(rest, gone), set_size)
+}
+
+proof fn one_more_item(count: Int, set_size: SetSize) {
+  require count >= 0
+  claim (count + 1) / set_size
+    == count / set_size + (if (count + 1) % set_size == 0 { 1 } else { 0 })
+}
+
+proof fn fewer_items_fewer_charges(fewer: Int, more: Int, set_size: SetSize) {
+  require 0 <= fewer <= more
+  claim fewer - fewer / set_size <= more - more / set_size
+}
+
+proof fn counted_is_kept_or_faulty(items: [Item], gone: Gone) {
+  claim items.sum(item => item.counted_price(gone))
+    == items.sum(item => item.kept_price(gone)) + items.sum(item => item.faulty_price(gone))
+}
+
+pub proof fn group_cost_only_falls(group: Group, earlier: Gone, later: Gone) {
+  require extends(later, earlier)
+  claim 0 <= kept_value(group, later) <= kept_value(group, earlier)
+  claim 0 <= faulty_value(group, earlier) <= faulty_value(group, later)
+  claim 0 <= group_cost(group, later) <= group_cost(group, earlier)
+
+  counted_is_kept_or_faulty(group.items, earlier)
+  counted_is_kept_or_faulty(group.items, later)
+  if group.offer is :multi_buy(set_size) {
+    ranked = dearest_first(group.items)
+    multi_buy_only_falls(ranked, set_size, earlier, later, 0)
+    permutation_sum(ranked, group.items, item => item.counted_price(earlier))
+    permutation_sum(ranked, group.items, item => item.counted_price(later))
+    prove group_cost(group, earlier)
+      == max(0, charged_in(ranked, set_size, earlier) - faulty_value(group, earlier))
+    prove group_cost(group, later)
+      == max(0, charged_in(ranked, set_size, later) - faulty_value(group, later))
+  }
+}
