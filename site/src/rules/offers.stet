@@ -3,25 +3,28 @@
 // If an offer simply ended, returning a $5 item could lose a $20 saving, and the shopper would owe
 // money for sending it back. So an offer never takes back more than the shopper falls short by.
 // That makes the bill fall, or stay, with each item that goes, which the ledger relies on.
-import ./money { max_amount }
-import ./order { Coupon, Discount, Gone, Group, Item, SetSize, extends }
+import ./money { Amount, max_amount }
+import ./order { Coupon, Discount, Gone, Group, Item, SetSize, extends, max_items }
 
 part lemmas/offers
 
-pub fn kept_value(group: Group, gone: Gone) -> Int {
+pub type GroupValue = Int where 0 <= it <= max_items * max_amount
+pub type OrderValue = Int where 0 <= it <= max_items * max_items * max_amount
+
+pub fn kept_value(group: Group, gone: Gone) -> GroupValue {
   group.items.sum(item => item.kept_price(gone))
 }
 
-pub fn faulty_value(group: Group, gone: Gone) -> Int {
+pub fn faulty_value(group: Group, gone: Gone) -> GroupValue {
   group.items.sum(item => item.faulty_price(gone))
 }
 
-pub fn group_cost(group: Group, gone: Gone) -> Int {
+pub fn group_cost(group: Group, gone: Gone) -> GroupValue {
   kept_value(group, gone) - group_saving(group, gone)
 }
 
 // What a group's offer takes off the items that are kept.
-pub fn group_saving(group: Group, gone: Gone) -> Int {
+pub fn group_saving(group: Group, gone: Gone) -> GroupValue {
   earned = match group.offer {
     :full_price => 0
     :bundle(saving) => max(0, saving - unwanted_value(group.items, gone))
@@ -62,13 +65,13 @@ pub fn discount_on(spend: Int, discount: Discount) -> Int {
 }
 
 // How far what's kept is from a minimum spend. Faulty returns still count toward it.
-pub fn shortfall(minimum: Int, spend: Int, faulty_value: Int) -> Int {
+pub fn shortfall(minimum: Amount, spend: OrderValue, faulty_value: OrderValue) -> Amount {
   max(0, minimum - spend - faulty_value)
 }
 
 // The shopper pays whichever is less: the price without the coupon, or the price with it after
 // making up the shortfall.
-pub fn coupon_saving(coupon: Coupon, spend: Int, faulty_value: Int) -> Int {
+pub fn coupon_saving(coupon: Coupon, spend: OrderValue, faulty_value: OrderValue) -> Int {
   short = shortfall(coupon.minimum, spend, faulty_value)
   max(0, discount_on(spend + short, coupon.discount) - short)
 }

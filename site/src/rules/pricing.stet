@@ -1,25 +1,33 @@
 // Prices the part of an order that's kept. With nothing gone, that's what was paid at checkout.
-import ./offers
+import ./money { Amount }
+import ./offers { OrderValue }
 import ./order { Coupon, Gone, Order, extends }
 
 pub fn paid(order: Order) -> Int { cost(order, Gone()) }
 
-// What the shopper should end up paying for the items that haven't gone back.
-pub fn cost(order: Order, gone: Gone) -> Int { after_coupon(order, gone) + shipping(order, gone) }
+pub fn paid_by_credit(order: Order) -> Int { min(order.store_credit, paid(order)) }
+pub fn paid_by_card(order: Order) -> Int { paid(order) - paid_by_credit(order) }
 
-pub fn kept_value(order: Order, gone: Gone) -> Int {
+// What the shopper should end up paying for the items that haven't gone back.
+pub fn cost(order: Order, gone: Gone) -> Int {
+  claim never panics
+
+  after_coupon(order, gone) + shipping(order, gone)
+}
+
+pub fn kept_value(order: Order, gone: Gone) -> OrderValue {
   order.groups.sum(group => offers.kept_value(group, gone))
 }
 
-pub fn faulty_value(order: Order, gone: Gone) -> Int {
+pub fn faulty_value(order: Order, gone: Gone) -> OrderValue {
   order.groups.sum(group => offers.faulty_value(group, gone))
 }
 
-pub fn after_offers(order: Order, gone: Gone) -> Int {
+pub fn after_offers(order: Order, gone: Gone) -> OrderValue {
   order.groups.sum(group => offers.group_cost(group, gone))
 }
 
-pub fn after_coupon(order: Order, gone: Gone) -> Int {
+pub fn after_coupon(order: Order, gone: Gone) -> OrderValue {
   after_offers(order, gone) - coupon_saving(order, gone)
 }
 
@@ -35,7 +43,7 @@ pub fn coupon_saving(order: Order, gone: Gone) -> Int {
 }
 
 // The minimum for free shipping, if the whole order reached it.
-pub fn earned_free_shipping(order: Order) -> Int? {
+pub fn earned_free_shipping(order: Order) -> Amount? {
   minimum = try order.shipping.free_from
   if after_coupon(order, Gone()) >= minimum { minimum } else { none }
 }

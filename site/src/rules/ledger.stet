@@ -1,0 +1,104 @@
+// The refunds from one order. A refund is the fall in the price of what's kept, so the total
+// depends only on what has gone, and not on how it was divided among parcels.
+import ./order { Gone, Order, extends }
+import ./parcel { Parcel, Split, gone_after, reason_after }
+import ./pricing { cost, paid, paid_by_card, paid_by_credit }
+
+pub data Refund {
+  total: Int,
+  to_card: Int,
+  // Store credit that was spent on the order, and is given back.
+  credit_restored: Int,
+}
+
+pub fn Refund.to_credit(self) -> Int { @total - @to_card }
+
+// Store credit that's given in place of a refund.
+pub fn Refund.credit_issued(self) -> Int { @to_credit() - @credit_restored }
+
+pub type Ledger {
+  pub readonly order: Order,
+  pub readonly gone: Gone,
+  pub readonly refunds: List<Refund>,
+}
+  // Refunds never exceed what was paid, and every cent is either refunded or pays for what's kept.
+  claim @refunds.sum(refund => refund.total) <= paid(@order)
+  claim @refunds.sum(refund => refund.total) == paid(@order) - cost(@order, @gone)
+  // Store credit is never turned into cash, nor cash into store credit unless that was asked for.
+  claim @refunds.sum(refund => refund.to_card) <= paid_by_card(@order)
+  claim @refunds.sum(refund => refund.credit_restored) <= paid_by_credit(@order)
+  // Nobody is ever charged for a return.
+  claim every refund in @refunds {
+    refund.to_card >= 0
+      and refund.credit_restored >= 0
+      and refund.to_card + refund.credit_restored <= refund.total
+  }
+
+pub fn Ledger.new(order: Order) -> Ledger {
+  proof pricing.cost_only_falls(order, Gone(), Gone())
+  Ledger { order, gone: Gone(), refunds: [] }
+}
+
+pub fn Ledger.refunded(self) -> Int { @refunds.sum(refund => refund.total) }
+
+pub fn Ledger.record(edit self, parcel: Parcel) -> Refund {
+  claim identical(@order, old @order) and @refunds == old @refunds + [result]
+  claim every id: Int { @gone.get(id) == reason_after(old @gone, parcel.lines, id) }
+
+  after = gone_after(@gone, parcel.lines)
+  proof pricing.cost_only_falls(@order, @gone, after)
+  total = cost(@order, @gone) - cost(@order, after)
+
+  // The items that are refunded get what they'd get if they went alone, and the rest is credit.
+  after_refunds = gone_after(@gone, parcel.lines.filter(line => line.remedy == :refund))
+  proof pricing.cost_only_falls(@order, @gone, after_refunds)
+  repaid = min(total, cost(@order, @gone) - cost(@order, after_refunds))
+
+  // Dividing the running total keeps one parcel's rounding from adding to another's.
+  card_so_far = @refunds.sum(refund => refund.to_card)
+  repaid_so_far = card_so_far + @refunds.sum(refund => refund.credit_restored)
+  card_due =
+    card_share(repaid_so_far + repaid, paid_by_card(@order), paid_by_credit(@order), parcel.split)
+  to_card = (card_due - card_so_far).clamp(0, repaid)
+
+  refund = Refund { total, to_card, credit_restored: repaid - to_card }
+  @refunds.push(refund)
+  @gone = after
+  refund
+}
+
+// The card's part of all that has been repaid. In proportion, an odd cent goes to the card.
+fn card_share(repaid: Int, by_card: Int, by_credit: Int, split: Split) -> Int {
+  proved require by_card >= 0 and by_credit >= 0 and 0 <= repaid <= by_card + by_credit
+  claim repaid - by_credit <= result <= by_card
+
+  if by_credit == 0 { return repaid }
+  match split {
+    :in_proportion => repaid - Int(i128(repaid) * by_credit / (by_card + by_credit))
+    :card_first => min(repaid, by_card)
+    :credit_first => max(0, repaid - by_credit)
+  }
+}
+
+// However two shoppers divide the same items among parcels, and in whatever order they send them,
+// they get the same total as long as they give the same reasons.
+pub proof fn same_items_same_total(one: Ledger, other: Ledger) {
+  require identical(one.order, other.order)
+  require every id: Int { one.gone.get(id) == other.gone.get(id) }
+  claim one.refunded() == other.refunded()
+
+  pricing.cost_only_falls(one.order, one.gone, other.gone)
+  pricing.cost_only_falls(one.order, other.gone, one.gone)
+}
+
+// The same rule for the calls that the page makes. Nothing needs to run this, since it's proved.
+pub fn separately_equals_together(start: Ledger, first: Parcel, second: Parcel) -> Bool {
+  claim result
+
+  var separately = copy start, together = copy start
+  _ = separately.record(first)
+  _ = separately.record(second)
+  _ = together.record(Parcel { ..second, lines: first.lines + second.lines })
+  proof same_items_same_total(separately, together)
+  separately.refunded() == together.refunded()
+}

@@ -1,0 +1,42 @@
+// One return: the items that go back together, and what the shopper asked for each.
+import time { Date }
+import ./order { Gone, Reason }
+
+// An exchange is like for like. So after one, as after a repair, the item still counts as kept.
+pub table Remedy | label: Str     | pays_back: Bool {
+  refund         | "Refund"       | true
+  credit         | "Store credit" | true
+  exchange       | "Exchange"     | false
+  repair         | "Repair"       | false
+}
+
+// How a refund is divided when an order was paid partly by card and partly with store credit.
+pub table Split | label: Str {
+  in_proportion | "In the proportions paid"
+  card_first    | "To the card first"
+  credit_first  | "To store credit first"
+}
+
+pub data Line { key item: Int, reason: Reason, remedy: Remedy }
+
+// A parcel remembers its split, so that a later change of policy doesn't rewrite its refund.
+pub data Parcel { sent: Date, lines: List<Line>, split: Split }
+
+// What has gone once these lines have too. An item that has already gone can't go again.
+pub spec fn reason_after(gone: Gone, lines: [Line], id: Int) -> Reason? {
+  if gone.has(id) { return gone.get(id) }
+  lines.first_where(line => line.item == id and line.remedy.pays_back)?.reason
+}
+
+pub fn gone_after(gone: Gone, lines: [Line]) -> Gone {
+  claim every id: Int { result.get(id) == reason_after(gone, lines, id) }
+
+  var after = gone
+  for at, line in lines {
+    invariant every id: Int { after.get(id) == reason_after(gone, lines[..at], id) }
+
+    if line.remedy.pays_back and not after.has(line.item) { after[line.item] = line.reason }
+  }
+
+  after
+}
