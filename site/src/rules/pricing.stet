@@ -74,3 +74,16 @@ pub proof fn cost_only_falls(order: Order, earlier: Gone, later: Gone) {
   prove 0 <= faulty_value(order, earlier) <= faulty_value(order, later)
   prove 0 <= after_coupon(order, later) <= after_coupon(order, earlier)
 }
+
+// With the ledger's claims, this means that sending everything back repays all that was paid.
+pub proof fn nothing_kept_costs_nothing(order: Order, gone: Gone) {
+  require every group in order.groups {
+    every item in group.items { gone.has(item.id) }
+  }
+
+  claim cost(order, gone) == 0
+
+  prove every group in order.groups {
+    offers.kept_value(group, gone) == 0 and offers.group_cost(group, gone) == 0
+  }
+}

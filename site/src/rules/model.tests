@@ -1,0 +1,131 @@
+// Compares the pricing with a slow, plain model, on orders that are small enough to search.
+import ./helpers { parcel_of }
+import ./ledger { Ledger }
+import ./order { Coupon, Discount, Gone, Group, Item, Offer, Order, Reason, Shipping }
+import ./parcel
+import ./pricing
+
+type SmallPrice = Int where 1 <= it <= 40
+type SmallAmount = Int where 0 <= it <= 100
+type Shelf = Int where 0 <= it <= 2
+
+data Purchase { price: SmallPrice, shelf: Shelf, returned: Reason? }
+
+data Scene {
+  purchases: [Purchase; 9],
+  bundle_saving: SmallAmount,
+  is_three_for_two: Bool,
+  discount: SmallPrice,
+  is_percent: Bool,
+  minimum: SmallAmount,
+  fee: SmallPrice,
+  free_from: SmallAmount,
+}
+
+fn Scene.order(self) -> Order {
+  offers = [
+    Offer.full_price,
+    :bundle(@bundle_saving),
+    :multi_buy(if @is_three_for_two { 3 } else { 2 }),
+  ]
+  var groups = offers.map(offer => Group { offer, items: [] })
+  for id, purchase in @purchases {
+    groups[purchase.shelf].items.push(Item { id, name: "", price: purchase.price })
+  }
+
+  discount: Discount = if @is_percent { :percent(@discount) } else { :fixed(@discount) }
+  Order {
+    groups,
+    coupon: Coupon { discount, minimum: @minimum },
+    shipping: Shipping { fee: @fee, free_from: @free_from },
+    store_credit: 17,
+  }
+}
+
+fn Scene.gone(self) -> Gone {
+  var gone = Gone()
+  for id, purchase in @purchases { gone[id] = purchase.returned else continue }
+  gone
+}
+
+fn total(purchases: [Purchase], returned: Reason?) -> Int {
+  purchases.filter(it => it.returned == returned).sum(it => it.price)
+}
+
+fn Scene.goods(self, purchases: [Purchase]) -> Int {
+  bundle = purchases.filter(it => it.shelf == 1)
+  multi_buy = purchases.filter(it => it.shelf == 2)
+  set_size = if @is_three_for_two { 3 } else { 2 }
+  var prices = multi_buy.filter(it => it.returned != :unwanted).map(it => it.price).sorted()
+  var free = 0
+  while prices.size >= set_size {
+    free += prices[prices.size - set_size]
+    prices.truncate(prices.size - set_size)
+  }
+
+  with_bundle = total(bundle, none) + total(bundle, :unwanted) - @bundle_saving
+  total(purchases.filter(it => it.shelf == 0), none)
+    + with_bundle.clamp(0, total(bundle, none))
+    + max(0, total(multi_buy, none) - free)
+}
+
+fn Scene.discounted(self, spend: Int) -> Int {
+  if @is_percent { (spend * (100 - @discount) + 49) / 100 } else { max(0, spend - @discount) }
+}
+
+// The least that a shopper could pay at the till, if she could pad her basket by any amount.
+fn best_price(spend: Int, till: fn(Int) -> Int) -> Int {
+  var best = till(spend)
+  for padding in 1..=100 { best = min(best, till(spend + padding)) }
+  best
+}
+
+fn Scene.cost(self) -> Int {
+  if total(@purchases, none) == 0 { return 0 }
+
+  faulty = total(@purchases, :faulty)
+  var whole = @goods(@purchases.map(it => Purchase { ..it, returned: none }))
+  var kept = @goods(@purchases)
+  if whole >= @minimum {
+    whole = @discounted(whole)
+    kept = best_price(kept, it => if it + faulty >= @minimum { @discounted(it) } else { it })
+  }
+
+  if whole < @free_from { return kept + @fee }
+  best_price(kept, it => if it + faulty >= @free_from { it } else { it + @fee })
+}
+
+test "what's kept costs what the model says" (scene: Scene) {
+  expect pricing.cost(scene.order(), scene.gone()) == scene.cost()
+}
+
+test "refunds never pass the price of what went back, plus the shipping that was paid" (
+  scene: Scene,
+) {
+  order = scene.order()
+  sent = total(scene.purchases, :unwanted) + total(scene.purchases, :faulty)
+  expect pricing.paid(order) - pricing.cost(order, scene.gone())
+    <= sent + pricing.shipping(order, Gone())
+}
+
+test "a fault never pays less than a change of mind" (scene: Scene) {
+  all_unwanted = Map.of(scene.gone().keys(), id => (id, Reason.unwanted))
+  expect pricing.cost(scene.order(), scene.gone()) <= pricing.cost(scene.order(), all_unwanted)
+}
+
+test "one at a time, the card gets what it would have got from one parcel" (
+  scene: Scene,
+  split: parcel.Split,
+) {
+  var separately = Ledger(scene.order()), together = Ledger(scene.order())
+  var whole = parcel_of([], split: split)
+  for id, reason in scene.gone() {
+    single = parcel_of([id], reason: reason, split: split)
+    _ = separately.record(single)
+    whole.lines.insert(0, single.lines[0])
+  }
+
+  refund = together.record(whole)
+  expect separately.refunded() == refund.total
+  expect separately.refunds.sum(it => it.to_card) == refund.to_card
+}
