@@ -1,0 +1,45 @@
+// The open order's items, which the shopper ticks to send back.
+import icons { Icon }
+import ../desk
+import ../rules/money { dollars }
+import ../rules/order { Item }
+import ../words/names { item_name, offer_terms }
+import ./picture { Picture }
+
+pub view Items() {
+  for position, group in desk.current.order.groups key position {
+    <div class="group">
+      if group.offer != :full_price {
+        <h3><Icon name={icons.tag}/>{group.name}<span>{offer_terms(group.offer)}</span></h3>
+      }
+      <ul>
+        for item in group.items { <ItemRow item={item}/> }
+      </ul>
+    </div>
+  }
+}
+
+view ItemRow(item: Item) {
+  live name = item_name(desk.current.order, item)
+  live is_ticked = desk.current.ticked.has(item.id)
+
+  <li class="item" id="item-{item.id}">
+    <label class="heading">
+      <input
+        type="checkbox"
+        aria-label="Send back {@name}"
+        checked={@is_ticked}
+        on.change={desk.tick(item.id, checked)}
+      />
+      <Picture item={item}/>
+      <span class="name">
+        <strong>{@name}</strong>
+        <small>
+          {item.category.label}
+          if item.is_final_sale { " · Final sale" }
+        </small>
+      </span>
+      <span class="price">{dollars(item.price)}</span>
+    </label>
+  </li>
+}

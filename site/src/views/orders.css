@@ -1,0 +1,33 @@
+.orders {
+  display: grid;
+  grid-template-columns: repeat(auto-fill, minmax(12.5rem, 1fr));
+  gap: 0.75rem;
+}
+
+.order {
+  display: grid;
+  align-content: start;
+  justify-content: stretch;
+  gap: 0;
+  padding: 0.75rem 0.9rem;
+  border: 1px solid var(--border);
+  border-radius: 0.9rem;
+  text-align: start;
+  overflow-wrap: anywhere;
+}
+
+.order:hover { background: var(--card); }
+.order small { color: var(--muted-foreground); }
+
+.order[aria-pressed="true"] {
+  background: var(--card);
+  border-color: var(--primary-text);
+  box-shadow: inset 0 0 0 1px var(--primary-text);
+}
+
+.pictures { --picture-size: 1.9rem; display: flex; gap: 0.25rem; margin-bottom: 0.5rem; }
+
+@media (width < 60rem) {
+  .orders { display: flex; overflow-x: auto; margin-inline: -1rem; padding: 0.25rem 1rem; }
+  .order { flex: 0 0 11.5rem; }
+}
