@@ -3,7 +3,10 @@ import json { Json }
 import locale
 import storage
 import time { Date }
+import ./rules/parcel { Remedy }
+import ./rules/policy { Policy }
 import ./rules/purchase { Purchase }
+import ./rules/rulings { Answers }
 import ./rules/samples { samples }
 
 data Saved { purchases: List<Purchase> } where not purchases.is_empty()
@@ -16,6 +19,7 @@ live saved = storage.slot("purchases", Saved { purchases: samples(@today) })
 // Each tab can have a different order open.
 live open_id = storage.slot("open-order", 1, area: :session)
 
+pub live shop_policy = Policy {}
 pub live purchases = @saved.value.purchases
 pub live current = @purchases.first_where(it => it.id == @open_id.value) else @purchases[0]
 pub live ledger = @current.ledger()
@@ -42,3 +46,13 @@ fn change_current(change: pure fn(edit Purchase)) {
 }
 
 pub fn tick(item: Int, is_ticked: Bool) { change_current(it => it.tick(item, is_ticked)) }
+
+pub fn answer(item: Int, change: pure fn(edit Answers)) {
+  change_current(it => {
+    var answers = it.answers_for(item)
+    change(edit answers)
+    it.answers[item] = answers
+  })
+}
+
+pub fn wish(item: Int, remedy: Remedy) { change_current(it => it.wishes[item] = remedy) }

@@ -35,3 +35,4 @@ ul { margin: 0; padding: 0; list-style: none; }
 .name { display: grid; flex: 1; overflow-wrap: anywhere; }
 .name small { color: var(--muted-foreground); }
 .price { font-variant-numeric: tabular-nums; }
+.details { display: grid; gap: 0.8rem; padding: 0.1rem 1rem 1rem; container-type: inline-size; }

@@ -4,7 +4,9 @@ import ../desk
 import ../rules/money { dollars }
 import ../rules/order { Item }
 import ../words/names { item_name, offer_terms }
+import ./options { Options }
 import ./picture { Picture }
+import ./questions { Questions }
 
 pub view Items() {
   for position, group in desk.current.order.groups key position {
@@ -41,5 +43,11 @@ view ItemRow(item: Item) {
       </span>
       <span class="price">{dollars(item.price)}</span>
     </label>
+    if @is_ticked {
+      <div class="details" role="group" aria-label="About {@name}">
+        <Questions id={item.id}/>
+        <Options item={item}/>
+      </div>
+    }
   </li>
 }

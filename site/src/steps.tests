@@ -1,0 +1,32 @@
+// Steps that the page tests share. A test's clock starts on March 1, 2027.
+import test_tabs { BrowserTab, css, open_tab }
+
+pub fn open_order(title: Str) -> BrowserTab {
+  tab = open_tab("/")
+  tab.click(css(".order strong", text: title))
+  tab
+}
+
+pub fn set_condition(tab: BrowserTab, item: Int, condition: Str) {
+  tab.click(css("#item-{item} button", text: condition))
+}
+
+pub fn flip(tab: BrowserTab, item: Int, switch: Str) {
+  tab.click(css("#item-{item} label", text: switch))
+}
+
+pub fn set_date(tab: BrowserTab, item: Int, date: Str) {
+  tab.type(css("#item-{item} [type=date]"), date)
+}
+
+pub fn choose(tab: BrowserTab, item: Int, remedy: Str) {
+  tab.click(css("#item-{item} .option-{remedy} input"))
+}
+
+pub fn verdict(tab: BrowserTab, item: Int) -> Text {
+  tab.texts(css("#item-{item} .verdict")).join("")
+}
+
+pub fn option(tab: BrowserTab, item: Int, remedy: Str) -> Text {
+  tab.texts(css("#item-{item} .option-{remedy} small")).join(", ")
+}

@@ -1,0 +1,70 @@
+import test_tabs { css, role, wait }
+import ../steps { choose, flip, open_order, option, set_condition, set_date, verdict }
+
+with test_tabs
+
+test "each remedy shows its deadline, or why it's closed" {
+  tab = open_order("Coffee corner")
+  expect verdict(tab, 4) == "Yes, you can have a refund."
+  expect option(tab, 4, "refund") == "Until Mar 22, 2027, 21 days left"
+  expect option(tab, 4, "credit") == "Until Apr 21, 2027, 51 days left"
+  expect option(tab, 4, "repair") == "Only if it’s faulty."
+  expect tab.attribute(css("#item-4 .option-refund .fuse span"), "style") == "width: 70%;"
+
+  set_condition(tab, 4, "Opened")
+  expect verdict(tab, 4) == "Yes, for store credit or an exchange."
+  expect option(tab, 4, "refund") == "Not for opened electronics items."
+  expect tab.is_checked(css("#item-4 .option-credit input"))
+  expect tab.is_disabled(css("#item-4 .option-refund input"))
+
+  set_condition(tab, 4, "Used")
+  expect verdict(tab, 4) == "Only as an exchange."
+  expect verdict(tab, 1) == "Yes, you can have a refund."
+}
+
+test "a worn final sale item is refused, until it's said to be faulty" {
+  tab = open_order("Winter wardrobe")
+  tab.click("Send back Flannel shirt")
+  set_condition(tab, 6, "Used")
+  expect verdict(tab, 6) == "No, this can’t go back unless it’s faulty."
+  expect option(tab, 6, "refund") == "Not for final sale items."
+  flip(tab, 6, "It’s faulty")
+  expect option(tab, 6, "refund") == "Until Apr 4, 2027, 34 days left"
+  expect option(tab, 6, "repair") == "Until Feb 3, 2028, 339 days left"
+}
+
+test "an old fault has only the warranty, and then nothing" {
+  tab = open_order("Home office")
+  tab.click("Send back Desk lamp")
+  flip(tab, 4, "It’s faulty")
+  expect option(tab, 4, "refund") == "Money back for faults ended on Oct 12, 2026."
+  expect option(tab, 4, "repair") == "Until Aug 13, 2027, 165 days left"
+  set_date(tab, 4, "2026-02-28")
+  expect option(tab, 4, "repair") == "The warranty ended on Feb 28, 2027."
+  expect verdict(tab, 4).starts_with("No, the warranty has run out.")
+}
+
+test "a gift gets credit for longer, and a warning if its refund would go to the giver" {
+  tab = open_order("Birthday presents")
+  tab.click("Send back Face serum")
+  expect option(tab, 2, "refund") == "Not for an unwanted gift."
+  expect option(tab, 2, "credit") == "Until Apr 15, 2027, 45 days left"
+  flip(tab, 2, "It’s faulty")
+  choose(tab, 2, "refund")
+  expect tab.is_visible("A refund goes to whoever paid. Store credit would go to you.")
+}
+
+test "a date in the future isn't used, and the page says which one is" {
+  tab = open_order("Coffee corner")
+  set_date(tab, 1, "2027-03-02")
+  expect tab.has_text(role(:alert), "can’t be in the future. These options are for Feb 20, 2027.")
+  expect option(tab, 1, "refund") == "Until Mar 22, 2027, 21 days left"
+}
+
+test "a deadline passes at midnight while the page is open" {
+  tab = open_order("Coffee corner")
+  set_date(tab, 1, "2027-01-30")
+  expect option(tab, 1, "refund") == "Until Mar 1, 2027, Today is the last day"
+  wait(16h)
+  expect option(tab, 1, "refund") == "The time for this ended on Mar 1, 2027."
+}

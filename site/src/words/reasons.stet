@@ -1,0 +1,48 @@
+// Puts the policy's rulings into a shopper's words.
+import locale
+import time { Date }
+import ../rules/order { Item }
+import ../rules/parcel { Remedy }
+import ../rules/policy { Days }
+import ../rules/rulings { Answers, Ruling }
+
+pub fn deadline(answers: Answers, days: Days) -> Text {
+  locale.date(answers.delivered.plus_days(days) else panic("the delivery date is out of range"))
+}
+
+pub fn days_left(days: Int) -> Text {
+  if days == 0 { "Today is the last day" } else { "{days.with_noun("day", "days")} left" }
+}
+
+pub fn why_closed(ruling: Ruling, item: Item, answers: Answers) -> Text {
+  ended = if ruling.days is some(days) { "ended on {deadline(answers, days)}" } else { "has ended" }
+  match ruling.rule {
+    :return_window => "The time for this {ended}."
+    :gift_window => "The time for gifts {ended}."
+    :fault_window => "Money back for faults {ended}."
+    :warranty => "The warranty {ended}."
+    :gift => "Not for an unwanted gift."
+    :final_sale => "Not for final sale items."
+    :condition => "Not for {answers.condition.name} {item.category.label.lower_ascii()} items."
+    :not_faulty => "Only if it’s faulty."
+    :not_repairable => "{item.category.label} items can’t be repaired."
+  }
+}
+
+// The answer to the page's title, from the best remedy that's open.
+pub table verdict(best: Remedy?, is_faulty: Bool) -> Str {
+  none          | false => "No, this can’t go back unless it’s faulty."
+  none          | true  => "No, the warranty has run out. It’s still worth asking the shop."
+  _             | true  => "Yes. It’s faulty, so no change-of-mind rule can stop it."
+  some(:refund) | _     => "Yes, you can have a refund."
+  some(:credit) | _     => "Yes, for store credit or an exchange."
+  _             | _     => "Only as an exchange."
+}
+
+// Says what's wrong with a delivery date, if anything is. A year that's half typed is very early.
+pub fn date_problem(delivered: Date?, today: Date) -> Text? {
+  date = delivered else return "Enter the delivery date."
+  if date > today { return "The delivery date can’t be in the future." }
+  if date.year < 2000 { return "The delivery date can’t be before 2000." }
+  none
+}
