@@ -5,14 +5,14 @@ import ./order { Coupon, Discount, Gone, Group, Item, Offer, Order, Reason, Ship
 import ./parcel
 import ./pricing
 
-type SmallPrice = Int where 1 <= it <= 40
-type SmallAmount = Int where 0 <= it <= 100
-type Shelf = Int where 0 <= it <= 2
+pub type SmallPrice = Int where 1 <= it <= 40
+pub type SmallAmount = Int where 0 <= it <= 100
+pub type Shelf = Int where 0 <= it <= 2
 
-data Purchase { price: SmallPrice, shelf: Shelf, returned: Reason? }
+pub data Pick { price: SmallPrice, shelf: Shelf, returned: Reason? }
 
-data Scene {
-  purchases: [Purchase; 9],
+pub data Scene {
+  picks: [Pick; 9],
   bundle_saving: SmallAmount,
   is_three_for_two: Bool,
   discount: SmallPrice,
@@ -22,15 +22,15 @@ data Scene {
   free_from: SmallAmount,
 }
 
-fn Scene.order(self) -> Order {
+pub fn Scene.order(self) -> Order {
   offers = [
     Offer.full_price,
     :bundle(@bundle_saving),
     :multi_buy(if @is_three_for_two { 3 } else { 2 }),
   ]
   var groups = offers.map(offer => Group { offer, items: [] })
-  for id, purchase in @purchases {
-    groups[purchase.shelf].items.push(Item { id, name: "", price: purchase.price })
+  for id, pick in @picks {
+    groups[pick.shelf].items.push(Item { id, name: "", price: pick.price })
   }
 
   discount: Discount = if @is_percent { :percent(@discount) } else { :fixed(@discount) }
@@ -42,19 +42,19 @@ fn Scene.order(self) -> Order {
   }
 }
 
-fn Scene.gone(self) -> Gone {
+pub fn Scene.gone(self) -> Gone {
   var gone = Gone()
-  for id, purchase in @purchases { gone[id] = purchase.returned else continue }
+  for id, pick in @picks { gone[id] = pick.returned else continue }
   gone
 }
 
-fn total(purchases: [Purchase], returned: Reason?) -> Int {
-  purchases.filter(it => it.returned == returned).sum(it => it.price)
+fn total(picks: [Pick], returned: Reason?) -> Int {
+  picks.filter(it => it.returned == returned).sum(it => it.price)
 }
 
-fn Scene.goods(self, purchases: [Purchase]) -> Int {
-  bundle = purchases.filter(it => it.shelf == 1)
-  multi_buy = purchases.filter(it => it.shelf == 2)
+fn Scene.goods(self, picks: [Pick]) -> Int {
+  bundle = picks.filter(it => it.shelf == 1)
+  multi_buy = picks.filter(it => it.shelf == 2)
   set_size = if @is_three_for_two { 3 } else { 2 }
   var prices = multi_buy.filter(it => it.returned != :unwanted).map(it => it.price).sorted()
   var free = 0
@@ -64,7 +64,7 @@ fn Scene.goods(self, purchases: [Purchase]) -> Int {
   }
 
   with_bundle = total(bundle, none) + total(bundle, :unwanted) - @bundle_saving
-  total(purchases.filter(it => it.shelf == 0), none)
+  total(picks.filter(it => it.shelf == 0), none)
     + with_bundle.clamp(0, total(bundle, none))
     + max(0, total(multi_buy, none) - free)
 }
@@ -81,11 +81,11 @@ fn best_price(spend: Int, till: fn(Int) -> Int) -> Int {
 }
 
 fn Scene.cost(self) -> Int {
-  if total(@purchases, none) == 0 { return 0 }
+  if total(@picks, none) == 0 { return 0 }
 
-  faulty = total(@purchases, :faulty)
-  var whole = @goods(@purchases.map(it => Purchase { ..it, returned: none }))
-  var kept = @goods(@purchases)
+  faulty = total(@picks, :faulty)
+  var whole = @goods(@picks.map(it => Pick { ..it, returned: none }))
+  var kept = @goods(@picks)
   if whole >= @minimum {
     whole = @discounted(whole)
     kept = best_price(kept, it => if it + faulty >= @minimum { @discounted(it) } else { it })
@@ -103,7 +103,7 @@ test "refunds never pass the price of what went back, plus the shipping that was
   scene: Scene,
 ) {
   order = scene.order()
-  sent = total(scene.purchases, :unwanted) + total(scene.purchases, :faulty)
+  sent = total(scene.picks, :unwanted) + total(scene.picks, :faulty)
   expect pricing.paid(order) - pricing.cost(order, scene.gone())
     <= sent + pricing.shipping(order, Gone())
 }

@@ -1,0 +1,39 @@
+// What one parcel does to an order, whether it's about to go or has gone.
+import ./ledger { Ledger, Refund }
+import ./order { Gone, Item, Order }
+import ./parcel { Line, Parcel, gone_after }
+import ./pricing { cost }
+
+pub data Quote { order: Order, parcel: Parcel, before: Gone, after: Gone, refund: Refund }
+
+pub fn Quote.new(earlier: Ledger, parcel: Parcel) -> Quote {
+  var later = copy earlier
+  refund = later.record(parcel)
+  Quote { order: earlier.order, parcel, before: earlier.gone, after: later.gone, refund }
+}
+
+// The parcel's lines with their items.
+pub fn Quote.contents(self) -> List<(Item, Line)> {
+  items = @order.items()
+  @parcel.lines.filter_map(
+    line => (copy (try items.first_where(item => item.id == line.item)), line)
+  )
+}
+
+// How much smaller the refund would be if this item stayed at home.
+fn Quote.added_by(self, id: Int) -> Int {
+  others = @parcel.lines.filter(line => line.item != id)
+  cost(@order, gone_after(@before, others)) - cost(@order, @after)
+}
+
+pub data Bargain { item: Item, cost: Int }
+
+// Finds an unwanted item that adds less than half its price to the refund, and may be worth
+// keeping.
+pub fn Quote.bargain(self) -> Bargain? {
+  @contents()
+    .filter(((_, line)) => line.remedy.pays_back and line.reason == :unwanted)
+    .map(((item, _)) => Bargain { item, cost: @added_by(item.id) })
+    .filter(bargain => bargain.cost * 2 < bargain.item.price)
+    .max_by(bargain => bargain.item.price - bargain.cost)
+}

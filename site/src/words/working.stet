@@ -1,0 +1,90 @@
+// Explains a refund as a sum: the items that go back, and then each offer whose value changes.
+import ../rules/money { dollars }
+import ../rules/offers
+import ../rules/order { Group }
+import ../rules/pricing
+import ../rules/quote { Quote }
+import ./names { item_name, offer_terms }
+
+const only_what_is_kept = "The saving now comes off only what you keep."
+const nothing_is_kept = "You keep nothing that this saving applied to."
+
+// A step's amount is what it adds to the refund.
+pub data Step { label: Text, amount: Int, note: Text }
+
+pub fn working(quote: Quote) -> List<Step> {
+  var changes = quote.order.groups.map(group => offer_step(quote, group))
+  if coupon_step(quote) is some(step) { changes.push(step) }
+  changes.push(shipping_step(quote))
+  item_steps(quote) + changes.filter(step => step.amount != 0)
+}
+
+fn item_steps(quote: Quote) -> List<Step> {
+  quote.contents().map(((item, line)) => {
+    note = match (line.remedy, line.reason) {
+      (:repair, _) => "Repaired at no charge"
+      (:exchange, _) => "Exchanged like for like, at no charge"
+      (_, :faulty) => "{line.remedy.label}. It’s faulty, so it still counts toward offers."
+      (_, :unwanted) => "{line.remedy.label}"
+    }
+
+    amount = if line.remedy.pays_back { item.price } else { 0 }
+    Step { label: item_name(quote.order, item), amount, note }
+  })
+}
+
+fn offer_step(quote: Quote, group: Group) -> Step {
+  before = offers.group_saving(group, quote.before)
+  after = offers.group_saving(group, quote.after)
+  kept = offers.kept_value(group, quote.after)
+  note = match group.offer {
+    _ if kept == 0 => "{nothing_is_kept}"
+    _ if kept == after => "{only_what_is_kept}"
+    :multi_buy(_) if after == 0 => "You keep too few for {offer_terms(group.offer)}."
+    :multi_buy(_) => "What you keep gets {dollars(after)} free, in place of {dollars(before)}."
+    _ if after == 0 => "The set is no longer complete."
+    _ => "The set is broken, but you lose no more than the price of what’s missing."
+  }
+
+  Step { label: "{group.name} saving", amount: after - before, note }
+}
+
+fn coupon_step(quote: Quote) -> Step? {
+  coupon = try pricing.earned_coupon(quote.order)
+  after = pricing.coupon_saving(quote.order, quote.after)
+  spend = pricing.after_offers(quote.order, quote.after)
+  short = offers.shortfall(coupon.minimum, spend, pricing.faulty_value(quote.order, quote.after))
+  note = match (spend, short, after) {
+    (0, _, _) => "{nothing_is_kept}"
+    (_, 0, _) => "{only_what_is_kept}"
+    (_, _, 0) => "{falls_short(short, coupon.minimum)}."
+    else =>
+      "{falls_short(short, coupon.minimum)}. That’s close, so you still save {dollars(after)}."
+  }
+
+  Step { label: "Coupon", amount: after - pricing.coupon_saving(quote.order, quote.before), note }
+}
+
+fn shipping_step(quote: Quote) -> Step {
+  order = quote.order
+  after = pricing.shipping(order, quote.after)
+  amount = pricing.shipping(order, quote.before) - after
+  minimum = order.shipping.free_from else 0
+  spend = pricing.after_coupon(order, quote.after)
+  short = offers.shortfall(minimum, spend, pricing.faulty_value(order, quote.after))
+  note = if pricing.kept_value(order, quote.after) == 0 {
+    "You keep nothing, so you pay no shipping."
+  } else if amount > 0 {
+    "A faulty item counts toward free shipping at its full price."
+  } else if after < order.shipping.fee {
+    "{falls_short(short, minimum)}, so you pay that and not the {dollars(order.shipping.fee)} fee."
+  } else {
+    "{falls_short(short, minimum)} for free shipping."
+  }
+
+  Step { label: "Shipping", amount, note }
+}
+
+fn falls_short(short: Int, minimum: Int) -> Text {
+  "What you keep is {dollars(short)} short of the {dollars(minimum)} minimum"
+}

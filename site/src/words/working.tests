@@ -1,0 +1,57 @@
+import ../rules/helpers { order_of, parcel_of }
+import ../rules/ledger { Ledger }
+import ../rules/model { Scene }
+import ../rules/order { Coupon, Order, Reason, Shipping }
+import ../rules/parcel { Remedy }
+
+// The steps that come after the items' own.
+fn changes(order: Order, ids: [Int], reason: Reason = :unwanted) -> List<Text> {
+  steps = working(Quote(Ledger(order), parcel_of(ids, reason: reason)))
+  steps[ids.size..].map(step => "{step.amount}: {step.note}")
+}
+
+test "the steps of every return add up to its refund" (scene: Scene, remedies: [Remedy; 9]) {
+  var ledger = Ledger(scene.order())
+  for id, reason in scene.gone() {
+    parcel = parcel_of([id], remedy: remedies[id], reason: reason)
+    explained = working(Quote(ledger, parcel)).sum(step => step.amount)
+    expect explained == ledger.record(parcel).total
+  }
+}
+
+test "a bundle's step says how much of it is lost" {
+  order = order_of([6000, 500], offer: :bundle(1500))
+  expect changes(order, [0]) == ["-1500: The set is no longer complete."]
+  expect changes(order, [1])
+    == ["-500: The set is broken, but you lose no more than the price of what’s missing."]
+  expect changes(order, [0, 1]) == ["-1500: {nothing_is_kept}"]
+  expect changes(order, [0], reason: :faulty) == ["-1000: {only_what_is_kept}"]
+  expect changes(order, [1], reason: :faulty) == []
+}
+
+test "a multi-buy's step says what's free now" {
+  order = order_of([400, 300, 200, 100], offer: :multi_buy(3))
+  expect changes(order, [0]) == ["-100: What you keep gets $1.00 free, in place of $2.00."]
+  expect changes(order, [0, 1]) == ["-200: You keep too few for 3 for 2."]
+}
+
+test "a near miss of a minimum is explained" {
+  with_coupon = Order {
+    ..order_of([4800, 900]),
+    coupon: Coupon { discount: :fixed(1000), minimum: 5000 },
+  }
+
+  expect changes(with_coupon, [1]) == [
+    "-200: What you keep is $2.00 short of the $50.00 minimum. That’s close, so you still save $8.00.",
+  ]
+  shipped = Order { ..order_of([4800, 900]), shipping: Shipping { fee: 700, free_from: 5000 } }
+  expect changes(shipped, [1]) == [
+    "-200: What you keep is $2.00 short of the $50.00 minimum, so you pay that and not the $7.00 fee.",
+  ]
+}
+
+test "shipping comes back with the last item" {
+  order = Order { ..order_of([4800, 900]), shipping: Shipping { fee: 700 } }
+  expect changes(order, [0]) == []
+  expect changes(order, [0, 1]) == ["700: You keep nothing, so you pay no shipping."]
+}
