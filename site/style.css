@@ -6,7 +6,6 @@
   --font-size: 15px;
   --font-heading: "Iowan Old Style", "Palatino Linotype", Georgia, "Liberation Serif", serif;
   --desk: light-dark(#f7f2e8, #161513);
-  --credit: light-dark(#c07a12, #e6ad55);
 }
 
 html, body { background: var(--desk); }
@@ -33,6 +32,7 @@ html, body { background: var(--desk); }
 .guide {
   display: grid;
   grid-template-columns: minmax(0, 1fr) 25rem;
+  grid-template-rows: auto auto 1fr;
   align-items: start;
   gap: 1.75rem 2rem;
   counter-reset: step;
@@ -52,6 +52,34 @@ html, body { background: var(--desk); }
   background: var(--foreground);
   color: var(--desk);
   font: 600 0.8rem var(--font-sans);
+}
+
+.accounts { display: grid; grid-template-columns: minmax(0, 1fr); gap: 0.75rem; }
+
+.panel {
+  --background: var(--card);
+  display: grid;
+  grid-template-columns: minmax(0, 1fr);
+  align-content: start;
+  gap: 0.75rem;
+  padding: 1rem 1.25rem;
+  border: 1px solid var(--border);
+  border-radius: 0.9rem;
+  background: var(--card);
+}
+
+.panel > * { margin: 0; }
+.panel > h2 { font-size: 1.05rem; }
+
+@media screen and (width >= 60rem) {
+  #refund {
+    position: sticky;
+    top: 1rem;
+    grid-area: 2 / 2 / span 2;
+    max-height: calc(100dvh - 2rem);
+    overflow-y: auto;
+    scrollbar-width: thin;
+  }
 }
 
 @media (width < 60rem) {

@@ -3,7 +3,9 @@
 import icons { Icon }
 import ./desk
 import ./views/items { Items }
+import ./views/next_return { NextReturn }
 import ./views/orders { Orders }
+import ./views/repricing { Repricing }
 
 view Page() {
   <div class="page">
@@ -28,5 +30,12 @@ view Guide() {
       <h2>"Tick what’s going back"</h2>
       <Items/>
     </section>
+    <section class="step" id="refund">
+      <h2>"See what you get"</h2>
+      <NextReturn/>
+    </section>
+    <div class="accounts">
+      <Repricing/>
+    </div>
   </div>
 }

@@ -6,6 +6,7 @@ import time { Date }
 import ./rules/parcel { Remedy }
 import ./rules/policy { Policy }
 import ./rules/purchase { Purchase }
+import ./rules/quote { Quote }
 import ./rules/rulings { Answers }
 import ./rules/samples { samples }
 
@@ -23,6 +24,7 @@ pub live shop_policy = Policy {}
 pub live purchases = @saved.value.purchases
 pub live current = @purchases.first_where(it => it.id == @open_id.value) else @purchases[0]
 pub live ledger = @current.ledger()
+pub live next_return = Quote(@ledger, @current.next_parcel(@shop_policy, @today))
 
 fn local_today() -> Date { locale.local_date(Clock.now()) else time.date(Clock.now()) }
 

@@ -30,3 +30,8 @@ pub fn verdict(tab: BrowserTab, item: Int) -> Text {
 pub fn option(tab: BrowserTab, item: Int, remedy: Str) -> Text {
   tab.texts(css("#item-{item} .option-{remedy} small")).join(", ")
 }
+
+// The next return's total, and its parts for the card and for store credit.
+pub fn refund(tab: BrowserTab) -> Text {
+  tab.texts(css(".paper .headline strong, .paper dd")).join(" ")
+}

@@ -88,3 +88,23 @@ fn shipping_step(quote: Quote) -> Step {
 fn falls_short(short: Int, minimum: Int) -> Text {
   "What you keep is {dollars(short)} short of the {dollars(minimum)} minimum"
 }
+
+// Explains how the refund was divided between the card and store credit.
+pub fn split_notes(quote: Quote) -> List<Text> {
+  var notes = List<Text>()
+  issued = quote.refund.credit_issued()
+  by_credit = pricing.paid_by_credit(quote.order)
+  if by_credit > 0 and quote.refund.total > issued {
+    by_card = pricing.paid_by_card(quote.order)
+    notes.push(
+      "This order was paid with {dollars(by_card)} by card and {dollars(by_credit)} of store credit."
+    )
+    notes.push("Refunds go back {quote.parcel.split.label.lower_ascii()}.")
+  }
+
+  if issued > 0 {
+    notes.push("{dollars(issued)} is new store credit, in place of a refund.")
+  }
+
+  notes
+}

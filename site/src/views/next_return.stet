@@ -1,0 +1,45 @@
+// The refund for the items that are ticked.
+import icons { Icon }
+import locale
+import ../desk
+import ../rules/money { dollars }
+import ../rules/quote { Bargain }
+import ../words/names { item_name }
+import ./receipt { Receipt }
+
+pub view NextReturn() {
+  live lines = desk.next_return.parcel.lines
+  live left_out = desk.current.order.items()
+    .filter(
+      item => desk.current.ticked.has(item.id) and not @lines.any(line => line.item == item.id)
+    )
+    .map(item => item_name(desk.current.order, item))
+
+  <div class="paper">
+    if @lines.is_empty() {
+      <div class="nothing">
+        <Icon name={icons.receipt_text}/>
+        <strong>"Nothing is going back yet"</strong>
+        "Tick an item, and your refund is worked out here."
+      </div>
+    } else {
+      <Receipt quote={desk.next_return}/>
+      if desk.next_return.bargain() is some(bargain) { <Tip bargain={bargain}/> }
+    }
+    if not @left_out.is_empty() {
+      <p class="alert warning left-out">
+        "Left out, with no option open: {locale.list(@left_out)}."
+      </p>
+    }
+  </div>
+}
+
+view Tip(bargain: Bargain) {
+  name = item_name(desk.current.order, bargain.item)
+  effect = if bargain.cost == 0 { "just as much" } else { "only {dollars(bargain.cost)} less" }
+
+  <p class="tip">
+    <Icon name={icons.lightbulb}/>
+    "Worth keeping? Hold on to the {dollars(bargain.item.price)} {name} and you’d get back {effect}."
+  </p>
+}

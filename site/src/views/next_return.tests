@@ -1,0 +1,55 @@
+import test_tabs { css }
+import ../steps { choose, flip, open_order, refund, set_condition }
+
+with test_tabs
+
+test "two items that break a bundle, a coupon and free shipping" {
+  tab = open_order("Coffee corner")
+  expect refund(tab) == "$73.05 $57.51 $15.54"
+  expect tab.texts(css(".working span")).join(" ")
+    == "Ceramic dripper $28.00 Burr grinder $89.00 Pour-over set saving −$15.00 Coupon −$20.00 Shipping −$8.95"
+  expect tab.is_visible("What you keep is $69.00 short of the $175.00 minimum.")
+  expect tab.is_visible("What you keep is $19.00 short of the $125.00 minimum for free shipping.")
+  expect tab.has_text(css(".split-notes"), "$148.00 by card and $40.00 of store credit")
+  expect tab.texts(css(".repricing td:nth-child(2)"))
+    == ["$223.00", "−$15.00", "−$20.00", "$0.00", "$188.00"]
+  expect tab.texts(css(".repricing td:nth-child(3)"))
+    == ["$106.00", "$0.00", "$0.00", "$8.95", "$114.95"]
+}
+
+test "an opened grinder is paid as new store credit" {
+  tab = open_order("Coffee corner")
+  set_condition(tab, 4, "Opened")
+  expect refund(tab) == "$73.05 $10.24 $62.81"
+  expect tab.has_text(css(".split-notes"), "$60.05 is new store credit")
+}
+
+test "a faulty grinder keeps the coupon and the free shipping, and a repair pays nothing" {
+  tab = open_order("Coffee corner")
+  flip(tab, 4, "It’s faulty")
+  expect refund(tab) == "$102.00 $80.30 $21.70"
+  expect tab.has_text(css(".tip"), "the $28.00 Ceramic dripper and you’d get back only $13.00 less")
+  choose(tab, 4, "repair")
+  expect refund(tab) == "$13.00 $10.24 $2.76"
+}
+
+test "the page says when an item isn't worth sending" {
+  tab = open_order("Coffee corner")
+  expect tab.has_text(css(".tip"), "Ceramic dripper and you’d get back only $10.05 less")
+  tab.click("Send back Ceramic dripper")
+  expect refund(tab).starts_with("$63.00 ") and not tab.is_visible(css(".tip"))
+  tab.click("Send back Burr grinder")
+  expect tab.is_visible("Nothing is going back yet")
+  tab.click("Send back Paper filters")
+  expect refund(tab) == "$0.00 $0.00 $0.00"
+  expect tab.has_text(css(".tip"), "the $6.00 Paper filters and you’d get back just as much")
+}
+
+test "a 3 for 2 is made again from what's kept, and a final sale item is left out" {
+  tab = open_order("Winter wardrobe")
+  tab.click("Send back Merino beanie")
+  tab.click("Send back Flannel shirt")
+  expect tab.texts(css(".working .amount")) == ["$32.00", "−$4.00", "−$2.80"]
+  expect refund(tab) == "$25.20 $25.20 $0.00"
+  expect tab.is_visible("Left out, with no option open: Flannel shirt.")
+}
