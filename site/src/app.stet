@@ -1,7 +1,10 @@
 // A shop's returns guide. The rules are in rules/, the state in desk.stet, the sentences in words/
 // and the parts of the page in views/.
 import icons { Icon }
+import widgets/dialog
+import widgets/toasts
 import ./desk
+import ./views/history { History }
 import ./views/items { Items }
 import ./views/next_return { NextReturn }
 import ./views/orders { Orders }
@@ -17,6 +20,8 @@ view Page() {
       </hgroup>
     </header>
     <main><Guide/></main>
+    <dialog.ConfirmDialog/>
+    <toasts.ToastList/>
   </div>
 }
 
@@ -30,12 +35,13 @@ view Guide() {
       <h2>"Tick what’s going back"</h2>
       <Items/>
     </section>
-    <section class="step" id="refund">
+    <section class="step" id="refund" tabindex="-1">
       <h2>"See what you get"</h2>
       <NextReturn/>
     </section>
     <div class="accounts">
       <Repricing/>
+      <History key={desk.current.id}/>
     </div>
   </div>
 }

@@ -3,7 +3,7 @@ import json { Json }
 import locale
 import storage
 import time { Date }
-import ./rules/parcel { Remedy }
+import ./rules/parcel { Parcel, Remedy }
 import ./rules/policy { Policy }
 import ./rules/purchase { Purchase }
 import ./rules/quote { Quote }
@@ -38,23 +38,35 @@ task follow_the_date {
 
 pub fn open(id: Int) { @open_id.set(id) }
 
-fn change_current(change: pure fn(edit Purchase)) {
+// Returns none if another tab has just deleted the order.
+fn change_current<R: Owned>(change: pure fn(edit Purchase) -> R) -> R? {
   id = @current.id
   @saved.change(all => {
-    for edit each in all.purchases {
-      if each.id == id { change(edit each) }
-    }
+    position = try all.purchases.find_where(it => it.id == id)
+    some(change(edit all.purchases[position]))
   })
 }
 
-pub fn tick(item: Int, is_ticked: Bool) { change_current(it => it.tick(item, is_ticked)) }
+pub fn tick(item: Int, is_ticked: Bool) { _ = change_current(it => it.tick(item, is_ticked)) }
 
 pub fn answer(item: Int, change: pure fn(edit Answers)) {
-  change_current(it => {
+  _ = change_current(it => {
     var answers = it.answers_for(item)
     change(edit answers)
     it.answers[item] = answers
   })
 }
 
-pub fn wish(item: Int, remedy: Remedy) { change_current(it => it.wishes[item] = remedy) }
+pub fn wish(item: Int, remedy: Remedy) { _ = change_current(it => it.wishes[item] = remedy) }
+
+// Returns false if the parcel that was shown is out of date.
+pub fn send(shown: Parcel) -> Bool {
+  @today = local_today()
+  (policy, date) = (@shop_policy, @today)
+  change_current(it => it.send(shown, policy, date)) else false
+}
+
+// Cancels the latest return, unless the returns have changed since they were shown.
+pub fn cancel_last(shown: [Parcel]) {
+  _ = change_current(it => if it.parcels == shown { it.cancel_last() })
+}

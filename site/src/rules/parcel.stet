@@ -3,11 +3,11 @@ import time { Date }
 import ./order { Gone, Reason }
 
 // An exchange is like for like. So after one, as after a repair, the item still counts as kept.
-pub table Remedy | label: Str     | pays_back: Bool {
-  refund         | "Refund"       | true
-  credit         | "Store credit" | true
-  exchange       | "Exchange"     | false
-  repair         | "Repair"       | false
+pub table Remedy | label: Str     | outcome: Str | pays_back: Bool {
+  refund         | "Refund"       | "Refunded"   | true
+  credit         | "Store credit" | "Credited"   | true
+  exchange       | "Exchange"     | "Exchanged"  | false
+  repair         | "Repair"       | "Repaired"   | false
 }
 
 // How a refund is divided when an order was paid partly by card and partly with store credit.

@@ -36,3 +36,5 @@ ul { margin: 0; padding: 0; list-style: none; }
 .name small { color: var(--muted-foreground); }
 .price { font-variant-numeric: tabular-nums; }
 .details { display: grid; gap: 0.8rem; padding: 0.1rem 1rem 1rem; container-type: inline-size; }
+.gone .heading { color: var(--muted-foreground); cursor: default; }
+.gone .price { text-decoration: line-through; }

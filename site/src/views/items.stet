@@ -23,14 +23,18 @@ pub view Items() {
 
 view ItemRow(item: Item) {
   live name = item_name(desk.current.order, item)
-  live is_ticked = desk.current.ticked.has(item.id)
+  live is_gone = desk.ledger.gone.has(item.id)
+  live is_ticked = desk.current.ticked.has(item.id) and not @is_gone
+  live last_line =
+    desk.current.parcels.flat_map(it => it.lines).last_where(it => it.item == item.id)
 
-  <li class="item" id="item-{item.id}">
+  <li class="item" class.gone={@is_gone} id="item-{item.id}">
     <label class="heading">
       <input
         type="checkbox"
         aria-label="Send back {@name}"
         checked={@is_ticked}
+        disabled={@is_gone}
         on.change={desk.tick(item.id, checked)}
       />
       <Picture item={item}/>
@@ -41,6 +45,7 @@ view ItemRow(item: Item) {
           if item.is_final_sale { " · Final sale" }
         </small>
       </span>
+      if @last_line is some(line) { <span class="badge">{line.remedy.outcome}</span> }
       <span class="price">{dollars(item.price)}</span>
     </label>
     if @is_ticked {

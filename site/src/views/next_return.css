@@ -24,3 +24,4 @@ p { margin: 0; }
 .nothing :global(svg) { width: 2.5rem; height: 2.5rem; stroke-width: 1.2; }
 .tip { display: flex; gap: 0.5rem; padding: 0.6rem 0.75rem; border-radius: 0.6rem; background: var(--desk); font-size: 0.9rem; }
 .tip :global(svg) { flex: none; margin-top: 0.15rem; color: var(--warning); }
+button.primary { min-height: 2.75rem; font-size: 1rem; }

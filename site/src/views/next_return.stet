@@ -1,11 +1,20 @@
 // The refund for the items that are ticked.
 import icons { Icon }
 import locale
+import widgets/toasts
 import ../desk
 import ../rules/money { dollars }
 import ../rules/quote { Bargain }
 import ../words/names { item_name }
 import ./receipt { Receipt }
+
+fn record() {
+  if desk.send(desk.next_return.parcel) {
+    toasts.show("Return {desk.current.parcels.size} is recorded.", kind: :success)
+  } else {
+    toasts.show("This return has just changed. Check it, and try again.", kind: :warning)
+  }
+}
 
 pub view NextReturn() {
   live lines = desk.next_return.parcel.lines
@@ -19,12 +28,25 @@ pub view NextReturn() {
     if @lines.is_empty() {
       <div class="nothing">
         <Icon name={icons.receipt_text}/>
-        <strong>"Nothing is going back yet"</strong>
-        "Tick an item, and your refund is worked out here."
+        if desk.current.parcels.is_empty() {
+          <strong>"Nothing is going back yet"</strong>
+          "Tick an item, and your refund is worked out here."
+        } else {
+          <strong>"You’ve had {dollars(desk.ledger.refunded())} back"</strong>
+          if desk.current.order.items().all(item => desk.ledger.gone.has(item.id)) {
+            "Everything in this order has been returned."
+          } else {
+            "Tick another item to send more."
+          }
+          <button class="link" on.click={Window.scroll_into_view("history")}>
+            "See your returns"
+          </button>
+        }
       </div>
     } else {
       <Receipt quote={desk.next_return}/>
       if desk.next_return.bargain() is some(bargain) { <Tip bargain={bargain}/> }
+      <button class="primary" on.click={record()}>"Record this return"</button>
     }
     if not @left_out.is_empty() {
       <p class="alert warning left-out">

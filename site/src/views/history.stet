@@ -1,0 +1,105 @@
+// Where the money that was paid has gone, and the returns so far.
+import icons { Icon }
+import locale
+import widgets/dialog
+import ../desk
+import ../rules/money { dollars }
+import ../rules/pricing
+import ../rules/quote { Quote }
+import ../words/names { item_name }
+import ./receipt { Receipt }
+
+pub view History() {
+  live paid = pricing.paid(desk.current.order)
+
+  <section class="panel" id="history" tabindex="-1">
+    <h2>"Where the {dollars(@paid)} that was paid goes"</h2>
+    <MoneyBar paid={@paid}/>
+    if not desk.current.parcels.is_empty() {
+      <ol class="returns">
+        for position, parcel in desk.current.parcels key position {
+          <PastReturn
+            number={position + 1}
+            quote={Quote(desk.current.ledger_before(position), parcel)}
+          />
+        }
+      </ol>
+    }
+  </section>
+}
+
+table Part | label: Str {
+  refunded | "Already returned"
+  next     | "This return"
+  kept     | "What you keep"
+}
+
+fn amount(part: Part) -> Int {
+  match part {
+    :refunded => desk.ledger.refunded()
+    :next => desk.next_return.refund.total
+    :kept => pricing.cost(desk.current.order, desk.next_return.after)
+  }
+}
+
+view MoneyBar(paid: Int) {
+  <div class="bar" aria-hidden="true">
+    for part in Part.all if amount(part) > 0 {
+      <span class="part-{part.name}" style.width="{amount(part) * 100 / paid}%"></span>
+    }
+  </div>
+  <dl class="legend">
+    for part in Part.all {
+      <div class="part-{part.name}"><dt>{part.label}</dt><dd>{dollars(amount(part))}</dd></div>
+    }
+  </dl>
+}
+
+action undo_last() {
+  skip if running
+
+  shown = copy desk.current.parcels
+  detail = "Its items will be ticked again, with the options that they have today."
+  if await dialog.confirm("Undo return {shown.size}?", detail: detail, accept: "Undo it") {
+    desk.cancel_last(shown)
+  }
+}
+
+view PastReturn(number: Int, quote: Quote) {
+  var is_slip_open = false
+  live names = quote.contents().map(((item, _)) => item_name(quote.order, item))
+
+  <li>
+    <div class="contents">
+      <strong>"Return {number}: {dollars(quote.refund.total)}"</strong>
+      <small>"{locale.date(quote.parcel.sent)} · {locale.list(@names)}"</small>
+    </div>
+    if number == desk.current.parcels.size {
+      <button class="ghost small" aria-label="Undo return {number}" on.click={undo_last()}>
+        <Icon name={icons.undo_2}/>"Undo"
+      </button>
+    }
+    <button class="small" aria-label="Slip for return {number}" on.click={@is_slip_open = true}>
+      <Icon name={icons.receipt_text}/>"Slip"
+    </button>
+    if @is_slip_open {
+      <Slip number={number} quote={quote} on.close={@is_slip_open = false}/>
+    }
+  </li>
+}
+
+view Slip(number: Int, quote: Quote, on.close) {
+  <dialog.Dialog aria-label="Return slip" on.close={on.close()}>
+    <div class="slip">
+      <hgroup>
+        <h2>"{desk.current.title}, return {number}"</h2>
+        <p>{locale.date(quote.parcel.sent, style: :long)}</p>
+      </hgroup>
+      <Receipt quote={quote}/>
+      <div class="row slip-buttons">
+        <button class="end" on.click={Window.print()}><Icon name={icons.printer}/>"Print"</button>
+        <button class="primary" autofocus on.click={on.close()}>"Close"</button>
+      </div>
+    </div>
+  </dialog.Dialog>
+}

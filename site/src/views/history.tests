@@ -1,0 +1,72 @@
+import test_tabs { BrowserTab, css, open_tab }
+import ../steps { choose, flip, open_order, refund }
+
+with test_tabs
+
+// What has been returned already, what this return gives, and the price of what's kept.
+fn totals(tab: BrowserTab) -> Text { tab.texts(css(".legend dd")).join(" ") }
+
+test "two separate returns come to the same as one" {
+  tab = open_order("Coffee corner")
+  expect totals(tab) == "$0.00 $73.05 $114.95"
+  tab.click("Send back Burr grinder")
+  tab.click("Record this return")
+  expect tab.is_disabled("Send back Ceramic dripper")
+  tab.click("Send back Burr grinder")
+  expect totals(tab) == "$13.00 $60.05 $114.95"
+  expect tab.attribute(css(".bar .part-next"), "style") == "width: 31%;"
+  expect refund(tab) == "$60.05 $47.27 $12.78"
+  tab.click("Record this return")
+  tab.reload()
+  expect totals(tab) == "$73.05 $0.00 $114.95"
+  expect tab.texts(css(".returns strong")) == ["Return 1: $13.00", "Return 2: $60.05"]
+  expect tab.texts(css(".returns small"))
+    == ["Mar 1, 2027 · Ceramic dripper", "Mar 1, 2027 · Burr grinder"]
+  tab.click("Slip for return 2")
+  expect tab.texts(css("dialog .amount")) == ["$89.00", "−$20.00", "−$8.95"]
+}
+
+test "returning the rest gives back the shipping, and just what's left on the card" {
+  tab = open_order("Coffee corner")
+  tab.click("Record this return")
+  for item in [2, 3, 5, 6] { tab.click(css("#item-{item} .heading input")) }
+  expect refund(tab) == "$114.95 $90.49 $24.46"
+  tab.click("Record this return")
+  expect tab.is_visible("You’ve had $188.00 back")
+  expect tab.has_text(css(".paper"), "Everything in this order has been returned.")
+}
+
+test "a repaired item can still be returned" {
+  tab = open_order("Coffee corner")
+  flip(tab, 4, "It’s faulty")
+  choose(tab, 4, "repair")
+  tab.click("Record this return")
+  expect tab.texts(css(".item .badge")) == ["Refunded", "Repaired"]
+  tab.click("Send back Burr grinder")
+  expect totals(tab) == "$13.00 $60.05 $114.95"
+}
+
+test "undoing a return asks first, and ticks its items again" {
+  tab = open_order("Coffee corner")
+  tab.click("Record this return")
+  tab.click("Undo return 1")
+  tab.click("Cancel")
+  expect totals(tab) == "$73.05 $0.00 $114.95"
+  tab.click("Undo return 1")
+  tab.click("Undo it")
+  expect totals(tab) == "$0.00 $73.05 $114.95"
+}
+
+test "two tabs that both undo the latest return undo only that one" {
+  tab = open_order("Coffee corner")
+  other = open_tab("/")
+  tab.click("Record this return")
+  other.click("Send back Paper filters")
+  other.click("Record this return")
+  tab.click("Undo return 2")
+  other.click("Undo return 2")
+  tab.click("Undo it")
+  other.click("Undo it")
+  expect tab.texts(css(".returns strong")) == ["Return 1: $73.05"]
+  expect other.texts(css(".returns strong")) == ["Return 1: $73.05"]
+}
