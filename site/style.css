@@ -57,7 +57,7 @@ html, body { background: var(--desk); }
 .accounts { display: grid; grid-template-columns: minmax(0, 1fr); gap: 0.75rem; }
 
 .panel {
-  --background: var(--card);
+  --row-background: var(--card);
   display: grid;
   grid-template-columns: minmax(0, 1fr);
   align-content: start;
@@ -68,7 +68,8 @@ html, body { background: var(--desk); }
   background: var(--card);
 }
 
-.panel > * { margin: 0; }
+.panel > * { margin-block: 0; }
+.panel :is(tr, th) { background: var(--card); }
 .panel > h2 { font-size: 1.05rem; }
 
 @media screen and (width >= 60rem) {

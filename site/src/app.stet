@@ -2,15 +2,24 @@
 // and the parts of the page in views/.
 import icons { Icon }
 import widgets/dialog
+import widgets/tabs
 import widgets/toasts
 import ./desk
 import ./views/history { History }
 import ./views/items { Items }
 import ./views/next_return { NextReturn }
 import ./views/orders { Orders }
+import ./views/policy_editor { PolicyEditor }
 import ./views/repricing { Repricing }
 
+table Screen | label: Str {
+  guide      | "Return something"
+  policy     | "Shop policy"
+}
+
 view Page() {
+  var screen = Screen.guide
+
   <div class="page">
     <header class="masthead">
       <span class="logo"><Icon name={icons.package_open}/></span>
@@ -18,8 +27,24 @@ view Page() {
         <h1>"Can I return this?"</h1>
         <p>"Your options, your deadlines, and your refund to the cent."</p>
       </hgroup>
+      <tabs.Tabs
+        id="screens"
+        aria-label="Screens"
+        items={Screen.all}
+        selected={@screen}
+        on.select={@screen = value}
+      >
+        view label(each) { {each.label} }
+      </tabs.Tabs>
     </header>
-    <main><Guide/></main>
+    <main>
+      <tabs.Panel id="screens">
+        match @screen {
+          :guide => <Guide/>
+          :policy => <PolicyEditor/>
+        }
+      </tabs.Panel>
+    </main>
     <dialog.ConfirmDialog/>
     <toasts.ToastList/>
   </div>

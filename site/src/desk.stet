@@ -3,8 +3,9 @@ import json { Json }
 import locale
 import storage
 import time { Date }
+import ./rules/order { Category }
 import ./rules/parcel { Parcel, Remedy }
-import ./rules/policy { Policy }
+import ./rules/policy { Policy, Terms }
 import ./rules/purchase { Purchase }
 import ./rules/quote { Quote }
 import ./rules/rulings { Answers }
@@ -16,11 +17,12 @@ Saved is Json
 pub var today = local_today()
 
 live saved = storage.slot("purchases", Saved { purchases: samples(@today) })
+live saved_policy = storage.slot("policy", Policy {})
 
 // Each tab can have a different order open.
 live open_id = storage.slot("open-order", 1, area: :session)
 
-pub live shop_policy = Policy {}
+pub live shop_policy = @saved_policy.value
 pub live purchases = @saved.value.purchases
 pub live current = @purchases.first_where(it => it.id == @open_id.value) else @purchases[0]
 pub live ledger = @current.ledger()
@@ -34,6 +36,12 @@ task follow_the_date {
     await sleep(1m)
     @today = local_today()
   }
+}
+
+pub fn change_policy(change: pure fn(edit Policy)) { @saved_policy.change(it => change(edit it)) }
+
+pub fn change_terms(category: Category, change: pure fn(edit Terms)) {
+  change_policy(it => it.change_terms(category, terms => change(edit terms)))
 }
 
 pub fn open(id: Int) { @open_id.set(id) }

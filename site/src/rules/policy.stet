@@ -1,4 +1,5 @@
 // The shop's returns policy. The defaults are the sample shop's.
+import json { Json }
 import ./order { Category }
 import ./parcel { Remedy, Split }
 
@@ -54,7 +55,7 @@ table usual_terms(category: Category) -> Terms {
   :custom      => terms(:nothing, :nothing, :nothing)
 }
 
-pub data Policy {
+pub data Policy is Json {
   refund_days: Days = 30,
   credit_days: Days = 60,
   gift_days: Days = 90,

@@ -1,0 +1,68 @@
+import test_tabs { BrowserTab, css }
+import ../steps { flip, open_order, option, refund, verdict }
+
+with test_tabs
+
+fn edit_policy(tab: BrowserTab, changes: [(Str, Str)]) {
+  tab.click("Shop policy")
+  for (field, text) in changes { tab.type(field, text) }
+  tab.click("Return something")
+}
+
+test "each window that's edited moves its own deadline, and is saved" {
+  tab = open_order("Coffee corner")
+  edit_policy(tab, [
+    ("Refund, in days", "8"),
+    ("Credit or exchange, in days", "10"),
+    ("The same for a gift, in days", "11"),
+    ("Money back, in days", "12"),
+    ("Warranty, in days", "13"),
+  ])
+  tab.reload()
+  expect option(tab, 1, "refund") == "The time for this ended on Feb 28, 2027."
+  expect option(tab, 1, "credit") == "Until Mar 2, 2027, 1 day left"
+  flip(tab, 1, "It was a gift to me")
+  expect option(tab, 1, "credit") == "Until Mar 3, 2027, 2 days left"
+  flip(tab, 4, "It’s faulty")
+  expect option(tab, 4, "refund") == "Until Mar 4, 2027, 3 days left"
+  expect option(tab, 4, "repair") == "Until Mar 5, 2027, 4 days left"
+}
+
+test "a window that isn't a number of days changes nothing" {
+  tab = open_order("Coffee corner")
+  edit_policy(tab, [("Refund, in days", each("", "-1", "soon", "3651"))])
+  expect option(tab, 1, "refund") == "Until Mar 22, 2027, 21 days left"
+}
+
+test "a category that takes no returns still takes a faulty item" {
+  tab = open_order("Coffee corner")
+  tab.click("Shop policy")
+  tab.type("Electronics, unopened", "No return")
+  tab.click("Electronics can be repaired")
+  expect tab.texts(css(".effect strong")) == ["$10.24 to the card", "$2.76 in store credit"]
+  tab.click("Return something")
+  expect verdict(tab, 4) == "No, this can’t go back unless it’s faulty."
+  flip(tab, 4, "It’s faulty")
+  expect refund(tab) == "$102.00 $80.30 $21.70"
+  expect option(tab, 4, "repair") == "Electronics items can’t be repaired."
+}
+
+test "a shop can take final sale items back" {
+  tab = open_order("Winter wardrobe")
+  edit_policy(tab, [("A final sale item gets at most", "Store credit")])
+  tab.click("Send back Flannel shirt")
+  expect refund(tab) == "$22.05 $0.00 $22.05"
+}
+
+test "a recorded return keeps its split when the policy is restored" {
+  tab = open_order("Coffee corner")
+  edit_policy(tab, [("A mixed payment is refunded", "To store credit first")])
+  tab.click("Record this return")
+  tab.click("Shop policy")
+  tab.click("Restore the sample policy")
+  tab.click("Restore")
+  expect tab.is_disabled("Restore the sample policy")
+  tab.click("Return something")
+  tab.click("Slip for return 1")
+  expect tab.texts(css("dialog dd")) == ["$33.05", "$40.00"]
+}
