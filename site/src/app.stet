@@ -8,7 +8,7 @@ import ./desk
 import ./views/history { History }
 import ./views/items { Items }
 import ./views/next_return { NextReturn }
-import ./views/orders { Orders }
+import ./views/orders { OrderButtons, Orders }
 import ./views/policy_editor { PolicyEditor }
 import ./views/repricing { Repricing }
 
@@ -59,6 +59,7 @@ view Guide() {
     <section class="step" key={desk.current.id}>
       <h2>"Tick what’s going back"</h2>
       <Items/>
+      <OrderButtons/>
     </section>
     <section class="step" id="refund" tabindex="-1">
       <h2>"See what you get"</h2>

@@ -3,7 +3,7 @@ import json { Json }
 import locale
 import storage
 import time { Date }
-import ./rules/order { Category }
+import ./rules/order { Category, Order }
 import ./rules/parcel { Parcel, Remedy }
 import ./rules/policy { Policy, Terms }
 import ./rules/purchase { Purchase }
@@ -11,7 +11,10 @@ import ./rules/quote { Quote }
 import ./rules/rulings { Answers }
 import ./rules/samples { samples }
 
-data Saved { purchases: List<Purchase> } where not purchases.is_empty()
+// The samples have the ids below this one.
+const first_own_id = 100
+
+data Saved { purchases: List<Purchase>, next_id: Int = first_own_id } where not purchases.is_empty()
 Saved is Json
 
 pub var today = local_today()
@@ -46,35 +49,56 @@ pub fn change_terms(category: Category, change: pure fn(edit Terms)) {
 
 pub fn open(id: Int) { @open_id.set(id) }
 
+pub fn add_order(title: Str, delivered: Date, order: Order) {
+  open(@saved.change(all => {
+    id = all.next_id
+    all.next_id += 1
+    all.purchases.push(Purchase { id, title, order, delivered })
+    id
+  }))
+}
+
+// Refunds were worked out from the order as it was, so one that has any returns can't be corrected.
+pub fn correct_order(corrected: Purchase) -> Bool {
+  change_purchase(corrected.id, it => {
+    if not it.parcels.is_empty() { return false }
+    it = corrected
+    true
+  }) else false
+}
+
 // Returns none if another tab has just deleted the order.
-fn change_current<R: Owned>(change: pure fn(edit Purchase) -> R) -> R? {
-  id = @current.id
+fn change_purchase<R: Owned>(id: Int, change: pure fn(edit Purchase) -> R) -> R? {
   @saved.change(all => {
     position = try all.purchases.find_where(it => it.id == id)
     some(change(edit all.purchases[position]))
   })
 }
 
-pub fn tick(item: Int, is_ticked: Bool) { _ = change_current(it => it.tick(item, is_ticked)) }
+pub fn tick(item: Int, is_ticked: Bool) {
+  _ = change_purchase(@current.id, it => it.tick(item, is_ticked))
+}
 
 pub fn answer(item: Int, change: pure fn(edit Answers)) {
-  _ = change_current(it => {
+  _ = change_purchase(@current.id, it => {
     var answers = it.answers_for(item)
     change(edit answers)
     it.answers[item] = answers
   })
 }
 
-pub fn wish(item: Int, remedy: Remedy) { _ = change_current(it => it.wishes[item] = remedy) }
+pub fn wish(item: Int, remedy: Remedy) {
+  _ = change_purchase(@current.id, it => it.wishes[item] = remedy)
+}
 
 // Returns false if the parcel that was shown is out of date.
 pub fn send(shown: Parcel) -> Bool {
   @today = local_today()
   (policy, date) = (@shop_policy, @today)
-  change_current(it => it.send(shown, policy, date)) else false
+  change_purchase(@current.id, it => it.send(shown, policy, date)) else false
 }
 
 // Cancels the latest return, unless the returns have changed since they were shown.
 pub fn cancel_last(shown: [Parcel]) {
-  _ = change_current(it => if it.parcels == shown { it.cancel_last() })
+  _ = change_purchase(@current.id, it => if it.parcels == shown { it.cancel_last() })
 }

@@ -25,6 +25,16 @@
   box-shadow: inset 0 0 0 1px var(--primary-text);
 }
 
+.own {
+  place-content: center;
+  justify-items: center;
+  gap: 0.3rem;
+  border: 1px dashed var(--input);
+  color: var(--primary-text);
+  font-weight: 600;
+}
+
+.order-buttons { --gap: 0.25rem; }
 .pictures { --picture-size: 1.9rem; display: flex; gap: 0.25rem; margin-bottom: 0.5rem; }
 
 @media (width < 60rem) {

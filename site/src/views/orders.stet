@@ -1,15 +1,39 @@
 // The row of orders to choose from.
+import icons { Icon }
 import ../desk
 import ../rules/money { dollars }
 import ../rules/pricing
 import ../rules/purchase { Purchase, days_between }
 import ../words/names { days_ago }
+import ./order_form { OrderForm }
 import ./picture { Picture }
 
 pub view Orders() {
+  var is_adding = false
+
   <div class="orders">
     for purchase in desk.purchases { <OrderCard purchase={purchase}/> }
+    <button class="plain order own" on.click={@is_adding = true}>
+      <Icon name={icons.plus}/>"Enter your own order"
+    </button>
   </div>
+  if @is_adding { <OrderForm on.close={@is_adding = false}/> }
+}
+
+// What can be done to the open order as a whole.
+pub view OrderButtons() {
+  var is_editing = false
+
+  <div class="row order-buttons">
+    if desk.current.parcels.is_empty() {
+      <button class="ghost small" on.click={@is_editing = true}>
+        <Icon name={icons.pencil}/>"Edit this order"
+      </button>
+    }
+  </div>
+  if @is_editing {
+    <OrderForm key={desk.current.id} existing={desk.current} on.close={@is_editing = false}/>
+  }
 }
 
 view OrderCard(purchase: Purchase) {

@@ -1,0 +1,88 @@
+// The order form's fields for one offer and its items.
+import icons { Icon }
+import ../rules/draft { OfferKind, Row, Section, Usd }
+import ../rules/order { Category }
+
+table heading(kind: OfferKind) -> Str {
+  :full_price => "Items at full price"
+  :bundle     => "A bundle, which saves a sum on the whole set"
+  :multi_buy  => "A multi-buy, where the cheapest of each set is free"
+}
+
+pub view SectionFields(edit section: Section, on.remove) {
+  <div
+    class="section section-{@section.kind.name}"
+    role="group"
+    aria-label={heading(@section.kind)}
+    tabindex="-1"
+  >
+    <h3>{heading(@section.kind)}</h3>
+    if @section.kind != :full_price {
+      <div class="line">
+        <label class="name">
+          "Name of the offer" <input maxlength="60" value={edit @section.name}/>
+        </label>
+        if @section.kind == :bundle {
+          <MoneyField label="It saves" amount={edit @section.saving}/>
+        } else {
+          <label>
+            "Items in a set" <input inputmode="numeric" value={edit @section.set_size}/>
+          </label>
+        }
+      </div>
+    }
+    for position, row in @section.rows {
+      <RowFields
+        row={edit @section.rows[position]}
+        on.remove={@section.rows.retain(it => it.id != row.id)}
+      />
+    }
+    <div class="row">
+      <button type="button" class="small" on.click={@section.add_row()}>
+        <Icon name={icons.plus}/>"Add an item"
+      </button>
+      if @section.kind != :full_price {
+        <button type="button" class="ghost small end" on.click={on.remove()}>
+          "Remove the offer and its items"
+        </button>
+      }
+    </div>
+  </div>
+}
+
+view RowFields(edit row: Row, on.remove) {
+  <div class="line item-line">
+    <label class="name">"Item" <input maxlength="80" value={edit @row.name}/></label>
+    <MoneyField label="Price each" amount={edit @row.price}/>
+    <label class="quantity">
+      "Quantity" <input inputmode="numeric" value={edit @row.quantity}/>
+    </label>
+    <label class="category">
+      "Category"
+      <select value={edit @row.category}>
+        for category in Category.all { <option value={category.name}>{category.label}</option> }
+      </select>
+    </label>
+    <label class="final">
+      <input type="checkbox" checked={edit @row.is_final_sale}/>"Final sale"
+    </label>
+    <button
+      type="button"
+      class="ghost icon"
+      aria-label="Remove item {@row.name}"
+      on.click={on.remove()}
+    >
+      <Icon name={icons.x}/>
+    </button>
+  </div>
+}
+
+pub view MoneyField(label: Str, edit amount: Usd?, blank: Str = "0.00") {
+  <label class="money">
+    {label}
+    <span class="input">
+      <span>"$"</span>
+      <input aria-label={label} inputmode="decimal" placeholder={blank} value={edit @amount}/>
+    </span>
+  </label>
+}

@@ -1,0 +1,17 @@
+.order-form { width: min(48rem, 100vw - 1rem); max-width: none; padding-bottom: 0; scroll-padding-bottom: 7rem; }
+form { max-width: none; }
+.fields { display: grid; grid-template-columns: repeat(auto-fill, minmax(12rem, 1fr)); gap: 0.75rem; }
+
+footer {
+  position: sticky;
+  bottom: 0;
+  display: flex;
+  flex-wrap: wrap;
+  align-items: center;
+  margin-bottom: 0;
+  padding-block: 0.9rem;
+  background: var(--popover);
+}
+
+footer .alert { flex-basis: 100%; margin: 0; }
+output { flex: 1 1 14rem; font-weight: 600; }

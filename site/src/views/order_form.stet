@@ -1,0 +1,133 @@
+// The dialog for entering an order, or correcting one.
+import icons { Icon }
+import widgets/dialog
+import ../desk
+import ../rules/draft { CouponKind, Draft, Problem }
+import ../rules/money { dollars }
+import ../rules/pricing
+import ../rules/purchase { Purchase }
+import ../words/reasons { date_problem }
+import ./order_fields { MoneyField, SectionFields }
+
+fn save(form: Draft, existing: Int?) {
+  if date_problem(form.delivered, desk.today) is some(message) { fail Problem { message } }
+  delivered = form.delivered else panic("a missing date is a problem")
+  title = if form.title.is_blank() { "My order" } else { form.title.trim() }
+  order = form.order()
+  id = existing else return desk.add_order(title, delivered, order)
+  if not desk.correct_order(Purchase { id, title, order, delivered }) {
+    fail Problem { message: "This order now has a return, so it can’t be changed." }
+  }
+}
+
+// The total lets her check what she has typed against her receipt.
+fn total(form: Draft) -> Text {
+  order = form.order() catch _ { return "" }
+  "Total {dollars(pricing.paid(order))}, with {dollars(pricing.paid_by_card(order))} by card"
+}
+
+pub view OrderForm(existing: Purchase? = none, on.close) {
+  var original = existing.map(it => Draft.from_order(it.title, it.delivered, it.order))
+    else Draft.blank(desk.today)
+  var form = @original
+  var problem: Text? = none
+
+  fn submit() {
+    if existing is not none and @form == @original { return on.close() }
+    save(@form, existing?.id) catch found {
+      @problem = found.message
+      return
+    }
+
+    on.close()
+  }
+
+  action leave() {
+    skip if running
+
+    if @form == @original
+        or await dialog.confirm(
+          "Discard what you’ve typed?",
+          accept: "Discard",
+          decline: "Keep editing",
+        ) {
+      await on.close()
+    }
+  }
+
+  <dialog.AlertDialog class="order-form" aria-label="Order" on.close={leave()}>
+    <form on.submit={submit()} on.input={@problem = none}>
+      <hgroup>
+        <h2>
+          if existing is none { "Enter your order" } else { "Edit this order" }
+        </h2>
+        <p>
+          "Give each price with tax, and before any discount."
+          if existing is not none { " Saving a change clears your ticks and answers." }
+        </p>
+      </hgroup>
+      <div class="fields">
+        <label>
+          "Name of the order"
+          <input placeholder="My order" maxlength="60" value={edit @form.title}/>
+        </label>
+        <label>"Delivered on" <input type="date" value={edit @form.delivered}/></label>
+      </div>
+      <Sections form={edit @form}/>
+      <CouponFields form={edit @form}/>
+      <div class="fields">
+        <MoneyField label="Usual shipping fee" amount={edit @form.shipping_fee}/>
+        <MoneyField label="Free shipping from" blank="Never" amount={edit @form.free_from}/>
+        <MoneyField label="Paid with store credit" amount={edit @form.store_credit}/>
+      </div>
+      <footer>
+        if @problem is some(message) { <p class="alert danger" role="alert">{message}</p> }
+        <output>{total(@form)}</output>
+        <button type="button" on.click={leave()}>"Cancel"</button>
+        <button class="primary">"Save order"</button>
+      </footer>
+    </form>
+  </dialog.AlertDialog>
+}
+
+view Sections(edit form: Draft) {
+  for position, section in @form.sections {
+    <SectionFields
+      section={edit @form.sections[position]}
+      on.remove={@form.sections.retain(it => it.id != section.id)}
+    />
+  }
+  <div class="row">
+    <button type="button" class="small" on.click={@form.add_section(:bundle)}>
+      <Icon name={icons.tag}/>"Add a bundle"
+    </button>
+    <button type="button" class="small" on.click={@form.add_section(:multi_buy)}>
+      <Icon name={icons.tags}/>"Add a multi-buy, such as 3 for 2"
+    </button>
+    if not @form.sections.any(it => it.kind == :full_price) {
+      <button type="button" class="small" on.click={@form.add_section(:full_price)}>
+        "Add items at full price"
+      </button>
+    }
+  </div>
+}
+
+view CouponFields(edit form: Draft) {
+  <div class="fields">
+    <label>
+      "Kind of coupon"
+      <select value={edit @form.coupon}>
+        for kind in CouponKind.all { <option value={kind.name}>{kind.label}</option> }
+      </select>
+    </label>
+    if @form.coupon == :fixed {
+      <MoneyField label="The coupon takes off" amount={edit @form.coupon_amount}/>
+    }
+    if @form.coupon == :percent {
+      <label>"Percent" <input inputmode="numeric" value={edit @form.coupon_percent}/></label>
+    }
+    if @form.coupon != :no_coupon {
+      <MoneyField label="Minimum spend" amount={edit @form.coupon_minimum}/>
+    }
+  </div>
+}

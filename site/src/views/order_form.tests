@@ -1,0 +1,94 @@
+import test_tabs { BrowserTab, css, open_tab, role }
+import ../steps { option, refund }
+
+with test_tabs
+
+// Fills in a section's last row, and adds another.
+fn enter(tab: BrowserTab, kind: Str, name: Str, price: Str, quantity: Str = "1") {
+  row = ".section-{kind} .item-line:nth-last-child(2)"
+  tab.type(css("{row} .name input"), name)
+  tab.type(css("{row} .money input"), price)
+  tab.type(css("{row} .quantity input"), quantity)
+  tab.click(css(".section-{kind} button", text: "Add an item"))
+}
+
+fn open_form() -> BrowserTab {
+  tab = open_tab("/")
+  tab.click("Enter your own order")
+  tab
+}
+
+test "a shopper enters an order with every kind of offer, and returns part of it" {
+  tab = open_form()
+  tab.type("Delivered on", "2027-02-25")
+  enter(tab, "full_price", "Lamp", "40")
+  tab.click("Add a bundle")
+  tab.type("It saves", "10")
+  enter(tab, "bundle", "Chair", "50.50", quantity: "2")
+  tab.click("Add a multi-buy, such as 3 for 2")
+  enter(tab, "multi_buy", "Candle", "8", quantity: "3")
+  tab.type("Kind of coupon", "Percent off")
+  tab.type("Percent", "10")
+  tab.type("Minimum spend", "100")
+  tab.type("Usual shipping fee", "9")
+  tab.type("Free shipping from", "100")
+  tab.type("Paid with store credit", "32.30")
+  expect tab.texts(css("output")) == ["Total $132.30, with $100.00 by card"]
+  tab.click("Save order")
+  tab.reload()
+
+  tab.click("Send back Chair (2 of 2)")
+  expect tab.texts(css(".working .amount")) == ["$50.50", "−$10.00", "−$4.05", "−$4.15"]
+  expect refund(tab) == "$32.30 $24.42 $7.88"
+  expect option(tab, 2, "refund") == "Until Mar 27, 2027, 26 days left"
+}
+
+test "a half-filled form says what's missing, and keeps what was typed" {
+  tab = open_form()
+  tab.type("Item", "Lamp")
+  tab.click("Save order")
+  expect tab.has_text(role(:alert), "Give Lamp a price")
+  tab.type("Price each", "40")
+  tab.type("Delivered on", "2027-03-02")
+  tab.click("Save order")
+  expect tab.has_text(role(:alert), "can’t be in the future")
+  tab.press("escape")
+  tab.click("Keep editing")
+  expect tab.value("Item") == "Lamp"
+  tab.click("Cancel")
+  tab.click("Discard")
+  expect tab.count(css("dialog")) == 0 and tab.count(css(".order strong")) == 4
+}
+
+test "an amount that can't be read isn't saved as a blank one" {
+  tab = open_form()
+  enter(tab, "full_price", "Lamp", "40")
+  tab.type("Usual shipping fee", each("nine", "9.999"))
+  tab.click("Save order")
+  expect tab.count(css(".order strong")) == 4
+}
+
+test "an order can be corrected, and saving it unchanged keeps its ticks" {
+  tab = open_tab("/")
+  tab.click("Edit this order")
+  tab.click("Save order")
+  expect tab.is_checked("Send back Burr grinder")
+  tab.click("Edit this order")
+  tab.click("Remove item Burr grinder")
+  tab.click("Remove the offer and its items")
+  tab.click("Save order")
+  expect tab.texts(css(".order small"))[0] == "2 items · $40.95"
+  expect tab.is_visible("Nothing is going back yet")
+}
+
+test "an order can't be corrected once another tab has recorded a return" {
+  tab = open_tab("/")
+  tab.click("Edit this order")
+  tab.click("Remove item Burr grinder")
+  other = open_tab("/")
+  other.click("Record this return")
+  expect not other.is_visible("Edit this order")
+  tab.click("Save order")
+  expect tab.has_text(role(:alert), "This order now has a return")
+  expect other.texts(css(".returns strong")) == ["Return 1: $73.05"]
+}
