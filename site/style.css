@@ -11,6 +11,8 @@
 html, body { background: var(--desk); }
 .page { max-width: 74rem; margin-inline: auto; padding: 1.5rem 1.5rem 4rem; }
 .page > main { padding: 0; }
+.page > main > .alert { margin-bottom: 1rem; }
+.page > footer { margin-top: 2.5rem; color: var(--muted-foreground); font-size: 0.875rem; text-align: center; }
 
 .masthead { display: flex; flex-wrap: wrap; align-items: center; gap: 1rem; margin-bottom: 1.5rem; }
 .masthead hgroup { flex: 1 1 14rem; }

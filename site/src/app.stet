@@ -38,6 +38,11 @@ view Page() {
       </tabs.Tabs>
     </header>
     <main>
+      if desk.is_unreadable {
+        <p class="alert warning" role="alert">
+          "Some of what was saved here couldn’t be read, so the samples are shown in its place."
+        </p>
+      }
       <tabs.Panel id="screens">
         match @screen {
           :guide => <Guide/>
@@ -45,6 +50,9 @@ view Page() {
         }
       </tabs.Panel>
     </main>
+    <footer>
+      "This is a guide. All that you enter stays in this browser, and nothing is sent to a shop."
+    </footer>
     <dialog.ConfirmDialog/>
     <toasts.ToastList/>
   </div>

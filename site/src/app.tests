@@ -1,4 +1,5 @@
-import test_tabs { css, open_tab }
+import test_tabs { css, open_tab, role }
+import ./steps { refund }
 
 with test_tabs
 
@@ -22,4 +23,38 @@ test "each order keeps its own ticks, through a reload" {
   tab.click(css(".order strong", text: "Coffee corner"))
   expect tab.is_checked("Send back Stoneware mug (2 of 2)")
   expect not tab.is_checked("Send back Stoneware mug (1 of 2)")
+}
+
+test "a sample can be reset" {
+  tab = open_tab("/")
+  tab.click("Record this return")
+  tab.click("Reset this sample")
+  tab.click("Reset")
+  expect tab.count(css(".returns li")) == 0
+  expect refund(tab) == "$73.05 $57.51 $15.54"
+}
+
+test "a shopper's own order can be deleted" {
+  tab = open_tab("/")
+  tab.click("Enter your own order")
+  tab.type("Item", "Lamp")
+  tab.type("Price each", "40")
+  tab.click("Save order")
+  expect tab.is_visible("My order")
+  tab.click("Delete this order")
+  tab.click("Delete")
+  expect not tab.is_visible("My order") and tab.is_checked("Send back Burr grinder")
+}
+
+test "the page says so when what was saved is damaged" {
+  tab = open_tab("/")
+  tab.store(:local, "purchases", each("nonsense", `{"purchases":[]}`))
+  tab.reload()
+  expect tab.has_text(role(:alert), "couldn’t be read")
+  expect refund(tab) == "$73.05 $57.51 $15.54"
+}
+
+test "clicking and typing at random breaks nothing" {
+  set_time_limit(120s)
+  open_tab("/").run_random_steps(300)
 }

@@ -26,6 +26,7 @@ live saved_policy = storage.slot("policy", Policy {})
 live open_id = storage.slot("open-order", 1, area: :session)
 
 pub live shop_policy = @saved_policy.value
+pub live is_unreadable = @saved.is_unreadable or @saved_policy.is_unreadable
 pub live purchases = @saved.value.purchases
 pub live current = @purchases.first_where(it => it.id == @open_id.value) else @purchases[0]
 pub live ledger = @current.ledger()
@@ -65,6 +66,21 @@ pub fn correct_order(corrected: Purchase) -> Bool {
     it = corrected
     true
   }) else false
+}
+
+pub fn is_sample(id: Int) -> Bool { id < first_own_id }
+
+// A sample goes back to how it began, with fresh dates. A shopper's own order is deleted.
+pub fn discard_order(id: Int) {
+  fresh = samples(@today)
+  @saved.change(all => {
+    position = all.purchases.find_where(it => it.id == id) else return
+    if fresh.first_where(it => it.id == id) is some(sample) {
+      all.purchases[position] = sample
+    } else {
+      _ = all.purchases.remove(position)
+    }
+  })
 }
 
 // Returns none if another tab has just deleted the order.

@@ -1,5 +1,6 @@
 // The row of orders to choose from.
 import icons { Icon }
+import widgets/dialog
 import ../desk
 import ../rules/money { dollars }
 import ../rules/pricing
@@ -20,6 +21,21 @@ pub view Orders() {
   if @is_adding { <OrderForm on.close={@is_adding = false}/> }
 }
 
+action discard(verb: Text) {
+  skip if running
+
+  id = desk.current.id
+  question = "{verb} “{desk.current.title}”?"
+  if await dialog.confirm(
+    question,
+    detail: "All that you’ve entered for it will be lost, including its returns.",
+    accept: verb,
+    is_destructive: true,
+  ) {
+    desk.discard_order(id)
+  }
+}
+
 // What can be done to the open order as a whole.
 pub view OrderButtons() {
   var is_editing = false
@@ -28,6 +44,15 @@ pub view OrderButtons() {
     if desk.current.parcels.is_empty() {
       <button class="ghost small" on.click={@is_editing = true}>
         <Icon name={icons.pencil}/>"Edit this order"
+      </button>
+    }
+    if desk.is_sample(desk.current.id) {
+      <button class="ghost small" on.click={discard("Reset")}>
+        <Icon name={icons.rotate_ccw}/>"Reset this sample"
+      </button>
+    } else {
+      <button class="ghost small" on.click={discard("Delete")}>
+        <Icon name={icons.trash_2}/>"Delete this order"
       </button>
     }
   </div>
