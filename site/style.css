@@ -56,6 +56,7 @@ html, body { background: var(--desk); }
   font: 600 0.8rem var(--font-sans);
 }
 
+#refund, #history { scroll-margin-top: 1rem; outline: none; }
 .accounts { display: grid; grid-template-columns: minmax(0, 1fr); gap: 0.75rem; }
 
 .panel {
@@ -86,6 +87,6 @@ html, body { background: var(--desk); }
 }
 
 @media (width < 60rem) {
-  .page { padding: 1rem 1rem 6rem; }
+  .page { padding: 1rem 1rem 2rem; }
   .guide { grid-template-columns: minmax(0, 1fr); }
 }

@@ -7,7 +7,7 @@ import widgets/toasts
 import ./desk
 import ./views/history { History }
 import ./views/items { Items }
-import ./views/next_return { NextReturn }
+import ./views/next_return { NextReturn, RunningTotal }
 import ./views/orders { OrderButtons, Orders }
 import ./views/policy_editor { PolicyEditor }
 import ./views/repricing { Repricing }
@@ -68,6 +68,7 @@ view Guide() {
       <h2>"Tick what’s going back"</h2>
       <Items/>
       <OrderButtons/>
+      <RunningTotal/>
     </section>
     <section class="step" id="refund" tabindex="-1">
       <h2>"See what you get"</h2>

@@ -58,3 +58,16 @@ test "clicking and typing at random breaks nothing" {
   set_time_limit(120s)
   open_tab("/").run_random_steps(300)
 }
+
+test "each screen fits a phone, where the total stays in sight" {
+  set_time_limit(120s)
+  tab = open_tab("/")
+  tab.resize(360, 740)
+  expect tab.has_text(css(".running-total"), "You get back $73.05")
+  expect not tab.overflows_horizontally(css("html"))
+  tab.click("Edit this order")
+  expect not tab.overflows_horizontally(css("dialog"))
+  tab.click("Cancel")
+  tab.click("Shop policy")
+  expect not tab.overflows_horizontally(css("html"))
+}

@@ -25,3 +25,14 @@ p { margin: 0; }
 .tip { display: flex; gap: 0.5rem; padding: 0.6rem 0.75rem; border-radius: 0.6rem; background: var(--desk); font-size: 0.9rem; }
 .tip :global(svg) { flex: none; margin-top: 0.15rem; color: var(--warning); }
 button.primary { min-height: 2.75rem; font-size: 1rem; }
+
+.running-total {
+  position: sticky;
+  bottom: 0.75rem;
+  justify-content: space-between;
+  box-shadow: 0 4px 18px rgb(0 0 0 / 25%);
+}
+
+@media (width >= 60rem) {
+  .running-total { display: none; }
+}

@@ -65,3 +65,13 @@ view Tip(bargain: Bargain) {
     "Worth keeping? Hold on to the {dollars(bargain.item.price)} {name} and you’d get back {effect}."
   </p>
 }
+
+// On a narrow screen the receipt is below the items, so this keeps its total in sight among them.
+pub view RunningTotal() {
+  if not desk.next_return.parcel.lines.is_empty() {
+    <button class="primary running-total" on.click={Window.scroll_to("refund")}>
+      <span>"You get back {dollars(desk.next_return.refund.total)}"</span>
+      <span>"See why " <Icon name={icons.arrow_down}/></span>
+    </button>
+  }
+}

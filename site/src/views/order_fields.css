@@ -9,3 +9,4 @@ input { min-width: 0; }
 .line .quantity { flex: 0 1 4rem; }
 .line .category { flex-basis: 8.5rem; }
 .line .final { flex: none; margin-bottom: 0.35rem; }
+.line button { margin-inline-start: auto; }

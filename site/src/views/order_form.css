@@ -14,4 +14,5 @@ footer {
 }
 
 footer .alert { flex-basis: 100%; margin: 0; }
-output { flex: 1 1 14rem; font-weight: 600; }
+output:empty { display: none; }
+output { flex: 1 1 18rem; font-weight: 600; }

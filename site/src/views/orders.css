@@ -10,7 +10,7 @@
   justify-content: stretch;
   gap: 0;
   padding: 0.75rem 0.9rem;
-  border: 1px solid var(--border);
+  border: 1px solid color-mix(in srgb, currentColor 14%, transparent);
   border-radius: 0.9rem;
   text-align: start;
   overflow-wrap: anywhere;
@@ -37,7 +37,10 @@
 .order-buttons { --gap: 0.25rem; }
 .pictures { --picture-size: 1.9rem; display: flex; gap: 0.25rem; margin-bottom: 0.5rem; }
 
-@media (width < 60rem) {
-  .orders { display: flex; overflow-x: auto; margin-inline: -1rem; padding: 0.25rem 1rem; }
-  .order { flex: 0 0 11.5rem; }
+@media (width < 44rem) {
+  .orders { grid-template-columns: repeat(2, minmax(0, 1fr)); gap: 0.5rem; }
+  .order { padding: 0.55rem 0.65rem; }
+  .order small { font-size: 0.8rem; }
+  .own { display: flex; grid-column: 1 / -1; }
+  .pictures { display: none; }
 }

@@ -4,7 +4,8 @@ h2 { display: flex; align-items: center; gap: 0.5rem; }
 h2 :global(svg) { color: var(--primary-text); }
 small { color: var(--muted-foreground); }
 
-.days { display: grid; grid-template-columns: 1fr 7rem; align-items: center; }
+.days { display: flex; align-items: center; justify-content: space-between; }
+.days .input { flex: none; width: 7.5rem; }
 .days input { min-width: 0; text-align: end; }
 
 .promises { border-color: transparent; background: var(--selected); }
