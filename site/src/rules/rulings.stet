@@ -1,6 +1,6 @@
 // Applies the policy to one item: which remedies it can have, until when, and under which rule.
 import time { Date }
-import ./order { Item }
+import ./order { Category, Item }
 import ./parcel { Remedy }
 import ./policy { Condition, Days, Policy, allows }
 
@@ -35,24 +35,20 @@ pub fn ruling(policy: Policy, item: Item, answers: Answers, remedy: Remedy) -> R
   // A faulty item is never refused under a change-of-mind rule.
   claim if answers.is_faulty { not result.rule.is_change_of_mind }
 
-  unwanted = for_change_of_mind(policy, item, answers, remedy)
-  if not answers.is_faulty { return unwanted }
-
-  // A shop may give longer for a change of mind than for a fault, and then a fault gets that too.
-  faulty = for_fault(policy, item, remedy)
-  Ruling { ..faulty, days: faulty.days.map(days => max(days, unwanted.days else 0)) }
+  if answers.is_faulty { return for_fault(policy, item.category, remedy) }
+  for_change_of_mind(policy, item, answers, remedy)
 }
 
-// This isn't given the answers, so the packaging and the gift rules can't affect it.
-fn for_fault(policy: Policy, item: Item, remedy: Remedy) -> Ruling {
-  money_back = Ruling { rule: :fault_window, days: policy.fault_refund_days }
-  warranty = Ruling { rule: :warranty, days: max(policy.warranty_days, policy.fault_refund_days) }
-  is_repairable = policy.terms(item.category).is_repairable
-  match remedy {
-    :refund => money_back
-    :credit => if is_repairable { money_back } else { warranty }
-    :exchange => warranty
-    :repair => if is_repairable { warranty } else { Ruling { rule: :not_repairable } }
+// A shop may give longer for a change of mind than for a fault, and then every fault gets that too.
+fn for_fault(policy: Policy, category: Category, remedy: Remedy) -> Ruling {
+  refund_days = max(policy.fault_refund_days, policy.refund_days)
+  credit_days = max(refund_days, max(policy.credit_days, policy.gift_days))
+  warranty = Ruling { rule: :warranty, days: max(policy.warranty_days, credit_days) }
+  match (remedy, policy.terms(category).is_repairable) {
+    (:refund, _) => Ruling { rule: :fault_window, days: refund_days }
+    (:credit, true) => Ruling { rule: :fault_window, days: credit_days }
+    (:repair, false) => Ruling { rule: :not_repairable }
+    (:credit, false) | (:exchange, _) | (:repair, true) => warranty
   }
 }
 
@@ -92,4 +88,18 @@ pub proof fn reporting_a_fault_loses_nothing(
 ) {
   require ruling(policy, item, answers, remedy).is_open(age)
   claim ruling(policy, item, Answers { ..answers, is_faulty: true }, remedy).is_open(age)
+}
+
+// The packaging, a gift and a final sale make no difference to what a faulty item gets.
+pub proof fn faults_are_treated_alike(
+  policy: Policy,
+  item: Item,
+  answers: Answers,
+  other_item: Item,
+  other_answers: Answers,
+) {
+  require answers.is_faulty and other_answers.is_faulty and item.category == other_item.category
+  claim every remedy: Remedy {
+    ruling(policy, item, answers, remedy) == ruling(policy, other_item, other_answers, remedy)
+  }
 }

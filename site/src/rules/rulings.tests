@@ -44,7 +44,7 @@ test "a final sale gets the stricter of its own terms and its category's" {
 
 test "a fault overrides the packaging, a final sale and a gift" {
   expect windows(item(:custom, is_final_sale: true), Answers { ..broken, is_gift: true })
-    == "60 60 365 365"
+    == "60 90 365 365"
   expect windows(item(:food), broken) == "60 365 365 not_repairable"
 }
 
@@ -60,7 +60,8 @@ test "a lesser remedy never closes before a better one" {
   expect windows(item(:home), unopened, policy: odd) == "100 100 100 not_faulty"
   expect windows(item(:home), gift, policy: odd) == "gift 100 100 not_faulty"
   expect windows(item(:home), Answers { ..unopened, is_faulty: true }, policy: odd)
-    == "100 100 100 20"
+    == "100 100 100 100"
+  expect windows(item(:clothing), broken, policy: odd) == "100 100 100 100"
 }
 
 test "the last day is still in time" {

@@ -37,7 +37,7 @@ test "an old fault has only the warranty, and then nothing" {
   tab = open_order("Home office")
   tab.click("Send back Desk lamp")
   flip(tab, 4, "It’s faulty")
-  expect option(tab, 4, "refund") == "Money back for faults ended on Oct 12, 2026."
+  expect option(tab, 4, "refund") == "For a fault, this ended on Oct 12, 2026."
   expect option(tab, 4, "repair") == "Until Aug 13, 2027, 165 days left"
   set_date(tab, 4, "2026-02-28")
   expect option(tab, 4, "repair") == "The warranty ended on Feb 28, 2027."

@@ -83,7 +83,7 @@ view Faults(policy: Policy) {
     />
     <small>
       "The warranty gives an exchange or a repair, or store credit for what can’t be repaired. "
-      "It lasts at least as long as money back does."
+      "It lasts at least as long as any other window, and a fault never gets less time than a change of mind."
     </small>
   </section>
 }

@@ -19,7 +19,7 @@ pub fn why_closed(ruling: Ruling, item: Item, answers: Answers) -> Text {
   match ruling.rule {
     :return_window => "The time for this {ended}."
     :gift_window => "The time for gifts {ended}."
-    :fault_window => "Money back for faults {ended}."
+    :fault_window => "For a fault, this {ended}."
     :warranty => "The warranty {ended}."
     :gift => "Not for an unwanted gift."
     :final_sale => "Not for final sale items."
