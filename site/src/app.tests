@@ -1,3 +1,4 @@
+import json
 import test_tabs { css, open_tab, role }
 import ./steps { refund }
 
@@ -70,4 +71,24 @@ test "each screen fits a phone, where the total stays in sight" {
   tab.click("Cancel")
   tab.click("Shop policy")
   expect not tab.overflows_horizontally(css("html"))
+}
+
+test "the largest order that the form takes is priced, split and shown in full" {
+  set_time_limit(120s)
+  groups = List.filled_by(100, n => {
+    items = [2 * n, 2 * n + 1].map(id => json.fill(`{"id":?,"name":"Yacht","price":100000000}`, id))
+    `{"name":"Pair","offer":{"bundle":1},"items":[` + items.join(",") + "]}"
+  })
+
+  order = `{"store_credit":100000000,"groups":[` + groups.join(",") + "]}"
+  tab = open_tab("/")
+  tab.store(
+    :local,
+    "purchases",
+    `{"purchases":[{"id":1,"title":"Fleet","delivered":"2027-03-01","order":` + order + "}]}",
+  )
+  tab.reload()
+  tab.click("Send back Yacht (200 of 200)")
+  expect refund(tab) == "$999,999.99 $995,000.00 $4,999.99"
+  expect tab.texts(css(".repricing .total")) == ["Total", "$199,999,999.00", "$198,999,999.01"]
 }

@@ -4,6 +4,7 @@ import locale
 import widgets/dialog
 import ../desk
 import ../rules/money { dollars }
+import ../rules/parcel { Parcel }
 import ../rules/pricing
 import ../rules/quote { Quote }
 import ../words/names { item_name }
@@ -20,7 +21,8 @@ pub view History() {
         for position, parcel in desk.current.parcels key position {
           <PastReturn
             number={position + 1}
-            quote={Quote(desk.current.ledger_before(position), parcel)}
+            parcel={parcel}
+            total={desk.ledger.refunds[position].total}
           />
         }
       </ol>
@@ -65,14 +67,16 @@ action undo_last() {
   }
 }
 
-view PastReturn(number: Int, quote: Quote) {
+view PastReturn(number: Int, parcel: Parcel, total: Int) {
   var is_slip_open = false
-  live names = quote.contents().map(((item, _)) => item_name(quote.order, item))
+  live names = desk.current.order.items()
+    .filter(item => parcel.has(item.id))
+    .map(item => item_name(desk.current.order, item))
 
   <li>
     <div class="contents">
-      <strong>"Return {number}: {dollars(quote.refund.total)}"</strong>
-      <small>"{locale.date(quote.parcel.sent)} · {locale.list(@names)}"</small>
+      <strong>"Return {number}: {dollars(total)}"</strong>
+      <small>"{locale.date(parcel.sent)} · {locale.list(@names)}"</small>
     </div>
     if number == desk.current.parcels.size {
       <button class="ghost small" aria-label="Undo return {number}" on.click={undo_last()}>
@@ -83,7 +87,11 @@ view PastReturn(number: Int, quote: Quote) {
       <Icon name={icons.receipt_text}/>"Slip"
     </button>
     if @is_slip_open {
-      <Slip number={number} quote={quote} on.close={@is_slip_open = false}/>
+      <Slip
+        number={number}
+        quote={Quote(desk.current.ledger_before(number - 1), parcel)}
+        on.close={@is_slip_open = false}
+      />
     }
   </li>
 }

@@ -17,15 +17,13 @@ fn record() {
 }
 
 pub view NextReturn() {
-  live lines = desk.next_return.parcel.lines
+  live planned = desk.next_return.parcel
   live left_out = desk.current.order.items()
-    .filter(
-      item => desk.current.ticked.has(item.id) and not @lines.any(line => line.item == item.id)
-    )
+    .filter(item => desk.current.ticked.has(item.id) and not @planned.has(item.id))
     .map(item => item_name(desk.current.order, item))
 
   <div class="paper">
-    if @lines.is_empty() {
+    if @planned.lines.is_empty() {
       <div class="nothing">
         <Icon name={icons.receipt_text}/>
         if desk.current.parcels.is_empty() {

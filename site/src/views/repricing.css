@@ -1,3 +1,3 @@
 small { display: block; color: var(--muted-foreground); }
 .repricing :global(td:first-child) { white-space: normal; overflow-wrap: anywhere; }
-.repricing :global(tbody tr:last-of-type) { font-weight: 700; }
+.total { font-weight: 700; }

@@ -4,9 +4,12 @@ import extra/data_table
 import ../desk
 import ../rules/money { dollars }
 import ../rules/offers
-import ../rules/order { Gone, Order }
+import ../rules/order { Gone, Order, max_items }
 import ../rules/pricing
 import ../words/names { coupon_terms, offer_terms }
+
+// A bill has a row for each offer and four more, and its total mustn't fall on a second page.
+const one_page = data_table.Query { page_size: max_items + 4 }
 
 data Charge { id: Text, label: Text, terms: Text, paid: Text, kept: Text }
 Charge is fields.Fields
@@ -54,14 +57,18 @@ pub view Repricing() {
     data_table.column("paid", "As paid", sortable: false, numeric: true),
     data_table.column("kept", "Kept", sortable: false, numeric: true),
   ]
-  live table =
-    data_table.table(charges(desk.current.order, desk.next_return.after), row => row.id, @columns)
+  live table = data_table.table(
+    charges(desk.current.order, desk.next_return.after),
+    row => row.id,
+    @columns,
+    query: one_page,
+  )
 
   <section class="panel repricing">
     <h2>"What you keep, repriced"</h2>
     <data_table.Table table={@table} label="What you keep, repriced" cards={false}>
       view cell(row, field) {
-        <span>{@table.cell_text(row, field)}</span>
+        <span class.total={row.id == "total"}>{@table.cell_text(row, field)}</span>
         if field == "label" { <small>{row.terms}</small> }
       }
     </data_table.Table>
