@@ -22,6 +22,7 @@ pub data Line { key item: Int, reason: Reason, remedy: Remedy }
 // A parcel remembers its split, so that a later change of policy doesn't rewrite its refund.
 pub data Parcel { sent: Date, lines: List<Line>, split: Split }
 
+pub fn Parcel.pays_back(self) -> Bool { @lines.any(line => line.remedy.pays_back) }
 pub fn Parcel.has(self, item: Int) -> Bool { @lines.any(line => line.item == item) }
 
 // What has gone once these lines have too. An item that has already gone can't go again.

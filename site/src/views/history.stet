@@ -31,7 +31,7 @@ pub view History() {
 }
 
 table Part | label: Str {
-  refunded | "Already returned"
+  refunded | "Already paid back"
   next     | "This return"
   kept     | "What you keep"
 }

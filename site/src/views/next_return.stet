@@ -6,6 +6,7 @@ import ../desk
 import ../rules/money { dollars }
 import ../rules/quote { Bargain }
 import ../words/names { item_name }
+import ../words/working { headline }
 import ./receipt { Receipt }
 
 fn record() {
@@ -24,23 +25,7 @@ pub view NextReturn() {
 
   <div class="paper">
     if @planned.lines.is_empty() {
-      <div class="nothing">
-        <Icon name={icons.receipt_text}/>
-        if desk.current.parcels.is_empty() {
-          <strong>"Nothing is going back yet"</strong>
-          "Tick an item, and your refund is worked out here."
-        } else {
-          <strong>"You’ve had {dollars(desk.ledger.refunded())} back"</strong>
-          if desk.current.order.items().all(item => desk.ledger.gone.has(item.id)) {
-            "Everything in this order has been returned."
-          } else {
-            "Tick another item to send more."
-          }
-          <button class="link" on.click={Window.scroll_into_view("history")}>
-            "See your returns"
-          </button>
-        }
-      </div>
+      <NothingPlanned/>
     } else {
       <Receipt quote={desk.next_return}/>
       if desk.next_return.bargain() is some(bargain) { <Tip bargain={bargain}/> }
@@ -50,6 +35,30 @@ pub view NextReturn() {
       <p class="alert warning left-out">
         "Left out, with no option open: {locale.list(@left_out)}."
       </p>
+    }
+  </div>
+}
+
+view NothingPlanned() {
+  <div class="nothing">
+    <Icon name={icons.receipt_text}/>
+    if desk.current.parcels.is_empty() {
+      <strong>"Nothing is going back yet"</strong>
+      "Tick an item, and your refund is worked out here."
+    } else {
+      <strong>
+        if desk.ledger.refunded() == 0 {
+          "Your return is recorded"
+        } else {
+          "You’ve had {dollars(desk.ledger.refunded())} back"
+        }
+      </strong>
+      if desk.current.order.items().all(item => desk.ledger.gone.has(item.id)) {
+        "Everything in this order has been returned."
+      } else {
+        "Tick another item to send more."
+      }
+      <button class="link" on.click={Window.scroll_into_view("history")}>"See your returns"</button>
     }
   </div>
 }
@@ -68,7 +77,8 @@ view Tip(bargain: Bargain) {
 pub view RunningTotal() {
   if not desk.next_return.parcel.lines.is_empty() {
     <button class="primary running-total" on.click={Window.scroll_to("refund")}>
-      <span>"You get back {dollars(desk.next_return.refund.total)}"</span>
+      (lead, outcome) = headline(desk.next_return)
+      <span>"{lead} {outcome}"</span>
       <span>"See why " <Icon name={icons.arrow_down}/></span>
     </button>
   }

@@ -53,3 +53,12 @@ test "a 3 for 2 is made again from what's kept, and a final sale item is left ou
   expect refund(tab) == "$25.20 $25.20 $0.00"
   expect tab.is_visible("Left out, with no option open: Flannel shirt.")
 }
+
+test "a return that's only a repair shows no refund" {
+  tab = open_order("Home office")
+  tab.click("Send back Wireless mouse")
+  flip(tab, 2, "It’s faulty")
+  choose(tab, 2, "repair")
+  expect refund(tab) == "free of charge"
+  expect tab.texts(css(".working small")) == ["Repaired at no charge"]
+}

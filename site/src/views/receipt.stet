@@ -3,14 +3,13 @@ import icons { Icon }
 import ../rules/ledger { Refund }
 import ../rules/money { dollars }
 import ../rules/quote { Quote }
-import ../words/working { split_notes, working }
+import ../words/working { headline, split_notes, working }
 
 pub view Receipt(quote: Quote) {
   <div class="receipt">
-    <p class="headline" role="status">
-      "You get back " <strong>{dollars(quote.refund.total)}</strong>
-    </p>
-    <Shares refund={quote.refund}/>
+    (lead, outcome) = headline(quote)
+    <p class="headline" role="status">"{lead} " <strong>{outcome}</strong></p>
+    if quote.parcel.pays_back() { <Shares refund={quote.refund}/> }
     <ul class="working">
       for position, step in working(quote) key position {
         <li class.loss={step.amount < 0}>

@@ -12,6 +12,12 @@ const nothing_is_kept = "You keep nothing that this saving applied to."
 // A step's amount is what it adds to the refund.
 pub data Step { label: Text, amount: Int, note: Text }
 
+// The words that lead up to a return's outcome, and the outcome itself.
+pub fn headline(quote: Quote) -> (Text, Text) {
+  if not quote.parcel.pays_back() { return ("This return is", "free of charge") }
+  ("You get back", dollars(quote.refund.total))
+}
+
 pub fn working(quote: Quote) -> List<Step> {
   var changes = quote.order.groups.map(group => offer_step(quote, group))
   if coupon_step(quote) is some(step) { changes.push(step) }
