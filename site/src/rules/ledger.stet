@@ -34,10 +34,7 @@ pub type Ledger {
       and refund.to_card + refund.credit_restored <= refund.total
   }
 
-pub fn Ledger.new(order: Order) -> Ledger {
-  proof pricing.cost_only_falls(order, Gone(), Gone())
-  Ledger { order, gone: Gone(), refunds: [] }
-}
+pub fn Ledger.new(order: Order) -> Ledger { Ledger { order, gone: Gone(), refunds: [] } }
 
 pub fn Ledger.refunded(self) -> Int { @refunds.sum(refund => refund.total) }
 

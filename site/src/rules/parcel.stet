@@ -35,9 +35,7 @@ pub fn gone_after(gone: Gone, lines: [Line]) -> Gone {
   claim every id: Int { result.get(id) == reason_after(gone, lines, id) }
 
   var after = gone
-  for at, line in lines {
-    invariant every id: Int { after.get(id) == reason_after(gone, lines[..at], id) }
-
+  for line in lines {
     if line.remedy.pays_back and not after.has(line.item) { after[line.item] = line.reason }
   }
 

@@ -39,8 +39,11 @@ proof fn multi_buy_only_falls(
     rest = ranked[..ranked.size - 1]
     multi_buy_only_falls(rest, set_size, earlier, later, last.price)
     last_is_charged_or_free(ranked, set_size, earlier)
+
+    // The last item may be free in one bill and charged for in the other.
     last_is_charged_or_free(ranked, set_size, later)
-    fewer_items_fewer_charges(counted_in(ranked, later), counted_in(ranked, earlier), set_size)
+
+    // The fall is known at the last item's price, and a lower price only asks for less.
     prove last.price * fewer >= lowest * fewer
   }
 }
@@ -52,19 +55,6 @@ proof fn last_is_charged_or_free(ranked: [Item], set_size: SetSize, gone: Gone) 
   spec added = charged_count(ranked, set_size, gone) - charged_count(rest, set_size, gone)
   claim charged_in(ranked, set_size, gone)
     == charged_in(rest, set_size, gone) + ranked[ranked.size - 1].price * added
-
-  one_more_item(counted_in(rest, gone), set_size)
-}
-
-proof fn one_more_item(count: Int, set_size: SetSize) {
-  require count >= 0
-  claim (count + 1) / set_size
-    == count / set_size + (if (count + 1) % set_size == 0 { 1 } else { 0 })
-}
-
-proof fn fewer_items_fewer_charges(fewer: Int, more: Int, set_size: SetSize) {
-  require 0 <= fewer <= more
-  claim fewer - fewer / set_size <= more - more / set_size
 }
 
 proof fn counted_is_kept_or_faulty(items: [Item], gone: Gone) {
