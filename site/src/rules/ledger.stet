@@ -24,7 +24,7 @@ pub type Ledger {
   // Refunds never exceed what was paid, and every cent is either refunded or pays for what's kept.
   claim @refunds.sum(refund => refund.total) <= paid(@order)
   claim @refunds.sum(refund => refund.total) == paid(@order) - cost(@order, @gone)
-  // Store credit is never turned into cash, nor cash into store credit unless that was asked for.
+  // Neither way of paying is repaid more than it paid, so store credit never turns into cash.
   claim @refunds.sum(refund => refund.to_card) <= paid_by_card(@order)
   claim @refunds.sum(refund => refund.credit_restored) <= paid_by_credit(@order)
   // Nobody is ever charged for a return.
@@ -41,6 +41,9 @@ pub fn Ledger.refunded(self) -> Int { @refunds.sum(refund => refund.total) }
 pub fn Ledger.record(edit self, parcel: Parcel) -> Refund {
   claim identical(@order, old @order) and @refunds == old @refunds + [result]
   claim every id: Int { @gone.get(id) == reason_after(old @gone, parcel.lines, id) }
+
+  // Nobody is given new store credit without asking for it.
+  claim if parcel.lines.all(line => line.remedy == :refund) { result.credit_issued() == 0 }
 
   after = gone_after(@gone, parcel.lines)
   proof pricing.cost_only_falls(@order, @gone, after)
