@@ -35,6 +35,10 @@ p { margin: 0; }
 .fuse span { display: block; min-width: 4px; height: 100%; background: var(--primary-text); }
 .fuse.urgent span { background: var(--destructive); }
 
-@container (width < 36rem) {
+@container (width < 40rem) {
   .options { grid-template-columns: repeat(2, minmax(0, 1fr)); }
+}
+
+@container (width < 20rem) {
+  .option strong :global(svg) { display: none; }
 }

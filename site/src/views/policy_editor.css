@@ -14,5 +14,10 @@ small { color: var(--muted-foreground); }
 
 @media (width >= 60rem) {
   .policy { grid-template-columns: repeat(3, minmax(0, 1fr)); }
+  .categories, .promises { grid-column: span 3; }
+}
+
+@media (width >= 75rem) {
   .categories { grid-column: span 2; }
+  .promises { grid-column: auto; }
 }
