@@ -70,3 +70,11 @@ test "two tabs that both undo the latest return undo only that one" {
   expect tab.texts(css(".returns strong")) == ["Return 1: $73.05"]
   expect other.texts(css(".returns strong")) == ["Return 1: $73.05"]
 }
+
+test "an item that was exchanged is offered a refund when it's ticked again" {
+  tab = open_order("Coffee corner")
+  choose(tab, 4, "exchange")
+  tab.click("Record this return")
+  tab.click("Send back Burr grinder")
+  expect refund(tab) == "$60.05 $47.27 $12.78"
+}

@@ -62,3 +62,10 @@ test "a return that's only a repair shows no refund" {
   expect refund(tab) == "free of charge"
   expect tab.texts(css(".working small")) == ["Repaired at no charge"]
 }
+
+test "the bill gives the terms of each offer" {
+  terms = css(".repricing small:not(:empty)")
+  expect open_order("Coffee corner").texts(terms)
+    == ["Bundle: $15.00 off", "$20.00 off from $175.00", "Free from $125.00"]
+  expect open_order("Winter wardrobe").texts(terms) == ["3 for 2", "10% off", "Free from $100.00"]
+}

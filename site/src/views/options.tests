@@ -68,3 +68,17 @@ test "a deadline passes at midnight while the page is open" {
   wait(16h)
   expect option(tab, 1, "refund") == "The time for this ended on Mar 1, 2027."
 }
+
+test "only a deadline in the next week is marked as urgent" {
+  tab = open_order("Winter wardrobe")
+  tab.click("Send back Wool coat")
+  expect option(tab, 5, "refund") == "Until Mar 5, 2027, 4 days left"
+  expect tab.count(css(".urgent")) == 1 and tab.count(css(".option-refund .urgent")) == 1
+}
+
+test "a date that's changed in one tab shows in another" {
+  tab = open_order("Coffee corner")
+  other = open_order("Coffee corner")
+  set_date(tab, 1, "2027-02-01")
+  expect other.value(css("#item-1 [type=date]")) == "2027-02-01"
+}
