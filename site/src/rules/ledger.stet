@@ -1,7 +1,7 @@
 // The refunds from one order. A refund is the fall in the price of what's kept, so the total
 // depends only on what has gone, and not on how it was divided among parcels.
 import ./order { Gone, Order, extends }
-import ./parcel { Parcel, Split, gone_after, reason_after }
+import ./parcel { Parcel, Split, gone_after, reason_after, reason_in }
 import ./pricing { cost, paid, paid_by_card, paid_by_credit }
 
 pub data Refund {
@@ -11,7 +11,11 @@ pub data Refund {
   credit_restored: Int,
 }
 
-pub fn Refund.to_credit(self) -> Int { @total - @to_card }
+pub fn Refund.to_credit(self) -> Int {
+  claim @to_card + result == @total
+
+  @total - @to_card
+}
 
 // Store credit that's given in place of a refund.
 pub fn Refund.credit_issued(self) -> Int { @to_credit() - @credit_restored }
@@ -65,6 +69,59 @@ pub fn Ledger.record(edit self, parcel: Parcel) -> Refund {
   @refunds.push(refund)
   @gone = after
   refund
+}
+
+pub fn Ledger.after(self, parcel: Parcel) -> Ledger {
+  var later = copy self
+  _ = later.record(parcel)
+  later
+}
+
+// Says that a ledger has a refund for each parcel, and that just what they held has gone.
+pub spec fn accounts_for(ledger: Ledger, order: Order, parcels: [Parcel]) -> Bool {
+  identical(ledger.order, order)
+    and ledger.refunds.size == parcels.size
+    and every id: Int { ledger.gone.get(id) == reason_in(parcels, id) }
+}
+
+pub fn replay(order: Order, parcels: [Parcel]) -> Ledger {
+  claim accounts_for(result, order, parcels)
+
+  var ledger = Ledger(order)
+  for at, parcel in parcels {
+    invariant accounts_for(ledger, order, parcels[..at])
+
+    _ = ledger.record(parcel)
+  }
+
+  ledger
+}
+
+// Later returns never change an earlier refund, or how it was divided.
+pub proof fn a_refund_is_settled_when_sent(order: Order, parcels: [Parcel], at: Size) {
+  require at < parcels.size
+  claim replay(order, parcels).refunds[at]
+    == replay(order, parcels[..at]).after(parcels[at]).refunds[at]
+
+  spec earlier = parcels[..at]
+  prove every n in 0..=at {
+    identical(
+      replay.given(order, parcels).after(n).ledger,
+      replay.given(order, earlier).after(n).ledger,
+    )
+  }
+
+  prove identical(replay(order, parcels), replay.given(order, parcels).after(parcels.size).ledger)
+  prove identical(replay(order, earlier), replay.given(order, earlier).after(at).ledger)
+  prove identical(
+    replay(order, earlier).after(parcels[at]),
+    replay.given(order, parcels).after(at + 1).ledger,
+  )
+  prove every n in at + 1..=parcels.size {
+    replay.given(order, parcels)
+      .after(n).ledger.refunds
+      .starts_with(replay.given(order, parcels).after(at + 1).ledger.refunds)
+  }
 }
 
 // The card's part of all that has been repaid. In proportion, an odd cent goes to the card.

@@ -31,6 +31,12 @@ pub spec fn reason_after(gone: Gone, lines: [Line], id: Int) -> Reason? {
   lines.first_where(line => line.item == id and line.remedy.pays_back)?.reason
 }
 
+// Why an item went back for money or credit, if it did in any of these parcels.
+pub spec fn reason_in(parcels: [Parcel], id: Int) -> Reason? {
+  lines = parcels.flat_map(parcel => parcel.lines)
+  lines.first_where(line => line.item == id and line.remedy is :refund | :credit)?.reason
+}
+
 pub fn gone_after(gone: Gone, lines: [Line]) -> Gone {
   claim every id: Int { result.get(id) == reason_after(gone, lines, id) }
 

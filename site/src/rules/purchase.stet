@@ -1,10 +1,12 @@
 // An order in a shopper's hands: what she has said about its items, what she means to send back
 // next, and what she has sent already.
 import time { Date }
-import ./ledger { Ledger }
+import ./ledger { Ledger, a_refund_is_settled_when_sent, accounts_for, replay }
 import ./order { Item, Order }
 import ./parcel { Line, Parcel, Remedy }
 import ./policy { Policy }
+import ./pricing { paid }
+import ./quote { Quote }
 import ./rulings { Answers, ruling }
 
 pub data Purchase {
@@ -30,12 +32,27 @@ pub fn Purchase.tick(edit self, id: Int, is_ticked: Bool) {
 
 // No amount is ever saved. Refunds are worked out again from the parcels, so even data that was
 // edited by hand gets the ledger's guarantees.
-pub fn Purchase.ledger(self) -> Ledger { @ledger_before(@parcels.size) }
+pub fn Purchase.ledger(self) -> Ledger {
+  claim accounts_for(result, @order, @parcels)
+  claim result.refunded() <= paid(@order)
+
+  @ledger_before(@parcels.size)
+}
 
 pub fn Purchase.ledger_before(self, position: Size) -> Ledger {
-  var ledger = Ledger(@order)
-  for parcel in @parcels[..position] { _ = ledger.record(parcel) }
-  ledger
+  claim identical(result, replay(@order, @parcels[..position]))
+
+  replay(@order, @parcels[..position])
+}
+
+// A recorded return as it was quoted. Its slip gives the refund that the ledger counts.
+pub fn Purchase.slip(self, position: Size) -> Quote {
+  require position < @parcels.size
+  claim result.parcel == @parcels[position] and result.refund == @ledger().refunds[position]
+
+  proof a_refund_is_settled_when_sent(@order, @parcels, position)
+  prove identical(@ledger(), replay(@order, @parcels))
+  Quote(@ledger_before(position), @parcels[position])
 }
 
 pub fn Purchase.can_have(self, item: Item, remedy: Remedy, policy: Policy, today: Date) -> Bool {

@@ -1,14 +1,29 @@
 // What one parcel does to an order, whether it's about to go or has gone.
 import ./ledger { Ledger, Refund }
 import ./order { Gone, Item, Order }
-import ./parcel { Line, Parcel, gone_after }
-import ./pricing { cost }
+import ./parcel { Line, Parcel, gone_after, reason_after }
+import ./pricing { cost, paid }
 
 pub data Quote { order: Order, parcel: Parcel, before: Gone, after: Gone, refund: Refund }
 
 pub fn Quote.new(earlier: Ledger, parcel: Parcel) -> Quote {
-  var later = copy earlier
-  refund = later.record(parcel)
+  claim identical(result.order, earlier.order) and result.parcel == parcel
+  claim identical(result.before, earlier.gone)
+  claim every id: Int {
+    result.after.get(id) == reason_after(earlier.gone, parcel.lines, id)
+  }
+
+  // What's been paid back, this return and what's kept come to just what was paid.
+  claim earlier.refunded() + result.refund.total + cost(earlier.order, result.after)
+    == paid(earlier.order)
+  claim earlier.refunded() + result.refund.total <= paid(earlier.order)
+  claim result.refund.to_card >= 0 and result.refund.to_credit() >= 0
+
+  // The refund that's quoted is the one that recording the parcel gives.
+  claim earlier.after(parcel).refunds == earlier.refunds + [result.refund]
+
+  later = earlier.after(parcel)
+  refund = later.refunds[earlier.refunds.size]
   Quote { order: earlier.order, parcel, before: earlier.gone, after: later.gone, refund }
 }
 

@@ -87,11 +87,7 @@ view PastReturn(number: Int, parcel: Parcel, total: Int) {
       <Icon name={icons.receipt_text}/>"Slip"
     </button>
     if @is_slip_open {
-      <Slip
-        number={number}
-        quote={Quote(desk.current.ledger_before(number - 1), parcel)}
-        on.close={@is_slip_open = false}
-      />
+      <Slip number={number} quote={desk.current.slip(number - 1)} on.close={@is_slip_open = false}/>
     }
   </li>
 }

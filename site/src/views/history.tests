@@ -78,3 +78,26 @@ test "an item that was exchanged is offered a refund when it's ticked again" {
   tab.click("Send back Burr grinder")
   expect refund(tab) == "$60.05 $47.27 $12.78"
 }
+
+test "six returns of one item each repay the order, and each slip keeps what was quoted" {
+  tab = open_order("Coffee corner")
+  for item in [1, 4] { tab.click(css("#item-{item} .heading input")) }
+  var quoted = List<Text>()
+  for item in 1..=6 {
+    tab.click(css("#item-{item} .heading input"))
+    quoted.push(refund(tab))
+    tab.click("Record this return")
+    expect tab.count(css(".item.gone")) == item
+  }
+
+  expect totals(tab) == "$188.00 $0.00 $0.00"
+  expect tab.texts(css(".returns strong")) == [
+    "Return 1: $13.00", "Return 2: $48.00", "Return 3: $2.00",
+    "Return 4: $84.05", "Return 5: $16.00", "Return 6: $24.95",
+  ]
+  for position, shown in quoted {
+    tab.click("Slip for return {position + 1}")
+    expect tab.texts(css("dialog .headline strong, dialog dd")).join(" ") == shown
+    tab.click("Close")
+  }
+}
