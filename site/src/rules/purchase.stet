@@ -2,8 +2,8 @@
 // next, and what she has sent already.
 import time { Date }
 import ./ledger { Ledger, a_refund_is_settled_when_sent, accounts_for, replay }
-import ./order { Item, Order }
-import ./parcel { Line, Parcel, Remedy }
+import ./order { Group, Item, Order }
+import ./parcel { Line, Parcel, Remedy, reason_in }
 import ./policy { Policy }
 import ./pricing { paid }
 import ./quote { Quote }
@@ -22,6 +22,15 @@ pub data Purchase {
 }
 
 pub fn Purchase.answers_for(self, id: Int) -> Answers {
+  claim if @answers.get(id) is some(given) {
+    result == given
+  } else {
+    result.delivered == @delivered
+      and result.condition == :unopened
+      and not result.is_faulty
+      and not result.is_gift
+  }
+
   @answers.get(id) else Answers { delivered: @delivered }
 }
 
@@ -56,6 +65,11 @@ pub fn Purchase.slip(self, position: Size) -> Quote {
 }
 
 pub fn Purchase.can_have(self, item: Item, remedy: Remedy, policy: Policy, today: Date) -> Bool {
+  spec said = @answers_for(item.id)
+  claim result
+    == (ruling(policy, item, said, remedy).days is some(days)
+      and today.day_number() <= said.delivered.day_number() + days)
+
   answers = @answers_for(item.id)
   ruling(policy, item, answers, remedy).is_open(days_between(answers.delivered, today))
 }
@@ -69,6 +83,21 @@ pub fn Purchase.remedy_for(self, item: Item, policy: Policy, today: Date) -> Rem
     every remedy: Remedy { not @can_have(item, remedy, policy, today) }
   }
 
+  spec is_wish_open = @wishes.get(item.id) is some(wish) and @can_have(item, wish, policy, today)
+  claim if is_wish_open { result == @wishes.get(item.id) }
+
+  // Otherwise she gets money or credit if she can, and only a gift gets credit before a refund.
+  spec can_refund = @can_have(item, :refund, policy, today)
+  spec can_credit = @can_have(item, :credit, policy, today)
+  claim if not is_wish_open and (can_refund or can_credit) {
+    result
+      == if can_credit and (@answers_for(item.id).is_gift or not can_refund) {
+        Remedy.credit
+      } else {
+        Remedy.refund
+      }
+  }
+
   // A gift's refund would go to whoever bought it, so credit serves its recipient better.
   best = if @answers_for(item.id).is_gift { Remedy.credit } else { Remedy.refund }
   for remedy in [@wishes.get(item.id) else best, best, :refund, :credit, :exchange, :repair] {
@@ -78,8 +107,36 @@ pub fn Purchase.remedy_for(self, item: Item, policy: Policy, today: Date) -> Rem
   none
 }
 
+// Says that an item is ticked, and that no recorded return has paid for it.
+spec fn Purchase.is_waiting(self, id: Int) -> Bool {
+  @ticked.has(id) and reason_in(@parcels, id) is none
+}
+
 // The ticked items that can go back today.
 pub fn Purchase.next_parcel(self, policy: Policy, today: Date) -> Parcel {
+  claim result.sent == today and result.split == policy.split
+
+  // An item that's waiting is left out only if it has no option open.
+  claim every item in @order.items() {
+    if @is_waiting(item.id) and @remedy_for(item, policy, today) is some(remedy) {
+      any line in result.lines { line.item == item.id and line.remedy == remedy }
+    }
+  }
+
+  // Nothing else goes, and each item goes with her reason and the remedy that was picked for it.
+  claim every line in result.lines {
+    @is_waiting(line.item)
+      and (line.reason == :faulty) == @answers_for(line.item).is_faulty
+      and any item in @order.items() {
+        item.id == line.item and @remedy_for(item, policy, today) == line.remedy
+      }
+  }
+
+  // No item is listed twice.
+  claim every id: Int {
+    result.lines.count(line => line.item == id) <= @order.items().count(item => item.id == id)
+  }
+
   gone = @ledger().gone
   var lines = List<Line>()
   for item in @order.items() {
@@ -90,6 +147,37 @@ pub fn Purchase.next_parcel(self, policy: Policy, today: Date) -> Parcel {
   }
 
   Parcel { sent: today, lines, split: policy.split }
+}
+
+// From what she enters to what goes: a faulty item can't be kept out of the return during its
+// warranty, or be denied a refund that she asks for in time.
+pub proof fn a_faulty_item_goes_back(
+  purchase: Purchase,
+  policy: Policy,
+  today: Date,
+  group: Group,
+  item: Item,
+  said: Answers,
+) {
+  require purchase.order.groups.has(group)
+    and group.items.has(item)
+    and purchase.is_waiting(item.id)
+  require purchase.answers.get(item.id) == said and said.is_faulty
+
+  spec age = today.day_number() - said.delivered.day_number()
+  spec lines = purchase.next_parcel(policy, today).lines
+  claim if age <= policy.warranty_days {
+    any line in lines { line.item == item.id and line.reason == :faulty }
+  }
+
+  claim if age <= policy.fault_refund_days and purchase.wishes.get(item.id) == :refund {
+    lines.has(Line { item: item.id, reason: :faulty, remedy: :refund })
+  }
+
+  prove purchase.order.items().has(item)
+  prove purchase.answers_for(item.id) == said
+  prove if age <= policy.warranty_days { purchase.can_have(item, :exchange, policy, today) }
+  prove if age <= policy.fault_refund_days { purchase.can_have(item, :refund, policy, today) }
 }
 
 // Sends the parcel that she was shown. It's refused if that's no longer the one that would go, as

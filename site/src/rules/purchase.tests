@@ -1,4 +1,5 @@
 import ./helpers { day, order_of }
+import ./order { Category }
 
 const today = day("2027-01-08")
 const usual = Policy {}
@@ -55,4 +56,24 @@ test "a repaired item is no longer faulty, unless the repair is canceled" {
   expect not purchase.answers_for(0).is_faulty
   purchase.cancel_last()
   expect purchase.next_parcel(usual, today) == shown
+}
+
+test "a faulty item of any kind goes back as faulty, and keeps its bundle's saving" {
+  for category in Category.all {
+    for remedy in [Remedy.refund, :credit] {
+      var purchase = Purchase {
+        ..both_ticked(),
+        order: order_of([1000, 2000], offer: :bundle(700)),
+        ticked: [0],
+      }
+
+      purchase.order.groups[0].items[0].category = category
+      purchase.order.groups[0].items[0].is_final_sale = true
+      purchase.answers[0] = Answers { delivered: today, condition: :used, is_faulty: true }
+      purchase.wishes[0] = remedy
+      shown = purchase.next_parcel(usual, today)
+      expect shown.lines == [Line { item: 0, reason: :faulty, remedy }]
+      expect Quote(purchase.ledger(), shown).refund.total == 1000
+    }
+  }
 }
