@@ -5,12 +5,17 @@ import widgets/dialog
 import widgets/tabs
 import widgets/toasts
 import ./desk
+import ./rules/purchase { Purchase }
 import ./views/history { History }
 import ./views/items { Items }
 import ./views/next_return { NextReturn, RunningTotal }
 import ./views/orders { OrderButtons, Orders }
 import ./views/policy_editor { PolicyEditor }
 import ./views/repricing { Repricing }
+
+// Undoing a return, or discarding its order, always takes the shopper's yes.
+claim before Purchase.cancel_last(_) { dialog.confirm returned true }
+claim before desk.discard_order(_) { dialog.confirm returned true }
 
 table Screen | label: Str {
   guide      | "Return something"

@@ -54,18 +54,14 @@ pub fn add_order(title: Str, delivered: Date, order: Order) {
   open(@saved.change(all => {
     id = all.next_id
     all.next_id += 1
-    all.purchases.push(Purchase { id, title, order, delivered })
+    all.purchases.push(Purchase(id, title, order, delivered))
     id
   }))
 }
 
-// Refunds were worked out from the order as it was, so one that has any returns can't be corrected.
-pub fn correct_order(corrected: Purchase) -> Bool {
-  change_purchase(corrected.id, it => {
-    if not it.parcels.is_empty() { return false }
-    it = corrected
-    true
-  }) else false
+// Returns false if the order has a return, or has been deleted.
+pub fn correct_order(id: Int, title: Str, delivered: Date, order: Order) -> Bool {
+  change_purchase(id, it => it.correct(title, order, delivered)) else false
 }
 
 pub fn is_sample(id: Int) -> Bool { id < first_own_id }

@@ -1,5 +1,6 @@
 // An order in a shopper's hands: what she has said about its items, what she means to send back
 // next, and what she has sent already.
+import json { Json }
 import time { Date }
 import ./ledger { Ledger, a_refund_is_settled_when_sent, accounts_for, replay }
 import ./order { Group, Item, Order }
@@ -9,16 +10,48 @@ import ./pricing { paid }
 import ./quote { Quote }
 import ./rulings { Answers, ruling }
 
-pub data Purchase {
-  key id: Int,
-  title: Text,
+pub type Purchase {
+  pub key id: Int,
+  pub title: Text,
+  pub readonly order: Order,
+  pub delivered: Date,
+  // These three go by an item's id.
+  pub ticked: List<Int> = [],
+  pub answers: Map<Int, Answers> = Map(),
+  pub wishes: Map<Int, Remedy> = Map(),
+  pub readonly parcels: List<Parcel> = [],
+}
+  // Recorded returns stay as they are, and so does the order that their refunds are worked out
+  // from.
+  claim every method except [cancel_last] {
+    @parcels.starts_with(old @parcels)
+      and ((old @parcels).is_empty() or identical(@order, old @order))
+  }
+
+pub Purchase is Json
+
+pub fn Purchase.new(
+  id: Int,
+  title: Str,
   order: Order,
   delivered: Date,
-  // These three go by an item's id.
-  ticked: List<Int> = [],
-  answers: Map<Int, Answers> = Map(),
-  wishes: Map<Int, Remedy> = Map(),
-  parcels: List<Parcel> = [],
+  ticked: [Int] = [],
+) -> Purchase {
+  Purchase { id, title, order, delivered, ticked }
+}
+
+// Refunds were worked out from the order as it was, so one that has any returns can't be corrected.
+pub fn Purchase.correct(edit self, title: Str, order: Order, delivered: Date) -> Bool {
+  claim result == (old @parcels).is_empty()
+  claim if result {
+    identical(self, Purchase(old @id, title, order, delivered))
+  } else {
+    identical(self, old self)
+  }
+
+  if not @parcels.is_empty() { return false }
+  self = Purchase(@id, title, order, delivered)
+  true
 }
 
 pub fn Purchase.answers_for(self, id: Int) -> Answers {
@@ -183,6 +216,10 @@ pub proof fn a_faulty_item_goes_back(
 // Sends the parcel that she was shown. It's refused if that's no longer the one that would go, as
 // when another tab has sent it first.
 pub fn Purchase.send(edit self, shown: Parcel, policy: Policy, today: Date) -> Bool {
+  claim result == (shown == (old self).next_parcel(policy, today) and not shown.lines.is_empty())
+  claim if result { @parcels == old @parcels + [shown] } else { identical(self, old self) }
+  claim identical(@order, old @order)
+
   if shown.lines.is_empty() or shown != @next_parcel(policy, today) { return false }
 
   @parcels.push(shown)
@@ -199,6 +236,9 @@ pub fn Purchase.send(edit self, shown: Parcel, policy: Policy, today: Date) -> B
 
 // Takes back the latest return, and leaves its items ticked as they were.
 pub fn Purchase.cancel_last(edit self) {
+  claim @parcels == (old @parcels)[..max(0, old @parcels.size - 1)]
+  claim identical(@order, old @order)
+
   parcel = @parcels.pop() else return
   for line in parcel.lines {
     @tick(line.item, true)

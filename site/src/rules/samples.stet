@@ -42,7 +42,7 @@ fn coffee(delivered: Date) -> Purchase {
     store_credit: 4000,
   }
 
-  Purchase { id: 1, title: "Coffee corner", order, delivered, ticked: [1, 4] }
+  Purchase(1, "Coffee corner", order, delivered, ticked: [1, 4])
 }
 
 fn wardrobe(delivered: Date) -> Purchase {
@@ -62,7 +62,7 @@ fn wardrobe(delivered: Date) -> Purchase {
     shipping: Shipping { fee: 695, free_from: 10_000 },
   }
 
-  Purchase { id: 2, title: "Winter wardrobe", order, delivered }
+  Purchase(2, "Winter wardrobe", order, delivered)
 }
 
 fn birthday(delivered: Date) -> Purchase {
@@ -73,8 +73,9 @@ fn birthday(delivered: Date) -> Purchase {
     item(4, "Engraved pen", 3500, :custom),
   ]
   order = Order { groups: [Group { items }], shipping: Shipping { fee: 1200 } }
-  answers = Map.of(items, gift => (gift.id, Answers { delivered, is_gift: true }))
-  Purchase { id: 3, title: "Birthday presents", order, delivered, answers }
+  var presents = Purchase(3, "Birthday presents", order, delivered)
+  presents.answers = Map.of(items, gift => (gift.id, Answers { delivered, is_gift: true }))
+  presents
 }
 
 fn office(delivered: Date) -> Purchase {
@@ -89,5 +90,5 @@ fn office(delivered: Date) -> Purchase {
     store_credit: 10_000,
   }
 
-  Purchase { id: 4, title: "Home office", order, delivered }
+  Purchase(4, "Home office", order, delivered)
 }

@@ -101,3 +101,13 @@ test "six returns of one item each repay the order, and each slip keeps what was
     tab.click("Close")
   }
 }
+
+test "a tab that hasn't yet heard of another's return can't record it again" {
+  elsewhere = open_tab("/", browser: "other")
+  elsewhere.click("Record this return")
+  tab = open_tab("/")
+  tab.store(:local, "purchases", elsewhere.stored(:local, "purchases"), is_heard: false)
+  tab.click("Record this return")
+  expect tab.is_visible("This return has just changed. Check it, and try again.")
+  expect tab.texts(css(".returns strong")) == ["Return 1: $73.05"]
+}

@@ -15,7 +15,7 @@ fn save(form: Draft, existing: Int?) {
   title = if form.title.is_blank() { "My order" } else { form.title.trim() }
   order = form.order()
   id = existing else return desk.add_order(title, delivered, order)
-  if not desk.correct_order(Purchase { id, title, order, delivered }) {
+  if not desk.correct_order(id, title, delivered, order) {
     fail Problem { message: "This order now has a return, so it can’t be changed." }
   }
 }

@@ -66,3 +66,19 @@ test "a recorded return keeps its split when the policy is restored" {
   tab.click("Slip for return 1")
   expect tab.texts(css("dialog dd")) == ["$33.05", "$40.00"]
 }
+
+test "a recorded return stands under a policy that would have refused it" {
+  tab = open_order("Coffee corner")
+  tab.click("Record this return")
+  saved = tab.stored(:local, "purchases")
+  edit_policy(tab, [
+    ("Refund, in days", "0"),
+    ("Credit or exchange, in days", "0"),
+    ("Electronics, unopened", "No return"),
+    ("A mixed payment is refunded", "To the card first"),
+  ])
+  tab.reload()
+  expect tab.stored(:local, "purchases") == saved
+  tab.click("Slip for return 1")
+  expect tab.texts(css("dialog dd")) == ["$57.51", "$15.54"]
+}
