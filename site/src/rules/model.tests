@@ -4,6 +4,7 @@ import ./ledger { Ledger }
 import ./order { Coupon, Discount, Gone, Group, Item, Offer, Order, Reason, Shipping }
 import ./parcel
 import ./pricing
+import ./quote { Quote }
 
 pub type SmallPrice = Int where 1 <= it <= 40
 pub type SmallAmount = Int where 0 <= it <= 100
@@ -111,6 +112,21 @@ test "refunds never pass the price of what went back, plus the shipping that was
 test "a fault never pays less than a change of mind" (scene: Scene) {
   all_unwanted = Map.of(scene.gone().keys(), id => (id, Reason.unwanted))
   expect pricing.cost(scene.order(), scene.gone()) <= pricing.cost(scene.order(), all_unwanted)
+}
+
+test "after earlier returns, one more item gives no less if it's faulty, in all or to the card" (
+  scene: Scene,
+  splits: [parcel.Split; 9],
+  remedies: [parcel.Remedy; 9],
+) {
+  var ledger = Ledger(scene.order())
+  for id, pick in scene.picks {
+    unwanted = Quote(ledger, parcel_of([id], split: splits[id])).refund
+    faulty = Quote(ledger, parcel_of([id], reason: :faulty, split: splits[id])).refund
+    expect faulty.total >= unwanted.total and faulty.to_card >= unwanted.to_card
+    reason = pick.returned else continue
+    _ = ledger.record(parcel_of([id], remedy: remedies[id], reason: reason, split: splits[id]))
+  }
 }
 
 test "one at a time, the card gets what it would have got from one parcel" (

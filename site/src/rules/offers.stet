@@ -4,7 +4,7 @@
 // money for sending it back. So an offer never takes back more than the shopper falls short by.
 // That makes the bill fall, or stay, with each item that goes, which the ledger relies on.
 import ./money { Amount, max_amount }
-import ./order { Coupon, Discount, Gone, Group, Item, SetSize, extends, max_items }
+import ./order { Coupon, Discount, Gone, Group, Item, SetSize, adds_faults, extends, max_items }
 
 part lemmas/offers
 

@@ -62,6 +62,12 @@ pub spec fn extends(later: Gone, earlier: Gone) -> Bool {
   }
 }
 
+// Says that `blamed` differs from `plain` only in items that it has as faulty. In `plain`, those
+// may be kept or unwanted.
+pub spec fn adds_faults(blamed: Gone, plain: Gone) -> Bool {
+  every id: Int { blamed.get(id) == plain.get(id) or blamed.get(id) == :faulty }
+}
+
 pub fn Item.kept_price(self, gone: Gone) -> Int {
   if gone.has(@id) { 0 } else { @price }
 }

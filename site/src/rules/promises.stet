@@ -1,0 +1,77 @@
+// What the policy screen promises about offers. Nothing here runs, and `stet prove` proves it.
+import ./ledger { Ledger }
+import ./offers { discount_on, group_saving }
+import ./order { Gone, Order, adds_faults }
+import ./parcel { Line, Parcel }
+import ./pricing {
+  after_coupon, after_offers, cost, coupon_saving, earned_coupon, faulty_value, kept_value,
+  shipping,
+}
+import ./quote { Quote }
+
+// A faulty item counts toward each offer at least as much as it would if it were kept, whatever
+// else has gone back. A saving can't be more than what's left to take it off.
+pub proof fn a_fault_counts_toward_offers(order: Order, plain: Gone, blamed: Gone) {
+  require adds_faults(blamed, plain)
+
+  claim every group in order.groups {
+    group_saving(group, blamed) >= min(group_saving(group, plain), offers.kept_value(group, blamed))
+  }
+
+  spec spend = after_offers(order, blamed)
+  claim if order.coupon is some(coupon) and coupon.discount is :fixed(_) {
+    coupon_saving(order, blamed) >= min(coupon_saving(order, plain), spend)
+  }
+
+  // A coupon of either kind that still met its minimum is given in full on what's kept.
+  claim if earned_coupon(order) is some(coupon) and after_offers(order, plain) >= coupon.minimum {
+    coupon_saving(order, blamed) == discount_on(spend, coupon.discount)
+  }
+
+  claim shipping(order, blamed) <= shipping(order, plain)
+  claim cost(order, blamed) <= cost(order, plain)
+
+  prove every group in order.groups {
+    group_saving(group, blamed) >= min(group_saving(group, plain), offers.kept_value(group, blamed))
+      and offers.kept_value(group, blamed) <= offers.kept_value(group, plain)
+      and offers.faulty_value(group, blamed) >= offers.faulty_value(group, plain)
+      and offers.group_cost(group, blamed) <= offers.group_cost(group, plain)
+      and offers.group_cost(group, blamed) + offers.faulty_value(group, blamed)
+        >= offers.group_cost(group, plain) + offers.faulty_value(group, plain)
+  } by {
+    offers.faults_count_in_a_group(group, plain, blamed)
+  }
+
+  prove kept_value(order, blamed) <= kept_value(order, plain)
+  prove faulty_value(order, blamed) >= faulty_value(order, plain)
+  prove spend <= after_offers(order, plain)
+  prove spend + faulty_value(order, blamed)
+    >= after_offers(order, plain) + faulty_value(order, plain)
+  prove after_coupon(order, blamed) <= after_coupon(order, plain)
+  prove after_coupon(order, blamed) + faulty_value(order, blamed)
+    >= after_coupon(order, plain) + faulty_value(order, plain)
+  prove shipping(order, blamed) <= shipping(order, plain)
+}
+
+// After any earlier returns, saying that more of a parcel's items are faulty never pays less.
+pub proof fn a_fault_never_pays_less(earlier: Ledger, plain: Parcel, blamed: Parcel) {
+  require blamed.lines.size == plain.lines.size
+  require every at in 0..plain.lines.size {
+    blamed.lines[at] == plain.lines[at]
+      or blamed.lines[at] == Line { ..plain.lines[at], reason: :faulty }
+  }
+
+  claim Quote(earlier, blamed).refund.total >= Quote(earlier, plain).refund.total
+
+  // Both parcels pay for an item on the same line.
+  prove every id: Int {
+    blamed.lines.find_where(line => line.item == id and line.remedy.pays_back)
+      == plain.lines.find_where(line => line.item == id and line.remedy.pays_back)
+  }
+
+  a_fault_counts_toward_offers(
+    earlier.order,
+    Quote(earlier, plain).after,
+    Quote(earlier, blamed).after,
+  )
+}
