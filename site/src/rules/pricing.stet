@@ -60,6 +60,8 @@ pub fn shipping(order: Order, gone: Gone) -> Int {
 pub proof fn cost_only_falls(order: Order, earlier: Gone, later: Gone) {
   require extends(later, earlier)
   claim 0 <= cost(order, later) <= cost(order, earlier)
+  claim after_coupon(order, later) <= after_coupon(order, earlier)
+  claim faulty_value(order, later) >= faulty_value(order, earlier)
 
   prove every group in order.groups {
     0 <= offers.group_cost(group, later) <= offers.group_cost(group, earlier)

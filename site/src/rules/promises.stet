@@ -1,13 +1,62 @@
 // What the policy screen promises about offers. Nothing here runs, and `stet prove` proves it.
 import ./ledger { Ledger }
 import ./offers { discount_on, group_saving }
-import ./order { Gone, Order, adds_faults }
+import ./order { Gone, Group, Order, adds_faults, extends }
 import ./parcel { Line, Parcel }
 import ./pricing {
   after_coupon, after_offers, cost, coupon_saving, earned_coupon, faulty_value, kept_value,
   shipping,
 }
 import ./quote { Quote }
+
+// The full price of a group's items that go back in one return.
+spec fn price_sent(group: Group, before: Gone, after: Gone) -> Int {
+  group.items.sum(item => if after.has(item.id) and not before.has(item.id) {
+    item.price
+  } else {
+    0
+  })
+}
+
+// No offer takes back more than the price of what's sent, and nor do all of them together.
+pub proof fn a_lost_offer_takes_no_more_than_is_sent(order: Order, before: Gone, after: Gone) {
+  require extends(after, before)
+
+  spec sent = order.groups.sum(group => price_sent(group, before, after))
+  spec lost_in_groups =
+    order.groups.sum(group => group_saving(group, before) - group_saving(group, after))
+  spec lost_coupon = coupon_saving(order, before) - coupon_saving(order, after)
+  spec lost_shipping = shipping(order, after) - shipping(order, before)
+
+  claim every group in order.groups {
+    group_saving(group, before) - group_saving(group, after) <= price_sent(group, before, after)
+  }
+
+  claim lost_coupon <= sent and lost_shipping <= sent
+  claim lost_in_groups + lost_coupon + lost_shipping <= sent
+
+  // Nothing else is taken from a refund, or added to it.
+  claim cost(order, before) - cost(order, after)
+    == sent - lost_in_groups - lost_coupon - lost_shipping
+
+  prove every group in order.groups {
+    0
+        <= group_saving(group, before) - group_saving(group, after)
+        <= price_sent(group, before, after)
+      and offers.group_cost(group, before) - offers.group_cost(group, after)
+        == price_sent(group, before, after)
+          - (group_saving(group, before) - group_saving(group, after))
+  } by {
+    offers.group_cost_only_falls(group, before, after)
+    offers.group_saving_only_falls(group, before, after)
+    prove price_sent(group, before, after)
+      == offers.kept_value(group, before) - offers.kept_value(group, after)
+  }
+
+  prove after_offers(order, before) - after_offers(order, after) == sent - lost_in_groups
+  prove 0 <= lost_in_groups <= sent
+  pricing.cost_only_falls(order, before, after)
+}
 
 // A faulty item counts toward each offer at least as much as it would if it were kept, whatever
 // else has gone back. A saving can't be more than what's left to take it off.

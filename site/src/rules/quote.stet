@@ -1,6 +1,6 @@
 // What one parcel does to an order, whether it's about to go or has gone.
 import ./ledger { Ledger, Refund }
-import ./order { Gone, Item, Order }
+import ./order { Gone, Item, Order, extends }
 import ./parcel { Line, Parcel, gone_after, reason_after }
 import ./pricing { cost, paid }
 
@@ -8,7 +8,8 @@ pub data Quote { order: Order, parcel: Parcel, before: Gone, after: Gone, refund
 
 pub fn Quote.new(earlier: Ledger, parcel: Parcel) -> Quote {
   claim identical(result.order, earlier.order) and result.parcel == parcel
-  claim identical(result.before, earlier.gone)
+  claim identical(result.before, earlier.gone) and extends(result.after, result.before)
+  claim result.refund.total == cost(result.order, result.before) - cost(result.order, result.after)
   claim every id: Int {
     result.after.get(id) == reason_after(earlier.gone, parcel.lines, id)
   }

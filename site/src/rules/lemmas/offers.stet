@@ -122,6 +122,16 @@ proof fn last_may_end_a_set(ranked: [Item], set_size: SetSize, gone: Gone) {
     == free_in(rest, set_size, gone) + ranked[ranked.size - 1].price * added
 }
 
+pub proof fn group_saving_only_falls(group: Group, earlier: Gone, later: Gone) {
+  require extends(later, earlier)
+  claim group_saving(group, later) <= group_saving(group, earlier)
+
+  group_cost_only_falls(group, earlier, later)
+  if group.offer is :multi_buy(set_size) {
+    free_only_falls(dearest_first(group.items), set_size, earlier, later, 0)
+  }
+}
+
 pub proof fn faults_count_in_a_group(group: Group, plain: Gone, blamed: Gone) {
   require adds_faults(blamed, plain)
   claim group_saving(group, blamed) >= min(group_saving(group, plain), kept_value(group, blamed))
