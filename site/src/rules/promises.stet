@@ -1,13 +1,31 @@
-// What the policy screen promises about offers. Nothing here runs, and `stet prove` proves it.
-import ./ledger { Ledger }
+// What the policy screen promises about money. Nothing here runs, and `stet prove` proves it.
+import ./ledger { Ledger, same_items_same_total }
 import ./offers { discount_on, group_saving }
 import ./order { Gone, Group, Order, adds_faults, extends }
-import ./parcel { Line, Parcel }
+import ./parcel { Line, Parcel, reason_in }
 import ./pricing {
   after_coupon, after_offers, cost, coupon_saving, earned_coupon, faulty_value, kept_value,
   shipping,
 }
+import ./purchase { Purchase }
 import ./quote { Quote }
+
+// Two shoppers who have sent back the same items of an order, for the same reasons, have had the
+// same total, whatever parcels they went in.
+pub proof fn same_returns_same_total(one: Purchase, other: Purchase) {
+  require identical(one.order, other.order)
+  require every id: Int { reason_in(one.parcels, id) == reason_in(other.parcels, id) }
+  claim one.ledger().refunded() == other.ledger().refunded()
+
+  same_items_same_total(one.ledger(), other.ledger())
+}
+
+pub proof fn sending_everything_repays_everything(purchase: Purchase) {
+  require every item in purchase.order.items() { reason_in(purchase.parcels, item.id) is not none }
+  claim purchase.ledger().refunded() == pricing.paid(purchase.order)
+
+  pricing.nothing_kept_costs_nothing(purchase.order, purchase.ledger().gone)
+}
 
 // The full price of a group's items that go back in one return.
 spec fn price_sent(group: Group, before: Gone, after: Gone) -> Int {
