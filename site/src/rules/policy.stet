@@ -68,6 +68,8 @@ pub data Policy is Json {
 }
 
 pub fn Policy.terms(self, category: Category) -> Terms {
+  claim if @edited_terms.get(category) is some(edited) { result == edited }
+
   @edited_terms.get(category) else usual_terms(category)
 }
 

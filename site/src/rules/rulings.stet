@@ -103,3 +103,67 @@ pub proof fn faults_are_treated_alike(
     ruling(policy, item, answers, remedy) == ruling(policy, other_item, other_answers, remedy)
   }
 }
+
+pub proof fn the_warranty_repairs_or_credits(
+  policy: Policy,
+  item: Item,
+  answers: Answers,
+  age: Int,
+) {
+  require answers.is_faulty and age <= policy.warranty_days
+
+  spec is_repairable = policy.terms(item.category).is_repairable
+  claim ruling(policy, item, answers, :repair).is_open(age) == is_repairable
+  claim is_repairable or ruling(policy, item, answers, :credit).is_open(age)
+}
+
+// The warranty lasts as long as the longest of the shop's windows, and nothing outlasts it.
+pub proof fn the_warranty_ends_last(policy: Policy, item: Item, answers: Answers, age: Int) {
+  spec windows = [
+    policy.refund_days,
+    policy.credit_days,
+    policy.gift_days,
+    policy.fault_refund_days,
+    policy.warranty_days,
+  ]
+  spec is_in_time = any days in windows { age <= days }
+  claim if answers.is_faulty and is_in_time {
+    ruling(policy, item, answers, :exchange).is_open(age)
+  }
+
+  claim is_in_time
+    or every remedy: Remedy { not ruling(policy, item, answers, remedy).is_open(age) }
+}
+
+// A change of mind gets just what the policy screen says: no more than its category and a final
+// sale allow, in windows that each last at least as long as those above them.
+pub proof fn a_change_of_mind_follows_the_policy(
+  policy: Policy,
+  item: Item,
+  answers: Answers,
+  age: Int,
+) {
+  require not answers.is_faulty
+
+  spec terms = policy.terms(item.category)
+  spec by_condition = match answers.condition {
+    :unopened => terms.unopened
+    :opened => terms.opened
+    :used => terms.used
+  }
+
+  spec limits = [by_condition, if item.is_final_sale { policy.final_sale } else { :refund }]
+  spec is_in_time = age <= policy.refund_days
+    or age <= policy.credit_days
+    or (answers.is_gift and age <= policy.gift_days)
+
+  claim every remedy: Remedy {
+    ruling(policy, item, answers, remedy).is_open(age) == match remedy {
+      :refund =>
+        age <= policy.refund_days and not answers.is_gift and limits.all(it => it == :refund)
+      :credit => is_in_time and limits.all(it => it is :refund | :credit)
+      :exchange => is_in_time and not limits.has(:nothing)
+      :repair => false
+    }
+  }
+}

@@ -1,5 +1,5 @@
 import test_tabs { BrowserTab, css }
-import ../steps { flip, open_order, option, refund, verdict }
+import ../steps { flip, open_order, option, refund, set_condition, verdict }
 
 with test_tabs
 
@@ -81,4 +81,15 @@ test "a recorded return stands under a policy that would have refused it" {
   expect tab.stored(:local, "purchases") == saved
   tab.click("Slip for return 1")
   expect tab.texts(css("dialog dd")) == ["$57.51", "$15.54"]
+}
+
+test "each column of the grid governs its own condition" {
+  conditions = ["Unopened", "Opened", "Used"]
+  edited = conditions[each(0..3)]
+  tab = open_order("Coffee corner")
+  edit_policy(tab, [("Home, {edited.lower_ascii()}", "Exchange only")])
+  for condition in conditions {
+    set_condition(tab, 1, condition)
+    expect (verdict(tab, 1) == "Only as an exchange.") == (condition == edited)
+  }
 }
