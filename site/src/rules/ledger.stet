@@ -49,6 +49,26 @@ pub fn Ledger.record(edit self, parcel: Parcel) -> Refund {
   // Nobody is given new store credit without asking for it.
   claim if parcel.lines.all(line => line.remedy == :refund) { result.credit_issued() == 0 }
 
+  // Only an item that hasn't gone yet is paid for, and only its refund can go to the card.
+  claim if parcel.lines.all(
+    line => (old @gone).has(line.item) or line.remedy is :exchange | :repair
+  ) {
+    result.total == 0
+  }
+
+  claim if parcel.lines.all(line => (old @gone).has(line.item) or line.remedy != :refund) {
+    result.to_card == 0
+  }
+
+  // If one way of paying is repaid first, the other gets nothing until that has had all it paid.
+  claim if parcel.split == :card_first and result.credit_restored > 0 {
+    @refunds.sum(refund => refund.to_card) == paid_by_card(@order)
+  }
+
+  claim if parcel.split == :credit_first and result.to_card > 0 {
+    @refunds.sum(refund => refund.credit_restored) == paid_by_credit(@order)
+  }
+
   after = gone_after(@gone, parcel.lines)
   proof pricing.cost_only_falls(@order, @gone, after)
   total = cost(@order, @gone) - cost(@order, after)

@@ -39,6 +39,9 @@ pub spec fn reason_in(parcels: [Parcel], id: Int) -> Reason? {
 
 pub fn gone_after(gone: Gone, lines: [Line]) -> Gone {
   claim every id: Int { result.get(id) == reason_after(gone, lines, id) }
+  claim if lines.all(line => gone.has(line.item) or not line.remedy.pays_back) {
+    identical(result, gone)
+  }
 
   var after = gone
   for line in lines {
