@@ -68,8 +68,16 @@ pub fn Section.add_row(edit self) { @rows.push(Row { id: (@rows.last()?.id else 
 
 // Rows and sections that were left blank are ignored.
 pub fn Draft.order(self) -> Order {
+  // Returns go by id, so two items that shared one would both be refunded when either went back.
+  claim if succeeds {
+    every at, item in result.items() { item.id == at }
+  }
+
   var groups = List<Group>(), count = 0
   for section in @sections {
+    invariant count == groups.flat_map(group => group.items).size
+    invariant every at, item in groups.flat_map(group => group.items) { item.id == at }
+
     items = section.items(count)
     count += items.size
     if not items.is_empty() { groups.push(section.group(items)) }
@@ -107,6 +115,10 @@ fn amount(typed: Usd?, name: Str) -> Amount {
 }
 
 fn Section.items(self, first_id: Int) -> List<Item> {
+  claim if succeeds {
+    every at, item in result { item.id == first_id + at }
+  }
+
   var items = List<Item>()
   for row in @rows {
     name = unicode.trim(row.name)

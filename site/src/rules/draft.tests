@@ -39,6 +39,21 @@ test "each sample comes back unchanged from the form" {
   }
 }
 
+test "no two items of a sample share an id" {
+  for sample in samples(today) {
+    ids = sample.order.items().map(item => item.id)
+    expect Set.of(ids).size == ids.size
+  }
+}
+
+test "the limit of 200 items is for all of the sections together" {
+  var draft = draft_of(Row { ..mug, quantity: 199 })
+  draft.sections.push(Section { id: 2, kind: :multi_buy, rows: [mug] })
+  expect problem(draft) == "none"
+  draft.sections[1].rows.push(mug)
+  expect problem(draft) == "An order can have up to 200 items."
+}
+
 test "an item's mistakes are named" {
   expect problem(Draft.blank(today)) == "Add at least one item."
   expect problem(draft_of(Row { ..mug, name: " " })) == "Give each item a name."
