@@ -2,7 +2,7 @@ import ../rules/helpers { order_of, parcel_of }
 import ../rules/ledger { Ledger }
 import ../rules/model { Scene }
 import ../rules/order { Coupon, Order, Reason, Shipping }
-import ../rules/parcel { Remedy }
+import ../rules/parcel { Line, Remedy }
 
 // The steps that come after the items' own.
 fn changes(order: Order, ids: [Int], reason: Reason = :unwanted) -> List<Text> {
@@ -17,6 +17,52 @@ test "the steps of every return add up to its refund" (scene: Scene, remedies: [
     explained = working(Quote(ledger, parcel)).sum(step => step.amount)
     expect explained == ledger.record(parcel).total
   }
+}
+
+// The second of two parcels that share out a scene's returns.
+fn second_return(scene: Scene, remedies: [Remedy], is_second: [Bool]) -> Quote {
+  var parcels = [parcel_of([]), parcel_of([])]
+  for item, reason in scene.gone() {
+    parcels[if is_second[item] { 1 } else { 0 }].lines.push(Line {
+      item,
+      reason,
+      remedy: remedies[item],
+    })
+  }
+
+  Quote(Ledger(scene.order()).after(parcels[0]), parcels[1])
+}
+
+test "a later return of several items lists each at its price, and adds up" (
+  scene: Scene,
+  remedies: [Remedy; 9],
+  is_second: [Bool; 9],
+) {
+  quote = second_return(scene, remedies, is_second)
+  amounts = working(quote).map(step => step.amount)
+  prices = quote.parcel.lines.map(line => if line.remedy is :refund | :credit {
+    Int(scene.picks[line.item].price)
+  } else {
+    0
+  })
+
+  expect amounts.starts_with(prices)
+  expect amounts.sum() == quote.refund.total
+  expect amounts.all(amount => -amount <= prices.sum())
+}
+
+test "a tip says just what keeping its item would cost, and is never about a faulty one" (
+  scene: Scene,
+  remedies: [Remedy; 9],
+  is_second: [Bool; 9],
+) {
+  quote = second_return(scene, remedies, is_second)
+  bargain = quote.bargain() else return
+  expect scene.picks[bargain.item.id].returned == :unwanted
+  var keeping = copy scene
+  keeping.picks[bargain.item.id].returned = none
+  expect second_return(keeping, remedies, is_second).refund.total
+    == quote.refund.total - bargain.cost
 }
 
 test "a bundle's step says how much of it is lost" {
