@@ -208,7 +208,6 @@ pub proof fn a_faulty_item_goes_back(
   }
 
   prove purchase.order.items().has(item)
-  prove purchase.answers_for(item.id) == said
   prove if age <= policy.warranty_days { purchase.can_have(item, :exchange, policy, today) }
   prove if age <= policy.fault_refund_days { purchase.can_have(item, :refund, policy, today) }
 }

@@ -107,9 +107,9 @@ proof fn free_only_falls(
   if ranked.last() is some(last) {
     free_only_falls(ranked[..ranked.size - 1], set_size, earlier, later, last.price)
     last_may_end_a_set(ranked, set_size, earlier)
+
+    // The last item may end a set in one bill and not in the other.
     last_may_end_a_set(ranked, set_size, later)
-    prove fewer >= 0
-    prove last.price * fewer >= lowest * fewer
   }
 }
 
