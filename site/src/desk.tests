@@ -1,12 +1,12 @@
 // The proofs end at the rules. These tests check that the page hands them just what the shopper
 // entered, and shows just what they answer.
 import random
-import test_tabs { BrowserTab, css }
+import test_tabs { BrowserTab, css, wait }
 import ./rules/helpers { day }
 import ./rules/money { dollars }
 import ./rules/order { Item }
 import ./rules/policy { Condition }
-import ./steps { choose, flip, open_order, refund, set_condition }
+import ./steps { choose, flip, open_order, option, refund, set_condition, set_date }
 
 with test_tabs
 
@@ -105,4 +105,46 @@ test "every sample item can be sent back if it's faulty, even as a used gift" {
   expect tab.count(css(".verdict.refused, .left-out")) == 0
   tab.click("Record this return")
   expect tab.count(css(".item .badge")) == mirror.order.items().size
+}
+
+fn returns_of(tab: BrowserTab, title: Str) -> List<Text> {
+  tab.click(css(".order strong", text: title))
+  tab.texts(css(".returns strong"))
+}
+
+test "adding, resetting or deleting an order leaves the returns of the others alone" {
+  tab = open_order("Coffee corner")
+  tab.click("Record this return")
+  for (name, price) in [("Lamp", "40"), ("Rug", "90")] {
+    tab.click("Enter your own order")
+    tab.type("Name of the order", name)
+    tab.type("Item", name)
+    tab.type("Price each", price)
+    tab.click("Save order")
+    tab.click("Send back {name}")
+    tab.click("Record this return")
+  }
+
+  expect returns_of(tab, "Home office") == []
+  tab.click("Reset this sample")
+  tab.click("Reset")
+  expect returns_of(tab, "Lamp") == ["Return 1: $40.00"]
+  tab.click("Delete this order")
+  tab.click("Delete")
+  expect returns_of(tab, "Rug") == ["Return 1: $90.00"]
+  expect returns_of(tab, "Coffee corner") == ["Return 1: $73.05"]
+}
+
+test "a refund isn't recorded just after its deadline, though the page still shows it" {
+  tab = open_order("Coffee corner")
+  set_date(tab, 1, "2027-01-30")
+
+  // The page looks at the date once a minute, and is loaded 20 seconds before midnight.
+  wait(15h - 20s)
+  tab.reload()
+  wait(30s)
+  expect option(tab, 1, "refund") == "Until Mar 1, 2027, Today is the last day"
+  tab.click("Record this return")
+  expect tab.count(css(".returns li")) == 0
+  expect option(tab, 1, "refund") == "The time for this ended on Mar 1, 2027."
 }
