@@ -145,3 +145,21 @@ test "one at a time, the card gets what it would have got from one parcel" (
   expect separately.refunded() == refund.total
   expect separately.refunds.sum(it => it.to_card) == refund.to_card
 }
+
+test "among mixed remedies, the refunds get what they'd get alone, in the proportions paid" (
+  scene: Scene,
+  remedies: [parcel.Remedy; 9],
+) {
+  var mixed = parcel_of([]), only_refunds = copy scene, untouched = copy scene
+  for item, reason in scene.gone() {
+    mixed.lines.push(parcel.Line { item, reason, remedy: remedies[item] })
+    if remedies[item] != :refund { only_refunds.picks[item].returned = none }
+    untouched.picks[item].returned = none
+  }
+
+  paid = untouched.cost()
+  repaid = paid - only_refunds.cost()
+  restored = if paid == 0 { 0 } else { repaid * min(scene.order().store_credit, paid) / paid }
+  refund = Quote(Ledger(scene.order()), mixed).refund
+  expect (refund.to_card, refund.credit_restored) == (repaid - restored, restored)
+}
