@@ -30,26 +30,55 @@ A refund is the fall in the price of what you keep. The brief left these open, a
 
 ## What's proved
 
-These hold for every order, policy and sequence of returns.
+These hold for every order, policy and sequence of returns. The files are in site/src/rules.
 
-| Rule | Where, in site/src/rules |
+### The policy screen's promises
+
+| Promise | What's proved | Where |
+|-|-|-|
+| Refunds never come to more than was paid. | Every recorded return is counted. Their refunds, the next one and the price of what's kept come to exactly what was paid, and none of those is negative. | `Purchase.ledger`, `Quote.new` and `Ledger` |
+| Sending items separately gives the same total. | The same items, refunded or credited for the same reasons, give the same total however they're divided or ordered. | `same_returns_same_total`, in promises.stet |
+| A faulty item is never refused under a change-of-mind rule. | Its packaging, a gift and a final sale make no difference to its options, and reporting a fault never closes one. If it's ticked during its warranty, and hasn't been paid for already, it's in the return as faulty. A refund that's asked for in time is given. | rulings.stet, and `a_faulty_item_goes_back`, in purchase.stet |
+| It still counts toward offers. | Sending it back never raises the shipping. It shrinks a bundle's, a multi-buy's or a fixed coupon's saving only to the price that's left to take it off. A percentage coupon whose minimum was met is still given in full on what's kept. What's left of one that was already tapering off is only tested. | `a_fault_counts_toward_offers`, in promises.stet, and `Purchase.next_parcel` |
+| A lost offer never takes back more than the price of what you send. | That holds for each offer, and for all of them together, after any earlier returns. Nothing else is taken from a refund. | `a_lost_offer_takes_no_more_than_is_sent`, in promises.stet, and `Quote.new` |
+| Send everything back, and you get everything back. | Once every item has been refunded or credited, the total is all that was paid. | `sending_everything_repays_everything`, in promises.stet |
+| Recorded returns stay as they are. | Their refunds are worked out without the current policy, and later returns don't change them or their split. A slip gives the same refund. Sending adds just the return that was shown, undoing removes just the latest, and nothing else that a purchase does can change its returns, or its order once it has one. That the page doesn't replace a whole purchase by mistake is only tested. | `Purchase`, its `send`, `cancel_last` and `slip`, and `a_refund_is_settled_when_sent`, in ledger.stet |
+| Each window lasts as long as those above it, and the grid and a final sale set the most that a change of mind gets. | A change of mind gets a remedy exactly when those allow it, up to and including its last day. | `a_change_of_mind_follows_the_policy`, in rulings.stet, and `Purchase.can_have` |
+| The warranty gives an exchange or a repair, or credit for what can't be repaired, and lasts as long as any other window. | All of those are open for the warranty's days, and an exchange until the shop's longest window ends. Nothing is open after that. | `a_fault_is_put_right` and the two lemmas on the warranty, in rulings.stet |
+
+That a change of policy applies at once, and that each field edits its own setting, is only tested.
+
+### Other rules
+
+| Rule | Where |
 |-|-|
-| Refunds from one order never exceed what was paid. With the price of what's kept, they come to exactly that. | `Ledger`, in ledger.stet |
-| The card never gets back more than it paid, no refund is negative, and a return of only refunds gives no new store credit. | `Ledger` and `Ledger.record` |
-| The same items, returned for the same reasons, give the same total however they're divided or ordered. | `same_items_same_total` and `separately_equals_together`, in ledger.stet |
-| Returning everything for a refund or credit gives back all that was paid. | `nothing_kept_costs_nothing`, in pricing.stet |
-| A faulty item is never refused under a change-of-mind rule. Its packaging, a gift and a final sale make no difference to its options, and reporting a fault never closes one. | rulings.stet |
-| A faulty item can be exchanged throughout the warranty, and refunded throughout the window for that. | `a_fault_is_put_right`, in rulings.stet |
-| The remedy that's picked for an item is an open one, and one is picked if any is open. | `Purchase.remedy_for`, in purchase.stet |
+| After any earlier returns, a return's total is never less for saying that an item in it is faulty, if the remedies are the same. | `a_fault_never_pays_less`, in promises.stet |
+| A return holds just the ticked items that have an option open and haven't been paid for, each once, and with the shopper's reason. | `Purchase.next_parcel` |
+| An item gets the remedy that was asked for if that's open. Otherwise it gets an open one, and money or credit if it can. | `Purchase.remedy_for` |
+| The card never gets back more than it paid. A return of only refunds gives no new store credit, one with no refunds gives the card nothing, and one of only exchanges and repairs pays nothing. | `Ledger` and `Ledger.record` |
+| If the card or store credit is repaid first, a refund goes to the other only once that has had all it paid. | `Ledger.record` |
+| The order form gives each item its own id, so returning one can't refund another. | `Draft.order` |
+| The page undoes a return, or resets or deletes an order, only after a yes in a dialog. | site/src/app.stet |
 
-"What was paid" is the page's own pricing of the whole order, which the form shows so that it can be checked against a receipt. The proofs are about calls that return, and don't cover a panic.
+### Where the proofs stop
+
+- They reach the calls that the page makes on a `Purchase` and a `Quote`. What desk.stet and the views pass to those, and draw from their answers, is only tested.
+- "What was paid" is the page's own pricing of the whole order, which the form shows so that it can be checked against a receipt.
+- No amount is saved, so a later version that prices differently would show different refunds for returns that are already recorded.
+- They're about calls that return, and don't cover a panic. The two claims in app.stet also rely on Stet's experimental model of a page.
 
 ## What's only tested
 
-- **The size of each discount.** The pricing is compared with a slow, separate model on generated orders, and with cases worked out by hand. The same tests check that a fault never pays less than a change of mind.
-- The exact split between card and credit, the change-of-mind rules, and counting days.
-- Turning ticks and answers into a return, reading the order form, saving and undoing.
-- That the working adds up to the refund, and everything that the page draws.
+- **The size of each discount.** The pricing is compared with a slow, separate model on generated orders, and with cases worked out by hand.
+- **The split in proportion,** the split of a return that mixes refunds with credit, and that a fault gives the card no less. These use generated orders too.
+- That the working adds up to the refund, and that the tip on keeping an item is right.
+- **The page.** desk.tests makes many returns from two tabs, and compares the options and refunds that are shown with the rules' own. The other page tests use figures worked out by hand.
+- The rest of reading the order form, the samples' ids, saving, and the ticks and answers that a return or an undo leaves.
+
+## What's checked as the page runs
+
+- Saved data is checked against its types as it's read. If it fails, the page says so and shows the samples. That check doesn't look for two items with one id, which only editing it by hand could cause.
+- Recording a return, undoing one and correcting an order each look at the latest saved order, and do nothing if another tab got there first. A browser has no lock on its storage, so one of two saves within a few milliseconds can still be lost.
 
 ## The code
 
