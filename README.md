@@ -43,7 +43,7 @@ These hold for every order, policy and sequence of returns. The files are in sit
 | A lost offer never takes back more than the price of what you send. | That holds for each offer, and for all of them together, after any earlier returns. Nothing else is taken from a refund. | `a_lost_offer_takes_no_more_than_is_sent`, in promises.stet, and `Quote.new` |
 | Send everything back, and you get everything back. | Once every item has been refunded or credited, the total is all that was paid. | `sending_everything_repays_everything`, in promises.stet |
 | Recorded returns stay as they are. | Their refunds are worked out without the current policy, and later returns don't change them or their split. A slip gives the same refund. Sending adds just the return that was shown, undoing removes just the latest, and nothing else that a purchase does can change its returns, or its order once it has one. That the page doesn't replace a whole purchase by mistake is only tested. | `Purchase`, its `send`, `cancel_last` and `slip`, and `a_refund_is_settled_when_sent`, in ledger.stet |
-| Each window lasts as long as those above it, and the grid and a final sale set the most that a change of mind gets. | A change of mind gets a remedy exactly when those allow it, up to and including its last day. | `a_change_of_mind_follows_the_policy`, in rulings.stet, and `Purchase.can_have` |
+| Each window lasts as long as those above it, and the grid and a final sale set the most that a change of mind gets. | A change of mind gets a remedy exactly when those allow it, up to and including its last day, except that a gift gets no refund. | `a_change_of_mind_follows_the_policy`, in rulings.stet, and `Purchase.can_have` |
 | The warranty gives an exchange or a repair, or credit for what can't be repaired, and lasts as long as any other window. | All of those are open for the warranty's days, and an exchange until the shop's longest window ends. Nothing is open after that. | `a_fault_is_put_right` and the two lemmas on the warranty, in rulings.stet |
 
 That a change of policy applies at once, and that each field edits its own setting, is only tested.
