@@ -7,6 +7,15 @@ pub fn open_order(title: Str) -> BrowserTab {
   tab
 }
 
+// Enters "My order", whose four lamps have the ids 0 to 3.
+pub fn add_lamps(tab: BrowserTab) {
+  tab.click("Enter your own order")
+  tab.type("Item", "Lamp")
+  tab.type("Price each", "40")
+  tab.type("Quantity", "4")
+  tab.click("Save order")
+}
+
 pub fn set_condition(tab: BrowserTab, item: Int, condition: Str) {
   tab.click(css("#item-{item} button", text: condition))
 }

@@ -1,5 +1,5 @@
 import test_tabs { BrowserTab, css, open_tab }
-import ../steps { choose, flip, open_order, refund }
+import ../steps { add_lamps, choose, flip, open_order, refund }
 
 with test_tabs
 
@@ -110,4 +110,20 @@ test "a tab that hasn't yet heard of another's return can't record it again" {
   tab.click("Record this return")
   expect tab.is_visible("This return has just changed. Check it, and try again.")
   expect tab.texts(css(".returns strong")) == ["Return 1: $73.05"]
+}
+
+test "an undo for an order that another tab has deleted doesn't undo a different order's return" {
+  tab = open_order("Coffee corner")
+  tab.click("Send back Burr grinder")
+  tab.click("Record this return")
+  add_lamps(tab)
+  tab.click("Send back Lamp (2 of 4)")
+  tab.click("Record this return")
+  tab.click("Undo return 1")
+  other = open_order("My order")
+  other.click("Delete this order")
+  other.click("Delete")
+  tab.click("Undo it")
+  expect tab.texts(css(".returns strong")) == ["Return 1: $13.00"]
+  expect tab.is_visible("This order has just changed, so nothing was undone.")
 }

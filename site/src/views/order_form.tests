@@ -92,3 +92,16 @@ test "an order can't be corrected once another tab has recorded a return" {
   expect tab.has_text(role(:alert), "This order now has a return")
   expect other.texts(css(".returns strong")) == ["Return 1: $73.05"]
 }
+
+test "a correction doesn't wipe out one that another tab saved first" {
+  tab = open_tab("/")
+  other = open_tab("/")
+  for either in [tab, other] { either.click("Edit this order") }
+  other.type("Paid with store credit", "100")
+  other.click("Save order")
+  tab.type("Name of the order", "Kitchen")
+  tab.click("Save order")
+  other.click("Edit this order")
+  expect other.value("Paid with store credit") == "100.00"
+  expect tab.has_text(role(:alert), "another tab") and tab.value("Name of the order") == "Kitchen"
+}
