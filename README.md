@@ -78,7 +78,7 @@ That a change of policy applies at once, and that each field edits its own setti
 ## What's checked as the page runs
 
 - Saved data is checked against its types as it's read. If it fails, the page says so and shows the samples. That check doesn't look for two items with one id, which only editing it by hand could cause.
-- Recording a return, undoing one and correcting an order each look at the latest saved order, and do nothing if another tab got there first. A browser has no lock on its storage, so one of two saves within a few milliseconds can still be lost.
+- A tick, an answer, a return, an undo or a correction does nothing if another tab has deleted the order, corrected it or changed its returns since it was shown. A browser has no lock on its storage, so one of two saves within a few milliseconds can still be lost.
 
 ## The code
 

@@ -19,7 +19,10 @@ Saved is Json
 
 pub var today = local_today()
 
-live saved = storage.slot("purchases", Saved { purchases: samples(@today) })
+// These are made once, so that their dates don't move at midnight while nothing is saved yet.
+var first_samples = samples(@today)
+
+live saved = storage.slot("purchases", Saved { purchases: @first_samples })
 live saved_policy = storage.slot("policy", Policy {})
 
 // Each tab can have a different order open.
@@ -59,9 +62,9 @@ pub fn add_order(title: Str, delivered: Date, order: Order) {
   }))
 }
 
-// Returns false if the order has a return, or has been deleted.
-pub fn correct_order(id: Int, title: Str, delivered: Date, order: Order) -> Bool {
-  change_purchase(id, it => it.correct(title, order, delivered)) else false
+// Returns false if the order that was shown is out of date.
+pub fn correct_order(shown: Purchase, title: Str, delivered: Date, order: Order) -> Bool {
+  change_purchase(shown, it => it.correct(title, order, delivered)) else false
 }
 
 pub fn is_sample(id: Int) -> Bool { id < first_own_id }
@@ -79,20 +82,21 @@ pub fn discard_order(id: Int) {
   })
 }
 
-// Returns none if another tab has just deleted the order.
-fn change_purchase<R: Owned>(id: Int, change: pure fn(edit Purchase) -> R) -> R? {
+// Changes the saved order that `shown` is a copy of. Returns none, and does nothing, if another tab
+// has deleted it, corrected it or changed its returns.
+fn change_purchase<R: Owned>(shown: Purchase, change: pure fn(edit Purchase) -> R) -> R? {
   @saved.change(all => {
-    position = try all.purchases.find_where(it => it.id == id)
+    position = try all.purchases.find_where(it => it.is_still(shown))
     some(change(edit all.purchases[position]))
   })
 }
 
 pub fn tick(item: Int, is_ticked: Bool) {
-  _ = change_purchase(@current.id, it => it.tick(item, is_ticked))
+  _ = change_purchase(@current, it => it.tick(item, is_ticked))
 }
 
 pub fn answer(item: Int, change: pure fn(edit Answers)) {
-  _ = change_purchase(@current.id, it => {
+  _ = change_purchase(@current, it => {
     var answers = it.answers_for(item)
     change(edit answers)
     it.answers[item] = answers
@@ -100,17 +104,17 @@ pub fn answer(item: Int, change: pure fn(edit Answers)) {
 }
 
 pub fn wish(item: Int, remedy: Remedy) {
-  _ = change_purchase(@current.id, it => it.wishes[item] = remedy)
+  _ = change_purchase(@current, it => it.wishes[item] = remedy)
 }
 
 // Returns false if the parcel that was shown is out of date.
 pub fn send(shown: Parcel) -> Bool {
   @today = local_today()
   (policy, date) = (@shop_policy, @today)
-  change_purchase(@current.id, it => it.send(shown, policy, date)) else false
+  change_purchase(@current, it => it.send(shown, policy, date)) else false
 }
 
-// Cancels the latest return, unless the returns have changed since they were shown.
-pub fn cancel_last(shown: [Parcel]) {
-  _ = change_purchase(@current.id, it => if it.parcels == shown { it.cancel_last() })
+// Returns false if the order that was shown is out of date.
+pub fn cancel_last(shown: Purchase) -> Bool {
+  change_purchase(shown, it => it.cancel_last()) is not none
 }

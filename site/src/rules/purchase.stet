@@ -40,6 +40,11 @@ pub fn Purchase.new(
   Purchase { id, title, order, delivered, ticked }
 }
 
+// Whether this is the purchase that was shown, apart from its ticks, answers and wishes.
+pub fn Purchase.is_still(self, shown: Purchase) -> Bool {
+  self == Purchase { ..shown, ticked: @ticked, answers: @answers, wishes: @wishes }
+}
+
 // Refunds were worked out from the order as it was, so one that has any returns can't be corrected.
 pub fn Purchase.correct(edit self, title: Str, order: Order, delivered: Date) -> Bool {
   claim result == (old @parcels).is_empty()

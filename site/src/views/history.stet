@@ -2,6 +2,7 @@
 import icons { Icon }
 import locale
 import widgets/dialog
+import widgets/toasts
 import ../desk
 import ../rules/money { dollars }
 import ../rules/parcel { Parcel }
@@ -60,10 +61,12 @@ view MoneyBar(paid: Int) {
 action undo_last() {
   skip if running
 
-  shown = copy desk.current.parcels
+  shown = copy desk.current
+  question = "Undo return {shown.parcels.size}?"
   detail = "Its items will be ticked again, with the options that they have today."
-  if await dialog.confirm("Undo return {shown.size}?", detail: detail, accept: "Undo it") {
-    desk.cancel_last(shown)
+  if not await dialog.confirm(question, detail: detail, accept: "Undo it") { return }
+  if not desk.cancel_last(shown) {
+    toasts.show("This order has just changed, so nothing was undone.", kind: :warning)
   }
 }
 

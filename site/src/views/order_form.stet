@@ -9,14 +9,16 @@ import ../rules/purchase { Purchase }
 import ../words/reasons { date_problem }
 import ./order_fields { MoneyField, SectionFields }
 
-fn save(form: Draft, existing: Int?) {
+const out_of_date = "This order now has a return, or was changed or deleted in another tab."
+
+fn save(form: Draft, existing: Purchase?) {
   if date_problem(form.delivered, desk.today) is some(message) { fail Problem { message } }
   delivered = form.delivered else panic("a missing date is a problem")
   title = if form.title.is_blank() { "My order" } else { form.title.trim() }
   order = form.order()
-  id = existing else return desk.add_order(title, delivered, order)
-  if not desk.correct_order(id, title, delivered, order) {
-    fail Problem { message: "This order now has a return, so it can’t be changed." }
+  shown = existing else return desk.add_order(title, delivered, order)
+  if not desk.correct_order(shown, title, delivered, order) {
+    fail Problem { message: out_of_date }
   }
 }
 
@@ -26,6 +28,7 @@ fn total(form: Draft) -> Text {
   "Total {dollars(pricing.paid(order))}, with {dollars(pricing.paid_by_card(order))} by card"
 }
 
+// `existing` is the order to correct, as it was when the form opened.
 pub view OrderForm(existing: Purchase? = none, on.close) {
   var original = existing.map(it => Draft.from_order(it.title, it.delivered, it.order))
     else Draft.blank(desk.today)
@@ -34,7 +37,7 @@ pub view OrderForm(existing: Purchase? = none, on.close) {
 
   fn submit() {
     if existing is not none and @form == @original { return on.close() }
-    save(@form, existing?.id) catch found {
+    save(@form, existing) catch found {
       @problem = found.message
       return
     }

@@ -1,4 +1,4 @@
-import test_tabs { BrowserTab, css, open_tab, role }
+import test_tabs { BrowserTab, css, open_tab, role, wait }
 import ../steps { option, refund }
 
 with test_tabs
@@ -104,4 +104,13 @@ test "a correction doesn't wipe out one that another tab saved first" {
   other.click("Edit this order")
   expect other.value("Paid with store credit") == "100.00"
   expect tab.has_text(role(:alert), "another tab") and tab.value("Name of the order") == "Kitchen"
+}
+
+test "neither midnight nor another tab's tick stops a correction" {
+  tab = open_tab("/")
+  tab.click("Edit this order")
+  tab.type("Name of the order", "Kitchen")
+  if each(true, false) { wait(16h) } else { open_tab("/").click("Send back Paper filters") }
+  tab.click("Save order")
+  expect tab.texts(css(".order strong"))[0] == "Kitchen"
 }

@@ -38,11 +38,11 @@ action discard(verb: Text) {
 
 // What can be done to the open order as a whole.
 pub view OrderButtons() {
-  var is_editing = false
+  var editing: Purchase? = none
 
   <div class="row order-buttons">
     if desk.current.parcels.is_empty() {
-      <button class="ghost small" on.click={@is_editing = true}>
+      <button class="ghost small" on.click={@editing = desk.current}>
         <Icon name={icons.pencil}/>"Edit this order"
       </button>
     }
@@ -56,8 +56,8 @@ pub view OrderButtons() {
       </button>
     }
   </div>
-  if @is_editing {
-    <OrderForm key={desk.current.id} existing={desk.current} on.close={@is_editing = false}/>
+  if @editing is some(shown) {
+    <OrderForm key={shown.id} existing={shown} on.close={@editing = none}/>
   }
 }
 
