@@ -1,5 +1,5 @@
 import test_tabs { BrowserTab, css, open_tab, role, wait }
-import ../steps { option, refund }
+import ../steps { add_lamps, open_order, option, refund }
 
 with test_tabs
 
@@ -113,4 +113,29 @@ test "neither midnight nor another tab's tick stops a correction" {
   if each(true, false) { wait(16h) } else { open_tab("/").click("Send back Paper filters") }
   tab.click("Save order")
   expect tab.texts(css(".order strong"))[0] == "Kitchen"
+}
+
+test "the browser asks before a reload, only while the form has unsaved typing" {
+  tab = open_form()
+  tab.reload()
+  add_lamps(tab)
+  tab.reload()
+  expect tab.browser_messages() == []
+  tab.click("Enter your own order")
+  tab.type("Item", "Rug")
+  tab.reload()
+  expect tab.browser_messages() == ["Leave site?"]
+}
+
+test "what's typed for an order that another tab deletes can be saved as a new one" {
+  tab = open_tab("/")
+  add_lamps(tab)
+  tab.click("Edit this order")
+  tab.type("Quantity", "3")
+  other = open_order("My order")
+  other.click("Delete this order")
+  other.click("Delete")
+  tab.click("Save order")
+  tab.click("Save as a new order")
+  expect tab.count(css("dialog")) == 0 and tab.is_visible("3 items · $120.00")
 }
