@@ -139,3 +139,39 @@ test "what's typed for an order that another tab deletes can be saved as a new o
   tab.click("Save as a new order")
   expect tab.count(css("dialog")) == 0 and tab.is_visible("3 items · $120.00")
 }
+
+type Upset = escape | cancel | reload | leave | returned | corrected | deleted | erased | damaged
+
+fn upset(tab: BrowserTab, kind: Upset) {
+  other = open_order("My order")
+  match kind {
+    :escape => tab.press("escape")
+    :cancel => tab.click("Cancel")
+    :reload => tab.reload()
+    :leave => tab.visit("/?elsewhere")
+    :returned => for step in ["Send back Lamp (1 of 4)", "Record this return"] { other.click(step) }
+    :corrected => for step in ["Edit this order", "Final sale", "Save order"] { other.click(step) }
+    :deleted => for step in ["Delete this order", "Delete"] { other.click(step) }
+    :erased => tab.store(:local, "purchases", none)
+    :damaged => tab.store(:local, "purchases", "nonsense")
+  }
+}
+
+test "whatever interrupts either form, she's asked first or can still save what she typed" {
+  set_time_limit(120s)
+  tab = open_tab("/")
+  add_lamps(tab)
+  tab.click(each("Enter your own order", "Edit this order"))
+  tab.type("Item", "Rug")
+  tab.type("Price each", "9")
+  tab.type("Quantity", "1")
+  upset(tab, Upset.all[each(0..Upset.all.size)])
+  if tab.browser_messages() == ["Leave site?"] { return }
+
+  for button in ["Keep editing", "Save order", "Save as a new order"] {
+    if tab.is_visible(button) { tab.click(button) }
+  }
+
+  tab.reload()
+  expect tab.texts(css(".item .name strong, .item .price")) == ["Rug", "$9.00"]
+}
