@@ -1,5 +1,6 @@
 // The dialog for entering an order, or correcting one.
 import icons { Icon }
+import router
 import widgets/dialog
 import ../desk
 import ../rules/draft { CouponKind, Draft, Problem }
@@ -9,6 +10,7 @@ import ../rules/purchase { Purchase }
 import ../words/reasons { date_problem }
 import ./order_fields { MoneyField, SectionFields }
 
+const discard_question = "Discard what you’ve typed?"
 const out_of_date = "This order now has a return, or was changed or deleted in another tab."
 
 fn save(form: Draft, existing: Purchase?) {
@@ -35,9 +37,15 @@ pub view OrderForm(existing: Purchase? = none, on.close) {
   var form = @original
   var problem: Text? = none
 
-  fn submit() {
-    if existing is not none and @form == @original { return on.close() }
-    save(@form, existing) catch found {
+  task guard_typing {
+    run while @form != @original
+
+    await router.ask_before_leaving(discard_question)
+  }
+
+  fn submit(replacing: Purchase?) {
+    if replacing is not none and @form == @original { return on.close() }
+    save(@form, replacing) catch found {
       @problem = found.message
       return
     }
@@ -49,17 +57,13 @@ pub view OrderForm(existing: Purchase? = none, on.close) {
     skip if running
 
     if @form == @original
-        or await dialog.confirm(
-          "Discard what you’ve typed?",
-          accept: "Discard",
-          decline: "Keep editing",
-        ) {
+        or await dialog.confirm(discard_question, accept: "Discard", decline: "Keep editing") {
       await on.close()
     }
   }
 
   <dialog.AlertDialog class="order-form" aria-label="Order" on.close={leave()}>
-    <form on.submit={submit()} on.input={@problem = none}>
+    <form on.submit={submit(existing)} on.input={@problem = none}>
       <hgroup>
         <h2>
           if existing is none { "Enter your order" } else { "Edit this order" }
@@ -87,6 +91,9 @@ pub view OrderForm(existing: Purchase? = none, on.close) {
         if @problem is some(message) { <p class="alert danger" role="alert">{message}</p> }
         <output>{total(@form)}</output>
         <button type="button" on.click={leave()}>"Cancel"</button>
+        if @problem == out_of_date {
+          <button type="button" on.click={submit(none)}>"Save as a new order"</button>
+        }
         <button class="primary">"Save order"</button>
       </footer>
     </form>

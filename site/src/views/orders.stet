@@ -9,6 +9,9 @@ import ../words/names { days_ago }
 import ./order_form { OrderForm }
 import ./picture { Picture }
 
+// The order that's being corrected. Its form is drawn here, so that it outlasts the order itself.
+var editing: Purchase? = none
+
 pub view Orders() {
   var is_adding = false
 
@@ -19,6 +22,9 @@ pub view Orders() {
     </button>
   </div>
   if @is_adding { <OrderForm on.close={@is_adding = false}/> }
+  if @editing is some(shown) {
+    <OrderForm key={shown.id} existing={shown} on.close={@editing = none}/>
+  }
 }
 
 action discard(verb: Text) {
@@ -38,8 +44,6 @@ action discard(verb: Text) {
 
 // What can be done to the open order as a whole.
 pub view OrderButtons() {
-  var editing: Purchase? = none
-
   <div class="row order-buttons">
     if desk.current.parcels.is_empty() {
       <button class="ghost small" on.click={@editing = desk.current}>
@@ -56,9 +60,6 @@ pub view OrderButtons() {
       </button>
     }
   </div>
-  if @editing is some(shown) {
-    <OrderForm key={shown.id} existing={shown} on.close={@editing = none}/>
-  }
 }
 
 view OrderCard(purchase: Purchase) {
