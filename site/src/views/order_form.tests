@@ -1,5 +1,5 @@
 import test_tabs { BrowserTab, css, open_tab, role, wait }
-import ../steps { add_lamps, open_order, option, refund }
+import ../steps { add_lamps, flip, open_order, option, refund }
 
 with test_tabs
 
@@ -174,4 +174,13 @@ test "whatever interrupts either form, she's asked first or can still save what 
 
   tab.reload()
   expect tab.texts(css(".item .name strong, .item .price")) == ["Rug", "$9.00"]
+}
+
+test "renaming an order doesn't forget that an item is faulty" {
+  tab = open_tab("/")
+  flip(tab, 4, "It’s faulty")
+  tab.click("Edit this order")
+  tab.type("Name of the order", "Kitchen")
+  tab.click("Save order")
+  expect refund(tab) == "$102.00 $80.30 $21.70"
 }
