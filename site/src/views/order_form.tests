@@ -1,5 +1,5 @@
 import test_tabs { BrowserTab, css, open_tab, role, wait }
-import ../steps { add_lamps, flip, open_order, option, refund }
+import ../steps { add_lamps, choose, flip, open_order, option, refund, set_condition, set_date }
 
 with test_tabs
 
@@ -183,4 +183,76 @@ test "renaming an order doesn't forget that an item is faulty" {
   tab.type("Name of the order", "Kitchen")
   tab.click("Save order")
   expect refund(tab) == "$102.00 $80.30 $21.70"
+}
+
+// Each ticked item's name, answers and remedy.
+fn ticked_items(tab: BrowserTab) -> List<Text> {
+  parts =
+    ".name strong, [aria-pressed=true], .switches :has(:checked), .option:has(:checked) strong"
+  List
+    .filled_by(9, id => tab.texts(css("#item-{id}:has(.details) :is({parts})")).join(", "))
+    .filter(it => not it.is_empty())
+}
+
+type Correction = date | price | rename | more | add | remove_unticked | remove_ticked
+
+test "through any correction, ticks and answers stay with their own items" {
+  set_time_limit(120s)
+  tab = open_tab("/")
+  flip(tab, 1, "It’s faulty")
+  set_condition(tab, 4, "Opened")
+  flip(tab, 4, "It was a gift to me")
+  choose(tab, 4, "exchange")
+  tab.click("Send back Stoneware mug (2 of 2)")
+  var expected: List<Text> = [
+    "Ceramic dripper, Unopened, It’s faulty, Refund",
+    "Burr grinder, Opened, It was a gift to me, Exchange",
+    "Stoneware mug (2 of 2), Unopened, Refund",
+  ]
+  expect ticked_items(tab) == expected
+
+  tab.click("Edit this order")
+  dripper = ".item-line:has([aria-label='Remove item Ceramic dripper'])"
+  match Correction.all[each(0..Correction.all.size)] {
+    :date => tab.type("Delivered on", "2027-02-25")
+    :price => tab.type(css("{dripper} .money input"), "30")
+    :rename => {
+      tab.type(css("{dripper} .name input"), "Funnel")
+      expected[0] = expected[0].replace("Ceramic dripper", "Funnel")
+    }
+    :more => {
+      tab.type(css("{dripper} .quantity input"), "3")
+      expected[0] = expected[0].replace("dripper", "dripper (1 of 3)")
+    }
+    :add => {
+      tab.click(css(".section-bundle button", text: "Add an item"))
+      enter(tab, "bundle", "Scale", "20")
+    }
+    :remove_unticked => tab.click("Remove item Gooseneck kettle")
+    :remove_ticked => {
+      tab.click("Remove item Ceramic dripper")
+      _ = expected.remove(0)
+    }
+  }
+
+  tab.click("Save order")
+  expect tab.count(css("dialog")) == 0 and ticked_items(tab) == expected
+}
+
+test "a corrected delivery date moves every deadline, unless the item has a date of its own" {
+  tab = open_tab("/")
+  add_lamps(tab)
+  for id in 0..3 { tab.click(css("#item-{id} .heading input")) }
+  set_condition(tab, 1, "Opened")
+  set_date(tab, 2, "2027-02-10")
+  for (date, deadline) in [("2027-02-01", "Mar 3"), ("2027-02-20", "Mar 22")] {
+    tab.click("Edit this order")
+    tab.type("Delivered on", date)
+    tab.click("Save order")
+    for id in 0..2 {
+      expect option(tab, id, "refund").starts_with("Until {deadline},")
+    }
+
+    expect option(tab, 2, "refund").starts_with("Until Mar 12,")
+  }
 }
