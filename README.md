@@ -58,6 +58,7 @@ That a change of policy applies at once, and that each field edits its own setti
 | The card never gets back more than it paid. A return of only refunds gives no new store credit, one with no refunds gives the card nothing, and one of only exchanges and repairs pays nothing. | `Ledger` and `Ledger.record` |
 | If the card or store credit is repaid first, a refund goes to the other only once that has had all it paid. | `Ledger.record` |
 | The order form gives each item its own id, so returning one can't refund another. | `Draft.order` |
+| Correcting an order keeps each item's tick, answers and remedy, and a corrected date reaches each item that had the order's. The form's list of which item was which is only tested. | `Purchase.correct` |
 | The page undoes a return, or resets or deletes an order, only after a yes in a dialog. | site/src/app.stet |
 
 ### Where the proofs stop

@@ -63,8 +63,14 @@ pub fn add_order(title: Str, delivered: Date, order: Order) {
 }
 
 // Returns false if the order that was shown is out of date.
-pub fn correct_order(shown: Purchase, title: Str, delivered: Date, order: Order) -> Bool {
-  change_purchase(shown, it => it.correct(title, order, delivered)) else false
+pub fn correct_order(
+  shown: Purchase,
+  title: Str,
+  delivered: Date,
+  order: Order,
+  earlier_ids: [Int?],
+) -> Bool {
+  change_purchase(shown, it => it.correct(title, order, delivered, earlier_ids)) else false
 }
 
 pub fn is_sample(id: Int) -> Bool { id < first_own_id }

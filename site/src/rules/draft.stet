@@ -16,7 +16,11 @@ pub data Row {
   quantity: Int? = 1,
   category: Category = :home,
   is_final_sale: Bool = false,
+  // The items that this row stands for, in the order that's being corrected.
+  earlier_ids: List<Int> = [],
 }
+
+fn Row.is_blank(self) -> Bool { unicode.trim(@name).is_empty() and @price is none }
 
 pub type OfferKind = full_price | bundle | multi_buy
 
@@ -107,6 +111,14 @@ pub fn Draft.order(self) -> Order {
   order
 }
 
+// For each item that `order` has made, the id that it had before the correction, unless it's new.
+pub fn Draft.earlier_ids(self) -> List<Int?> {
+  @sections.flat_map(section => section.rows.filter(row => not row.is_blank())).flat_map(row => {
+    quantity = row.quantity else panic("the draft isn't an order")
+    List.filled_by(quantity, at => copy row.earlier_ids.get(at))
+  })
+}
+
 fn refuse(message: Str) -> never { fail Problem { message } }
 
 // A blank amount is zero.
@@ -121,8 +133,8 @@ fn Section.items(self, first_id: Int) -> List<Item> {
 
   var items = List<Item>()
   for row in @rows {
+    if row.is_blank() { continue }
     name = unicode.trim(row.name)
-    if name.is_empty() and row.price is none { continue }
     if name.is_empty() { refuse("Give each item a name.") }
     price =
       Price.of(row.price?.units else 0) else refuse("Give {name} a price from $0.01 to $1,000,000.")
@@ -232,6 +244,7 @@ fn rows_for(items: [Item]) -> List<Row> {
       quantity: at + 1 - start,
       category: item.category,
       is_final_sale: item.is_final_sale,
+      earlier_ids: items[start..at + 1].map(it => it.id),
     })
 
     start = at + 1

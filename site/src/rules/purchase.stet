@@ -45,17 +45,57 @@ pub fn Purchase.is_still(self, shown: Purchase) -> Bool {
   self == Purchase { ..shown, ticked: @ticked, answers: @answers, wishes: @wishes }
 }
 
+// Says that an item has what she said of it before a correction, or nothing if it's new. One that
+// came with the rest of the order has the corrected date.
+spec fn Purchase.inherits(self, id: Int, before: Purchase, earlier_id: Int?) -> Bool {
+  was = earlier_id else return not (@ticked.has(id) or @wishes.has(id) or @answers.has(id))
+  said = before.answers_for(was)
+  arrived = if said.delivered == before.delivered { @delivered } else { said.delivered }
+  @ticked.has(id) == before.ticked.has(was)
+    and @wishes.get(id) == before.wishes.get(was)
+    and @answers_for(id) == Answers { ..said, delivered: arrived }
+}
+
 // Refunds were worked out from the order as it was, so one that has any returns can't be corrected.
-pub fn Purchase.correct(edit self, title: Str, order: Order, delivered: Date) -> Bool {
+// `earlier_ids` gives each item's old id, at the position of its new one.
+pub fn Purchase.correct(
+  edit self,
+  title: Str,
+  order: Order,
+  delivered: Date,
+  earlier_ids: [Int?],
+) -> Bool {
   claim result == (old @parcels).is_empty()
   claim if result {
-    identical(self, Purchase(old @id, title, order, delivered))
+    @id == old @id
+      and @title == title
+      and identical(@order, order)
+      and @delivered == delivered
+      and @parcels.is_empty()
   } else {
     identical(self, old self)
   }
 
+  claim if result {
+    every id, earlier in earlier_ids { @inherits(id, old self, earlier) }
+  }
+
   if not @parcels.is_empty() { return false }
-  self = Purchase(@id, title, order, delivered)
+
+  var corrected = Purchase(@id, title, order, delivered)
+  for id, earlier in earlier_ids {
+    invariant every done in 0..id { corrected.inherits(done, self, earlier_ids[done]) }
+    invariant every later: Int { later < id or corrected.inherits(later, self, none) }
+
+    was = earlier else continue
+    if @ticked.has(was) { corrected.ticked.push(id) }
+    if @wishes.get(was) is some(wish) { corrected.wishes[id] = wish }
+    var said = @answers.get(was) else continue
+    if said.delivered == @delivered { said.delivered = delivered }
+    corrected.answers[id] = said
+  }
+
+  self = corrected
   true
 }
 

@@ -19,7 +19,7 @@ fn save(form: Draft, existing: Purchase?) {
   title = if form.title.is_blank() { "My order" } else { form.title.trim() }
   order = form.order()
   shown = existing else return desk.add_order(title, delivered, order)
-  if not desk.correct_order(shown, title, delivered, order) {
+  if not desk.correct_order(shown, title, delivered, order, form.earlier_ids()) {
     fail Problem { message: out_of_date }
   }
 }
@@ -68,10 +68,7 @@ pub view OrderForm(existing: Purchase? = none, on.close) {
         <h2>
           if existing is none { "Enter your order" } else { "Edit this order" }
         </h2>
-        <p>
-          "Give each price with tax, and before any discount."
-          if existing is not none { " Saving a change clears your ticks and answers." }
-        </p>
+        <p>"Give each price with tax, and before any discount."</p>
       </hgroup>
       <div class="fields">
         <label>
