@@ -93,3 +93,13 @@ test "each column of the grid governs its own condition" {
     expect (verdict(tab, 1) == "Only as an exchange.") == (condition == edited)
   }
 }
+
+test "a split that makes up for an earlier return says what that one repaid" {
+  tab = open_order("Coffee corner")
+  edit_policy(tab, [("A mixed payment is refunded", "To the card first")])
+  tab.click("Record this return")
+  edit_policy(tab, [("A mixed payment is refunded", "In the proportions paid")])
+  tab.click("Send back Stoneware mug (1 of 2)")
+  expect refund(tab) == "$16.00 $0.00 $16.00"
+  expect tab.has_text(css(".split-notes"), "$73.05 to the card and $0.00 of that credit")
+}

@@ -101,3 +101,27 @@ test "shipping comes back with the last item" {
   expect changes(order, [0]) == []
   expect changes(order, [0, 1]) == ["700: You keep nothing, so you pay no shipping."]
 }
+
+test "a shortfall names the faulty returns that it counts" {
+  order = Order {
+    ..order_of([6000, 3000, 2000]),
+    coupon: Coupon { discount: :fixed(500), minimum: 10_000 },
+  }
+
+  earlier = Ledger(order).after(parcel_of([0], reason: :faulty))
+  expect working(Quote(earlier, parcel_of([1])))[1].note
+    == "What you keep, with $60.00 of faulty returns, is $20.00 short of the $100.00 minimum."
+}
+
+test "a fault that wins back some of a coupon says so" {
+  var order = order_of([6000, 4000, 5000, 2000], offer: :bundle(3000))
+  order.groups.push(Group { items: order.groups[0].items[2..] })
+  order.groups[0].items.truncate(2)
+  order.coupon = Coupon { discount: :fixed(1500), minimum: 10_000 }
+  earlier = Ledger(order).after(parcel_of([2]))
+  expect working(Quote(earlier, parcel_of([0, 1], reason: :faulty))).last() == Step {
+    label: "Coupon",
+    amount: 1000,
+    note: "A faulty item counts toward the minimum at its full price.",
+  }
+}
