@@ -49,6 +49,14 @@ pub fn Scene.gone(self) -> Gone {
   gone
 }
 
+// A drawn scene seldom meets a minimum and then loses it. This one only just meets both.
+pub fn Scene.tightened(self) -> Scene {
+  var tight = copy self
+  tight.minimum = pricing.after_offers(tight.order(), Gone()).clamp(0, 100)
+  tight.free_from = pricing.after_coupon(tight.order(), Gone()).clamp(0, 100)
+  tight
+}
+
 fn total(picks: [Pick], returned: Reason?) -> Int {
   picks.filter(it => it.returned == returned).sum(it => it.price)
 }
@@ -98,6 +106,11 @@ fn Scene.cost(self) -> Int {
 
 test "what's kept costs what the model says" (scene: Scene) {
   expect pricing.cost(scene.order(), scene.gone()) == scene.cost()
+}
+
+test "so does what's kept from an order that only just met its minimums" (scene: Scene) {
+  tight = scene.tightened()
+  expect pricing.cost(tight.order(), tight.gone()) == tight.cost()
 }
 
 test "refunds never pass the price of what went back, plus the shipping that was paid" (

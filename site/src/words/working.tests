@@ -2,7 +2,7 @@ import ../rules/helpers { order_of, parcel_of }
 import ../rules/ledger { Ledger }
 import ../rules/model { Scene }
 import ../rules/order { Coupon, Order, Reason, Shipping }
-import ../rules/parcel { Line, Remedy }
+import ../rules/parcel { Line, Remedy, Split }
 
 // The steps that come after the items' own.
 fn changes(order: Order, ids: [Int], reason: Reason = :unwanted) -> List<Text> {
@@ -123,5 +123,59 @@ test "a fault that wins back some of a coupon says so" {
     label: "Coupon",
     amount: 1000,
     note: "A faulty item counts toward the minimum at its full price.",
+  }
+}
+
+// The sums of money that a reader would find in some text, in cents.
+fn figures(text: Str) -> List<Int> {
+  text.words().list().filter_map(word => {
+    (try word.strip_prefix("$")).replace(",", "").replace(".", "").to_int()
+  })
+}
+
+test "a reader can check each shortfall against the bill, and is told why a step adds money" (
+  scene: Scene,
+  remedies: [Remedy; 9],
+  is_second: [Bool; 9],
+) {
+  quote = second_return(scene.tightened(), remedies, is_second)
+  for step in working(quote)[quote.parcel.lines.size..] {
+    if step.amount > 0 and pricing.kept_value(quote.order, quote.after) > 0 {
+      expect step.note.contains("faulty item")
+      expect quote.parcel.lines.any(line => line.reason == :faulty)
+    }
+
+    (counted, some(minimum)) = step.note.cut_text("short of") else continue
+    spend = if step.label == "Coupon" {
+      pricing.after_offers(quote.order, quote.after)
+    } else {
+      pricing.after_coupon(quote.order, quote.after)
+    }
+
+    expect spend + figures(counted).sum() == figures(minimum)[0]
+  }
+}
+
+test "a reader can work out the split from its notes, whatever the policy was before" (
+  scene: Scene,
+  splits: [Split; 9],
+) {
+  var ledger = Ledger(scene.order())
+  for id, reason in scene.gone() {
+    quote = Quote(ledger, parcel_of([id], reason: reason, split: splits[id]))
+    total = ledger.record(quote.parcel).total
+    if total == 0 { continue }
+
+    // If the notes mention no earlier refunds, she takes them to be nothing.
+    told = figures(split_notes(quote).join(" ")) + [0, 0]
+    (card, credit, card_had, credit_had) = (told[0], told[1], told[2], told[3])
+    repaid = card_had + credit_had + total
+    credit_due = match splits[id] {
+      :in_proportion => repaid * credit / (card + credit)
+      :card_first => repaid - card
+      :credit_first => credit
+    }
+
+    expect quote.refund.to_credit() == (credit_due - credit_had).clamp(0, total)
   }
 }
