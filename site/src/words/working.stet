@@ -59,16 +59,19 @@ fn coupon_step(quote: Quote) -> Step? {
   coupon = try pricing.earned_coupon(quote.order)
   after = pricing.coupon_saving(quote.order, quote.after)
   spend = pricing.after_offers(quote.order, quote.after)
-  short = offers.shortfall(coupon.minimum, spend, pricing.faulty_value(quote.order, quote.after))
+  amount = after - pricing.coupon_saving(quote.order, quote.before)
+  faulty = pricing.faulty_value(quote.order, quote.after)
+  short = offers.shortfall(coupon.minimum, spend, faulty)
+  missed = falls_short(short, coupon.minimum, faulty)
   note = match (spend, short, after) {
+    _ if amount > 0 => "A faulty item counts toward the minimum at its full price."
     (0, _, _) => "{nothing_is_kept}"
     (_, 0, _) => "{only_what_is_kept}"
-    (_, _, 0) => "{falls_short(short, coupon.minimum)}."
-    else =>
-      "{falls_short(short, coupon.minimum)}. That’s close, so you still save {dollars(after)}."
+    (_, _, 0) => "{missed}."
+    else => "{missed}. That’s close, so you still save {dollars(after)}."
   }
 
-  Step { label: "Coupon", amount: after - pricing.coupon_saving(quote.order, quote.before), note }
+  Step { label: "Coupon", amount, note }
 }
 
 fn shipping_step(quote: Quote) -> Step {
@@ -77,22 +80,24 @@ fn shipping_step(quote: Quote) -> Step {
   amount = pricing.shipping(order, quote.before) - after
   minimum = order.shipping.free_from else 0
   spend = pricing.after_coupon(order, quote.after)
-  short = offers.shortfall(minimum, spend, pricing.faulty_value(order, quote.after))
+  faulty = pricing.faulty_value(order, quote.after)
+  missed = falls_short(offers.shortfall(minimum, spend, faulty), minimum, faulty)
   note = if pricing.kept_value(order, quote.after) == 0 {
     "You keep nothing, so you pay no shipping."
   } else if amount > 0 {
     "A faulty item counts toward free shipping at its full price."
   } else if after < order.shipping.fee {
-    "{falls_short(short, minimum)}, so you pay that and not the {dollars(order.shipping.fee)} fee."
+    "{missed}, so you pay that and not the {dollars(order.shipping.fee)} fee."
   } else {
-    "{falls_short(short, minimum)} for free shipping."
+    "{missed} for free shipping."
   }
 
   Step { label: "Shipping", amount, note }
 }
 
-fn falls_short(short: Int, minimum: Int) -> Text {
-  "What you keep is {dollars(short)} short of the {dollars(minimum)} minimum"
+fn falls_short(short: Int, minimum: Int, faulty: Int) -> Text {
+  with_faults = if faulty == 0 { "" } else { ", with {dollars(faulty)} of faulty returns," }
+  "What you keep{with_faults} is {dollars(short)} short of the {dollars(minimum)} minimum"
 }
 
 // Explains how the refund was divided between the card and store credit.
@@ -106,6 +111,12 @@ pub fn split_notes(quote: Quote) -> List<Text> {
       "This order was paid with {dollars(by_card)} by card and {dollars(by_credit)} of store credit."
     )
     notes.push("Refunds go back {quote.parcel.split.label.lower_ascii()}.")
+    card_had = quote.earlier_refunds.sum(refund => refund.to_card)
+    credit_had = quote.earlier_refunds.sum(refund => refund.credit_restored)
+    if card_had + credit_had > 0 {
+      repaid = "{dollars(card_had)} to the card and {dollars(credit_had)} of that credit"
+      notes.push("That counts earlier refunds, which repaid {repaid}.")
+    }
   }
 
   if issued > 0 {

@@ -133,18 +133,13 @@ fn figures(text: Str) -> List<Int> {
   })
 }
 
-test "a reader can check each shortfall against the bill, and is told why a step adds money" (
+test "a reader can check each shortfall against the bill" (
   scene: Scene,
   remedies: [Remedy; 9],
   is_second: [Bool; 9],
 ) {
   quote = second_return(scene.tightened(), remedies, is_second)
   for step in working(quote)[quote.parcel.lines.size..] {
-    if step.amount > 0 and pricing.kept_value(quote.order, quote.after) > 0 {
-      expect step.note.contains("faulty item")
-      expect quote.parcel.lines.any(line => line.reason == :faulty)
-    }
-
     (counted, some(minimum)) = step.note.cut_text("short of") else continue
     spend = if step.label == "Coupon" {
       pricing.after_offers(quote.order, quote.after)
@@ -153,6 +148,20 @@ test "a reader can check each shortfall against the bill, and is told why a step
     }
 
     expect spend + figures(counted).sum() == figures(minimum)[0]
+  }
+}
+
+test "only a fault wins an offer back, and its step says so" (scene: Scene) {
+  order = scene.tightened().order()
+  for first in 0..9 {
+    earlier = Ledger(order).after(parcel_of([first]))
+    for id, reason in scene.gone() {
+      for step in working(Quote(earlier, parcel_of([id], reason: reason)))[1..] {
+        if step.amount > 0 {
+          expect reason == :faulty and step.note.contains("faulty item")
+        }
+      }
+    }
   }
 }
 
