@@ -127,3 +127,12 @@ test "an undo for an order that another tab has deleted doesn't undo a different
   expect tab.texts(css(".returns strong")) == ["Return 1: $13.00"]
   expect tab.is_visible("This order has just changed, so nothing was undone.")
 }
+
+test "a slip is printed without the rest of the order" {
+  tab = open_order("Coffee corner")
+  tab.click("Record this return")
+  tab.click("Slip for return 1")
+  expect tab.is_visible(css(".repricing"))
+  tab.set_printing(true)
+  expect not tab.is_visible(css(".repricing"))
+}
