@@ -136,3 +136,20 @@ test "a slip is printed without the rest of the order" {
   tab.set_printing(true)
   expect not tab.is_visible(css(".repricing"))
 }
+
+test "the open slip is all that's printed, on wide or narrow paper" {
+  set_time_limit(120s)
+  tab = open_order("Coffee corner")
+  tab.click("Record this return")
+  tab.click("Send back Gooseneck kettle")
+  tab.click("Record this return")
+  for (number, width) in [(1, 1280), (2, 700)] {
+    tab.resize(width, 800)
+    tab.press_in("Slip for return {number}", "enter")
+    slip = tab.texts(css(".slip hgroup, .slip .receipt")).join(" ")
+    tab.set_printing(true)
+    expect tab.texts(css("body")) == [slip]
+    tab.set_printing(false)
+    tab.press("escape")
+  }
+}
