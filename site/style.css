@@ -90,3 +90,8 @@ html, body { background: var(--desk); }
   .page { padding: 1rem 1rem 2rem; }
   .guide { grid-template-columns: minmax(0, 1fr); }
 }
+
+/* Stet's look prints a dialog over the page, which would still run on below a slip. */
+@media print {
+  body:has(.slip) :not(:has(.slip), .slip, .slip *) { display: none !important; }
+}
