@@ -4,7 +4,14 @@ import ./order { Gone, Item, Order, extends }
 import ./parcel { Line, Parcel, gone_after, reason_after }
 import ./pricing { cost, paid }
 
-pub data Quote { order: Order, parcel: Parcel, before: Gone, after: Gone, refund: Refund, earlier_refunds: List<Refund> }
+pub data Quote {
+  order: Order,
+  parcel: Parcel,
+  before: Gone,
+  after: Gone,
+  refund: Refund,
+  earlier_refunds: List<Refund>,
+}
 
 pub fn Quote.new(earlier: Ledger, parcel: Parcel) -> Quote {
   claim identical(result.order, earlier.order) and result.parcel == parcel
@@ -25,7 +32,14 @@ pub fn Quote.new(earlier: Ledger, parcel: Parcel) -> Quote {
 
   later = earlier.after(parcel)
   refund = later.refunds[earlier.refunds.size]
-  Quote { order: earlier.order, parcel, before: earlier.gone, after: later.gone, refund, earlier_refunds: earlier.refunds }
+  Quote {
+    order: earlier.order,
+    parcel,
+    before: earlier.gone,
+    after: later.gone,
+    refund,
+    earlier_refunds: earlier.refunds,
+  }
 }
 
 // The parcel's lines with their items.
