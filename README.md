@@ -58,6 +58,7 @@ That a change of policy applies at once, and that each field edits its own setti
 | The card never gets back more than it paid. A return of only refunds gives no new store credit, one with no refunds gives the card nothing, and one of only exchanges and repairs pays nothing. | `Ledger` and `Ledger.record` |
 | If the card or store credit is repaid first, a refund goes to the other only once that has had all it paid. | `Ledger.record` |
 | The order form gives each item its own id, so returning one can't refund another. | `Draft.order` |
+| Recording a return changes no answer, except that an exchanged or repaired item is no longer faulty. Undoing one gives its items back their ticks, reasons and remedies, and changes no other answer. | `Purchase.send` and `cancel_last` |
 | Correcting an order keeps each item's tick, answers and remedy, and a corrected date reaches each item that had the order's. The form's list of which item was which is only tested. | `Purchase.correct` |
 | The page undoes a return, or resets or deletes an order, only after a yes in a dialog. | site/src/app.stet |
 
@@ -74,7 +75,7 @@ That a change of policy applies at once, and that each field edits its own setti
 - **The split in proportion,** the split of a return that mixes refunds with credit, and that a fault gives the card no less. These use generated orders too.
 - That the working adds up to the refund, and that the tip on keeping an item is right.
 - **The page.** desk.tests makes many returns from two tabs, and compares the options and refunds that are shown with the rules' own. The other page tests use figures worked out by hand.
-- The rest of reading the order form, the samples' ids, saving, and the ticks and answers that a return or an undo leaves.
+- The rest of reading the order form, the samples' ids, saving, and that recording a return clears the ticks and the remedies that were picked.
 
 ## What's checked as the page runs
 

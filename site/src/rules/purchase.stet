@@ -113,6 +113,10 @@ pub fn Purchase.answers_for(self, id: Int) -> Answers {
 }
 
 pub fn Purchase.tick(edit self, id: Int, is_ticked: Bool) {
+  claim every item: Int {
+    @ticked.has(item) == if item == id { is_ticked } else { (old @ticked).has(item) }
+  }
+
   @ticked.retain(other => other != id)
   if is_ticked { @ticked.push(id) }
 }
@@ -264,6 +268,14 @@ pub fn Purchase.send(edit self, shown: Parcel, policy: Policy, today: Date) -> B
   claim if result { @parcels == old @parcels + [shown] } else { identical(self, old self) }
   claim identical(@order, old @order)
 
+  // Her answers stand, apart from a fault that this return puts right.
+  claim every id: Int {
+    said = (old self).answers_for(id)
+    is_mended =
+      result and shown.lines.any(line => line.item == id and line.remedy is :exchange | :repair)
+    @answers_for(id) == Answers { ..said, is_faulty: said.is_faulty and not is_mended }
+  }
+
   if shown.lines.is_empty() or shown != @next_parcel(policy, today) { return false }
 
   @parcels.push(shown)
@@ -282,6 +294,22 @@ pub fn Purchase.send(edit self, shown: Parcel, policy: Policy, today: Date) -> B
 pub fn Purchase.cancel_last(edit self) {
   claim @parcels == (old @parcels)[..max(0, old @parcels.size - 1)]
   claim identical(@order, old @order)
+
+  // Its items get back their ticks, reasons and remedies, and all else that she said stands.
+  claim if (old @parcels).last() is some(undone) {
+    every id: Int {
+      said = (old self).answers_for(id)
+      if undone.lines.last_where(it => it.item == id) is some(line) {
+        @ticked.has(id)
+          and @wishes.get(id) == line.remedy
+          and @answers_for(id) == Answers { ..said, is_faulty: line.reason == :faulty }
+      } else {
+        @ticked.has(id) == (old @ticked).has(id)
+          and @wishes.get(id) == (old @wishes).get(id)
+          and @answers_for(id) == said
+      }
+    }
+  }
 
   parcel = @parcels.pop() else return
   for line in parcel.lines {
