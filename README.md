@@ -38,13 +38,13 @@ These hold for every order, policy and sequence of returns. The files are in sit
 |-|-|-|
 | Refunds never come to more than was paid. | Every recorded return is counted. Their refunds, the next one and the price of what's kept come to exactly what was paid, and none of those is negative. | `Purchase.ledger`, `Quote.new` and `Ledger` |
 | Sending items separately gives the same total. | The same items, refunded or credited for the same reasons, give the same total however they're divided or ordered. | `same_returns_same_total`, in promises.stet |
-| A faulty item is never refused under a change-of-mind rule. | Its packaging, a gift and a final sale make no difference to its options, and reporting a fault never closes one. If it's ticked during its warranty, and hasn't been paid for already, it's in the return as faulty. A refund that's asked for in time is given. | rulings.stet, and `a_faulty_item_goes_back`, in purchase.stet |
+| A faulty item is never refused under a change-of-mind rule. | Its packaging, a gift, a final sale and what the grid allows for a change of mind make no difference to its options, and reporting a fault never closes one. If it's ticked during its warranty, and hasn't been paid for already, it's in the return as faulty. A refund that's asked for in time is given. | rulings.stet, and `a_faulty_item_goes_back`, in purchase.stet |
 | It still counts toward offers. | Sending it back never raises the shipping. It shrinks a bundle's, a multi-buy's or a fixed coupon's saving only to the price that's left to take it off. A percentage coupon whose minimum was met is still given in full on what's kept. What's left of one that was already tapering off is only tested. | `a_fault_counts_toward_offers`, in promises.stet, and `Purchase.next_parcel` |
 | A lost offer never takes back more than the price of what you send. | That holds for each offer, and for all of them together, after any earlier returns. Nothing else is taken from a refund. | `a_lost_offer_takes_no_more_than_is_sent`, in promises.stet, and `Quote.new` |
 | Send everything back, and you get everything back. | Once every item has been refunded or credited, the total is all that was paid. | `sending_everything_repays_everything`, in promises.stet |
 | Recorded returns stay as they are. | Their refunds are worked out without the current policy, and later returns don't change them or their split. A slip gives the same refund. Sending adds just the return that was shown, undoing removes just the latest, and nothing else that a purchase does can change its returns, or its order once it has one. That the page doesn't replace a whole purchase by mistake is only tested. | `Purchase`, its `send`, `cancel_last` and `slip`, and `a_refund_is_settled_when_sent`, in ledger.stet |
 | Each window lasts as long as those above it, and the grid and a final sale set the most that a change of mind gets. | A change of mind gets a remedy exactly when those allow it, up to and including its last day, except that a gift gets no refund. | `a_change_of_mind_follows_the_policy`, in rulings.stet, and `Purchase.can_have` |
-| The warranty gives an exchange or a repair, or credit for what can't be repaired, and lasts as long as any other window. | All of those are open for the warranty's days, and an exchange until the shop's longest window ends. Nothing is open after that. | `a_fault_is_put_right` and the two lemmas on the warranty, in rulings.stet |
+| The warranty gives an exchange or a repair, or credit for what can't be repaired, and lasts as long as any other window. | All of those are open for the warranty's days, and an exchange until the shop's longest window ends. Nothing is open after that. A fault's refund and credit are open exactly within their own windows. | `a_fault_is_put_right`, `a_fault_is_repaid_within_its_windows` and the two lemmas on the warranty, in rulings.stet |
 
 That a change of policy applies at once, and that each field edits its own setting, is only tested.
 
@@ -55,7 +55,7 @@ That a change of policy applies at once, and that each field edits its own setti
 | After any earlier returns, a return's total is never less for saying that an item in it is faulty, if the remedies are the same. | `a_fault_never_pays_less`, in promises.stet |
 | A return holds just the ticked items that have an option open and haven't been paid for, each once, and with the shopper's reason. | `Purchase.next_parcel` |
 | An item gets the remedy that was asked for if that's open. Otherwise it gets an open one, and money or credit if it can. | `Purchase.remedy_for` |
-| The card never gets back more than it paid. A return of only refunds gives no new store credit, one with no refunds gives the card nothing, and one of only exchanges and repairs pays nothing. | `Ledger` and `Ledger.record` |
+| The card never gets back more than it paid, which is the total less the store credit that was spent. A return of only refunds gives no new store credit, one with no refunds gives the card nothing, and one of only exchanges and repairs pays nothing. | `Ledger`, `Ledger.record` and `paid_by_card` |
 | If the card or store credit is repaid first, a refund goes to the other only once that has had all it paid. | `Ledger.record` |
 | The order form gives each item its own id, so returning one can't refund another. | `Draft.order` |
 | Recording a return changes no answer, except that an exchanged or repaired item is no longer faulty. Undoing one gives its items back their ticks, reasons and remedies, and changes no other answer. | `Purchase.send` and `cancel_last` |

@@ -6,7 +6,14 @@ import ./order { Coupon, Gone, Order, extends }
 pub fn paid(order: Order) -> Int { cost(order, Gone()) }
 
 pub fn paid_by_credit(order: Order) -> Int { min(order.store_credit, paid(order)) }
-pub fn paid_by_card(order: Order) -> Int { paid(order) - paid_by_credit(order) }
+
+pub fn paid_by_card(order: Order) -> Int {
+  // The ledger's limits on each way of paying are only as good as these two figures.
+  claim result == max(0, paid(order) - order.store_credit)
+  claim result + paid_by_credit(order) == paid(order)
+
+  paid(order) - paid_by_credit(order)
+}
 
 // What the shopper should end up paying for the items that haven't gone back.
 pub fn cost(order: Order, gone: Gone) -> Int {

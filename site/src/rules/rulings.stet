@@ -104,6 +104,40 @@ pub proof fn faults_are_treated_alike(
   }
 }
 
+// Nor does anything that the shop allows or bars for a change of mind.
+pub proof fn no_allowance_affects_a_fault(
+  policy: Policy,
+  other: Policy,
+  item: Item,
+  answers: Answers,
+) {
+  require answers.is_faulty
+  require other
+    == Policy { ..policy, final_sale: other.final_sale, edited_terms: other.edited_terms }
+  require other.terms(item.category).is_repairable == policy.terms(item.category).is_repairable
+  claim every remedy: Remedy {
+    ruling(policy, item, answers, remedy) == ruling(other, item, answers, remedy)
+  }
+}
+
+// A fault gets money or credit for as long as the shop says, and no longer.
+pub proof fn a_fault_is_repaid_within_its_windows(
+  policy: Policy,
+  item: Item,
+  answers: Answers,
+  age: Int,
+) {
+  require answers.is_faulty
+
+  spec can_refund = age <= policy.fault_refund_days or age <= policy.refund_days
+  spec can_credit = can_refund
+    or age <= policy.credit_days
+    or age <= policy.gift_days
+    or (age <= policy.warranty_days and not policy.terms(item.category).is_repairable)
+  claim ruling(policy, item, answers, :refund).is_open(age) == can_refund
+  claim ruling(policy, item, answers, :credit).is_open(age) == can_credit
+}
+
 pub proof fn the_warranty_repairs_or_credits(
   policy: Policy,
   item: Item,
