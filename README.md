@@ -60,14 +60,14 @@ That a change of policy applies at once, and that each field edits its own setti
 | The order form gives each item its own id, so returning one can't refund another. | `Draft.order` |
 | Recording a return changes no answer, except that an exchanged or repaired item is no longer faulty. Undoing one gives its items back their ticks, reasons and remedies, and changes no other answer. | `Purchase.send` and `cancel_last` |
 | Correcting an order keeps each item's tick, answers and remedy, and a corrected date reaches each item that had the order's. The form's list of which item was which is only tested. | `Purchase.correct` |
-| The page undoes a return, or resets or deletes an order, only after a yes in a dialog. | site/src/app.stet |
+| The page undoes a return, resets or deletes an order, or restores the sample policy, only after a yes in a dialog. | site/src/app.stet |
 
 ### Where the proofs stop
 
 - They reach the calls that the page makes on a `Purchase` and a `Quote`. What desk.stet and the views pass to those, and draw from their answers, is only tested.
 - "What was paid" is the page's own pricing of the whole order, which the form shows so that it can be checked against a receipt.
 - No amount is saved, so a later version that prices differently would show different refunds for returns that are already recorded.
-- They're about calls that return, and don't cover a panic. The two claims in app.stet also rely on Stet's experimental model of a page.
+- They're about calls that return, and don't cover a panic. The claims in app.stet also rely on Stet's experimental model of a page.
 
 ## What's only tested
 

@@ -13,9 +13,10 @@ import ./views/orders { OrderButtons, Orders }
 import ./views/policy_editor { PolicyEditor }
 import ./views/repricing { Repricing }
 
-// Undoing a return, or discarding its order, always takes the shopper's yes.
+// Undoing a return, discarding an order or restoring the policy always takes a yes.
 claim before Purchase.cancel_last(_) { dialog.confirm returned true }
 claim before desk.discard_order(_) { dialog.confirm returned true }
+claim before desk.restore_policy() { dialog.confirm returned true }
 
 table Screen | label: Str {
   guide      | "Return something"

@@ -47,6 +47,8 @@ task follow_the_date {
 
 pub fn change_policy(change: pure fn(edit Policy)) { @saved_policy.change(it => change(edit it)) }
 
+pub fn restore_policy() { @saved_policy.set(Policy {}) }
+
 pub fn change_terms(category: Category, change: pure fn(edit Terms)) {
   change_policy(it => it.change_terms(category, terms => change(edit terms)))
 }

@@ -15,7 +15,7 @@ action restore() {
     detail: "Your changes to it will be lost.",
     accept: "Restore",
   ) {
-    desk.change_policy(it => it = Policy {})
+    desk.restore_policy()
   }
 }
 
