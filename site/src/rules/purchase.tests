@@ -77,3 +77,32 @@ test "a faulty item of any kind goes back as faulty, and keeps its bundle's savi
     }
   }
 }
+
+// No amount is saved, so a change that fails this would rewrite returns that shoppers have made.
+test "returns that were saved by an earlier version keep their refunds" {
+  saved = json.decode<Purchase>(
+    [
+      `{"id":100,"title":"Mine","delivered":"2027-01-01","order":{"groups":[`,
+      `{"name":"Set","offer":{"bundle":1500},"items":[`,
+      `{"id":1,"name":"Pot","price":6000},{"id":2,"name":"Lid","price":500}]},`,
+      `{"name":"Knits","offer":{"multi_buy":3},"items":[{"id":3,"name":"Hat","price":3000},`,
+      `{"id":4,"name":"Scarf","price":2000},{"id":5,"name":"Socks","price":1000}]},`,
+      `{"name":"","offer":"full_price","items":[{"id":6,"name":"Lamp","price":4000}]}],`,
+      `"coupon":{"discount":{"percent":20},"minimum":13000},`,
+      `"shipping":{"fee":900,"free_from":11000},"store_credit":2800},"parcels":[`,
+      `{"sent":"2027-01-02","split":"in_proportion","lines":[`,
+      `{"item":2,"reason":"unwanted","remedy":"credit"},`,
+      `{"item":4,"reason":"unwanted","remedy":"refund"}]},`,
+      `{"sent":"2027-01-03","split":"credit_first","lines":[`,
+      `{"item":3,"reason":"faulty","remedy":"refund"},`,
+      `{"item":5,"reason":"unwanted","remedy":"credit"}]},`,
+      `{"sent":"2027-01-04","split":"card_first","lines":[`,
+      `{"item":1,"reason":"faulty","remedy":"repair"},`,
+      `{"item":6,"reason":"unwanted","remedy":"refund"}]},`,
+      `{"sent":"2027-01-05","split":"card_first","lines":[`,
+      `{"item":1,"reason":"unwanted","remedy":"credit"}]}]}`,
+    ].join("")
+  )
+  expect saved.ledger().refunds.map(it => (it.total, it.to_card, it.credit_restored))
+    == [(200, 150, 50), (3000, 250, 2750), (2100, 2100, 0), (5900, 0, 0)]
+}
