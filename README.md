@@ -6,7 +6,7 @@ A shop's returns guide, as a web page with no server. It works out a refund, sto
 2. Tick what's going back. Say when it came, whether it's opened, and whether it's faulty or a gift.
 3. Read your options, your deadlines and the working of your refund. Record the return, and later ones take it into account.
 
-The Shop policy tab edits the deadlines, what each category allows, and how a mixed payment is refunded. Everything is saved in the browser, and nothing is sent anywhere.
+The Shop policy tab edits the deadlines, what each category allows, and how a mixed payment is refunded. A number of days applies when you press Enter or leave its field. Everything is saved in the browser, and nothing is sent anywhere.
 
 It's written in Stet, whose pages are experimental. These need Node 22.15 or later, and the tests need Chromium.
 
@@ -15,11 +15,25 @@ It's written in Stet, whose pages are experimental. These need Node 22.15 or lat
     stet prove          # proves the claims
     stet release        # writes the site to site/dist
 
+## Questions for the owner
+
+The brief doesn't settle these, and the proofs permit each of them. Please answer them before a release. The first six can change amounts, so settle the seventh with them.
+
+1. **Should a return be allowed to pay nothing?** The sample's $6 paper filters get $0.00, since they break a bundle. The page suggests keeping them, and still records the return. It could refuse, or share each saving among its items.
+2. **Should a faulty item get more than its share of what was paid?** Under 3 for 2, a faulty item is refunded even if it was the free one. The alternative is to refund its share of the set's price.
+3. **May the card's part depend on what's sent first?** With the sample's grinder opened, it and the dripper put $10.24 on the card together, but $7.92 if the grinder goes first. The total is the same. Shipping that was paid also comes back as credit if the last item does. Only sharing the savings and shipping among the items would avoid that.
+4. **After the split changes, should a refund make up for earlier ones?** It does, so after a card-first return, a $16 mug "in the proportions paid" can all be store credit. It could divide just what's still owed.
+5. **Is a replacement the same item?** It keeps the original's deadlines, so it gets no new warranty. But her answers can change, so a used grinder that may only be exchanged can then be refunded as unopened. It could have its own warranty, or keep the original's condition.
+6. **Who gets a faulty gift's refund?** Whoever paid, and a warning by the item says so. The receipt and the slip still say "You get back", since a return doesn't record gifts. It could get credit only, or be listed apart.
+7. **Should a recorded return save its amounts?** They're worked out afresh, so a version that prices differently would change them. A test of one saved order would object, but nothing else.
+8. **Is the browser's storage safe enough?** One of two saves from different tabs within a few milliseconds can be lost. If one order is damaged, the page shows the samples in place of all of them, and at the next save it moves the old text to "purchases.unread", which it never shows. Editing it by hand can give two items one id, so that both are refunded together, or a date so late that the options aren't drawn. Saving and checking each order separately would narrow all of that, and would need the saved data to be moved.
+
 ## How a refund is worked out
 
 A refund is the fall in the price of what you keep. The brief left these open, and a shop might decide them differently:
 
 - **A lost offer tapers off.** If what you keep is $5 short of a $20 coupon's minimum, you lose $5. Free shipping works the same way, and a broken bundle loses at most the price of what's missing. If offers simply ended, a small second return could be worth less than nothing, and separate returns could only match a joint one by billing the shopper. A multi-buy such as 3 for 2 is made again from what's kept.
+- **Minimums are measured after earlier savings:** a coupon's after bundles and multi-buys, and free shipping's after the coupon too.
 - **A faulty item still counts toward offers,** at its full price. A saving shrinks only if it's a percentage, or is more than what's left to take it off.
 - **A fault has its own deadlines,** which are never shorter than a change of mind's. After the warranty, it can be refused.
 - **Shipping that was paid comes back** with the last item. There are no return or restocking fees.
@@ -73,14 +87,15 @@ That a change of policy applies at once, and that each field edits its own setti
 
 - **The size of each discount.** The pricing is compared with a slow, separate model on generated orders, and with cases worked out by hand.
 - **The split in proportion,** the split of a return that mixes refunds with credit, and that a fault gives the card no less. These use generated orders too.
-- That the working adds up to the refund, and that the tip on keeping an item is right.
-- **The page.** desk.tests makes many returns from two tabs, and compares the options and refunds that are shown with the rules' own. The other page tests use figures worked out by hand.
+- That the working adds up to the refund, that its shortfalls and its split can be checked from the figures in its notes, and that the tip on keeping an item is right.
+- **The page.** desk.tests makes many returns from two tabs, and compares the options and refunds that are shown with the rules' own. two_tabs.tests tries each change from a tab that's out of date. The other page tests use figures worked out by hand.
+- That a half-typed order isn't lost without a question, and that a slip prints by itself.
 - The rest of reading the order form, the samples' ids, saving, and that recording a return clears the ticks and the remedies that were picked.
 
 ## What's checked as the page runs
 
 - Saved data is checked against its types as it's read. If it fails, the page says so and shows the samples. That check doesn't look for two items with one id, which only editing it by hand could cause.
-- A tick, an answer, a return, an undo or a correction does nothing if another tab has deleted the order, corrected it or changed its returns since it was shown. A browser has no lock on its storage, so one of two saves within a few milliseconds can still be lost.
+- A tick, an answer, a return, an undo or a correction does nothing if another tab has deleted the order, corrected it or changed its returns since it was shown. A correction can then be saved as a new order. A browser has no lock on its storage, so one of two saves within a few milliseconds can still be lost.
 
 ## The code
 

@@ -46,7 +46,7 @@ pub fn Ledger.record(edit self, parcel: Parcel) -> Refund {
   claim identical(@order, old @order) and @refunds == old @refunds + [result]
   claim every id: Int { @gone.get(id) == reason_after(old @gone, parcel.lines, id) }
 
-  // Nobody is given new store credit without asking for it.
+  // A return of only refunds gives no new store credit.
   claim if parcel.lines.all(line => line.remedy == :refund) { result.credit_issued() == 0 }
 
   // Only an item that hasn't gone yet is paid for, and only its refund can go to the card.

@@ -9,7 +9,7 @@ import ../words/names { days_ago }
 import ./order_form { OrderForm }
 import ./picture { Picture }
 
-// The order that's being corrected. Its form is drawn here, so that it outlasts the order itself.
+// The order that's being corrected. Orders draws its form, which stays if the order is deleted.
 var editing: Purchase? = none
 
 pub view Orders() {
