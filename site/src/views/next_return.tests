@@ -69,3 +69,17 @@ test "the bill gives the terms of each offer" {
     == ["Bundle: $15.00 off", "$20.00 off from $175.00", "Free from $125.00"]
   expect open_order("Winter wardrobe").texts(terms) == ["3 for 2", "10% off", "Free from $100.00"]
 }
+
+test "a faulty gift's refund isn't said to be hers, before or after it's recorded" {
+  tab = open_order("Birthday presents")
+  tab.click("Send back Wireless headphones")
+  flip(tab, 1, "It’s faulty")
+  choose(tab, 1, "refund")
+  tab.click("Send back Face serum")
+  expect refund(tab) == "$42.00 $129.00 $42.00"
+  tab.click("Record this return")
+  expect tab.is_visible("You’ve had $42.00 back")
+  tab.reload()
+  tab.click("Slip for return 1")
+  expect tab.texts(css("dialog .headline strong")) == ["$42.00"]
+}
