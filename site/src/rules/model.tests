@@ -89,7 +89,7 @@ fn best_price(spend: Int, till: fn(Int) -> Int) -> Int {
   best
 }
 
-fn Scene.cost(self) -> Int {
+pub fn Scene.cost(self) -> Int {
   if total(@picks, none) == 0 { return 0 }
 
   faulty = total(@picks, :faulty)

@@ -1,8 +1,11 @@
-import ../rules/helpers { order_of, parcel_of }
+import ../rules/helpers { day, order_of, parcel_of }
 import ../rules/ledger { Ledger }
 import ../rules/model { Scene }
 import ../rules/order { Coupon, Order, Reason, Shipping }
 import ../rules/parcel { Line, Remedy, Split }
+import ../rules/policy { Policy }
+import ../rules/purchase { Purchase }
+import ../rules/rulings { Answers }
 
 // The steps that come after the items' own.
 fn changes(order: Order, ids: [Int], reason: Reason = :unwanted) -> List<Text> {
@@ -187,4 +190,53 @@ test "a reader can work out the split from its notes, whatever the policy was be
 
     expect quote.refund.to_credit() == (credit_due - credit_had).clamp(0, total)
   }
+}
+
+// What the slow model charges once just these of a scene's returns have gone.
+fn cost_without(scene: Scene, ids: [Int]) -> Int {
+  var partly = copy scene
+  for id in 0..9 {
+    if not ids.has(id) { partly.picks[id].returned = none }
+  }
+
+  partly.cost()
+}
+
+test "she's told what a return pays less its refunded gifts, whatever she answers later" (
+  scene: Scene,
+  is_gift: [Bool; 9],
+  wants_credit: [Bool; 9],
+  is_second: [Bool; 9],
+) {
+  today = day("2027-01-08")
+  tight = scene.tightened()
+  var purchase = Purchase(1, "", tight.order(), today)
+  var earlier = List<Int>(), quoted = List<Quote>()
+  for turn in [false, true] {
+    var sent = List<Int>(), refunded_gifts = List<Int>()
+    for id, reason in tight.gone() {
+      if is_second[id] != turn { continue }
+      is_faulty = reason == :faulty
+      purchase.tick(id, true)
+      purchase.answers[id] = Answers { delivered: today, is_faulty, is_gift: is_gift[id] }
+      purchase.wishes[id] = if wants_credit[id] { :credit } else { :refund }
+      sent.push(id)
+      if is_gift[id] and is_faulty and not wants_credit[id] { refunded_gifts.push(id) }
+    }
+
+    if sent.is_empty() { continue }
+
+    quote = Quote(purchase.ledger(), purchase.next_parcel(Policy {}, today))
+    after_gifts = cost_without(tight, earlier + refunded_gifts)
+    expect headline(quote).1 == dollars(after_gifts - cost_without(tight, earlier + sent))
+    expect purchase.send(quote.parcel, Policy {}, today)
+    earlier += sent
+    quoted.push(quote)
+  }
+
+  for id in 0..9 {
+    purchase.answers[id] = Answers { delivered: today, is_gift: not is_gift[id] }
+  }
+
+  for position, quote in quoted { expect purchase.slip(position) == quote }
 }
