@@ -24,7 +24,6 @@ The brief doesn't settle these, and the proofs permit each of them. Please answe
 3. **May the card's part depend on what's sent first?** With the sample's grinder opened, it and the dripper put $10.24 on the card together, but $7.92 if the grinder goes first. The total is the same. Shipping that was paid also comes back as credit if the last item does. Only sharing the savings and shipping among the items would avoid that.
 4. **After the split changes, should a refund make up for earlier ones?** It does, so after a card-first return, a $16 mug "in the proportions paid" can all be store credit. It could divide just what's still owed.
 5. **Is a replacement the same item?** It keeps the original's deadlines, so it gets no new warranty. But her answers can change, so a used grinder that may only be exchanged can then be refunded as unopened. It could have its own warranty, or keep the original's condition.
-6. **Who gets a faulty gift's refund?** Whoever paid, and a warning by the item says so. The receipt and the slip still say "You get back", since a return doesn't record gifts. It could get credit only, or be listed apart.
 7. **Should a recorded return save its amounts?** They're worked out afresh, so a version that prices differently would change them. A test of one saved order would object, but nothing else.
 8. **Is the browser's storage safe enough?** One of two saves from different tabs within a few milliseconds can be lost. If one order is damaged, the page shows the samples in place of all of them, and at the next save it moves the old text to "purchases.unread", which it never shows. Editing it by hand can give two items one id, so that both are refunded together, or a date so late that the options aren't drawn. Saving and checking each order separately would narrow all of that, and would need the saved data to be moved.
 
@@ -38,6 +37,7 @@ A refund is the fall in the price of what you keep. The brief left these open, a
 - **A fault has its own deadlines,** which are never shorter than a change of mind's. After the warranty, it can be refused.
 - **Shipping that was paid comes back** with the last item. There are no return or restocking fees.
 - **An unwanted gift** gets store credit or an exchange. A faulty one can also be refunded, to whoever paid.
+- **The giver's part of a return** is what its refunded gifts would get if they were sent alone, and the rest is yours. Where the page says what you get or have had, it gives your part, with the giver's beside it. Totals, and their division between card and store credit, cover both parts. A recorded return keeps its parts whatever you answer later.
 - **An exchange is like for like.** It moves no money, as a repair doesn't, and restarts no deadline.
 - **If one return has both refunds and store credit,** the refunded items get what they'd get alone, and the rest is credit. So when remedies are mixed, the card's part can depend on what's sent first, though the total can't.
 - Prices are in dollars and include tax. An order has up to 200 items, of up to $1,000,000 each.
@@ -55,7 +55,7 @@ These hold for every order, policy and sequence of returns. The files are in sit
 | A faulty item is never refused under a change-of-mind rule. | Its packaging, a gift, a final sale and what the grid allows for a change of mind make no difference to its options, and reporting a fault never closes one. If it's ticked during its warranty, and hasn't been paid for already, it's in the return as faulty. A refund that's asked for in time is given. | rulings.stet, and `a_faulty_item_goes_back`, in purchase.stet |
 | It still counts toward offers. | Sending it back never raises the shipping. It shrinks a bundle's, a multi-buy's or a fixed coupon's saving only to the price that's left to take it off. A percentage coupon whose minimum was met is still given in full on what's kept. What's left of one that was already tapering off is only tested. | `a_fault_counts_toward_offers`, in promises.stet, and `Purchase.next_parcel` |
 | A lost offer never takes back more than the price of what you send. | That holds for each offer, and for all of them together, after any earlier returns. Nothing else is taken from a refund. | `a_lost_offer_takes_no_more_than_is_sent`, in promises.stet, and `Quote.new` |
-| Send everything back, and you get everything back. | Once every item has been refunded or credited, the total is all that was paid. | `sending_everything_repays_everything`, in promises.stet |
+| Send everything back, and everything is paid back. | Once every item has been refunded or credited, the total is all that was paid. | `sending_everything_repays_everything`, in promises.stet |
 | Recorded returns stay as they are. | Their refunds are worked out without the current policy, and later returns don't change them or their split. A slip gives the same refund. Sending adds just the return that was shown, undoing removes just the latest, and nothing else that a purchase does can change its returns, or its order once it has one. That the page doesn't replace a whole purchase by mistake is only tested. | `Purchase`, its `send`, `cancel_last` and `slip`, and `a_refund_is_settled_when_sent`, in ledger.stet |
 | Each window lasts as long as those above it, and the grid and a final sale set the most that a change of mind gets. | A change of mind gets a remedy exactly when those allow it, up to and including its last day, except that a gift gets no refund. | `a_change_of_mind_follows_the_policy`, in rulings.stet, and `Purchase.can_have` |
 | The warranty gives an exchange or a repair, or credit for what can't be repaired, and lasts as long as any other window. | All of those are open for the warranty's days, and an exchange until the shop's longest window ends. Nothing is open after that. A fault's refund and credit are open exactly within their own windows. | `a_fault_is_put_right`, `a_fault_is_repaid_within_its_windows` and the two lemmas on the warranty, in rulings.stet |
@@ -67,6 +67,8 @@ That a change of policy applies at once, and that each field edits its own setti
 | Rule | Where |
 |-|-|
 | After any earlier returns, a return's total is never less for saying that an item in it is faulty, if the remedies are the same. | `a_fault_never_pays_less`, in promises.stet |
+| The shopper's part of a return and the giver's are never negative, and add up to its total. So do their parts of all the returns so far. | `Ledger`, `Quote.new`, `Refund.to_shopper` and `Ledger.to_shopper` |
+| A return keeps which of its items she called gifts. If it lists no item twice, the giver's part is what its refunded gifts would get alone. If it refunds no gift, it's all hers. | `Purchase.next_parcel`, `the_giver_gets_what_the_gifts_would_alone`, in promises.stet, and `Ledger.record` |
 | A return holds just the ticked items that have an option open and haven't been paid for, each once, and with the shopper's reason. | `Purchase.next_parcel` |
 | An item gets the remedy that was asked for if that's open. Otherwise it gets an open one, and money or credit if it can. | `Purchase.remedy_for` |
 | The card never gets back more than it paid, which is the total less the store credit that was spent. A return of only refunds gives no new store credit, one with no refunds gives the card nothing, and one of only exchanges and repairs pays nothing. | `Ledger`, `Ledger.record` and `paid_by_card` |

@@ -53,7 +53,8 @@ fn expect_same_figures(tab: BrowserTab, mirror: Purchase) {
   expect tab.is_visible("Record this return") != next.parcel.lines.is_empty()
   if next.parcel.pays_back() {
     expect refund(tab)
-      == [next.refund.total, next.refund.to_card, next.refund.to_credit()].map(dollars).join(" ")
+      == [next.refund.to_shopper(), next.refund.to_card, next.refund.to_credit()].map(dollars)
+        .join(" ")
   } else {
     expect not refund(tab).contains("$")
   }

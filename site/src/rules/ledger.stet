@@ -9,6 +9,14 @@ pub data Refund {
   to_card: Int,
   // Store credit that was spent on the order, and is given back.
   credit_restored: Int,
+  // The part of the total, on the card or as store credit, that goes to whoever paid for a gift.
+  to_giver: Int,
+}
+
+pub fn Refund.to_shopper(self) -> Int {
+  claim @to_giver + result == @total
+
+  @total - @to_giver
 }
 
 pub fn Refund.to_credit(self) -> Int {
@@ -36,11 +44,19 @@ pub type Ledger {
     refund.to_card >= 0
       and refund.credit_restored >= 0
       and refund.to_card + refund.credit_restored <= refund.total
+      and 0 <= refund.to_giver <= refund.total
   }
 
 pub fn Ledger.new(order: Order) -> Ledger { Ledger { order, gone: Gone(), refunds: [] } }
 
 pub fn Ledger.refunded(self) -> Int { @refunds.sum(refund => refund.total) }
+pub fn Ledger.to_giver(self) -> Int { @refunds.sum(refund => refund.to_giver) }
+
+pub fn Ledger.to_shopper(self) -> Int {
+  claim result >= 0 and @to_giver() >= 0 and result + @to_giver() == @refunded()
+
+  @refunds.sum(refund => refund.to_shopper())
+}
 
 pub fn Ledger.record(edit self, parcel: Parcel) -> Refund {
   claim identical(@order, old @order) and @refunds == old @refunds + [result]
@@ -69,14 +85,25 @@ pub fn Ledger.record(edit self, parcel: Parcel) -> Refund {
     @refunds.sum(refund => refund.credit_restored) == paid_by_credit(@order)
   }
 
+  // All of a return is hers unless it refunds a gift.
+  claim if parcel.lines.all(line => not line.is_gift or line.remedy != :refund) {
+    result.to_giver == 0
+  }
+
+  cost_before = cost(@order, @gone)
   after = gone_after(@gone, parcel.lines)
   proof pricing.cost_only_falls(@order, @gone, after)
-  total = cost(@order, @gone) - cost(@order, after)
+  total = cost_before - cost(@order, after)
 
   // The items that are refunded get what they'd get if they went alone, and the rest is credit.
   after_refunds = gone_after(@gone, parcel.lines.filter(line => line.remedy == :refund))
   proof pricing.cost_only_falls(@order, @gone, after_refunds)
-  repaid = min(total, cost(@order, @gone) - cost(@order, after_refunds))
+  repaid = min(total, cost_before - cost(@order, after_refunds))
+
+  // In the same way, the giver gets what the refunded gifts would get alone, and the rest is hers.
+  after_gifts = gone_after(@gone, parcel.lines.filter(line => line.repays_giver()))
+  proof pricing.cost_only_falls(@order, @gone, after_gifts)
+  to_giver = min(total, cost_before - cost(@order, after_gifts))
 
   // Dividing the running total keeps one parcel's rounding from adding to another's.
   card_so_far = @refunds.sum(refund => refund.to_card)
@@ -85,7 +112,7 @@ pub fn Ledger.record(edit self, parcel: Parcel) -> Refund {
     card_share(repaid_so_far + repaid, paid_by_card(@order), paid_by_credit(@order), parcel.split)
   to_card = (card_due - card_so_far).clamp(0, repaid)
 
-  refund = Refund { total, to_card, credit_restored: repaid - to_card }
+  refund = Refund { total, to_card, credit_restored: repaid - to_card, to_giver }
   @refunds.push(refund)
   @gone = after
   refund

@@ -17,7 +17,10 @@ pub table Split | label: Str {
   credit_first  | "To store credit first"
 }
 
-pub data Line { key item: Int, reason: Reason, remedy: Remedy }
+// A line keeps what was said of its item when it went, since she can change her answers later.
+pub data Line { key item: Int, reason: Reason, remedy: Remedy, is_gift: Bool = false }
+
+pub fn Line.repays_giver(self) -> Bool { @is_gift and @remedy == :refund }
 
 // A parcel remembers its split, so that a later change of policy doesn't rewrite its refund.
 pub data Parcel { sent: Date, lines: List<Line>, split: Split }

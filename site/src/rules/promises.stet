@@ -142,3 +142,19 @@ pub proof fn a_fault_never_pays_less(earlier: Ledger, plain: Parcel, blamed: Par
     Quote(earlier, blamed).after,
   )
 }
+
+// The giver's part of a return is what its refunded gifts would get if they were sent alone.
+pub proof fn the_giver_gets_what_the_gifts_would_alone(
+  earlier: Ledger,
+  parcel: Parcel,
+  gifts: Parcel,
+) {
+  require every one in parcel.lines {
+    every other in parcel.lines { one.item != other.item or one == other }
+  }
+
+  require gifts.lines == parcel.lines.filter(line => line.is_gift and line.remedy == :refund)
+  claim Quote(earlier, parcel).refund.to_giver == Quote(earlier, gifts).refund.total
+
+  pricing.cost_only_falls(earlier.order, Quote(earlier, gifts).after, Quote(earlier, parcel).after)
+}

@@ -209,6 +209,7 @@ pub fn Purchase.next_parcel(self, policy: Policy, today: Date) -> Parcel {
   claim every line in result.lines {
     @is_waiting(line.item)
       and (line.reason == :faulty) == @answers_for(line.item).is_faulty
+      and line.is_gift == @answers_for(line.item).is_gift
       and any item in @order.items() {
         item.id == line.item and @remedy_for(item, policy, today) == line.remedy
       }
@@ -224,8 +225,13 @@ pub fn Purchase.next_parcel(self, policy: Policy, today: Date) -> Parcel {
   for item in @order.items() {
     if not @ticked.has(item.id) or gone.has(item.id) { continue }
     remedy = @remedy_for(item, policy, today) else continue
-    is_faulty = @answers_for(item.id).is_faulty
-    lines.push(Line { item: item.id, reason: if is_faulty { :faulty } else { :unwanted }, remedy })
+    answers = @answers_for(item.id)
+    lines.push(Line {
+      item: item.id,
+      reason: if answers.is_faulty { :faulty } else { :unwanted },
+      remedy,
+      is_gift: answers.is_gift,
+    })
   }
 
   Parcel { sent: today, lines, split: policy.split }
@@ -253,7 +259,9 @@ pub proof fn a_faulty_item_goes_back(
   }
 
   claim if age <= policy.fault_refund_days and purchase.wishes.get(item.id) == :refund {
-    lines.has(Line { item: item.id, reason: :faulty, remedy: :refund })
+    any line in lines {
+      line.item == item.id and line.reason == :faulty and line.remedy == :refund
+    }
   }
 
   prove purchase.order.items().has(item)

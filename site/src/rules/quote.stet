@@ -27,6 +27,9 @@ pub fn Quote.new(earlier: Ledger, parcel: Parcel) -> Quote {
   claim earlier.refunded() + result.refund.total <= paid(earlier.order)
   claim result.refund.to_card >= 0 and result.refund.to_credit() >= 0
 
+  // Her part and the giver's are never negative.
+  claim result.refund.to_shopper() >= 0 and result.refund.to_giver >= 0
+
   // The refund that's quoted is the one that recording the parcel gives.
   claim earlier.after(parcel).refunds == earlier.refunds + [result.refund]
 

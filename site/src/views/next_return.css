@@ -30,8 +30,12 @@ button.primary { min-height: 2.75rem; font-size: 1rem; }
   position: sticky;
   bottom: 0.75rem;
   justify-content: space-between;
+  height: auto;
   box-shadow: 0 4px 18px rgb(0 0 0 / 25%);
 }
+
+.parts { display: grid; padding-block: 0.35rem; line-height: 1.25; text-align: start; }
+.parts small { color: inherit; }
 
 @media (width >= 60rem) {
   .running-total { display: none; }

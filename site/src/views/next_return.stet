@@ -6,7 +6,7 @@ import ../desk
 import ../rules/money { dollars }
 import ../rules/quote { Bargain }
 import ../words/names { item_name }
-import ../words/working { headline }
+import ../words/working { givers_part, headline }
 import ./receipt { Receipt }
 
 fn record() {
@@ -50,9 +50,12 @@ view NothingPlanned() {
         if desk.ledger.refunded() == 0 {
           "Your return is recorded"
         } else {
-          "You’ve had {dollars(desk.ledger.refunded())} back"
+          "You’ve had {dollars(desk.ledger.to_shopper())} back"
         }
       </strong>
+      if desk.ledger.to_giver() > 0 {
+        <strong>"The giver has had {dollars(desk.ledger.to_giver())}"</strong>
+      }
       if desk.current.order.items().all(item => desk.ledger.gone.has(item.id)) {
         "Everything in this order has been returned."
       } else {
@@ -78,7 +81,10 @@ pub view RunningTotal() {
   if not desk.next_return.parcel.lines.is_empty() {
     <button class="primary running-total" on.click={Window.scroll_to("refund")}>
       (lead, outcome) = headline(desk.next_return)
-      <span>"{lead} {outcome}"</span>
+      <span class="parts">
+        "{lead} {outcome}"
+        if givers_part(desk.next_return) is some(part) { <small>" {part}"</small> }
+      </span>
       <span>"See why " <Icon name={icons.arrow_down}/></span>
     </button>
   }

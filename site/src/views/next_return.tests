@@ -76,10 +76,42 @@ test "a faulty gift's refund isn't said to be hers, before or after it's recorde
   flip(tab, 1, "It’s faulty")
   choose(tab, 1, "refund")
   tab.click("Send back Face serum")
-  expect refund(tab) == "$42.00 $129.00 $42.00"
+  beside = "The giver gets $129.00, which makes $171.00 in all."
+  expect refund(tab) == "$42.00 $129.00 $42.00" and tab.texts(css(".giver")) == [beside]
+  tab.resize(360, 740)
+  expect tab.texts(css(".running-total .parts")) == ["You get back $42.00 The giver gets $129.00"]
   tab.click("Record this return")
-  expect tab.is_visible("You’ve had $42.00 back")
+  expect tab.is_visible("You’ve had $42.00 back") and tab.is_visible("The giver has had $129.00")
+  expect tab.texts(css(".part-refunded dd")) == ["$171.00"]
   tab.reload()
   tab.click("Slip for return 1")
   expect tab.texts(css("dialog .headline strong")) == ["$42.00"]
+  expect tab.texts(css("dialog .giver")) == [beside]
+}
+
+test "the giver's part leaves the total and the card's part as they were" {
+  tab = open_order("Coffee corner")
+  flip(tab, 4, "It’s faulty")
+  flip(tab, 4, "It was a gift to me")
+  expect refund(tab) == "$102.00 $10.24 $91.76" and not tab.is_visible(css(".giver"))
+  choose(tab, 4, "refund")
+  expect refund(tab) == "$13.00 $80.30 $21.70"
+  expect tab.texts(css(".giver")) == ["The giver gets $89.00, which makes $102.00 in all."]
+}
+
+test "what she and the giver have had adds up over several returns, and goes with an undo" {
+  tab = open_order("Birthday presents")
+  for (item, remedy) in [(1, "refund"), (4, "refund"), (2, "credit")] {
+    tab.click(css("#item-{item} .heading input"))
+    flip(tab, item, "It’s faulty")
+    choose(tab, item, remedy)
+    tab.click("Record this return")
+  }
+
+  had = css(".nothing strong")
+  expect tab.texts(had) == ["You’ve had $42.00 back", "The giver has had $164.00"]
+  tab.click("Undo return 3")
+  tab.click("Undo it")
+  tab.click("Send back Face serum")
+  expect tab.texts(had) == ["You’ve had $0.00 back", "The giver has had $164.00"]
 }

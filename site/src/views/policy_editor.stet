@@ -135,7 +135,7 @@ view Promises() {
       <li>
         "A lost offer never takes back more than the price of what you send, so a return never leaves you owing."
       </li>
-      <li>"Send everything back, and you get everything back, shipping included."</li>
+      <li>"Send everything back, and everything is paid back, shipping included."</li>
       <li>"Returns that are already recorded stay as they are."</li>
     </ul>
   </section>

@@ -2,6 +2,7 @@
 p, dl, dd, ul, li { margin: 0; }
 .headline { display: grid; color: var(--muted-foreground); text-align: center; }
 .headline strong { color: var(--foreground); font: 700 3rem/1.1 var(--font-heading); font-variant-numeric: lining-nums; }
+.giver { margin-top: 0.35rem; text-align: center; }
 
 .shares { display: grid; grid-template-columns: 1fr 1fr; gap: 0.5rem; }
 .shares div { display: grid; gap: 0; padding: 0.55rem 0.75rem; border-radius: 0.6rem; }

@@ -3,12 +3,17 @@ import icons { Icon }
 import ../rules/ledger { Refund }
 import ../rules/money { dollars }
 import ../rules/quote { Quote }
-import ../words/working { headline, split_notes, working }
+import ../words/working { givers_part, headline, split_notes, working }
 
 pub view Receipt(quote: Quote) {
   <div class="receipt">
     (lead, outcome) = headline(quote)
-    <p class="headline" role="status">"{lead} " <strong>{outcome}</strong></p>
+    <div role="status">
+      <p class="headline">"{lead} " <strong>{outcome}</strong></p>
+      if givers_part(quote) is some(part) {
+        <p class="giver">"{part}, which makes {dollars(quote.refund.total)} in all."</p>
+      }
+    </div>
     if quote.parcel.pays_back() { <Shares refund={quote.refund}/> }
     <ul class="working">
       for position, step in working(quote) key position {

@@ -15,7 +15,13 @@ pub data Step { label: Text, amount: Int, note: Text }
 // The words that lead up to a return's outcome, and the outcome itself.
 pub fn headline(quote: Quote) -> (Text, Text) {
   if not quote.parcel.pays_back() { return ("This return is", "free of charge") }
-  ("You get back", dollars(quote.refund.total))
+  ("You get back", dollars(quote.refund.to_shopper()))
+}
+
+// What's said beside the headline if some of the money isn't hers.
+pub fn givers_part(quote: Quote) -> Text? {
+  if quote.refund.to_giver == 0 { return none }
+  "The giver gets {dollars(quote.refund.to_giver)}"
 }
 
 pub fn working(quote: Quote) -> List<Step> {

@@ -229,6 +229,8 @@ test "she's told what a return pays less its refunded gifts, whatever she answer
     quote = Quote(purchase.ledger(), purchase.next_parcel(Policy {}, today))
     after_gifts = cost_without(tight, earlier + refunded_gifts)
     expect headline(quote).1 == dollars(after_gifts - cost_without(tight, earlier + sent))
+    given = cost_without(tight, earlier) - after_gifts
+    expect figures(givers_part(quote) else "").sum() == given
     expect purchase.send(quote.parcel, Policy {}, today)
     earlier += sent
     quoted.push(quote)
