@@ -82,3 +82,16 @@ test "a date that's changed in one tab shows in another" {
   set_date(tab, 1, "2027-02-01")
   expect other.value(css("#item-1 [type=date]")) == "2027-02-01"
 }
+
+test "a used grinder's replacement can only be exchanged, whatever she says of its packaging" {
+  tab = open_order("Coffee corner")
+  tab.click("Send back Ceramic dripper")
+  set_condition(tab, 4, "Used")
+  tab.click("Record this return")
+  tab.click("Send back Burr grinder")
+  for condition in ["Unopened", "Opened", "Used"] {
+    set_condition(tab, 4, condition)
+    expect verdict(tab, 4) == "Only as an exchange."
+    expect option(tab, 4, "credit") == "Not for used electronics items."
+  }
+}
