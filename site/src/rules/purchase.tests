@@ -1,5 +1,6 @@
 import ./helpers { day, order_of }
 import ./order { Category }
+import ./policy { Condition }
 
 const today = day("2027-01-08")
 const usual = Policy {}
@@ -105,4 +106,54 @@ test "returns that were saved by an earlier version keep their refunds" {
   )
   expect saved.ledger().refunds.map(it => (it.total, it.to_card, it.credit_restored))
     == [(200, 150, 50), (3000, 250, 2750), (2100, 2100, 0), (5900, 0, 0)]
+}
+
+type Move = exchange | repair | undo
+data Visit { is_second_item: Bool, condition: Condition, is_faulty: Bool, move: Move }
+
+// The sample policy gives electronics different options in each condition.
+fn two_gadgets() -> Purchase {
+  var order = order_of([1000, 2000])
+  for edit item in order.groups[0].items { item.category = :electronics }
+  Purchase(1, "", order, today)
+}
+
+fn open_remedies(purchase: Purchase, id: Int) -> List<Remedy> {
+  Remedy.all.filter(it => purchase.can_have(purchase.order.items()[id], it, usual, today))
+}
+
+test "no run of exchanges, repairs and undos opens what a change of mind had closed" (
+  visits: List<Visit>,
+) {
+  var purchase = two_gadgets(), recorded = List<Visit>()
+  for visit in visits {
+    id = if visit.is_second_item { 1 } else { 0 }
+    purchase.ticked = [id]
+    purchase.answers[id] = Answers {
+      delivered: today,
+      condition: visit.condition,
+      is_faulty: visit.is_faulty,
+    }
+
+    // A sound item can't be repaired, so it's only recorded here if it was exchanged.
+    said = (recorded + [visit])
+      .filter(it => it.is_second_item == visit.is_second_item and not it.is_faulty)
+      .map(it => it.condition)
+    expected: List<Remedy> = match (visit.is_faulty, said.has(:used), said.has(:opened)) {
+      (true, _, _) => [:refund, :credit, :exchange, :repair]
+      (_, true, _) => [:exchange]
+      (_, _, true) => [:credit, :exchange]
+      else => [:refund, :credit, :exchange]
+    }
+
+    expect open_remedies(purchase, id) == expected
+    if visit.move == :undo {
+      purchase.cancel_last()
+      _ = recorded.pop()
+    } else if visit.move == :exchange or visit.is_faulty {
+      purchase.wishes[id] = if visit.move == :exchange { :exchange } else { :repair }
+      expect purchase.send(purchase.next_parcel(usual, today), usual, today)
+      recorded.push(visit)
+    }
+  }
 }
