@@ -23,7 +23,6 @@ The brief doesn't settle these, and the proofs permit each of them. Please answe
 2. **Should a faulty item get more than its share of what was paid?** Under 3 for 2, a faulty item is refunded even if it was the free one. The alternative is to refund its share of the set's price.
 3. **May the card's part depend on what's sent first?** With the sample's grinder opened, it and the dripper put $10.24 on the card together, but $7.92 if the grinder goes first. The total is the same. Shipping that was paid also comes back as credit if the last item does. Only sharing the savings and shipping among the items would avoid that.
 4. **After the split changes, should a refund make up for earlier ones?** It does, so after a card-first return, a $16 mug "in the proportions paid" can all be store credit. It could divide just what's still owed.
-5. **Is a replacement the same item?** It keeps the original's deadlines, so it gets no new warranty. But her answers can change, so a used grinder that may only be exchanged can then be refunded as unopened. It could have its own warranty, or keep the original's condition.
 7. **Should a recorded return save its amounts?** They're worked out afresh, so a version that prices differently would change them. A test of one saved order would object, but nothing else.
 8. **Is the browser's storage safe enough?** One of two saves from different tabs within a few milliseconds can be lost. If one order is damaged, the page shows the samples in place of all of them, and at the next save it moves the old text to "purchases.unread", which it never shows. Editing it by hand can give two items one id, so that both are refunded together, or a date so late that the options aren't drawn. Saving and checking each order separately would narrow all of that, and would need the saved data to be moved.
 
@@ -38,7 +37,8 @@ A refund is the fall in the price of what you keep. The brief left these open, a
 - **Shipping that was paid comes back** with the last item. There are no return or restocking fees.
 - **An unwanted gift** gets store credit or an exchange. A faulty one can also be refunded, to whoever paid.
 - **The giver's part of a return** is what its refunded gifts would get if they were sent alone, and the rest is yours. Where the page says what you get or have had, it gives your part, with the giver's beside it. Totals, and their division between card and store credit, cover both parts. A recorded return keeps its parts whatever you answer later.
-- **An exchange is like for like.** It moves no money, as a repair doesn't, and restarts no deadline.
+- **An exchange is like for like.** It moves no money, as a repair doesn't, and restarts no deadline. So a replacement's date is the day that the original arrived.
+- **After a change-of-mind exchange, the replacement counts as no fresher than the item that was sent,** in the order unopened, opened, used. That lasts through any later exchange or repair, and ends if that exchange is undone. An exchange for a fault sets no limit, and no limit affects a faulty item.
 - **If one return has both refunds and store credit,** the refunded items get what they'd get alone, and the rest is credit. So when remedies are mixed, the card's part can depend on what's sent first, though the total can't.
 - Prices are in dollars and include tax. An order has up to 200 items, of up to $1,000,000 each.
 
@@ -69,6 +69,8 @@ That a change of policy applies at once, and that each field edits its own setti
 | After any earlier returns, a return's total is never less for saying that an item in it is faulty, if the remedies are the same. | `a_fault_never_pays_less`, in promises.stet |
 | The shopper's part of a return and the giver's are never negative, and add up to its total. So do their parts of all the returns so far. | `Ledger`, `Quote.new`, `Refund.to_shopper` and `Ledger.to_shopper` |
 | A return keeps which of its items she called gifts. If it lists no item twice, the giver's part is what its refunded gifts would get alone. If it refunds no gift, it's all hers. | `Purchase.next_parcel`, `the_giver_gets_what_the_gifts_would_alone`, in promises.stet, and `Ledger.record` |
+| While a change-of-mind exchange stays recorded, its replacement never counts as fresher than the item that was sent. Nothing else makes an item count as less fresh than she says. | `a_replacement_is_no_fresher`, in purchase.stet, and `Purchase.freshest`, `counted_answers` and `can_have` |
+| That limit makes no difference to a faulty item's options. | `Purchase.can_have` |
 | A return holds just the ticked items that have an option open and haven't been paid for, each once, and with the shopper's reason. | `Purchase.next_parcel` |
 | An item gets the remedy that was asked for if that's open. Otherwise it gets an open one, and money or credit if it can. | `Purchase.remedy_for` |
 | The card never gets back more than it paid, which is the total less the store credit that was spent. A return of only refunds gives no new store credit, one with no refunds gives the card nothing, and one of only exchanges and repairs pays nothing. | `Ledger`, `Ledger.record` and `paid_by_card` |

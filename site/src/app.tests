@@ -1,6 +1,6 @@
 import json
 import test_tabs { css, open_tab, role }
-import ./steps { refund }
+import ./steps { refund, set_condition, verdict }
 
 with test_tabs
 
@@ -45,6 +45,31 @@ test "a shopper's own order can be deleted" {
   tab.click("Delete this order")
   tab.click("Delete")
   expect not tab.is_visible("My order") and tab.is_checked("Send back Burr grinder")
+}
+
+test "returns that were saved without gifts or conditions are all hers, and set no limit" {
+  tab = open_tab("/")
+  tab.store(
+    :local,
+    "purchases",
+    [
+      `{"purchases":[{"id":100,"title":"Mine","order":{"groups":[{"items":[`,
+      `{"id":0,"name":"Lamp","price":4000},`,
+      `{"id":1,"name":"Radio","price":3000,"category":"electronics"}]}]},`,
+      `"delivered":"2027-02-20","ticked":[1],"answers":[`,
+      `[0,{"delivered":"2027-02-20","condition":"unopened","is_faulty":true,"is_gift":true}],`,
+      `[1,{"delivered":"2027-02-20","condition":"used","is_faulty":false,"is_gift":false}]],`,
+      `"wishes":[],"parcels":[{"sent":"2027-02-21","lines":[`,
+      `{"item":0,"reason":"faulty","remedy":"refund"},`,
+      `{"item":1,"reason":"unwanted","remedy":"exchange"}],"split":"in_proportion"}]}],"next_id":101}`,
+    ].join(""),
+  )
+  tab.reload()
+  set_condition(tab, 1, "Unopened")
+  expect verdict(tab, 1) == "Yes, you can have a refund."
+  tab.reload()
+  tab.click("Slip for return 1")
+  expect tab.texts(css("dialog [role=status]")) == ["You get back $40.00"]
 }
 
 test "the page says so when what was saved is damaged" {

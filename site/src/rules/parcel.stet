@@ -1,6 +1,7 @@
 // One return: the items that go back together, and what the shopper asked for each.
 import time { Date }
 import ./order { Gone, Reason }
+import ./policy { Condition }
 
 // An exchange is like for like. So after one, as after a repair, the item still counts as kept.
 pub table Remedy | label: Str     | outcome: Str | pays_back: Bool {
@@ -18,7 +19,14 @@ pub table Split | label: Str {
 }
 
 // A line keeps what was said of its item when it went, since she can change her answers later.
-pub data Line { key item: Int, reason: Reason, remedy: Remedy, is_gift: Bool = false }
+pub data Line {
+  key item: Int,
+  reason: Reason,
+  remedy: Remedy,
+  is_gift: Bool = false,
+  // The condition that the item counted as. Earlier versions of the page didn't save it.
+  condition: Condition? = none,
+}
 
 pub fn Line.repays_giver(self) -> Bool { @is_gift and @remedy == :refund }
 

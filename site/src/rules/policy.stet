@@ -12,6 +12,12 @@ pub table Condition | label: Str {
   used              | "Used"
 }
 
+pub fn Condition.is_fresher_than(self, other: Condition) -> Bool {
+  claim result == ((self, other) is (:unopened, :opened) | (:unopened, :used) | (:opened, :used))
+
+  Int(self) < Int(other)
+}
+
 // The best that the shop offers for a change of mind. Each includes those below it.
 pub table Allowance | label: Str {
   refund            | "Refund"

@@ -5,7 +5,7 @@ import time { Date }
 import ./ledger { Ledger, a_refund_is_settled_when_sent, accounts_for, replay }
 import ./order { Group, Item, Order }
 import ./parcel { Line, Parcel, Remedy, reason_in }
-import ./policy { Policy }
+import ./policy { Condition, Policy }
 import ./pricing { paid }
 import ./quote { Quote }
 import ./rulings { Answers, ruling }
@@ -112,6 +112,54 @@ pub fn Purchase.answers_for(self, id: Int) -> Answers {
   @answers.get(id) else Answers { delivered: @delivered }
 }
 
+pub fn Purchase.is_replacement(self, id: Int) -> Bool {
+  @parcels.any(parcel => parcel.lines.any(line => line.item == id and line.remedy == :exchange))
+}
+
+// Says that a recorded return exchanged an item for a change of mind, in this condition.
+spec fn Purchase.was_exchanged_as(self, id: Int, condition: Condition) -> Bool {
+  any parcel in @parcels {
+    any line in parcel.lines {
+      line.item == id
+        and line.reason == :unwanted
+        and line.remedy == :exchange
+        and line.condition == condition
+    }
+  }
+}
+
+// The freshest that an item can count as. Without this limit, an exchange would turn a used item
+// into an unopened one that could be refunded.
+pub fn Purchase.freshest(self, id: Int) -> Condition {
+  claim result == :unopened or @was_exchanged_as(id, result)
+  claim every sent: Condition {
+    if @was_exchanged_as(id, sent) { not result.is_fresher_than(sent) }
+  }
+
+  var limit = Condition.unopened
+  for parcel in @parcels {
+    for line in parcel.lines {
+      if line.item != id or line.reason == :faulty or line.remedy != :exchange { continue }
+      if line.condition is some(sent) and limit.is_fresher_than(sent) { limit = sent }
+    }
+  }
+
+  limit
+}
+
+// Her answers, with the condition that the policy goes by.
+pub fn Purchase.counted_answers(self, id: Int) -> Answers {
+  spec said = @answers_for(id)
+  claim result == said or result == Answers { ..said, condition: @freshest(id) }
+  claim not result.condition.is_fresher_than(said.condition)
+  claim not result.condition.is_fresher_than(@freshest(id))
+
+  var answers = @answers_for(id)
+  limit = @freshest(id)
+  if answers.condition.is_fresher_than(limit) { answers.condition = limit }
+  answers
+}
+
 pub fn Purchase.tick(edit self, id: Int, is_ticked: Bool) {
   claim every item: Int {
     @ticked.has(item) == if item == id { is_ticked } else { (old @ticked).has(item) }
@@ -147,12 +195,18 @@ pub fn Purchase.slip(self, position: Size) -> Quote {
 }
 
 pub fn Purchase.can_have(self, item: Item, remedy: Remedy, policy: Policy, today: Date) -> Bool {
-  spec said = @answers_for(item.id)
+  spec said = @counted_answers(item.id)
   claim result
     == (ruling(policy, item, said, remedy).days is some(days)
       and today.day_number() <= said.delivered.day_number() + days)
 
-  answers = @answers_for(item.id)
+  // No earlier exchange makes any difference to a fault.
+  claim if @answers_for(item.id).is_faulty {
+    result == ruling(policy, item, @answers_for(item.id), remedy)
+      .is_open(days_between(said.delivered, today))
+  }
+
+  answers = @counted_answers(item.id)
   ruling(policy, item, answers, remedy).is_open(days_between(answers.delivered, today))
 }
 
@@ -210,6 +264,7 @@ pub fn Purchase.next_parcel(self, policy: Policy, today: Date) -> Parcel {
     @is_waiting(line.item)
       and (line.reason == :faulty) == @answers_for(line.item).is_faulty
       and line.is_gift == @answers_for(line.item).is_gift
+      and line.condition == @counted_answers(line.item).condition
       and any item in @order.items() {
         item.id == line.item and @remedy_for(item, policy, today) == line.remedy
       }
@@ -225,12 +280,13 @@ pub fn Purchase.next_parcel(self, policy: Policy, today: Date) -> Parcel {
   for item in @order.items() {
     if not @ticked.has(item.id) or gone.has(item.id) { continue }
     remedy = @remedy_for(item, policy, today) else continue
-    answers = @answers_for(item.id)
+    answers = @counted_answers(item.id)
     lines.push(Line {
       item: item.id,
       reason: if answers.is_faulty { :faulty } else { :unwanted },
       remedy,
       is_gift: answers.is_gift,
+      condition: answers.condition,
     })
   }
 
@@ -267,6 +323,23 @@ pub proof fn a_faulty_item_goes_back(
   prove purchase.order.items().has(item)
   prove if age <= policy.warranty_days { purchase.can_have(item, :exchange, policy, today) }
   prove if age <= policy.fault_refund_days { purchase.can_have(item, :refund, policy, today) }
+}
+
+// For as long as a change-of-mind exchange stays recorded, the replacement counts as no fresher
+// than the item that she sent, whatever she says or sends later.
+pub proof fn a_replacement_is_no_fresher(
+  earlier: Purchase,
+  policy: Policy,
+  today: Date,
+  line: Line,
+  later: Purchase,
+) {
+  require later.parcels.has(earlier.next_parcel(policy, today))
+  require earlier.next_parcel(policy, today).lines.has(line) and line.remedy == :exchange
+  require not earlier.answers_for(line.item).is_faulty
+
+  spec sent = earlier.counted_answers(line.item).condition
+  claim not later.counted_answers(line.item).condition.is_fresher_than(sent)
 }
 
 // Sends the parcel that she was shown. It's refused if that's no longer the one that would go, as

@@ -73,7 +73,7 @@ test "a faulty item of any kind goes back as faulty, and keeps its bundle's savi
       purchase.answers[0] = Answers { delivered: today, condition: :used, is_faulty: true }
       purchase.wishes[0] = remedy
       shown = purchase.next_parcel(usual, today)
-      expect shown.lines == [Line { item: 0, reason: :faulty, remedy }]
+      expect shown.lines == [Line { item: 0, reason: :faulty, remedy, condition: :used }]
       expect Quote(purchase.ledger(), shown).refund.total == 1000
     }
   }

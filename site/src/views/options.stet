@@ -17,7 +17,7 @@ table drawing(remedy: Remedy) -> Drawing {
 }
 
 pub view Options(item: Item) {
-  live answers = desk.current.answers_for(item.id)
+  live answers = desk.current.counted_answers(item.id)
   live chosen = desk.current.remedy_for(item, desk.shop_policy, desk.today)
   live best =
     Remedy.all.first_where(it => desk.current.can_have(item, it, desk.shop_policy, desk.today))
@@ -37,7 +37,7 @@ pub view Options(item: Item) {
 }
 
 view Option(item: Item, remedy: Remedy, is_chosen: Bool) {
-  live answers = desk.current.answers_for(item.id)
+  live answers = desk.current.counted_answers(item.id)
   live ruling = rulings.ruling(desk.shop_policy, item, @answers, remedy)
   live age = days_between(@answers.delivered, desk.today)
   live is_open = @ruling.is_open(@age)

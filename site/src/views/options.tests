@@ -1,5 +1,5 @@
-import test_tabs { css, role, wait }
-import ../steps { choose, flip, open_order, option, set_condition, set_date, verdict }
+import test_tabs { BrowserTab, css, role, wait }
+import ../steps { choose, flip, open_order, option, refund, set_condition, set_date, verdict }
 
 with test_tabs
 
@@ -83,15 +83,76 @@ test "a date that's changed in one tab shows in another" {
   expect other.value(css("#item-1 [type=date]")) == "2027-02-01"
 }
 
-test "a used grinder's replacement can only be exchanged, whatever she says of its packaging" {
+fn grinder_alone(condition: Str) -> BrowserTab {
   tab = open_order("Coffee corner")
   tab.click("Send back Ceramic dripper")
-  set_condition(tab, 4, "Used")
+  set_condition(tab, 4, condition)
+  tab
+}
+
+// Records the grinder's return, and ticks what comes back.
+fn send_grinder(tab: BrowserTab, remedy: Str) {
+  choose(tab, 4, remedy)
   tab.click("Record this return")
   tab.click("Send back Burr grinder")
+}
+
+test "a used grinder's replacement can only be exchanged, whatever she says of its packaging" {
+  tab = grinder_alone("Used")
+  send_grinder(tab, "exchange")
+  tab.reload()
   for condition in ["Unopened", "Opened", "Used"] {
     set_condition(tab, 4, condition)
     expect verdict(tab, 4) == "Only as an exchange."
     expect option(tab, 4, "credit") == "Not for used electronics items."
   }
+
+  expect tab.texts(css(".limit")) == [
+    "The item that you exchanged after a change of mind was used, so its replacement counts as no fresher than that.",
+  ]
+  flip(tab, 4, "It’s faulty")
+  expect refund(tab) == "$89.00 $70.07 $18.93" and not tab.is_visible(css(".limit"))
+}
+
+test "undoing an exchange ends its limit" {
+  tab = grinder_alone("Used")
+  send_grinder(tab, "exchange")
+  tab.click("Undo return 1")
+  tab.click("Undo it")
+  set_condition(tab, 4, "Unopened")
+  choose(tab, 4, "refund")
+  expect refund(tab) == "$63.00 $49.60 $13.40" and not tab.is_visible(css(".limit"))
+}
+
+test "a limit lasts through a later exchange or repair for a fault" {
+  tab = grinder_alone("Opened")
+  send_grinder(tab, "exchange")
+  flip(tab, 4, "It’s faulty")
+  send_grinder(tab, each("exchange", "repair"))
+  set_condition(tab, 4, "Unopened")
+  expect verdict(tab, 4) == "Yes, for store credit or an exchange."
+  expect option(tab, 4, "refund") == "Not for opened electronics items."
+  expect refund(tab) == "$63.00 $0.00 $63.00" and tab.has_text(css(".limit"), "was opened")
+}
+
+test "an exchange for a fault sets no limit" {
+  tab = grinder_alone("Used")
+  flip(tab, 4, "It’s faulty")
+  send_grinder(tab, "exchange")
+  set_condition(tab, 4, "Unopened")
+  expect refund(tab) == "$63.00 $49.60 $13.40" and not tab.is_visible(css(".limit"))
+}
+
+test "a replacement's date is the original's, and its question says so" {
+  tab = grinder_alone("Unopened")
+  (is_faulty, remedy) = each((false, "exchange"), (true, "exchange"), (true, "repair"))
+  if is_faulty { flip(tab, 4, "It’s faulty") }
+  send_grinder(tab, remedy)
+  question = if remedy == "repair" {
+    "When did it arrive?"
+  } else {
+    "When did the original arrive?"
+  }
+
+  expect tab.value(question) == "2027-02-20"
 }

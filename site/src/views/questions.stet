@@ -3,7 +3,7 @@ import locale
 import time { Date }
 import ../desk
 import ../rules/policy { Condition }
-import ../words/reasons { date_problem }
+import ../words/reasons { date_problem, why_limited }
 
 pub view Questions(id: Int) {
   live answers = desk.current.answers_for(id)
@@ -23,7 +23,11 @@ pub view Questions(id: Int) {
 
   <div class="questions">
     <label>
-      "When did it arrive?"
+      if desk.current.is_replacement(id) {
+        "When did the original arrive?"
+      } else {
+        "When did it arrive?"
+      }
       <input type="date" max="{desk.today}" value={edit @typed_date} on.input={save_date()}/>
     </label>
     <div class="question">
@@ -60,6 +64,9 @@ pub view Questions(id: Int) {
       </label>
     </div>
   </div>
+  if why_limited(desk.current.freshest(id), @answers) is some(reason) {
+    <p class="alert limit">{reason}</p>
+  }
   if date_problem(@typed_date, desk.today) is some(problem) {
     <p class="alert warning" role="alert">
       "{problem} These options are for {locale.date(@answers.delivered)}."

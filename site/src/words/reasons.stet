@@ -3,7 +3,7 @@ import locale
 import time { Date }
 import ../rules/order { Item }
 import ../rules/parcel { Remedy }
-import ../rules/policy { Days }
+import ../rules/policy { Condition, Days }
 import ../rules/rulings { Answers, Ruling }
 
 pub fn deadline(answers: Answers, days: Days) -> Text {
@@ -27,6 +27,13 @@ pub fn why_closed(ruling: Ruling, item: Item, answers: Answers) -> Text {
     :not_faulty => "Only if it’s faulty."
     :not_repairable => "{item.category.label} items can’t be repaired."
   }
+}
+
+// Says why an item can count as no fresher than `freshest`, if that limits it.
+pub fn why_limited(freshest: Condition, answers: Answers) -> Text? {
+  if freshest == :unopened or answers.is_faulty { return none }
+  sent = "The item that you exchanged after a change of mind was {freshest.name}"
+  "{sent}, so its replacement counts as no fresher than that."
 }
 
 // The answer to the page's title, from the best remedy that's open.
