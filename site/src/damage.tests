@@ -1,7 +1,7 @@
 // What the page does with saved orders that have been damaged.
 import json
 import test_tabs { BrowserTab, css, open_tab, role }
-import ./steps { add_lamps }
+import ./steps { add_lamps, verdict }
 
 with test_tabs
 
@@ -43,4 +43,45 @@ test "a sound order is shown and saved beside two damaged ones, whose text is ke
   tab.click(css(".order strong", text: "Hall"))
   expect tab.texts(css(".returns strong")) == ["Return 1: $40.00"]
   expect tab.stored(:local, "purchases.unread") == saved
+}
+
+// Each of these replacements damages an order. Those from the ninth on also break the JSON.
+const harms: List<(Str, Str)> = [
+  ("4000", "-4000"),
+  (`"refund"`, `"cash"`),
+  (`"title"`, `"name"`),
+  (`"ticked":[1]`, `"ticked":[1],"ticked":[0]`),
+  (`"id":1,`, `"id":0,`),
+  (`},{"id":1,`, `}]},{"items":[{"id":0,`),
+  ("2027-02-20", "9999-12-31"),
+  ("2027-02-21", "9990-01-03"),
+  ("4000", "4o00"),
+  (`"used"`, `"used`),
+  (`"refund"}]}]}`, `"ref`),
+  (`"ticked":[1]`, `"ticked":[1]]}`),
+  (`{"id":`, `"id":`),
+]
+
+test "no damage to an order, wherever it's listed, costs her another or its answers and returns" {
+  set_time_limit(120s)
+  names: List<Text> = ["Hall", `Study {"title":[`, "Café"]
+  damaged = each(0..3)
+  sound = names.filter(name => name != names[damaged])
+  tab = open_tab("/")
+  for (was, now) in harms {
+    var orders = List.filled_by(3, at => lamps(100 + at, names[at]))
+    orders[damaged] = orders[damaged].replace(was, now)
+    tab.store(:local, "purchases.unread", none)
+    tab.store(:local, "purchases", save_of(orders))
+    expect titles(tab) == sound
+    expect tab.texts(role(:alert)) == ["1 order couldn’t be read."]
+    for name in sound {
+      tab.click(css(".order strong", text: name))
+      expect tab.texts(css(".returns strong")) == ["Return 1: $40.00"]
+      expect verdict(tab, 1) == "Yes, for store credit or an exchange."
+      tab.click("Send back Lamp (2 of 2)")
+    }
+
+    expect titles(tab) == sound and tab.stored(:local, "purchases.unread") == save_of(orders)
+  }
 }
