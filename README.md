@@ -24,7 +24,6 @@ The brief doesn't settle these, and the proofs permit each of them. Please answe
 3. **May the card's part depend on what's sent first?** With the sample's grinder opened, it and the dripper put $10.24 on the card together, but $7.92 if the grinder goes first. The total is the same. Shipping that was paid also comes back as credit if the last item does. Only sharing the savings and shipping among the items would avoid that.
 4. **After the split changes, should a refund make up for earlier ones?** It does, so after a card-first return, a $16 mug "in the proportions paid" can all be store credit. It could divide just what's still owed.
 7. **Should a recorded return save its amounts?** They're worked out afresh, so a version that prices differently would change them. A test of one saved order would object, but nothing else.
-8. **Is the browser's storage safe enough?** One of two saves from different tabs within a few milliseconds can be lost. If one order is damaged, the page shows the samples in place of all of them, and at the next save it moves the old text to "purchases.unread", which it never shows. Editing it by hand can give two items one id, so that both are refunded together, or a date so late that the options aren't drawn. Saving and checking each order separately would narrow all of that, and would need the saved data to be moved.
 
 ## How a refund is worked out
 
@@ -41,6 +40,13 @@ A refund is the fall in the price of what you keep. The brief left these open, a
 - **After a change-of-mind exchange, the replacement counts as no fresher than the item that was sent,** in the order unopened, opened, used. That lasts through any later exchange or repair, and ends if that exchange is undone. An exchange for a fault sets no limit, and no limit affects a faulty item.
 - **If one return has both refunds and store credit,** the refunded items get what they'd get alone, and the rest is credit. So when remedies are mixed, the card's part can depend on what's sent first, though the total can't.
 - Prices are in dollars and include tax. An order has up to 200 items, of up to $1,000,000 each.
+
+## If saved orders are damaged
+
+- **A damaged order never costs a sound one.** The page shows every sound order, with its answers and returns, and says how many couldn't be read. It shows the samples if none can be read, or once the last is deleted.
+- An order is damaged if it doesn't fit its types, if two of its items have one id, or if a delivery date is so late that a deadline of 3,650 days couldn't be drawn.
+- At the next change to any order, the whole damaged text is kept under "purchases.unread", or a numbered key after that, and the notice goes. The page never shows that text. If there's no room for it, nothing is saved.
+- If the text is no longer JSON, orders are found by their titles, in the layout that the page writes. One that has lost its title too is then left out of the count.
 
 ## What's proved
 
@@ -78,6 +84,7 @@ That a change of policy applies at once, and that each field edits its own setti
 | The order form gives each item its own id, so returning one can't refund another. | `Draft.order` |
 | Recording a return changes no answer, except that an exchanged or repaired item is no longer faulty. Undoing one gives its items back their ticks, reasons and remedies, and changes no other answer. | `Purchase.send` and `cancel_last` |
 | Correcting an order keeps each item's tick, answers and remedy, and a corrected date reaches each item that had the order's. The form's list of which item was which is only tested. | `Purchase.correct` |
+| Of the orders that are found in a damaged save, each one whose own text reads as sound is kept, and the rest are counted. Finding them, and what counts as sound, are only tested. | `rescue` |
 | The page undoes a return, resets or deletes an order, or restores the sample policy, only after a yes in a dialog. | site/src/app.stet |
 
 ### Where the proofs stop
@@ -93,12 +100,13 @@ That a change of policy applies at once, and that each field edits its own setti
 - **The split in proportion,** the split of a return that mixes refunds with credit, and that a fault gives the card no less. These use generated orders too.
 - That the working adds up to the refund, that its shortfalls and its split can be checked from the figures in its notes, and that the tip on keeping an item is right.
 - **The page.** desk.tests makes many returns from two tabs, and compares the options and refunds that are shown with the rules' own. two_tabs.tests tries each change from a tab that's out of date. The other page tests use figures worked out by hand.
+- **That damage to one order spares the others.** rescue.tests makes slips at every point in an order's text. damage.tests tries each kind of damage on the page, and checks that the text is kept.
 - That a half-typed order isn't lost without a question, and that a slip prints by itself.
 - The rest of reading the order form, the samples' ids, saving, and that recording a return clears the ticks and the remedies that were picked.
 
 ## What's checked as the page runs
 
-- Saved data is checked against its types as it's read. If it fails, the page says so and shows the samples. That check doesn't look for two items with one id, which only editing it by hand could cause.
+- Saved data is checked for damage as it's read.
 - A tick, an answer, a return, an undo or a correction does nothing if another tab has deleted the order, corrected it or changed its returns since it was shown. A correction can then be saved as a new order. A browser has no lock on its storage, so one of two saves within a few milliseconds can still be lost.
 
 ## The code

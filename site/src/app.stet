@@ -44,11 +44,7 @@ view Page() {
       </tabs.Tabs>
     </header>
     <main>
-      if desk.is_unreadable {
-        <p class="alert warning" role="alert">
-          "Some of what was saved here couldn’t be read, so the samples are shown in its place."
-        </p>
-      }
+      <Damage/>
       <tabs.Panel id="screens">
         match @screen {
           :guide => <Guide/>
@@ -62,6 +58,25 @@ view Page() {
     <dialog.ConfirmDialog/>
     <toasts.ToastList/>
   </div>
+}
+
+view Damage() {
+  if desk.rescued is some(rescued) {
+    <p class="alert warning" role="alert">
+      if rescued.damaged > 0 {
+        {rescued.damaged.with_noun("order", "orders")}
+      } else {
+        "Some of what was saved here"
+      }
+      " couldn’t be read"
+      if rescued.purchases.is_empty() { ", so the samples are shown." } else { "." }
+    </p>
+  }
+  if desk.is_policy_unreadable {
+    <p class="alert warning" role="alert">
+      "The saved policy couldn’t be read, so the sample policy is used."
+    </p>
+  }
 }
 
 view Guide() {

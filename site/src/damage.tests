@@ -85,3 +85,64 @@ test "no damage to an order, wherever it's listed, costs her another or its answ
     expect titles(tab) == sound and tab.stored(:local, "purchases.unread") == save_of(orders)
   }
 }
+
+test "the samples are shown if no order can be read" {
+  saved = save_of(["7", lamps(100, "Hall").replace("4000", "0")])
+  tab = open_with(saved)
+  expect tab.texts(role(:alert)) == ["2 orders couldn’t be read, so the samples are shown."]
+  tab.click("Record this return")
+  expect tab.texts(css(".returns strong")) == ["Return 1: $73.05"]
+  expect tab.stored(:local, "purchases.unread") == saved
+}
+
+test "deleting the only sound order brings the samples back" {
+  tab = open_with(save_of([lamps(100, "Hall"), "null"]))
+  tab.click("Delete this order")
+  tab.click("Delete")
+  tab.reload()
+  expect titles(tab) == ["Coffee corner", "Winter wardrobe", "Birthday presents", "Home office"]
+}
+
+test "the latest date that's sound has its options drawn under the longest policy" {
+  tab = open_with(save_of([lamps(100, "Hall").replace("2027-02-21", "9990-01-02")]))
+  tab.store(:local, "policy", `{"credit_days":3650}`)
+  expect tab.is_visible("Until Dec 31, 9999")
+}
+
+test "damage around the orders costs none, and a new order gets an id of its own" {
+  tab = open_with(save_of([lamps(100, "Hall")]).replace(`103}`, each(`"x"}`, "1", `100}`)))
+  add_lamps(tab)
+  expect titles(tab) == ["Hall", "My order"] and tab.count(css(".item")) == 4
+}
+
+test "a tab that hasn't heard of a damaged save keeps the sound orders in it" {
+  tab = open_with(save_of([lamps(100, "Hall"), each("null", lamps(102, "Attic"))]))
+  latest = save_of([lamps(100, "Hall"), lamps(101, "Study"), "null"])
+  tab.store(:local, "purchases", latest, is_heard: false)
+  tab.click("Record this return")
+  tab.reload()
+  expect titles(tab) == ["Hall", "Study"] and tab.count(css(".returns li")) == 2
+  expect tab.stored(:local, "purchases.unread") == latest
+}
+
+test "with no room to keep the damaged text, nothing is saved over it, and her changes wait" {
+  saved = save_of([lamps(100, "Hall"), "null"])
+  tab = open_with(saved)
+  tab.set_storage_full(true)
+  tab.click("Record this return")
+  add_lamps(tab)
+  expect titles(tab) == ["Hall", "My order"] and tab.stored(:local, "purchases") == saved
+  tab.set_storage_full(false)
+  tab.click("Send back Lamp (1 of 4)")
+  tab.reload()
+  expect titles(tab) == ["Hall", "My order"] and tab.stored(:local, "purchases.unread") == saved
+}
+
+test "a damaged policy is reported by itself, and costs no order" {
+  tab = open_with(save_of([lamps(100, "Hall")]))
+  tab.store(:local, "policy", "nonsense")
+  tab.reload()
+  expect titles(tab) == ["Hall"]
+  expect tab.texts(role(:alert))
+    == ["The saved policy couldn’t be read, so the sample policy is used."]
+}

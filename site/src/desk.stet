@@ -8,6 +8,7 @@ import ./rules/parcel { Parcel, Remedy }
 import ./rules/policy { Policy, Terms }
 import ./rules/purchase { Purchase }
 import ./rules/quote { Quote }
+import ./rules/rescue { Rescued, is_sound, rescue, unused_id }
 import ./rules/rulings { Answers }
 import ./rules/samples { samples }
 
@@ -17,20 +18,42 @@ const first_own_id = 100
 data Saved { purchases: List<Purchase>, next_id: Int = first_own_id } where not purchases.is_empty()
 Saved is Json
 
+fn read_if_sound(text: Str) -> Saved? {
+  all = try json.try_decode<Saved>(text)
+  if all.purchases.all(is_sound) { all } else { none }
+}
+
+fn as_written(text: Str) -> Text? { "{text}" }
+
 pub var today = local_today()
 
 // These are made once, so that their dates don't move at midnight while nothing is saved yet.
 var first_samples = samples(@today)
 
-live saved = storage.slot("purchases", Saved { purchases: @first_samples })
+live saved =
+  storage.slot("purchases", Saved { purchases: @first_samples }, from_text: read_if_sound)
+
+live saved_text = storage.slot<Text>("purchases", "", from_text: as_written)
 live saved_policy = storage.slot("policy", Policy {})
+
+pub live rescued: Rescued? = if @saved.is_unreadable { rescue(@saved_text.value) } else { none }
+
+// This takes the place of a damaged save. If saving it fails, the slot holds it, with her changes.
+live stand_in: Saved? = if @rescued is some(found) and not @saved.has_failed {
+  Saved {
+    purchases: if found.purchases.is_empty() { @first_samples } else { found.purchases },
+    next_id: max(first_own_id, found.next_id else first_own_id),
+  }
+} else {
+  none
+}
 
 // Each tab can have a different order open.
 live open_id = storage.slot("open-order", 1, area: :session)
 
 pub live shop_policy = @saved_policy.value
-pub live is_unreadable = @saved.is_unreadable or @saved_policy.is_unreadable
-pub live purchases = @saved.value.purchases
+pub live is_policy_unreadable = @saved_policy.is_unreadable
+pub live purchases = (@stand_in else @saved.value).purchases
 pub live current = @purchases.first_where(it => it.id == @open_id.value) else @purchases[0]
 pub live ledger = @current.ledger()
 pub live next_return = Quote(@ledger, @current.next_parcel(@shop_policy, @today))
@@ -55,10 +78,21 @@ pub fn change_terms(category: Category, change: pure fn(edit Terms)) {
 
 pub fn open(id: Int) { @open_id.set(id) }
 
+// The slot copies damaged text to "purchases.unread" before it saves over it.
+fn change_saved<R: Owned>(change: pure fn(edit Saved) -> R) -> R {
+  @saved.read_again()
+  @saved_text.read_again()
+  mended = copy @stand_in
+  @saved.change(all => {
+    if mended is some(sound) { all = sound }
+    change(edit all)
+  })
+}
+
 pub fn add_order(title: Str, delivered: Date, order: Order) {
-  open(@saved.change(all => {
-    id = all.next_id
-    all.next_id += 1
+  open(change_saved(all => {
+    id = unused_id(all.purchases, all.next_id)
+    all.next_id = id + 1
     all.purchases.push(Purchase(id, title, order, delivered))
     id
   }))
@@ -80,10 +114,13 @@ pub fn is_sample(id: Int) -> Bool { id < first_own_id }
 // A sample goes back to how it began, with fresh dates. A shopper's own order is deleted.
 pub fn discard_order(id: Int) {
   fresh = samples(@today)
-  @saved.change(all => {
+  change_saved(all => {
     position = all.purchases.find_where(it => it.id == id) else return
     if fresh.first_where(it => it.id == id) is some(sample) {
       all.purchases[position] = sample
+    } else if all.purchases.size == 1 {
+      // Damage has taken the samples, and the page needs an order to show.
+      all.purchases = fresh
     } else {
       _ = all.purchases.remove(position)
     }
@@ -93,7 +130,7 @@ pub fn discard_order(id: Int) {
 // Changes the saved order that `shown` is a copy of. Returns none, and does nothing, if another tab
 // has deleted it, corrected it or changed its returns.
 fn change_purchase<R: Owned>(shown: Purchase, change: pure fn(edit Purchase) -> R) -> R? {
-  @saved.change(all => {
+  change_saved(all => {
     position = try all.purchases.find_where(it => it.is_still(shown))
     some(change(edit all.purchases[position]))
   })
