@@ -146,3 +146,14 @@ test "a damaged policy is reported by itself, and costs no order" {
   expect tab.texts(role(:alert))
     == ["The saved policy couldn’t be read, so the sample policy is used."]
 }
+
+test "orders that have come to share an id can each be opened and changed" {
+  orders: List<Text> = [lamps(100, "Hall"), lamps(100, "Study"), lamps(each(100, 101), "Attic")]
+  tab = open_with(save_of(if each(false, true) { orders + ["null"] } else { orders }))
+  for name in ["Hall", "Study", "Attic"] {
+    tab.click(css(".order strong", text: name))
+    expect tab.texts(css(".order[aria-pressed=true] strong")) == [name]
+    expect tab.count(css(".returns li")) == 1
+    tab.click("Record this return")
+  }
+}
