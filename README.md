@@ -44,7 +44,7 @@ A refund is the fall in the price of what you keep. The brief left these open, a
 ## If saved orders are damaged
 
 - **A damaged order never costs a sound one.** The page shows every sound order, with its answers and returns, and says how many couldn't be read. It shows the samples if none can be read, or once the last is deleted.
-- An order is damaged if it doesn't fit its types, if two of its items have one id, or if a delivery date is so late that a deadline of 3,650 days couldn't be drawn.
+- An order is damaged if it doesn't fit its types, if two of its items have one id, or if a delivery date is so late that a deadline of 3,650 days couldn't be drawn. If two orders have one id, both are kept.
 - At the next change to any order, the whole damaged text is kept under "purchases.unread", or a numbered key after that, and the notice goes. The page never shows that text. If there's no room for it, nothing is saved.
 - If the text is no longer JSON, orders are found by their titles, in the layout that the page writes. One that has lost its title too is then left out of the count.
 

@@ -8,7 +8,7 @@ import ./rules/parcel { Parcel, Remedy }
 import ./rules/policy { Policy, Terms }
 import ./rules/purchase { Purchase }
 import ./rules/quote { Quote }
-import ./rules/rescue { Rescued, is_sound, rescue, unused_id }
+import ./rules/rescue { Rescued, is_sound, rescue, unused_id, with_distinct_ids }
 import ./rules/rulings { Answers }
 import ./rules/samples { samples }
 
@@ -20,7 +20,8 @@ Saved is Json
 
 fn read_if_sound(text: Str) -> Saved? {
   all = try json.try_decode<Saved>(text)
-  if all.purchases.all(is_sound) { all } else { none }
+  if not all.purchases.all(is_sound) { return none }
+  Saved { ..all, purchases: with_distinct_ids(all.purchases, first_own_id) }
 }
 
 fn as_written(text: Str) -> Text? { "{text}" }
@@ -41,7 +42,11 @@ pub live rescued: Rescued? = if @saved.is_unreadable { rescue(@saved_text.value)
 // This takes the place of a damaged save. If saving it fails, the slot holds it, with her changes.
 live stand_in: Saved? = if @rescued is some(found) and not @saved.has_failed {
   Saved {
-    purchases: if found.purchases.is_empty() { @first_samples } else { found.purchases },
+    purchases: if found.purchases.is_empty() {
+      @first_samples
+    } else {
+      with_distinct_ids(found.purchases, first_own_id)
+    },
     next_id: max(first_own_id, found.next_id else first_own_id),
   }
 } else {

@@ -40,6 +40,8 @@ pub fn Purchase.new(
   Purchase { id, title, order, delivered, ticked }
 }
 
+pub spec fn Purchase.with_id(self, id: Int) -> Purchase { Purchase { ..self, id } }
+
 // Whether this is the purchase that was shown, apart from its ticks, answers and wishes.
 pub fn Purchase.is_still(self, shown: Purchase) -> Bool {
   self == Purchase { ..shown, ticked: @ticked, answers: @answers, wishes: @wishes }

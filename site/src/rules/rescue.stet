@@ -82,3 +82,21 @@ pub fn unused_id(purchases: [Purchase], from: Int) -> Int {
   while purchases.any(it => it.id == id) { id += 1 }
   id
 }
+
+// Of two orders with one id, either may be the sound one. So both stay, and the later gets a new
+// id.
+pub fn with_distinct_ids(take purchases: List<Purchase>, from: Int) -> List<Purchase> {
+  claim result.size == old purchases.size
+  claim every at, purchase in result {
+    identical(purchase, (old purchases)[at].with_id(purchase.id))
+      and every earlier in 0..at { result[earlier].id != purchase.id }
+  }
+
+  for at in 0..purchases.size {
+    if purchases[..at].any(it => it.id == purchases[at].id) {
+      purchases[at].id = unused_id(purchases, from)
+    }
+  }
+
+  purchases
+}
