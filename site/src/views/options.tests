@@ -156,3 +156,15 @@ test "a replacement's date is the original's, and its question says so" {
 
   expect tab.value(question) == "2027-02-20"
 }
+
+test "the filters alone aren't promised a refund, since nothing would be paid" {
+  tab = open_order("Coffee corner")
+  for name in ["Ceramic dripper", "Burr grinder", "Paper filters"] { tab.click("Send back {name}") }
+  expect verdict(tab, 3) == "It can go back, but nothing would be paid."
+  tab.click("Send back Ceramic dripper")
+  for item in [1, 3] { expect verdict(tab, item) == "Yes, you can have a refund." }
+  expect refund(tab).starts_with("$19.00 ")
+  tab.click("Send back Ceramic dripper")
+  tab.click("Record this return")
+  expect tab.texts(css(".returns strong")) == ["Return 1: $0.00"]
+}
