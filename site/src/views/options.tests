@@ -168,3 +168,31 @@ test "the filters alone aren't promised a refund, since nothing would be paid" {
   tab.click("Record this return")
   expect tab.texts(css(".returns strong")) == ["Return 1: $0.00"]
 }
+
+test "just the refunds and credits of a return that comes to nothing say that nothing is paid" {
+  set_time_limit(120s)
+  tab = open_order("Coffee corner")
+  tab.click("Send back Ceramic dripper")
+  tab.click("Send back Paper filters")
+
+  // Even a faulty item gets nothing back from an order that was free.
+  if each(false, true) {
+    saved = tab.stored(:local, "purchases") else panic("the ticks weren't saved")
+    tab.store(:local, "purchases", saved.replace(`"fixed":2000`, `"percent":100`))
+  }
+
+  // The grinder's refund is the giver's, so her own part can be nothing when the total isn't.
+  flip(tab, 4, "It’s faulty")
+  flip(tab, 4, "It was a gift to me")
+  for for_filters in ["refund", "credit", "exchange"] {
+    choose(tab, 3, for_filters)
+    for for_grinder in ["refund", "credit", "exchange", "repair"] {
+      choose(tab, 4, for_grinder)
+      is_nothing = tab.texts(css(".part-next dd")) == ["$0.00"]
+      for (item, remedy) in [(3, for_filters), (4, for_grinder)] {
+        is_unpaid = is_nothing and remedy is "refund" | "credit"
+        expect verdict(tab, item).contains("nothing would be paid") == is_unpaid
+      }
+    }
+  }
+}
