@@ -21,10 +21,11 @@ pub view Options(item: Item) {
   live chosen = desk.current.remedy_for(item, desk.shop_policy, desk.today)
   live best =
     Remedy.all.first_where(it => desk.current.can_have(item, it, desk.shop_policy, desk.today))
+  live is_unpaid = @chosen is some(it) and it.pays_back and desk.next_return.refund.total == 0
 
   <p class="verdict" class.refused={@best is none} role="status">
     <Icon name={if @best is none { icons.circle_x } else { icons.circle_check }}/>
-    {reasons.verdict(@best, @answers.is_faulty)}
+    {reasons.verdict(@best, @answers.is_faulty, @is_unpaid)}
   </p>
   <div class="options" role="radiogroup" aria-label="What would you like?">
     for remedy in Remedy.all {

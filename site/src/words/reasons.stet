@@ -37,13 +37,14 @@ pub fn why_limited(freshest: Condition, answers: Answers) -> Text? {
 }
 
 // The answer to the page's title, from the best remedy that's open.
-pub table verdict(best: Remedy?, is_faulty: Bool) -> Str {
-  none          | false => "No, this can’t go back unless it’s faulty."
-  none          | true  => "No, the warranty has run out. It’s still worth asking the shop."
-  _             | true  => "Yes. It’s faulty, so no change-of-mind rule can stop it."
-  some(:refund) | _     => "Yes, you can have a refund."
-  some(:credit) | _     => "Yes, for store credit or an exchange."
-  _             | _     => "Only as an exchange."
+pub table verdict(best: Remedy?, is_faulty: Bool, is_unpaid: Bool) -> Str {
+  none          | false | _    => "No, this can’t go back unless it’s faulty."
+  none          | true  | _    => "No, the warranty has run out. It’s still worth asking the shop."
+  _             | _     | true => "It can go back, but nothing would be paid."
+  _             | true  | _    => "Yes. It’s faulty, so no change-of-mind rule can stop it."
+  some(:refund) | _     | _    => "Yes, you can have a refund."
+  some(:credit) | _     | _    => "Yes, for store credit or an exchange."
+  _             | _     | _    => "Only as an exchange."
 }
 
 // Says what's wrong with a delivery date, if anything is. A year that's half typed is very early.
