@@ -196,3 +196,10 @@ test "just the refunds and credits of a return that comes to nothing say that no
     }
   }
 }
+
+test "an old fault's verdict names an exchange and a repair" {
+  tab = open_order("Home office")
+  tab.click("Send back 27-inch monitor")
+  flip(tab, 3, "It’s faulty")
+  expect verdict(tab, 3) == "Yes. It’s faulty, so it can go back for an exchange or a repair."
+}
