@@ -203,3 +203,19 @@ test "an old fault's verdict names an exchange and a repair" {
   flip(tab, 3, "It’s faulty")
   expect verdict(tab, 3) == "Yes. It’s faulty, so it can go back for an exchange or a repair."
 }
+
+test "a fault's verdict names just the remedies that are open, in each window" {
+  tab = open_order("Birthday presents")
+
+  // The headphones can be repaired, and the serum can't.
+  item = each(1, 2)
+  tab.click(css("#item-{item} .heading input"))
+  flip(tab, item, "It’s faulty")
+  for date in ["2027-03-01", "2026-12-15", "2026-08-01", "2025-08-01"] {
+    set_date(tab, item, date)
+    for remedy in ["refund", "credit", "exchange", "repair"] {
+      is_open = tab.is_enabled(css("#item-{item} .option-{remedy} input"))
+      expect verdict(tab, item).contains(remedy) == is_open
+    }
+  }
+}
