@@ -19,13 +19,12 @@ table drawing(remedy: Remedy) -> Drawing {
 pub view Options(item: Item) {
   live answers = desk.current.counted_answers(item.id)
   live chosen = desk.current.remedy_for(item, desk.shop_policy, desk.today)
-  live best =
-    Remedy.all.first_where(it => desk.current.can_have(item, it, desk.shop_policy, desk.today))
+  live open = Remedy.all.filter(it => desk.current.can_have(item, it, desk.shop_policy, desk.today))
   live is_unpaid = @chosen is some(it) and it.pays_back and desk.next_return.refund.total == 0
 
-  <p class="verdict" class.refused={@best is none} role="status">
-    <Icon name={if @best is none { icons.circle_x } else { icons.circle_check }}/>
-    {reasons.verdict(@best, @answers.is_faulty, @is_unpaid)}
+  <p class="verdict" class.refused={@open.is_empty()} role="status">
+    <Icon name={if @open.is_empty() { icons.circle_x } else { icons.circle_check }}/>
+    {reasons.verdict(@open, @answers.is_faulty, @is_unpaid)}
   </p>
   <div class="options" role="radiogroup" aria-label="What would you like?">
     for remedy in Remedy.all {

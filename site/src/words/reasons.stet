@@ -36,15 +36,26 @@ pub fn why_limited(freshest: Condition, answers: Answers) -> Text? {
   "{sent}, so its replacement counts as no fresher than that."
 }
 
-// The answer to the page's title, from the best remedy that's open.
-pub table verdict(best: Remedy?, is_faulty: Bool, is_unpaid: Bool) -> Str {
-  none          | false | _    => "No, this can’t go back unless it’s faulty."
-  none          | true  | _    => "No, the warranty has run out. It’s still worth asking the shop."
-  _             | _     | true => "It can go back, but nothing would be paid."
-  _             | true  | _    => "Yes. It’s faulty, so no change-of-mind rule can stop it."
-  some(:refund) | _     | _    => "Yes, you can have a refund."
-  some(:credit) | _     | _    => "Yes, for store credit or an exchange."
-  _             | _     | _    => "Only as an exchange."
+table phrase(remedy: Remedy) -> Text {
+  :refund   => "a refund"
+  :credit   => "store credit"
+  :exchange => "an exchange"
+  :repair   => "a repair"
+}
+
+// The answer to the page's title, from the remedies that are open, with the best first.
+pub fn verdict(open: [Remedy], is_faulty: Bool, is_unpaid: Bool) -> Text {
+  for_fault = "It’s faulty, so it can go back for {locale.list(open.map(phrase), :disjunction)}"
+  match (open, is_faulty, is_unpaid) {
+    ([], false, _) => "No, this can’t go back unless it’s faulty."
+    ([], true, _) => "No, the warranty has run out. It’s still worth asking the shop."
+    (_, true, false) => "Yes. {for_fault}."
+    (_, true, true) => "{for_fault}, but nothing would be paid."
+    (_, false, true) => "It can go back, but nothing would be paid."
+    ([:refund, ..], _, _) => "Yes, you can have a refund."
+    ([:credit, ..], _, _) => "Yes, for store credit or an exchange."
+    else => "Only as an exchange."
+  }
 }
 
 // Says what's wrong with a delivery date, if anything is. A year that's half typed is very early.
