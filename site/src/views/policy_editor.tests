@@ -1,4 +1,4 @@
-import test_tabs { BrowserTab, css }
+import test_tabs { BrowserTab, css, role }
 import ../steps { flip, open_order, option, refund, set_condition, verdict }
 
 with test_tabs
@@ -32,6 +32,14 @@ test "a window that isn't a number of days changes nothing" {
   tab = open_order("Coffee corner")
   edit_policy(tab, [("Refund, in days", each("", "-1", "soon", "3651"))])
   expect option(tab, 1, "refund") == "Until Mar 22, 2027, 21 days left"
+}
+
+test "a window of 3651 days is told the range" {
+  tab = open_order("Coffee corner")
+  tab.click("Shop policy")
+  tab.type("Refund, in days", "3651")
+  tab.press("enter")
+  expect tab.has_text(role(:alert), "This takes a whole number from 0 to 3,650.")
 }
 
 test "a category that takes no returns still takes a faulty item" {
