@@ -42,6 +42,26 @@ test "a window of 3651 days is told the range" {
   expect tab.has_text(role(:alert), "This takes a whole number from 0 to 3,650.")
 }
 
+test "every window gives the range for what it refuses, and takes both ends of it" {
+  set_time_limit(120s)
+  tab = open_order("Coffee corner")
+  tab.click("Shop policy")
+  name = each("Refund", "Credit or exchange", "The same for a gift", "Money back", "Warranty")
+  field = "{name}, in days"
+  for (refused, taken, finish) in [
+    ("3651", "3650", "enter"), ("-1", "0", "tab"), ("soon", "3,650", "tab"), ("1.5", "7", "enter"),
+  ] {
+    before = tab.stored(:local, "policy")
+    tab.type(field, refused)
+    tab.press(finish)
+    expect tab.screen().contains("from 0 to 3,650") and not tab.screen().contains("isn't valid")
+    expect tab.stored(:local, "policy") == before
+    tab.type(field, taken)
+    tab.press(finish)
+    expect tab.texts(role(:alert)) == [] and tab.stored(:local, "policy") != before
+  }
+}
+
 test "a category that takes no returns still takes a faulty item" {
   tab = open_order("Coffee corner")
   tab.click("Shop policy")
