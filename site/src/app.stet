@@ -10,7 +10,7 @@ import ./views/history { History }
 import ./views/items { Items }
 import ./views/next_return { NextReturn, RunningTotal }
 import ./views/orders { OrderButtons, Orders }
-import ./views/policy_editor { PolicyEditor }
+import ./views/policy_editor { DaysNotice, PolicyEditor }
 import ./views/repricing { Repricing }
 
 // Undoing a return, discarding an order or restoring the policy always takes a yes.
@@ -55,6 +55,7 @@ view Page() {
     <footer>
       "This is a guide. All that you enter stays in this browser, and nothing is sent to a shop."
     </footer>
+    <DaysNotice/>
     <dialog.ConfirmDialog/>
     <toasts.ToastList/>
   </div>

@@ -7,6 +7,8 @@ small { color: var(--muted-foreground); }
 .days { display: flex; align-items: center; justify-content: space-between; }
 .days .input { flex: none; width: 7.5rem; }
 .days input { min-width: 0; text-align: end; }
+.days-notice { position: sticky; bottom: 0.75rem; }
+.days-notice p { display: flex; align-items: center; justify-content: space-between; gap: 1rem; margin: 0; }
 
 .promises { border-color: transparent; background: var(--selected); }
 .promises ul { display: grid; gap: 0.6rem; padding-inline-start: 1.1rem; }

@@ -1,10 +1,11 @@
 // The shop's policy, where every change is saved and applied at once.
 import icons { Icon }
+import notices { Notices }
 import widgets/dialog
 import ../desk
 import ../rules/money { dollars }
 import ../rules/parcel { Split }
-import ../rules/policy { Days, Policy }
+import ../rules/policy { Days, Policy, max_days }
 import ./category_terms { AllowanceField, CategoryTerms }
 
 action restore() {
@@ -108,12 +109,14 @@ view Money(policy: Policy) {
   </section>
 }
 
+const in_days = ", in days"
+
 view DaysField(label: Str, days: Days, on.set: Days) {
   <label class="days">
     {label}
     <span class="input">
       <input
-        aria-label="{label}, in days"
+        aria-label="{label}{in_days}"
         inputmode="numeric"
         value={days}
         on.change={on.set(value)}
@@ -121,6 +124,22 @@ view DaysField(label: Str, days: Days, on.set: Days) {
       <span>"days"</span>
     </span>
   </label>
+}
+
+// Rewords Stet's notice for a DaysField, which gives its label and says only that it isn't valid.
+// Other notices pass over this view. It goes in the page's frame, since a notice outlasts its
+// screen.
+pub view DaysNotice() {
+  <Notices class="days-notice">
+    view show(notice) {
+      if notice.kind == :invalid and notice.text.cut_text(in_days) is (label, some(_)) {
+        <p class="alert danger">
+          "{label}{in_days}: This takes a whole number from 0 to {max_days.with_commas()}. "
+          <notices.Buttons notice={notice}/>
+        </p>
+      }
+    }
+  </Notices>
 }
 
 view Promises() {

@@ -30,7 +30,12 @@ test "each window that's edited moves its own deadline, and is saved" {
 
 test "a window that isn't a number of days changes nothing" {
   tab = open_order("Coffee corner")
-  edit_policy(tab, [("Refund, in days", each("", "-1", "soon", "3651"))])
+  typed = each("", "-1", "soon", "3651")
+  edit_policy(tab, [("Refund, in days", typed)])
+  if typed != "" {
+    expect tab.has_text(role(:alert), "Refund, in days: This takes a whole number")
+  }
+
   expect option(tab, 1, "refund") == "Until Mar 22, 2027, 21 days left"
 }
 
@@ -60,6 +65,14 @@ test "every window gives the range for what it refuses, and takes both ends of i
     tab.press(finish)
     expect tab.texts(role(:alert)) == [] and tab.stored(:local, "policy") != before
   }
+}
+
+test "a policy that can't be saved still says so" {
+  tab = open_order("Coffee corner")
+  tab.click("Shop policy")
+  tab.set_storage_full(true)
+  tab.click("Electronics can be repaired")
+  expect tab.has_text(role(:alert), "couldn't be saved")
 }
 
 test "a category that takes no returns still takes a faulty item" {
