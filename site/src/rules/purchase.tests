@@ -157,3 +157,19 @@ test "no run of exchanges, repairs and undos opens what a change of mind had clo
     }
   }
 }
+
+test "a saved return keeps its two parts, and a saved exchange its limit" {
+  saved = json.decode<Purchase>(
+    [
+      `{"id":100,"title":"Mine","delivered":"2027-01-01","order":{"groups":[`,
+      `{"name":"Set","offer":{"bundle":1500},"items":[{"id":1,"name":"Pot","price":6000},`,
+      `{"id":2,"name":"Pan","price":2000},{"id":3,"name":"Wok","price":3000}]}]},`,
+      `"parcels":[{"sent":"2027-01-02","split":"in_proportion","lines":[`,
+      `{"item":1,"reason":"faulty","remedy":"refund","is_gift":true,"condition":"used"},`,
+      `{"item":2,"reason":"unwanted","remedy":"credit","is_gift":true,"condition":"unopened"},`,
+      `{"item":3,"reason":"unwanted","remedy":"exchange","is_gift":false,"condition":"opened"}]}]}`,
+    ].join("")
+  )
+  expect (saved.ledger().to_shopper(), saved.ledger().to_giver()) == (500, 6000)
+  expect saved.freshest(3) == :opened
+}
