@@ -6,7 +6,7 @@ A shop's returns guide, as a web page with no server. It works out a refund, sto
 2. Tick what's going back. Say when it came, whether it's opened, and whether it's faulty or a gift.
 3. Read your options, your deadlines and the working of your refund. Record the return, and later ones take it into account.
 
-The Shop policy tab edits the deadlines, what each category allows, and how a mixed payment is refunded. A number of days applies when you press Enter or leave its field. Everything is saved in the browser, and nothing is sent anywhere.
+The Shop policy tab edits the deadlines, what each category allows, and how a mixed payment is refunded. A number of days is a whole number from 0 to 3,650, and applies when you press Enter or leave its field. Everything is saved in the browser, and nothing is sent anywhere.
 
 It's written in Stet, whose pages are experimental. These need Node 22.15 or later, and the tests need Chromium.
 
@@ -15,35 +15,30 @@ It's written in Stet, whose pages are experimental. These need Node 22.15 or lat
     stet prove          # proves the claims
     stet release        # writes the site to site/dist
 
-## Questions for the owner
-
-The brief doesn't settle these, and the proofs permit each of them. Please answer them before a release. The first six can change amounts, so settle the seventh with them.
-
-1. **Should a return be allowed to pay nothing?** The sample's $6 paper filters get $0.00, since they break a bundle. The page suggests keeping them, and still records the return. It could refuse, or share each saving among its items.
-2. **Should a faulty item get more than its share of what was paid?** Under 3 for 2, a faulty item is refunded even if it was the free one. The alternative is to refund its share of the set's price.
-3. **May the card's part depend on what's sent first?** With the sample's grinder opened, it and the dripper put $10.24 on the card together, but $7.92 if the grinder goes first. The total is the same. Shipping that was paid also comes back as credit if the last item does. Only sharing the savings and shipping among the items would avoid that.
-4. **After the split changes, should a refund make up for earlier ones?** It does, so after a card-first return, a $16 mug "in the proportions paid" can all be store credit. It could divide just what's still owed.
-7. **Should a recorded return save its amounts?** They're worked out afresh, so a version that prices differently would change them. A test of one saved order would object, but nothing else.
-
 ## How a refund is worked out
 
-A refund is the fall in the price of what you keep. The brief left these open, and a shop might decide them differently:
+A refund is the fall in the price of what you keep. These rules go beyond the brief:
 
 - **A lost offer tapers off.** If what you keep is $5 short of a $20 coupon's minimum, you lose $5. Free shipping works the same way, and a broken bundle loses at most the price of what's missing. If offers simply ended, a small second return could be worth less than nothing, and separate returns could only match a joint one by billing the shopper. A multi-buy such as 3 for 2 is made again from what's kept.
+- **A return may pay nothing,** as the sample's $6 filters do, since they break a bundle. The verdicts on its refunded and credited items say so, and it can still be recorded.
 - **Minimums are measured after earlier savings:** a coupon's after bundles and multi-buys, and free shipping's after the coupon too.
-- **A faulty item still counts toward offers,** at its full price. A saving shrinks only if it's a percentage, or is more than what's left to take it off.
-- **A fault has its own deadlines,** which are never shorter than a change of mind's. After the warranty, it can be refused.
+- **A faulty item still counts toward offers,** at its full price. A saving shrinks only if it's a percentage, or is more than what's left to take it off. So it may get more than its share of what was paid: under 3 for 2, it's refunded even if it was the free one.
+- **A fault has its own deadlines,** which are never shorter than a change of mind's. Its verdict names the remedies that are open. After the warranty, it can be refused.
 - **Shipping that was paid comes back** with the last item. There are no return or restocking fees.
 - **An unwanted gift** gets store credit or an exchange. A faulty one can also be refunded, to whoever paid.
 - **The giver's part of a return** is what its refunded gifts would get if they were sent alone, and the rest is yours. Where the page says what you get or have had, it gives your part, with the giver's beside it. Totals, and their division between card and store credit, cover both parts. A recorded return keeps its parts whatever you answer later.
 - **An exchange is like for like.** It moves no money, as a repair doesn't, and restarts no deadline. So a replacement's date is the day that the original arrived.
 - **After a change-of-mind exchange, the replacement counts as no fresher than the item that was sent,** in the order unopened, opened, used. That lasts through any later exchange or repair, and ends if that exchange is undone. An exchange for a fault sets no limit, and no limit affects a faulty item.
 - **If one return has both refunds and store credit,** the refunded items get what they'd get alone, and the rest is credit. So when remedies are mixed, the card's part can depend on what's sent first, though the total can't.
+- **After the split changes, a refund makes up for earlier ones.** So after a card-first return, a refund "in the proportions paid" can all be store credit.
 - Prices are in dollars and include tax. An order has up to 200 items, of up to $1,000,000 each.
 
-## If saved orders are damaged
+## What's saved
 
-- **A damaged order never costs a sound one.** The page shows every sound order, with its answers and returns, and says how many couldn't be read. It shows the samples if none can be read, or once the last is deleted.
+- **No later version may change the amounts of a recorded return.** They aren't saved, but worked out again, so new pricing has to leave the old in place for those returns.
+- Returns that were recorded before gifts and conditions were saved with them are shown as all yours, and their exchanges set no limit.
+- A browser has no lock on its storage, so one of two saves from different tabs within a few milliseconds can be lost. So can a number that's still being typed at a reload.
+- **A damaged order never costs a sound one.** The page shows every sound order, with its answers and returns, and says how many couldn't be read. It shows the samples if none can be read, or once the last is deleted. Until then, a damaged sample stays out, like any other order.
 - An order is damaged if it doesn't fit its types, if two of its items have one id, or if a delivery date is so late that a deadline of 3,650 days couldn't be drawn. If two orders have one id, both are kept.
 - At the next change to any order, the whole damaged text is kept under "purchases.unread", or a numbered key after that, and the notice goes. The page never shows that text. If there's no room for it, nothing is saved.
 - If the text is no longer JSON, orders are found by their titles, in the layout that the page writes. One that has lost its title too is then left out of the count.
@@ -91,7 +86,7 @@ That a change of policy applies at once, and that each field edits its own setti
 
 - They reach the calls that the page makes on a `Purchase` and a `Quote`. What desk.stet and the views pass to those, and draw from their answers, is only tested.
 - "What was paid" is the page's own pricing of the whole order, which the form shows so that it can be checked against a receipt.
-- No amount is saved, so a later version that prices differently would show different refunds for returns that are already recorded.
+- They're about one version. That a later one leaves recorded amounts alone is only tested, on the saved orders in purchase.tests.
 - They're about calls that return, and don't cover a panic. The claims in app.stet also rely on Stet's experimental model of a page.
 
 ## What's only tested
@@ -101,16 +96,17 @@ That a change of policy applies at once, and that each field edits its own setti
 - That the working adds up to the refund, that its shortfalls and its split can be checked from the figures in its notes, and that the tip on keeping an item is right.
 - **The page.** desk.tests makes many returns from two tabs, and compares the options and refunds that are shown with the rules' own. two_tabs.tests tries each change from a tab that's out of date. The other page tests use figures worked out by hand.
 - **That damage to one order spares the others.** rescue.tests makes slips at every point in an order's text. damage.tests tries each kind of damage on the page, and checks that the text is kept.
+- The wording of the verdicts, of a replacement's questions, and of a refused number of days.
 - That a half-typed order isn't lost without a question, and that a slip prints by itself.
 - The rest of reading the order form, the samples' ids, saving, and that recording a return clears the ticks and the remedies that were picked.
 
 ## What's checked as the page runs
 
 - Saved data is checked for damage as it's read.
-- A tick, an answer, a return, an undo or a correction does nothing if another tab has deleted the order, corrected it or changed its returns since it was shown. A correction can then be saved as a new order. A browser has no lock on its storage, so one of two saves within a few milliseconds can still be lost.
+- A tick, an answer, a return, an undo or a correction does nothing if another tab has deleted the order, corrected it or changed its returns since it was shown. A correction can then be saved as a new order.
 
 ## The code
 
 In site/src, rules/ has the rules, with no vars or views. desk.stet has the saved state, words/ has the explanations, and views/ has the parts of the page.
 
-The page uses Stet's look, icons, tabs, dialogs, toasts and data table. It leaves out the `Select` of widgets/menus, since no option needs markup and the browser's own select does the job.
+The page uses Stet's look, icons, tabs, dialogs, toasts, notices and data table. It leaves out the `Select` of widgets/menus, since no option needs markup and the browser's own select does the job.
