@@ -138,6 +138,18 @@ test "with no room to keep the damaged text, nothing is saved over it, and her c
   expect titles(tab) == ["Hall", "My order"] and tab.stored(:local, "purchases.unread") == saved
 }
 
+test "changes made while storage is full are all saved once there's room, damaged or not" {
+  tab = open_with(save_of([lamps(100, "Hall"), each("null", lamps(101, "Study"))]))
+  tab.set_storage_full(true)
+  tab.click("Record this return")
+  add_lamps(tab)
+  tab.set_storage_full(false)
+  tab.click("Send back Lamp (1 of 4)")
+  tab.reload()
+  tab.click(css(".order strong", text: "Hall"))
+  expect tab.count(css(".returns li")) == 2 and titles(tab).has("My order")
+}
+
 test "a damaged policy is reported by itself, and costs no order" {
   tab = open_with(save_of([lamps(100, "Hall")]))
   tab.store(:local, "policy", "nonsense")
