@@ -97,6 +97,7 @@ pub fn Ledger.record(edit self, parcel: Parcel) -> Refund {
 
   // The items that are refunded get what they'd get if they went alone, and the rest is credit.
   after_refunds = gone_after(@gone, parcel.lines.filter(line => line.remedy == :refund))
+  prove if parcel.lines.all(line => line.remedy == :refund) { identical(after_refunds, after) }
   proof pricing.cost_only_falls(@order, @gone, after_refunds)
   repaid = min(total, cost_before - cost(@order, after_refunds))
 
