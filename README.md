@@ -6,7 +6,7 @@ A shop's returns guide, as a web page with no server. It works out a refund, sto
 2. Tick what's going back. Say when it came, whether it's opened, and whether it's faulty or a gift.
 3. Read your options, your deadlines and the working of your refund. Record the return, and later ones take it into account.
 
-The Shop policy tab edits the deadlines, what each category allows, and how a mixed payment is refunded. A number of days is a whole number from 0 to 3,650, and applies when you press Enter or leave its field. Everything is saved in the browser, and nothing is sent anywhere.
+The Shop policy tab edits the deadlines, what each category allows, and how a mixed payment is refunded. A number of days is a whole number from 0 to 3,650, and applies when you press Enter or leave its field. Anything else is refused beside that field. Everything is saved in the browser, and nothing is sent anywhere.
 
 It's written in Stet, whose pages are experimental. These need Node 22.15 or later, and the tests need Chromium.
 
@@ -31,15 +31,31 @@ A refund is the fall in the price of what you keep. These rules go beyond the br
 - **After a change-of-mind exchange, the replacement counts as no fresher than the item that was sent,** in the order unopened, opened, used. That lasts through any later exchange or repair, and ends if that exchange is undone. An exchange for a fault sets no limit, and no limit affects a faulty item.
 - **If one return has both refunds and store credit,** the refunded items get what they'd get alone, and the rest is credit. So when remedies are mixed, the card's part can depend on what's sent first, though the total can't.
 - **After the split changes, a refund makes up for earlier ones.** So after a card-first return, a refund "in the proportions paid" can all be store credit.
-- Prices are in dollars and include tax. An order has up to 200 items, of up to $1,000,000 each.
+- Prices are in dollars. An order has up to 200 items, of up to $1,000,000 each.
+
+## Sales tax
+
+Prices include tax, unless you say that it was added at checkout. Then you give a rate, from 0 to 30% with up to three decimals, or the receipt's amount, from $0 up to the taxed part. Each item is taxed unless you mark it untaxed, and shipping is untaxed unless you mark it taxed. Offers, coupons and all minimums work on prices before tax. Store credit can pay for tax.
+
+**An order has one rate.** If a receipt taxes its items at different rates, you can give its amount of tax, but that comes back as if they all had the same rate.
+
+- **The order's taxed part** takes three steps. Add up the taxed items' prices, where those in a bundle or multi-buy count for their joint share, by price, of what it costs. Multiply that by what all the items cost after the coupon, over what they cost before it. Add the shipping that was paid, if it's taxed. The tax is your amount, or the rate on this part.
+- **The taxed part of what you keep** starts from the second step's figure. It loses what the taxed items that have been refunded or credited would get, ignoring tax and shipping, if they alone had gone from the whole order, for the same reasons. It stays between zero and the full prices of the taxed items that you keep. The third step's shipping is added while you keep anything, so lost free shipping is never taxed.
+- **The tax on what you keep** is the tax paid, times that part, over the order's taxed part, or nothing if that's zero. It belongs to the price of what you keep, so a return pays back its fall. Exchanges and repairs move no tax.
+- Each share, step and tax is rounded to the cent, with halves going up.
+- **No return charges tax,** and the tax paid back never exceeds the tax paid.
+- **Sending back an untaxed item changes no tax,** except the shipping's with the last item.
+- The receipt and the slip have a line for any tax that comes back. If tax was added, even at $0.00, the list marks the untaxed items and the repriced bill has a row for tax.
 
 ## What's saved
 
 - **No later version may change the amounts of a recorded return.** They aren't saved, but worked out again, so new pricing has to leave the old in place for those returns.
 - Returns that were recorded before gifts and conditions were saved with them are shown as all yours, and their exchanges set no limit.
+- Orders that were saved before the page had sales tax open with tax included. The fifth sample, Picnic day, isn't added to orders that are already saved.
+- **A tab on an older version drops what it doesn't know** at its next save, from every order, and so does a rollback. That can be an order's tax and its taxed and untaxed marks, or a return's gifts and conditions. Recorded returns are then worked out without them.
 - A browser has no lock on its storage, so one of two saves from different tabs within a few milliseconds can be lost. So can a number that's still being typed at a reload.
 - **A damaged order never costs a sound one.** The page shows every sound order, with its answers and returns, and says how many couldn't be read. It shows the samples if none can be read, or once the last is deleted. Until then, a damaged sample stays out, like any other order.
-- An order is damaged if it doesn't fit its types, if two of its items have one id, or if a delivery date is so late that a deadline of 3,650 days couldn't be drawn. If two orders have one id, both are kept.
+- An order is damaged if it doesn't fit its types, if two of its items have one id, if it has tax that the form would refuse, or if a delivery date is so late that a deadline of 3,650 days couldn't be drawn. If two orders have one id, both are kept.
 - At the next change to any order, the whole damaged text is kept under "purchases.unread", or a numbered key after that, and the notice goes. The page never shows that text. If there's no room for it, nothing is saved.
 - If the text is no longer JSON, orders are found by their titles, in the layout that the page writes. One that has lost its title too is then left out of the count.
 
