@@ -3,6 +3,7 @@
 import ./order { Gone, Order, extends }
 import ./parcel { Parcel, Split, gone_after, reason_after, reason_in }
 import ./pricing { cost, paid, paid_by_card, paid_by_credit }
+import ./tax
 
 pub data Refund {
   total: Int,
@@ -11,6 +12,8 @@ pub data Refund {
   credit_restored: Int,
   // The part of the total, on the card or as store credit, that goes to whoever paid for a gift.
   to_giver: Int,
+  // The part of the total that's sales tax.
+  tax: Int,
 }
 
 pub fn Refund.to_shopper(self) -> Int {
@@ -113,7 +116,8 @@ pub fn Ledger.record(edit self, parcel: Parcel) -> Refund {
     card_share(repaid_so_far + repaid, paid_by_card(@order), paid_by_credit(@order), parcel.split)
   to_card = (card_due - card_so_far).clamp(0, repaid)
 
-  refund = Refund { total, to_card, credit_restored: repaid - to_card, to_giver }
+  tax_back = tax.on_kept(@order, @gone) - tax.on_kept(@order, after)
+  refund = Refund { total, to_card, credit_restored: repaid - to_card, to_giver, tax: tax_back }
   @refunds.push(refund)
   @gone = after
   refund

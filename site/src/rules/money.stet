@@ -6,6 +6,18 @@ pub const max_amount = 100_000_000
 pub type Amount = Int where 0 <= it <= max_amount
 pub type Price = Int where 1 <= it <= max_amount
 
+// More than any order's amounts can add up to.
+pub type Sum = Int where 0 <= it <= max_amount * max_amount
+
+// `amount` times `part` over `whole`, to the cent with halves going up. A whole of zero has no
+// shares.
+pub fn share(amount: Sum, part: Sum, whole: Sum) -> Sum {
+  require part <= whole
+
+  if whole == 0 { return 0 }
+  Int((i128(amount) * part + whole / 2) / whole)
+}
+
 pub fn dollars(cents: Int) -> Text {
   sign = if cents < 0 { "−" } else { "" }
   "{sign}${(cents.abs() / 100).with_commas()}.{(cents.abs() % 100).zero_pad(2)}"

@@ -1,5 +1,5 @@
 // An order as it was placed: what was bought, under which offers, and how it was paid for.
-import ./money { Amount, Price }
+import ./money { Amount, Price, Sum }
 
 pub const max_items = 200
 
@@ -19,6 +19,7 @@ pub data Item {
   price: Price,
   category: Category = :home,
   is_final_sale: Bool = false,
+  is_untaxed: Bool = false,
 }
 
 pub type SetSize = Int where 2 <= it <= 20
@@ -38,12 +39,21 @@ pub type Discount = fixed(Amount) | percent(Percent)
 pub data Coupon { discount: Discount, minimum: Amount = 0 }
 
 // The minimum for free shipping is measured after the coupon.
-pub data Shipping { fee: Amount = 0, free_from: Amount? = none }
+pub data Shipping { fee: Amount = 0, free_from: Amount? = none, is_taxed: Bool = false }
+
+// A rate is in thousandths of a percent, so 8.25% is 8250.
+pub const whole_rate = 100_000
+
+pub type Rate = Int where 0 <= it <= 30_000
+
+// Tax is in the prices, or was added at checkout. Only added tax goes by what's marked as taxed.
+pub type Tax = included | rate(Rate) | amount(Sum)
 
 pub data Order {
   groups: List<Group>,
   coupon: Coupon? = none,
   shipping: Shipping = Shipping {},
+  tax: Tax = :included,
   // The store credit that was put toward the order. The card paid the rest.
   store_credit: Amount = 0,
 } where groups.size <= max_items

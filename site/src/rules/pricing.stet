@@ -2,6 +2,7 @@
 import ./money { Amount }
 import ./offers { OrderValue }
 import ./order { Coupon, Gone, Order, extends }
+import ./tax
 
 pub fn paid(order: Order) -> Int { cost(order, Gone()) }
 
@@ -19,7 +20,7 @@ pub fn paid_by_card(order: Order) -> Int {
 pub fn cost(order: Order, gone: Gone) -> Int {
   claim never panics
 
-  after_coupon(order, gone) + shipping(order, gone)
+  after_coupon(order, gone) + shipping(order, gone) + tax.on_kept(order, gone)
 }
 
 pub fn kept_value(order: Order, gone: Gone) -> OrderValue {

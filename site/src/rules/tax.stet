@@ -1,0 +1,73 @@
+// Sales tax that was added at checkout: what was paid, and how much of it belongs to what's kept.
+//
+// What's kept isn't taxed afresh, or a return that lost an offer could be charged tax. It keeps a
+// share of the tax that was paid, and that share only falls.
+import ./money { Amount, Sum, share }
+import ./offers { GroupValue, OrderValue }
+import ./order { Gone, Group, Order, whole_rate }
+import ./pricing { after_coupon, after_offers }
+
+pub fn paid(order: Order) -> Sum {
+  match order.tax {
+    :included => 0
+    :rate(rate) => share(taxed_part(order), rate, whole_rate)
+    :amount(amount) => amount
+  }
+}
+
+// How much of the whole order the tax was paid on.
+pub fn taxed_part(order: Order) -> Sum { taxed_goods(order) + taxed_shipping(order) }
+
+// The taxed items' share of what all the items cost, after their offers and the coupon.
+pub fn taxed_goods(order: Order) -> OrderValue {
+  shares = order.groups.sum(group => taxed_share(group))
+  share(shares, after_coupon(order, Gone()), after_offers(order, Gone()))
+}
+
+fn taxed_share(group: Group) -> GroupValue {
+  whole = Gone()
+  share(taxed_value(group, whole), offers.group_cost(group, whole), offers.kept_value(group, whole))
+}
+
+// Only shipping that was paid at checkout is taxed, so lost free shipping never is.
+pub fn taxed_shipping(order: Order) -> Amount {
+  if order.shipping.is_taxed { pricing.shipping(order, Gone()) } else { 0 }
+}
+
+// The tax that belongs to the price of what's kept.
+pub fn on_kept(order: Order, gone: Gone) -> Sum {
+  if order.tax == :included { return 0 }
+  share(paid(order), kept_part(order, gone), taxed_part(order))
+}
+
+// The taxed part of what's kept.
+pub fn kept_part(order: Order, gone: Gone) -> Sum {
+  if pricing.kept_value(order, gone) == 0 { return 0 }
+  left = taxed_goods(order) - refund_alone(order, gone)
+  left.clamp(0, kept_prices(order, gone)) + taxed_shipping(order)
+}
+
+// What the taxed items that have gone would get, before tax and shipping, if no others had gone.
+pub fn refund_alone(order: Order, gone: Gone) -> Int {
+  after_coupon(order, Gone()) - after_coupon(order, only_taxed(order, gone))
+}
+
+fn only_taxed(order: Order, gone: Gone) -> Gone {
+  var taxed = Gone()
+  for group in order.groups {
+    for item in group.items {
+      if not item.is_untaxed and gone.get(item.id) is some(reason) { taxed[item.id] = reason }
+    }
+  }
+
+  taxed
+}
+
+// The full prices of the taxed items that are kept.
+pub fn kept_prices(order: Order, gone: Gone) -> OrderValue {
+  order.groups.sum(group => taxed_value(group, gone))
+}
+
+fn taxed_value(group: Group, gone: Gone) -> GroupValue {
+  group.items.sum(item => if item.is_untaxed { 0 } else { item.kept_price(gone) })
+}
