@@ -1,16 +1,20 @@
 // Compares the pricing with a slow, plain model, on orders that are small enough to search.
 import ./helpers { parcel_of }
 import ./ledger { Ledger }
-import ./order { Coupon, Discount, Gone, Group, Item, Offer, Order, Reason, Shipping }
+import ./order { Coupon, Discount, Gone, Group, Item, Offer, Order, Rate, Reason, Shipping }
 import ./parcel
 import ./pricing
 import ./quote { Quote }
+import ./tax
 
 pub type SmallPrice = Int where 1 <= it <= 40
 pub type SmallAmount = Int where 0 <= it <= 100
 pub type Shelf = Int where 0 <= it <= 2
 
-pub data Pick { price: SmallPrice, shelf: Shelf, returned: Reason? }
+pub data Pick { price: SmallPrice, shelf: Shelf, returned: Reason?, is_untaxed: Bool }
+
+// An amount of tax is drawn as a percentage of the taxed part, which is the most that it can be.
+pub type Levy = included | rate(Rate) | amount(percent: SmallAmount)
 
 pub data Scene {
   picks: [Pick; 9],
@@ -21,6 +25,8 @@ pub data Scene {
   minimum: SmallAmount,
   fee: SmallPrice,
   free_from: SmallAmount,
+  levy: Levy,
+  is_shipping_taxed: Bool,
 }
 
 pub fn Scene.order(self) -> Order {
@@ -31,14 +37,24 @@ pub fn Scene.order(self) -> Order {
   ]
   var groups = offers.map(offer => Group { offer, items: [] })
   for id, pick in @picks {
-    groups[pick.shelf].items.push(Item { id, name: "", price: pick.price })
+    groups[pick.shelf].items.push(Item {
+      id,
+      name: "",
+      price: pick.price,
+      is_untaxed: pick.is_untaxed,
+    })
   }
 
   discount: Discount = if @is_percent { :percent(@discount) } else { :fixed(@discount) }
   Order {
     groups,
     coupon: Coupon { discount, minimum: @minimum },
-    shipping: Shipping { fee: @fee, free_from: @free_from },
+    shipping: Shipping { fee: @fee, free_from: @free_from, is_taxed: @is_shipping_taxed },
+    tax: match @levy {
+      :included => :included
+      :rate(rate) => :rate(rate)
+      :amount(_) => :amount(@tax_paid())
+    },
     store_credit: 17,
   }
 }
@@ -89,19 +105,61 @@ fn best_price(spend: Int, till: fn(Int) -> Int) -> Int {
   best
 }
 
+fn Scene.all_kept(self) -> List<Pick> { @picks.map(it => Pick { ..it, returned: none }) }
+
+fn Scene.with_coupon(self, picks: [Pick]) -> Int {
+  if @goods(@all_kept()) < @minimum { return @goods(picks) }
+
+  faulty = total(picks, :faulty)
+  best_price(@goods(picks), it => if it + faulty >= @minimum { @discounted(it) } else { it })
+}
+
+fn Scene.ships_free(self) -> Bool { @with_coupon(@all_kept()) >= @free_from }
+
 pub fn Scene.cost(self) -> Int {
   if total(@picks, none) == 0 { return 0 }
 
   faulty = total(@picks, :faulty)
-  var whole = @goods(@picks.map(it => Pick { ..it, returned: none }))
-  var kept = @goods(@picks)
-  if whole >= @minimum {
-    whole = @discounted(whole)
-    kept = best_price(kept, it => if it + faulty >= @minimum { @discounted(it) } else { it })
+  kept = @with_coupon(@picks)
+  if not @ships_free() { return kept + @fee + @kept_tax() }
+  best_price(kept, it => if it + faulty >= @free_from { it } else { it + @fee }) + @kept_tax()
+}
+
+fn nearest(top: Int, bottom: Int) -> Int {
+  if bottom == 0 { return 0 }
+  if top % bottom * 2 >= bottom { top / bottom + 1 } else { top / bottom }
+}
+
+fn taxed_prices(picks: [Pick]) -> Int { total(picks.filter(it => not it.is_untaxed), none) }
+
+// The second and third steps toward the order's taxed part.
+fn Scene.tax_steps(self) -> (Int, Int) {
+  whole = @all_kept()
+  var first = taxed_prices(whole.filter(it => it.shelf == 0))
+  for shelf in 1..=2 {
+    offer = whole.filter(it => it.shelf == shelf)
+    first += nearest(@goods(offer) * taxed_prices(offer), total(offer, none))
   }
 
-  if whole < @free_from { return kept + @fee }
-  best_price(kept, it => if it + faulty >= @free_from { it } else { it + @fee })
+  second = nearest(first * @with_coupon(whole), @goods(whole))
+  (second, if @is_shipping_taxed and not @ships_free() { second + @fee } else { second })
+}
+
+fn Scene.tax_paid(self) -> Int {
+  match @levy {
+    :included => 0
+    :rate(rate) => nearest(@tax_steps().1 * rate, 100 * 1000)
+    :amount(percent) => @tax_steps().1 * percent / 100
+  }
+}
+
+fn Scene.kept_tax(self) -> Int {
+  (second, third) = @tax_steps()
+  alone = @picks.map(it => if it.is_untaxed { Pick { ..it, returned: none } } else { it })
+  var part = second - (@with_coupon(@all_kept()) - @with_coupon(alone))
+  part = min(max(part, 0), taxed_prices(@picks))
+  if total(@picks, none) > 0 { part += third - second }
+  nearest(@tax_paid() * part, third)
 }
 
 test "what's kept costs what the model says" (scene: Scene) {
@@ -113,12 +171,27 @@ test "so does what's kept from an order that only just met its minimums" (scene:
   expect pricing.cost(tight.order(), tight.gone()) == tight.cost()
 }
 
-test "refunds never pass the price of what went back, plus the shipping that was paid" (
+test "the tax that was paid, and the tax in each return, are what the model says" (scene: Scene) {
+  tight = scene.tightened()
+  expect tax.taxed_part(tight.order()) == tight.tax_steps().1
+  expect tax.paid(tight.order()) == tight.tax_paid()
+
+  var ledger = Ledger(tight.order()), so_far = copy tight
+  for edit pick in so_far.picks { pick.returned = none }
+  for id, reason in tight.gone() {
+    before = so_far.kept_tax()
+    so_far.picks[id].returned = reason
+    expect ledger.record(parcel_of([id], reason: reason)).tax == before - so_far.kept_tax()
+  }
+}
+
+test "before tax, refunds never pass the price of what went back plus the shipping that was paid" (
   scene: Scene,
 ) {
   order = scene.order()
   sent = total(scene.picks, :unwanted) + total(scene.picks, :faulty)
-  expect pricing.paid(order) - pricing.cost(order, scene.gone())
+  tax_back = scene.tax_paid() - scene.kept_tax()
+  expect pricing.paid(order) - pricing.cost(order, scene.gone()) - tax_back
     <= sent + pricing.shipping(order, Gone())
 }
 

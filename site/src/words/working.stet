@@ -1,9 +1,10 @@
-// Explains a refund as a sum: the items that go back, and then each offer whose value changes.
+// Explains a refund as a sum: the items that go back, each offer whose value changes, and the tax.
 import ../rules/money { dollars }
 import ../rules/offers
-import ../rules/order { Group }
+import ../rules/order { Gone, Group, Order }
 import ../rules/pricing
 import ../rules/quote { Quote }
+import ../rules/tax
 import ./names { item_name, offer_terms }
 
 const only_what_is_kept = "The saving now comes off only what you keep."
@@ -28,6 +29,7 @@ pub fn working(quote: Quote) -> List<Step> {
   var changes = quote.order.groups.map(group => offer_step(quote, group))
   if coupon_step(quote) is some(step) { changes.push(step) }
   changes.push(shipping_step(quote))
+  if quote.order.tax != :included { changes.push(tax_step(quote)) }
   item_steps(quote) + changes.filter(step => step.amount != 0)
 }
 
@@ -104,6 +106,36 @@ fn shipping_step(quote: Quote) -> Step {
 fn falls_short(short: Int, minimum: Int, faulty: Int) -> Text {
   with_faults = if faulty == 0 { "" } else { ", with {dollars(faulty)} of faulty returns," }
   "What you keep{with_faults} is {dollars(short)} short of the {dollars(minimum)} minimum"
+}
+
+fn tax_step(quote: Quote) -> Step {
+  order = quote.order
+  (before, after) = (tax.on_kept(order, quote.before), tax.on_kept(order, quote.after))
+  note = [
+    "{dollars(tax.paid(order))} was paid on a taxed part of {dollars(tax.taxed_part(order))}.",
+    "That part is now {what_is_taxed(order, quote.after)}.",
+    "So its share of the tax falls from {dollars(before)} to {dollars(after)}.",
+  ].join(" ")
+  Step { label: "Sales tax", amount: quote.refund.tax, note }
+}
+
+// The taxed part of what's kept, and why it's that much.
+fn what_is_taxed(order: Order, gone: Gone) -> Text {
+  part = dollars(tax.kept_part(order, gone))
+  if pricing.kept_value(order, gone) == 0 { return "{part}, as you keep nothing" }
+
+  (alone, prices) = (tax.refund_alone(order, gone), tax.kept_prices(order, gone))
+  reason = if prices == 0 {
+    "you keep no taxed item"
+  } else if tax.taxed_goods(order) - alone > prices {
+    "the taxed items that you keep cost {dollars(prices)} at full price"
+  } else {
+    "the taxed items sent so far would get {dollars(alone)} alone, before tax and shipping"
+  }
+
+  shipping = tax.taxed_shipping(order)
+  with_shipping = if shipping == 0 { "" } else { ", counting {dollars(shipping)} of shipping" }
+  "{part}{with_shipping}, as {reason}"
 }
 
 // Explains how the refund was divided between the card and store credit.

@@ -129,6 +129,24 @@ test "a fault that wins back some of a coupon says so" {
   }
 }
 
+test "the tax's step says what's still taxed, and why" {
+  coupon = Coupon { discount: :fixed(2000), minimum: 13_000 }
+  var order = Order { ..order_of([5000, 6000, 4000]), coupon, tax: :rate(8000) }
+  order.groups[0].items[2].is_untaxed = true
+  paid = "$7.63 was paid on a taxed part of $95.33. That part is now"
+  falls = "So its share of the tax falls from $7.63 to"
+  expect changes(order, [0]).last()
+    == "283: {paid} $60.00, as the taxed items that you keep cost $60.00 at full price. {falls} $4.80."
+  expect changes(order, [0], reason: :faulty) == [
+    "400: {paid} $45.33, as the taxed items sent so far would get $50.00 alone, before tax and shipping. {falls} $3.63.",
+  ]
+  expect changes(order, [0, 1]).last()
+    == "763: {paid} $0.00, as you keep no taxed item. {falls} $0.00."
+  expect changes(order, [0, 1, 2]).last()
+    == "763: {paid} $0.00, as you keep nothing. {falls} $0.00."
+  expect changes(order, [2], reason: :faulty) == []
+}
+
 // The sums of money that a reader would find in some text, in cents.
 fn figures(text: Str) -> List<Int> {
   text.words().list().filter_map(word => {
@@ -154,13 +172,38 @@ test "a reader can check each shortfall against the bill" (
   }
 }
 
+test "a reader can check the tax from the figures in its note" (
+  scene: Scene,
+  remedies: [Remedy; 9],
+  is_second: [Bool; 9],
+) {
+  quote = second_return(scene.tightened(), remedies, is_second)
+  step = working(quote).first_where(it => it.label == "Sales tax") else {
+    expect quote.refund.tax == 0
+    return
+  }
+
+  [paid, whole, part, .., before, after] = figures(step.note) else panic("a figure is missing")
+  expect after == (2 * paid * part + whole) / (2 * whole) and step.amount == before - after
+
+  shipping = if step.note.contains("counting") { figures(step.note)[3] } else { 0 }
+  given = figures(step.note).reversed()[2]
+  if step.note.contains("would get") {
+    expect part == max(whole - given, shipping)
+  } else if step.note.contains("at full price") {
+    expect part == given + shipping
+  } else {
+    expect part == shipping
+  }
+}
+
 test "only a fault wins an offer back, and its step says so" (scene: Scene) {
   order = scene.tightened().order()
   for first in 0..9 {
     earlier = Ledger(order).after(parcel_of([first]))
     for id, reason in scene.gone() {
       for step in working(Quote(earlier, parcel_of([id], reason: reason)))[1..] {
-        if step.amount > 0 {
+        if step.amount > 0 and step.label != "Sales tax" {
           expect reason == :faulty and step.note.contains("faulty item")
         }
       }
