@@ -93,7 +93,11 @@ test "each screen fits a phone, where the total stays in sight" {
   expect not tab.overflows_horizontally(css("html"))
   tab.click("Edit this order")
   expect not tab.overflows_horizontally(css("dialog"))
-  tab.click("Cancel")
+  tab.type("Sales tax", "Added, as a rate")
+  tab.type("Tax rate", "8.875")
+  expect not tab.overflows_horizontally(css("dialog"))
+  tab.click("Save order")
+  expect not tab.overflows_horizontally(css("html"))
   tab.click("Shop policy")
   expect not tab.overflows_horizontally(css("html"))
 }

@@ -44,3 +44,9 @@ pub fn option(tab: BrowserTab, item: Int, remedy: Str) -> Text {
 pub fn refund(tab: BrowserTab) -> Text {
   tab.texts(css(".paper .headline strong, .paper dd")).join(" ")
 }
+
+// The amount of each line for tax on the receipt, or on a slip.
+pub fn tax_lines(tab: BrowserTab) -> List<Text> {
+  cells = tab.texts(css(".working span"))
+  cells.chunks(2).list().filter(line => line[0] == "Sales tax").map(line => copy line[1])
+}

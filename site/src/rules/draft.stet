@@ -1,11 +1,13 @@
 // An order as it's being typed, with any of its fields still blank.
 import time { Date }
 import unicode
-import ./money { Amount, Price }
+import ./money { Amount, Price, Sum, dollars }
 import ./order {
-  Category, Coupon, Group, Item, Offer, Order, Percent, SetSize, Shipping, max_items,
+  Category, Coupon, Group, Item, Offer, Order, Percent, Percentage, Rate, SetSize, Shipping, Tax,
+  max_items, rate_text,
 }
 import ./pricing
+import ./tax
 
 pub type Usd = Decimal(2)
 
@@ -16,6 +18,7 @@ pub data Row {
   quantity: Int? = 1,
   category: Category = :home,
   is_final_sale: Bool = false,
+  is_untaxed: Bool = false,
   // The items that this row stands for, in the order that's being corrected.
   earlier_ids: List<Int> = [],
 }
@@ -39,6 +42,12 @@ pub table CouponKind | label: Str {
   percent            | "Percent off"
 }
 
+pub table TaxKind | label: Str {
+  included        | "Included in the prices"
+  rate            | "Added, as a rate"
+  amount          | "Added, as an amount"
+}
+
 pub data Draft {
   title: Text = "",
   delivered: Date?,
@@ -49,6 +58,11 @@ pub data Draft {
   coupon_minimum: Usd? = none,
   shipping_fee: Usd? = none,
   free_from: Usd? = none,
+  tax: TaxKind = :included,
+  // This is text, so that a rate that isn't a number is refused with the same reason as any other.
+  tax_rate: Text = "",
+  tax_amount: Usd? = none,
+  is_shipping_taxed: Bool = false,
   store_credit: Usd? = none,
 }
 
@@ -95,15 +109,17 @@ pub fn Draft.order(self) -> Order {
     } else {
       amount(@free_from, "The minimum for free shipping")
     },
+    is_taxed: @is_shipping_taxed,
   }
 
-  order = Order {
+  var order = Order {
     groups,
     coupon: @read_coupon(),
     shipping,
     store_credit: amount(@store_credit, "The store credit"),
   }
 
+  order.tax = @read_tax(tax.taxed_part(order))
   if order.store_credit > pricing.paid(order) {
     refuse("The store credit is more than the order’s total.")
   }
@@ -151,6 +167,7 @@ fn Section.items(self, first_id: Int) -> List<Item> {
         price,
         category: row.category,
         is_final_sale: row.is_final_sale,
+        is_untaxed: row.is_untaxed,
       })
     }
   }
@@ -198,6 +215,29 @@ fn Draft.read_coupon(self) -> Coupon? {
   Coupon { discount: :fixed(off), minimum }
 }
 
+fn Draft.read_tax(self, taxed_part: Sum) -> Tax {
+  match @tax {
+    :included => :included
+    :rate => :rate(
+      read_rate(@tax_rate)
+        else refuse("The tax rate has to be a number from 0 to 30, with up to three decimals.")
+    )
+    :amount => {
+      if @tax_amount?.units is some(cents) and 0 <= cents <= taxed_part { return :amount(cents) }
+      refuse(
+        "Give the tax to the cent, from $0 up to the taxed part, which is {dollars(taxed_part)}."
+      )
+    }
+  }
+}
+
+// Some phones' keypads have only a comma for the decimal mark, and no rate has thousands.
+fn read_rate(typed: Str) -> Rate? {
+  trimmed = unicode.trim(typed)
+  number = (trimmed.strip_suffix("%") else trimmed).trim().replace(",", ".")
+  Rate.of((try Percentage.read(number)).units)
+}
+
 // Fills in a draft, so that an order can be corrected.
 pub fn Draft.from_order(title: Str, delivered: Date, order: Order) -> Draft {
   var draft = Draft {
@@ -206,7 +246,14 @@ pub fn Draft.from_order(title: Str, delivered: Date, order: Order) -> Draft {
     sections: List.filled_by(order.groups.size, id => section_for(id, order.groups[id])),
     shipping_fee: unless_zero(order.shipping.fee),
     free_from: order.shipping.free_from.map(cents => Usd.units(cents)),
+    is_shipping_taxed: order.shipping.is_taxed,
     store_credit: unless_zero(order.store_credit),
+  }
+
+  match order.tax {
+    :included => {}
+    :rate(rate) => (draft.tax, draft.tax_rate) = (:rate, rate_text(rate))
+    :amount(cents) => (draft.tax, draft.tax_amount) = (:amount, Usd.units(cents))
   }
 
   coupon = order.coupon else return draft
@@ -244,6 +291,7 @@ fn rows_for(items: [Item]) -> List<Row> {
       quantity: at + 1 - start,
       category: item.category,
       is_final_sale: item.is_final_sale,
+      is_untaxed: item.is_untaxed,
       earlier_ids: items[start..at + 1].map(it => it.id),
     })
 

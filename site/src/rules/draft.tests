@@ -77,4 +77,51 @@ test "mistakes in offers and payment are named" {
     .starts_with("The store credit is more")
 }
 
+const mugs = Row { ..mug, price: 9.99, quantity: 3 }
+
+fn at_rate(typed: Str) -> Draft { Draft { ..draft_of(mugs), tax: :rate, tax_rate: typed } }
+
+fn with_tax(row: Row, typed: Usd?) -> Draft {
+  Draft { ..draft_of(row), tax: :amount, tax_amount: typed }
+}
+
+test "a rate is from 0 to 30, with up to three decimals" {
+  for typed in ["30.001", "-1", "8.2555", "some", "", "%", "8,2,5", "1e999"] {
+    expect problem(at_rate(typed)).contains("from 0 to 30, with up to three decimals")
+  }
+
+  for (typed, rate) in [("0", 0), ("30", 30_000), ("8.875", 8875), (" 8,25 % ", 8250)] {
+    expect at_rate(typed).order().tax == :rate(rate)
+  }
+}
+
+test "every rate reads back from its text" (rate: Rate) {
+  expect read_rate(rate_text(rate)) == rate
+}
+
+test "an amount of tax is from $0 up to the taxed part, however large that is" {
+  expect with_tax(mugs, 0.00).order().tax == :amount(0)
+  expect with_tax(mugs, 29.97).order().tax == :amount(2997)
+  refused: List<Usd?> = [29.98, -0.01, none]
+  for typed in refused {
+    expect problem(with_tax(mugs, typed)).ends_with("which is $29.97.")
+  }
+
+  expect problem(with_tax(Row { ..mugs, is_untaxed: true }, 0.01)).ends_with("which is $0.00.")
+  yachts = Row { ..mugs, price: 1_000_000.00, quantity: 200 }
+  expect problem(with_tax(yachts, 200_000_000.00)) == "none"
+}
+
+test "store credit can pay for tax" {
+  expect problem(Draft { ..with_tax(mugs, 2.47), store_credit: 32.44 }) == "none"
+  expect problem(Draft { ..with_tax(mugs, 2.47), store_credit: 32.45 })
+    .starts_with("The store credit is more")
+}
+
+test "twins come back as two rows if only one is taxed" {
+  var draft = with_tax(mug, 1.00)
+  draft.sections[0].rows.push(Row { ..mug, id: 3, is_untaxed: true })
+  expect Draft.from_order("", today, draft.order()).order() == draft.order()
+}
+
 test "no draft panics" (draft: Draft) { _ = problem(draft) }

@@ -46,6 +46,13 @@ pub const whole_rate = 100_000
 
 pub type Rate = Int where 0 <= it <= 30_000
 
+// A rate as it's written, without its percent sign.
+pub type Percentage = Decimal(3)
+
+pub fn rate_text(rate: Rate) -> Text { Percentage.units(rate).text().without_trailing_zeros() }
+
+expect [0, 5, 8250, 30_000].map(it => rate_text(it)) == ["0", "0.005", "8.25", "30"]
+
 // Tax is in the prices, or was added at checkout. Only added tax goes by what's marked as taxed.
 pub type Tax = included | rate(Rate) | amount(Sum)
 

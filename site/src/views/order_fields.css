@@ -8,5 +8,6 @@ input { min-width: 0; }
 .line .name { flex: 5 1 11rem; }
 .line .quantity { flex: 0 1 4rem; }
 .line .category { flex-basis: 8.5rem; }
-.line .final { flex: none; margin-bottom: 0.35rem; }
+.marks { display: flex; gap: 1rem; margin-bottom: 0.35rem; }
+.marks label { flex: none; }
 .line button { margin-inline-start: auto; }

@@ -9,7 +9,7 @@ table heading(kind: OfferKind) -> Str {
   :multi_buy  => "A multi-buy, where the cheapest of each set is free"
 }
 
-pub view SectionFields(edit section: Section, on.remove) {
+pub view SectionFields(edit section: Section, has_tax: Bool, on.remove) {
   <div
     class="section section-{@section.kind.name}"
     role="group"
@@ -34,6 +34,7 @@ pub view SectionFields(edit section: Section, on.remove) {
     for position, row in @section.rows {
       <RowFields
         row={edit @section.rows[position]}
+        has_tax={has_tax}
         on.remove={@section.rows.retain(it => it.id != row.id)}
       />
     }
@@ -50,7 +51,7 @@ pub view SectionFields(edit section: Section, on.remove) {
   </div>
 }
 
-view RowFields(edit row: Row, on.remove) {
+view RowFields(edit row: Row, has_tax: Bool, on.remove) {
   <div class="line item-line">
     <label class="name">"Item" <input maxlength="80" value={edit @row.name}/></label>
     <MoneyField label="Price each" amount={edit @row.price}/>
@@ -63,9 +64,12 @@ view RowFields(edit row: Row, on.remove) {
         for category in Category.all { <option value={category.name}>{category.label}</option> }
       </select>
     </label>
-    <label class="final">
-      <input type="checkbox" checked={edit @row.is_final_sale}/>"Final sale"
-    </label>
+    <div class="marks">
+      <label><input type="checkbox" checked={edit @row.is_final_sale}/>"Final sale"</label>
+      if has_tax {
+        <label><input type="checkbox" checked={edit @row.is_untaxed}/>"Untaxed"</label>
+      }
+    </div>
     <button
       type="button"
       class="ghost icon"
@@ -77,12 +81,12 @@ view RowFields(edit row: Row, on.remove) {
   </div>
 }
 
-pub view MoneyField(label: Str, edit amount: Usd?, blank: Str = "0.00") {
+pub view MoneyField(label: Str, edit amount: Usd?, blank: Str = "0.00", ...input) {
   <label class="money">
     {label}
     <span class="input">
       <span>"$"</span>
-      <input aria-label={label} inputmode="decimal" placeholder={blank} value={edit @amount}/>
+      <input aria-label={label} inputmode="decimal" placeholder={blank} value={edit @amount} .../>
     </span>
   </label>
 }

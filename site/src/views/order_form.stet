@@ -3,10 +3,12 @@ import icons { Icon }
 import router
 import widgets/dialog
 import ../desk
-import ../rules/draft { CouponKind, Draft, Problem }
+import ../rules/draft { CouponKind, Draft, Problem, TaxKind }
 import ../rules/money { dollars }
+import ../rules/order { Order }
 import ../rules/pricing
 import ../rules/purchase { Purchase }
+import ../rules/tax
 import ../words/reasons { date_problem }
 import ./order_fields { MoneyField, SectionFields }
 
@@ -24,10 +26,20 @@ fn save(form: Draft, existing: Purchase?) {
   }
 }
 
-// The total lets her check what she has typed against her receipt.
-fn total(form: Draft) -> Text {
-  order = form.order() catch _ { return "" }
-  "Total {dollars(pricing.paid(order))}, with {dollars(pricing.paid_by_card(order))} by card"
+fn finished(form: Draft) -> Order? {
+  form.order() catch _ { return none }
+}
+
+// The tax and the total let her check what she has typed against her receipt.
+view Total(form: Draft) {
+  <output>
+    if finished(form) is some(order) {
+      if order.tax != :included {
+        <small>"Tax {dollars(tax.paid(order))}, on {dollars(tax.taxed_part(order))} "</small>
+      }
+      "Total {dollars(pricing.paid(order))}, with {dollars(pricing.paid_by_card(order))} by card"
+    }
+  </output>
 }
 
 // `existing` is the order to correct, as it was when the form opened.
@@ -53,6 +65,11 @@ pub view OrderForm(existing: Purchase? = none, on.close) {
     on.close()
   }
 
+  // An amount that isn't a sum of money stops the form before `submit` can say why.
+  fn show_problem() {
+    _ = @form.order() catch found { @problem = found.message }
+  }
+
   action leave() {
     skip if running
 
@@ -68,7 +85,7 @@ pub view OrderForm(existing: Purchase? = none, on.close) {
         <h2>
           if existing is none { "Enter your order" } else { "Edit this order" }
         </h2>
-        <p>"Give each price with tax, and before any discount."</p>
+        <p>"Give each price as it is on your receipt, before any discount."</p>
       </hgroup>
       <div class="fields">
         <label>
@@ -77,6 +94,7 @@ pub view OrderForm(existing: Purchase? = none, on.close) {
         </label>
         <label>"Delivered on" <input type="date" value={edit @form.delivered}/></label>
       </div>
+      <TaxFields form={edit @form} on.unreadable={show_problem()}/>
       <Sections form={edit @form}/>
       <CouponFields form={edit @form}/>
       <div class="fields">
@@ -86,7 +104,7 @@ pub view OrderForm(existing: Purchase? = none, on.close) {
       </div>
       <footer>
         if @problem is some(message) { <p class="alert danger" role="alert">{message}</p> }
-        <output>{total(@form)}</output>
+        <Total form={@form}/>
         <button type="button" on.click={leave()}>"Cancel"</button>
         if @problem == out_of_date {
           <button type="button" on.click={submit(none)}>"Save as a new order"</button>
@@ -97,10 +115,48 @@ pub view OrderForm(existing: Purchase? = none, on.close) {
   </dialog.AlertDialog>
 }
 
+// These come before the items, whose "Untaxed" boxes appear once tax is added.
+view TaxFields(edit form: Draft, on.unreadable) {
+  <div class="fields">
+    <label>
+      "Sales tax"
+      <select value={edit @form.tax}>
+        for kind in TaxKind.all { <option value={kind.name}>{kind.label}</option> }
+      </select>
+    </label>
+    if @form.tax == :rate {
+      <label>
+        "Tax rate"
+        <span class="input">
+          <input aria-label="Tax rate" inputmode="decimal" value={edit @form.tax_rate}/>
+          <span>"%"</span>
+        </span>
+      </label>
+    }
+    if @form.tax == :amount {
+      <MoneyField
+        label="Tax on the receipt"
+        blank=""
+        amount={edit @form.tax_amount}
+        on.invalid={
+          event.prevent_default()
+          on.unreadable()
+        }
+      />
+    }
+    if @form.tax != :included {
+      <label class="taxed-shipping">
+        <input type="checkbox" checked={edit @form.is_shipping_taxed}/>"Shipping is taxed"
+      </label>
+    }
+  </div>
+}
+
 view Sections(edit form: Draft) {
   for position, section in @form.sections {
     <SectionFields
       section={edit @form.sections[position]}
+      has_tax={@form.tax != :included}
       on.remove={@form.sections.retain(it => it.id != section.id)}
     />
   }

@@ -1,5 +1,7 @@
 import test_tabs { BrowserTab, css, open_tab, role, wait }
-import ../steps { add_lamps, choose, flip, open_order, option, refund, set_condition, set_date }
+import ../steps {
+  add_lamps, choose, flip, open_order, option, refund, set_condition, set_date, tax_lines,
+}
 
 with test_tabs
 
@@ -255,4 +257,90 @@ test "a corrected delivery date moves every deadline, unless the item has a date
 
     expect option(tab, 2, "refund").starts_with("Until Mar 12,")
   }
+}
+
+fn set_rate(tab: BrowserTab, rate: Str) {
+  tab.type("Sales tax", "Added, as a rate")
+  tab.type("Tax rate", rate)
+}
+
+fn set_tax(tab: BrowserTab, amount: Str) {
+  tab.type("Sales tax", "Added, as an amount")
+  tab.type("Tax on the receipt", amount)
+}
+
+fn form_with_mugs() -> BrowserTab {
+  tab = open_form()
+  tab.type("Item", "Mug")
+  tab.type("Price each", "9.99")
+  tab.type("Quantity", "3")
+  tab
+}
+
+test "tax can be added to an order, and its lost free shipping isn't taxed" {
+  tab = open_tab("/")
+  expect refund(tab).starts_with("$73.05 ") and tax_lines(tab) == []
+  tab.click("Edit this order")
+  expect not tab.is_visible("Untaxed") and not tab.is_visible("Shipping is taxed")
+  set_rate(tab, "8.875")
+  tab.click("Shipping is taxed")
+  expect tab.texts(css("output")) == ["Tax $16.69, on $188.00 Total $204.69, with $164.69 by card"]
+  tab.click("Save order")
+  expect refund(tab) == "$80.33 $64.64 $15.69" and tax_lines(tab) == ["$7.28"]
+  expect tab.texts(css(".working .amount"))[4] == "−$8.95"
+  expect tab.has_text(css(".tip"), "Ceramic dripper and you’d get back only $11.20 less")
+}
+
+test "a receipt's amount of tax comes back a mug at a time" {
+  tab = form_with_mugs()
+  set_tax(tab, "2.47")
+  tab.click("Save order")
+  for number in 1..=3 {
+    tab.click("Send back Mug ({number} of 3)")
+    tab.click("Record this return")
+  }
+
+  expect tab.texts(css(".returns strong"))
+    == ["Return 1: $10.81", "Return 2: $10.82", "Return 3: $10.81"]
+}
+
+test "the form says why it refuses a rate or an amount of tax" {
+  tab = form_with_mugs()
+  for rate in ["30.001", "-1", "8.2555", "some"] {
+    set_rate(tab, rate)
+    tab.click("Save order")
+    expect tab.has_text(role(:alert), "a number from 0 to 30, with up to three decimals")
+  }
+
+  for amount in ["29.98", "-1", "", "2.475", "some"] {
+    set_tax(tab, amount)
+    tab.click("Save order")
+    expect tab.has_text(role(:alert), "taxed part, which is $29.97")
+  }
+}
+
+test "untaxed mugs have no tax at any rate" {
+  tab = form_with_mugs()
+  set_rate(tab, "8")
+  tab.click("Untaxed")
+  expect tab.texts(css("output small")) == ["Tax $0.00, on $0.00"]
+  tab.click("Save order")
+  tab.click("Send back Mug (1 of 3)")
+  expect refund(tab) == "$9.99 $9.99 $0.00" and tax_lines(tab) == []
+}
+
+test "editing an order gives back its tax as she typed it, and can take it off again" {
+  (field, typed) = each(("Tax rate", "8.25"), ("Tax rate", "0"), ("Tax on the receipt", "0.00"))
+  tab = form_with_mugs()
+  if field == "Tax rate" { set_rate(tab, typed) } else { set_tax(tab, typed) }
+  tab.type("Usual shipping fee", "10")
+  for step in ["Untaxed", "Shipping is taxed", "Save order"] { tab.click(step) }
+  tab.reload()
+  tab.click("Edit this order")
+  expect tab.value(field) == typed
+    and tab.is_checked("Untaxed")
+    and tab.is_checked("Shipping is taxed")
+  tab.type("Sales tax", "Included in the prices")
+  tab.click("Save order")
+  expect tab.is_visible("3 items · $39.97") and not tab.screen().lower_ascii().contains("tax")
 }
