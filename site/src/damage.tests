@@ -45,7 +45,7 @@ test "a sound order is shown and saved beside two damaged ones, whose text is ke
   expect tab.stored(:local, "purchases.unread") == saved
 }
 
-// Each of these replacements damages an order. Those from the ninth on also break the JSON.
+// Each of these replacements damages an order. Those from the fourteenth on also break the JSON.
 const harms: List<(Str, Str)> = [
   ("4000", "-4000"),
   (`"refund"`, `"cash"`),
@@ -55,6 +55,11 @@ const harms: List<(Str, Str)> = [
   (`},{"id":1,`, `}]},{"items":[{"id":0,`),
   ("2027-02-20", "9999-12-31"),
   ("2027-02-21", "9990-01-03"),
+  (`"groups"`, `"tax":{"rate":30001},"groups"`),
+  (`"groups"`, `"tax":{"rate":-1},"groups"`),
+  (`"groups"`, `"tax":{"rate":8255.5},"groups"`),
+  (`"groups"`, `"tax":{"amount":8001},"groups"`),
+  (`"groups"`, `"tax":{"amount":-1},"groups"`),
   ("4000", "4o00"),
   (`"used"`, `"used`),
   (`"refund"}]}]}`, `"ref`),
@@ -84,6 +89,13 @@ test "no damage to an order, wherever it's listed, costs her another or its answ
 
     expect titles(tab) == sound and tab.stored(:local, "purchases.unread") == save_of(orders)
   }
+}
+
+test "a saved amount of tax is sound up to the taxed part" {
+  taxed = lamps(100, "Hall").replace(`"groups"`, `"tax":{"amount":8000},"groups"`)
+  half_taxed = taxed.replace("Hall", "Study").replace(`"id":1,`, `"id":1,"is_untaxed":true,`)
+  tab = open_with(save_of([taxed, half_taxed]))
+  expect titles(tab) == ["Hall"] and tab.texts(css(".returns strong")) == ["Return 1: $80.00"]
 }
 
 test "the samples are shown if no order can be read" {

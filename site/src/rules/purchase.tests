@@ -173,3 +173,23 @@ test "a saved return keeps its two parts, and a saved exchange its limit" {
   expect (saved.ledger().to_shopper(), saved.ledger().to_giver()) == (500, 6000)
   expect saved.freshest(3) == :opened
 }
+
+test "saved returns keep their tax, from a rate or an amount" {
+  saved = json.decode<Purchase>(
+    [
+      `{"id":100,"title":"Mine","delivered":"2027-01-01","order":{"groups":[`,
+      `{"name":"Set","offer":{"bundle":1200},"items":[{"id":1,"name":"Basket","price":5400},`,
+      `{"id":2,"name":"Blanket","price":3800},`,
+      `{"id":3,"name":"Crackers","price":800,"is_untaxed":true}]},`,
+      `{"items":[{"id":4,"name":"Speaker","price":5900},`,
+      `{"id":5,"name":"Oil","price":2100,"is_untaxed":true}]}],`,
+      `"coupon":{"discount":{"fixed":1500},"minimum":15000},`,
+      each(`"tax":{"rate":8250},`, `"tax":{"amount":1117},`),
+      `"shipping":{"fee":795,"is_taxed":true},"store_credit":3000},"parcels":[`,
+      `{"sent":"2027-01-02","split":"in_proportion","lines":[`,
+      `{"item":4,"reason":"unwanted","remedy":"refund"},`,
+      `{"item":5,"reason":"unwanted","remedy":"credit"}]}]}`,
+    ].join("")
+  )
+  expect saved.ledger().refunds.map(it => (it.total, it.to_card, it.tax)) == [(6863, 3933, 363)]
+}

@@ -3,11 +3,13 @@ import json { Json, RawJson }
 import time { Date }
 import ./policy { max_days }
 import ./purchase { Purchase }
+import ./tax
 
 // Whether a purchase is free of the damage that its type lets through.
 pub fn is_sound(purchase: Purchase) -> Bool {
   ids = purchase.order.items().map(item => item.id)
   Set.of(ids).size == ids.size
+    and tax.paid(purchase.order) <= tax.taxed_part(purchase.order)
     and has_deadlines(purchase.delivered)
     and ids.all(id => has_deadlines(purchase.answers_for(id).delivered))
 }
