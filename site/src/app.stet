@@ -55,7 +55,7 @@ view Page() {
     <footer>
       "This is a guide. All that you enter stays in this browser, and nothing is sent to a shop."
     </footer>
-    <DaysNotice/>
+    <DaysNotice is_field_shown={@screen == :policy}/>
     <dialog.ConfirmDialog/>
     <toasts.ToastList/>
   </div>

@@ -1,6 +1,6 @@
 // The shop's policy, where every change is saved and applied at once.
 import icons { Icon }
-import notices { Notices }
+import notices { Notice, Notices }
 import widgets/dialog
 import ../desk
 import ../rules/money { dollars }
@@ -110,32 +110,49 @@ view Money(policy: Policy) {
 }
 
 const in_days = ", in days"
+const days_range = "This takes a whole number from 0 to {max_days.with_commas()}."
 
-view DaysField(label: Str, days: Days, on.set: Days) {
-  <label class="days">
-    {label}
-    <span class="input">
-      <input
-        aria-label="{label}{in_days}"
-        inputmode="numeric"
-        value={days}
-        on.change={on.set(value)}
-      />
-      <span>"days"</span>
-    </span>
-  </label>
+// The label of the DaysField that a notice is about. Stet's notice gives that, and says only that
+// the field isn't valid.
+fn refused_field(notice: Notice) -> Text? {
+  (label, some(_)) = notice.text.cut_text(in_days) else return none
+  if notice.kind == :invalid { label } else { none }
 }
 
-// Rewords Stet's notice for a DaysField, which gives its label and says only that it isn't valid.
-// Other notices pass over this view. It goes in the page's frame, since a notice outlasts its
-// screen.
-pub view DaysNotice() {
-  <Notices class="days-notice">
+view DaysField(label: Str, days: Days, on.set: Days) {
+  <div class="days-field">
+    <label class="days">
+      {label}
+      <span class="input">
+        <input
+          aria-label="{label}{in_days}"
+          inputmode="numeric"
+          value={days}
+          on.change={on.set(value)}
+        />
+        <span>"days"</span>
+      </span>
+    </label>
+    <p class="refusal">
+      if notices.all.first_where(it => refused_field(it) == label) is some(notice) {
+        {days_range}
+        <notices.Button class="plain" aria-label="Dismiss" notice={notice} choice={:dismiss}>
+          <Icon name={icons.x}/>
+        </notices.Button>
+      }
+    </p>
+  </div>
+}
+
+// A refusal outlasts its screen, so this goes in the page's frame. While the field is there to show
+// it, it's only read aloud from here. Other notices pass over this view.
+pub view DaysNotice(is_field_shown: Bool) {
+  <Notices class={if is_field_shown { "sr-only" } else { "days-notice" }}>
     view show(notice) {
-      if notice.kind == :invalid and notice.text.cut_text(in_days) is (label, some(_)) {
+      if refused_field(notice) is some(label) {
         <p class="alert danger">
-          "{label}{in_days}: This takes a whole number from 0 to {max_days.with_commas()}. "
-          <notices.Buttons notice={notice}/>
+          "{label}{in_days}: {days_range} "
+          if not is_field_shown { <notices.Buttons notice={notice}/> }
         </p>
       }
     }

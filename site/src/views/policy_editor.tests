@@ -67,6 +67,27 @@ test "every window gives the range for what it refuses, and takes both ends of i
   }
 }
 
+test "a refusal is just under its own field, and neither covers nor moves the grid" {
+  set_time_limit(120s)
+  tab = open_order("Coffee corner")
+  tab.resize(each(1280, 960, 360), 740)
+  tab.click("Shop policy")
+  tab.type("Credit or exchange, in days", "3651")
+  grid = tab.bounding_box(css(".categories"))
+  tab.press("enter")
+  expect tab.texts(css(".refusal")) == ["", days_range, "", "", ""]
+  field = tab.bounding_box("Credit or exchange, in days")
+  refusal = tab.bounding_boxes(css(".refusal"))[1]
+  expect field.y + field.height <= refusal.y
+  expect refusal.y + refusal.height <= tab.bounding_box("The same for a gift, in days").y
+  expect tab.bounding_box(css(".categories")) == grid and not tab.is_visible(css(".days-notice"))
+  tab.click("Return something")
+  expect tab.is_visible(css(".days-notice"))
+  tab.click("Shop policy")
+  tab.click("Dismiss")
+  expect not tab.screen().contains(days_range)
+}
+
 test "a policy that can't be saved still says so" {
   tab = open_order("Coffee corner")
   tab.click("Shop policy")
