@@ -11,6 +11,7 @@ test "the sample orders show what was paid, and when they came" {
     "6 items · $256.95", "Delivered 26 days ago",
     "4 items · $236.50", "Delivered 45 days ago",
     "4 items · $526.00", "Delivered 200 days ago",
+    "5 items · $172.12", "Delivered 5 days ago",
   ]
 }
 
@@ -82,7 +83,14 @@ test "the page says so when what was saved is damaged" {
 
 test "clicking and typing at random breaks nothing" {
   set_time_limit(120s)
-  open_tab("/").run_random_steps(300)
+  tab = open_tab("/")
+  for _ in 0..300 {
+    tab.run_random_steps(1)
+
+    // If a reload leaves the page shorter, its scroll is held at the foot until a key or the wheel
+    // is used. A person can't scroll to a control without such input, but a test's click does.
+    tab.press("shift")
+  }
 }
 
 test "each screen fits a phone, where the total stays in sight" {
@@ -120,4 +128,25 @@ test "the largest order that the form takes is priced, split and shown in full" 
   tab.click("Send back Yacht (200 of 200)")
   expect refund(tab) == "$999,999.99 $995,000.00 $4,999.99"
   expect tab.texts(css(".repricing .total")) == ["Total", "$199,999,999.00", "$198,999,999.01"]
+}
+
+test "the longest bill, with the most tax, still ends in its total" {
+  set_time_limit(120s)
+  groups = List.filled_by(
+    200,
+    id => json.fill(
+      `{"offer":{"multi_buy":2},"items":[{"id":?,"name":"Yacht","price":100000000}]}`,
+      id,
+    ),
+  )
+  terms = `"coupon":{"discount":{"fixed":100}},"tax":{"amount":19999999900}`
+  order = `{` + terms + `,"groups":[` + groups.join(",") + "]}"
+  tab = open_tab("/")
+  tab.store(
+    :local,
+    "purchases",
+    `{"purchases":[{"id":1,"title":"Fleet","delivered":"2027-03-01","order":` + order + "}]}",
+  )
+  tab.click("Send back Yacht (200 of 200)")
+  expect tab.texts(css(".repricing .total")) == ["Total", "$399,999,998.00", "$397,999,998.00"]
 }

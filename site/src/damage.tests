@@ -112,7 +112,8 @@ test "deleting the only sound order brings the samples back" {
   tab.click("Delete this order")
   tab.click("Delete")
   tab.reload()
-  expect titles(tab) == ["Coffee corner", "Winter wardrobe", "Birthday presents", "Home office"]
+  expect titles(tab)
+    == ["Coffee corner", "Winter wardrobe", "Birthday presents", "Home office", "Picnic day"]
 }
 
 test "the latest date that's sound has its options drawn under the longest policy" {

@@ -63,9 +63,9 @@ fn expect_same_figures(tab: BrowserTab, mirror: Purchase) {
 // A run of the page is too slow to repeat for thousands of generated inputs, so this uses seeds.
 test "two tabs that take turns at an order both show what the rules give" {
   set_time_limit(120s)
-  seed = each(0..12)
+  seed = each(0..15)
   var dice = random.new(u64(seed))
-  var mirror = copy samples(first_day)[seed % 4]
+  var mirror = copy samples(first_day)[seed % 5]
   tabs = [open_order(mirror.title), open_order(mirror.title)]
   for at, item in mirror.order.items() {
     // An item that the sample began with ticked may have gone before its turn.
@@ -99,7 +99,7 @@ test "two tabs that take turns at an order both show what the rules give" {
 }
 
 test "every sample item can be sent back if it's faulty, even as a used gift" {
-  var mirror = copy samples(first_day)[each(0..4)]
+  var mirror = copy samples(first_day)[each(0..5)]
   tab = open_order(mirror.title)
   broken = Turn { condition: :used, is_faulty: true, is_gift: true, wish: :refund, ending: :hold }
   for item in mirror.order.items() { enter(tab, edit mirror, item, broken) }

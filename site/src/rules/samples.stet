@@ -11,6 +11,7 @@ pub fn samples(today: Date) -> List<Purchase> {
     wardrobe(ago(today, 26)),
     birthday(ago(today, 45)),
     office(ago(today, 200)),
+    picnic(ago(today, 5)),
   ]
 }
 
@@ -91,4 +92,25 @@ fn office(delivered: Date) -> Purchase {
   }
 
   Purchase(4, "Home office", order, delivered)
+}
+
+fn picnic(delivered: Date) -> Purchase {
+  set = [
+    item(1, "Wicker basket", 5400, :home),
+    item(2, "Picnic blanket", 3800, :home),
+    Item { ..item(3, "Seeded crackers", 800, :food), is_untaxed: true },
+  ]
+  rest = [
+    item(4, "Portable speaker", 5900, :electronics),
+    Item { ..item(5, "Olive oil", 2100, :food), is_untaxed: true },
+  ]
+  order = Order {
+    groups: [Group { name: "Picnic set", offer: :bundle(1200), items: set }, Group { items: rest }],
+    coupon: Coupon { discount: :fixed(1500), minimum: 15_000 },
+    shipping: Shipping { fee: 795, is_taxed: true },
+    tax: :rate(8250),
+    store_credit: 3000,
+  }
+
+  Purchase(5, "Picnic day", order, delivered)
 }

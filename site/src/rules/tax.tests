@@ -1,7 +1,8 @@
-import ./helpers { order_of, parcel_of, unwanted }
+import ./helpers { day, order_of, parcel_of, unwanted }
 import ./ledger { replay }
 import ./money { max_amount }
 import ./order { Coupon, Shipping, max_items }
+import ./samples { samples }
 
 fn with_untaxed(take order: Order, ids: [Int]) -> Order {
   for edit group in order.groups {
@@ -14,6 +15,13 @@ fn with_untaxed(take order: Order, ids: [Int]) -> Order {
 // Each return's total, and the tax in it.
 fn refunds(order: Order, returns: [List<Int>]) -> List<(Int, Int)> {
   replay(order, returns.map(ids => parcel_of(ids))).refunds.map(it => (it.total, it.tax))
+}
+
+test "Picnic day's three steps, its tax and its total" {
+  order = copy samples(day("2027-01-08"))[4].order
+  expect (order.groups.sum(taxed_share), taxed_goods(order), taxed_part(order))
+    == (13_996, 12_746, 13_541)
+  expect (paid(order), pricing.paid(order)) == (1117, 17_212)
 }
 
 test "an amount of tax comes back to the cent, however the items are sent" {

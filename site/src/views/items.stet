@@ -43,6 +43,7 @@ view ItemRow(item: Item) {
         <small>
           {item.category.label}
           if item.is_final_sale { " · Final sale" }
+          if item.is_untaxed and desk.current.order.tax != :included { " · Untaxed" }
         </small>
       </span>
       if @last_line is some(line) { <span class="badge">{line.remedy.outcome}</span> }

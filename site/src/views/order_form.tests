@@ -59,7 +59,7 @@ test "a half-filled form says what's missing, and keeps what was typed" {
   expect tab.value("Item") == "Lamp"
   tab.click("Cancel")
   tab.click("Discard")
-  expect tab.count(css("dialog")) == 0 and tab.count(css(".order strong")) == 4
+  expect tab.count(css("dialog")) == 0 and tab.count(css(".order strong")) == 5
 }
 
 test "an amount that can't be read isn't saved as a blank one" {
@@ -67,7 +67,7 @@ test "an amount that can't be read isn't saved as a blank one" {
   enter(tab, "full_price", "Lamp", "40")
   tab.type("Usual shipping fee", each("nine", "9.999"))
   tab.click("Save order")
-  expect tab.count(css(".order strong")) == 4
+  expect tab.count(css(".order strong")) == 5
 }
 
 test "an order can be corrected, and saving it unchanged keeps its ticks" {

@@ -6,10 +6,11 @@ import ../rules/money { dollars }
 import ../rules/offers
 import ../rules/order { Gone, Order, max_items }
 import ../rules/pricing
-import ../words/names { coupon_terms, offer_terms }
+import ../rules/tax
+import ../words/names { coupon_terms, offer_terms, tax_terms }
 
-// A bill has a row for each offer and four more, and its total mustn't fall on a second page.
-const one_page = data_table.Query { page_size: max_items + 4 }
+// A bill has a row for each offer and up to five more, and its total mustn't fall on a second page.
+const one_page = data_table.Query { page_size: max_items + 5 }
 
 data Charge { id: Text, label: Text, terms: Text, paid: Text, kept: Text }
 Charge is fields.Fields
@@ -47,6 +48,10 @@ fn charges(order: Order, gone: Gone) -> List<Charge> {
 
   free_from = order.shipping.free_from.map(minimum => "Free from {dollars(minimum)}") else ""
   rows.push(charge("shipping", "Shipping", free_from, gone, it => pricing.shipping(order, it)))
+  if order.tax != :included {
+    rows.push(charge("tax", "Sales tax", tax_terms(order), gone, it => tax.on_kept(order, it)))
+  }
+
   rows.push(charge("total", "Total", "", gone, it => pricing.cost(order, it)))
   rows
 }

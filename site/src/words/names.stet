@@ -1,6 +1,7 @@
 // What the page calls an order's items and offers.
 import ../rules/money { dollars }
-import ../rules/order { Coupon, Item, Offer, Order }
+import ../rules/order { Coupon, Item, Offer, Order, rate_text }
+import ../rules/tax
 
 // Items that share a name are numbered, as in "Mug (2 of 3)".
 pub fn item_name(order: Order, item: Item) -> Text {
@@ -24,6 +25,11 @@ pub fn coupon_terms(coupon: Coupon) -> Text {
   }
 
   if coupon.minimum == 0 { discount } else { "{discount} from {dollars(coupon.minimum)}" }
+}
+
+pub fn tax_terms(order: Order) -> Text {
+  part = dollars(tax.taxed_part(order))
+  if order.tax is :rate(rate) { "{rate_text(rate)}% on {part}" } else { "Paid on {part}" }
 }
 
 pub fn days_ago(days: Int) -> Text {
