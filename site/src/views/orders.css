@@ -32,6 +32,7 @@
   border: 1px dashed var(--input);
   color: var(--primary-text);
   font-weight: 600;
+  text-align: center;
 }
 
 .order-buttons { --gap: 0.25rem; }
@@ -41,6 +42,6 @@
   .orders { grid-template-columns: repeat(2, minmax(0, 1fr)); gap: 0.5rem; }
   .order { padding: 0.55rem 0.65rem; }
   .order small { font-size: 0.8rem; }
-  .own { display: flex; grid-column: 1 / -1; }
+  .own:nth-child(odd) { display: flex; grid-column: 1 / -1; }
   .pictures { display: none; }
 }

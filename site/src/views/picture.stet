@@ -31,6 +31,11 @@ const by_word = [
   ("phone", icons.smartphone),
   ("laptop", icons.laptop),
   ("watch", icons.watch),
+  ("basket", icons.shopping_basket),
+  ("blanket", icons.grid_3x3),
+  ("cracker", icons.cookie),
+  ("speaker", icons.speaker),
+  ("oil", icons.droplet),
 ]
 
 pub view Picture(item: Item) {
