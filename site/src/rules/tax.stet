@@ -4,13 +4,15 @@
 // share of the tax that was paid, and that share only falls.
 import ./money { Amount, Sum, share }
 import ./offers { GroupValue, OrderValue }
-import ./order { Gone, Group, Order, whole_rate }
+import ./order { Gone, Group, Order, Tax, whole_rate }
 import ./pricing { after_coupon, after_offers }
 
-pub fn paid(order: Order) -> Sum {
-  match order.tax {
+pub fn paid(order: Order) -> Sum { charged(order.tax, taxed_part(order)) }
+
+fn charged(tax: Tax, part: Sum) -> Sum {
+  match tax {
     :included => 0
-    :rate(rate) => share(taxed_part(order), rate, whole_rate)
+    :rate(rate) => share(part, rate, whole_rate)
     :amount(amount) => amount
   }
 }
@@ -37,14 +39,21 @@ pub fn taxed_shipping(order: Order) -> Amount {
 // The tax that belongs to the price of what's kept.
 pub fn on_kept(order: Order, gone: Gone) -> Sum {
   if order.tax == :included { return 0 }
-  share(paid(order), kept_part(order, gone), taxed_part(order))
+
+  // Every recorded return prices the order several times, so these are worked out just once here.
+  (goods, shipping) = (taxed_goods(order), taxed_shipping(order))
+  whole = goods + shipping
+  share(charged(order.tax, whole), part_left(order, gone, goods, shipping), whole)
 }
 
 // The taxed part of what's kept.
 pub fn kept_part(order: Order, gone: Gone) -> Sum {
+  part_left(order, gone, taxed_goods(order), taxed_shipping(order))
+}
+
+fn part_left(order: Order, gone: Gone, goods: OrderValue, shipping: Amount) -> Sum {
   if pricing.kept_value(order, gone) == 0 { return 0 }
-  left = taxed_goods(order) - refund_alone(order, gone)
-  left.clamp(0, kept_prices(order, gone)) + taxed_shipping(order)
+  (goods - refund_alone(order, gone)).clamp(0, kept_prices(order, gone)) + shipping
 }
 
 // What the taxed items that have gone would get, before tax and shipping, if no others had gone.
