@@ -91,6 +91,9 @@ pub fn Draft.order(self) -> Order {
     every at, item in result.items() { item.id == at }
   }
 
+  // The form never saves tax that would be read back as damage.
+  claim if succeeds { tax.paid(result) <= tax.taxed_part(result) }
+
   var groups = List<Group>(), count = 0
   for section in @sections {
     invariant count == groups.flat_map(group => group.items).size

@@ -42,12 +42,17 @@ pub type Ledger {
   // Neither way of paying is repaid more than it paid, so store credit never turns into cash.
   claim @refunds.sum(refund => refund.to_card) <= paid_by_card(@order)
   claim @refunds.sum(refund => refund.credit_restored) <= paid_by_credit(@order)
-  // Nobody is ever charged for a return.
+  // The tax paid back never exceeds the tax paid.
+  claim @refunds.sum(refund => refund.tax) <= tax.paid(@order)
+  claim @refunds.sum(refund => refund.tax)
+    == tax.on_kept(@order, Gone()) - tax.on_kept(@order, @gone)
+  // Nobody is ever charged for a return, in tax or otherwise.
   claim every refund in @refunds {
     refund.to_card >= 0
       and refund.credit_restored >= 0
       and refund.to_card + refund.credit_restored <= refund.total
       and 0 <= refund.to_giver <= refund.total
+      and 0 <= refund.tax <= refund.total
   }
 
 pub fn Ledger.new(order: Order) -> Ledger { Ledger { order, gone: Gone(), refunds: [] } }

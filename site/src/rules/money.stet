@@ -13,9 +13,19 @@ pub type Sum = Int where 0 <= it <= max_amount * max_amount
 // shares.
 pub fn share(amount: Sum, part: Sum, whole: Sum) -> Sum {
   require part <= whole
+  claim result <= amount
+  claim if whole > 0 { -whole < 2 * (result * whole - amount * part) <= whole }
+  claim if part == whole and whole > 0 { result == amount }
+  claim if part == 0 or amount == 0 { result == 0 }
+  claim never panics
 
   if whole == 0 { return 0 }
   Int((i128(amount) * part + whole / 2) / whole)
+}
+
+pub proof fn share_grows(amount: Sum, smaller: Sum, larger: Sum, whole: Sum) {
+  require smaller <= larger <= whole
+  claim share(amount, smaller, whole) <= share(amount, larger, whole)
 }
 
 pub fn dollars(cents: Int) -> Text {

@@ -20,7 +20,11 @@ pub fn paid_by_card(order: Order) -> Int {
 pub fn cost(order: Order, gone: Gone) -> Int {
   claim never panics
 
-  after_coupon(order, gone) + shipping(order, gone) + tax.on_kept(order, gone)
+  before_tax(order, gone) + tax.on_kept(order, gone)
+}
+
+pub fn before_tax(order: Order, gone: Gone) -> Int {
+  after_coupon(order, gone) + shipping(order, gone)
 }
 
 pub fn kept_value(order: Order, gone: Gone) -> OrderValue {
@@ -68,7 +72,19 @@ pub fn shipping(order: Order, gone: Gone) -> Int {
 pub proof fn cost_only_falls(order: Order, earlier: Gone, later: Gone) {
   require extends(later, earlier)
   claim 0 <= cost(order, later) <= cost(order, earlier)
+  claim 0
+    <= tax.on_kept(order, earlier) - tax.on_kept(order, later)
+    <= cost(order, earlier) - cost(order, later)
+
+  before_tax_only_falls(order, earlier, later)
+  tax.tax_only_falls(order, earlier, later)
+}
+
+pub proof fn before_tax_only_falls(order: Order, earlier: Gone, later: Gone) {
+  require extends(later, earlier)
+  claim 0 <= before_tax(order, later) <= before_tax(order, earlier)
   claim after_coupon(order, later) <= after_coupon(order, earlier)
+  claim kept_value(order, later) <= kept_value(order, earlier)
   claim faulty_value(order, later) >= faulty_value(order, earlier)
 
   prove every group in order.groups {
@@ -91,9 +107,12 @@ pub proof fn nothing_kept_costs_nothing(order: Order, gone: Gone) {
     every item in group.items { gone.has(item.id) }
   }
 
-  claim cost(order, gone) == 0
+  claim cost(order, gone) == 0 and tax.on_kept(order, gone) == 0
 
   prove every group in order.groups {
     offers.kept_value(group, gone) == 0 and offers.group_cost(group, gone) == 0
   }
+
+  prove kept_value(order, gone) == 0 and after_offers(order, gone) == 0
+  prove tax.kept_part(order, gone) == 0
 }

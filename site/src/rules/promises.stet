@@ -1,5 +1,6 @@
 // What the policy screen promises about money. Nothing here runs, and `stet prove` proves it.
 import ./ledger { Ledger, same_items_same_total }
+import ./money { share }
 import ./offers { discount_on, group_saving }
 import ./order { Gone, Group, Order, adds_faults, extends }
 import ./parcel { Line, Parcel, reason_in }
@@ -9,6 +10,7 @@ import ./pricing {
 }
 import ./purchase { Purchase }
 import ./quote { Quote }
+import ./tax
 
 // Two shoppers who have sent back the same items of an order, for the same reasons, have had the
 // same total, whatever parcels they went in.
@@ -24,6 +26,13 @@ pub proof fn sending_everything_repays_everything(purchase: Purchase) {
   require every item in purchase.order.items() { reason_in(purchase.parcels, item.id) is not none }
   claim purchase.ledger().refunded() == pricing.paid(purchase.order)
 
+  // That includes all of any tax that the form accepts.
+  spec is_accepted = tax.paid(purchase.order) <= tax.taxed_part(purchase.order)
+  claim if is_accepted {
+    purchase.ledger().refunds.sum(refund => refund.tax) == tax.paid(purchase.order)
+  }
+
+  if is_accepted { tax.the_whole_order_has_all_its_tax(purchase.order) }
   pricing.nothing_kept_costs_nothing(purchase.order, purchase.ledger().gone)
 }
 
@@ -53,9 +62,11 @@ pub proof fn a_lost_offer_takes_no_more_than_is_sent(order: Order, before: Gone,
   claim lost_coupon <= sent and lost_shipping <= sent
   claim lost_in_groups + lost_coupon + lost_shipping <= sent
 
-  // Nothing else is taken from a refund, or added to it.
+  // Nothing else is taken from a refund, and only its tax is added.
+  spec tax_back = tax.on_kept(order, before) - tax.on_kept(order, after)
+  claim tax_back >= 0
   claim cost(order, before) - cost(order, after)
-    == sent - lost_in_groups - lost_coupon - lost_shipping
+    == sent - lost_in_groups - lost_coupon - lost_shipping + tax_back
 
   prove every group in order.groups {
     0
@@ -73,7 +84,8 @@ pub proof fn a_lost_offer_takes_no_more_than_is_sent(order: Order, before: Gone,
 
   prove after_offers(order, before) - after_offers(order, after) == sent - lost_in_groups
   prove 0 <= lost_in_groups <= sent
-  pricing.cost_only_falls(order, before, after)
+  pricing.before_tax_only_falls(order, before, after)
+  tax.tax_only_falls(order, before, after)
 }
 
 // A faulty item counts toward each offer at least as much as it would if it were kept, whatever
@@ -96,7 +108,8 @@ pub proof fn a_fault_counts_toward_offers(order: Order, plain: Gone, blamed: Gon
   }
 
   claim shipping(order, blamed) <= shipping(order, plain)
-  claim cost(order, blamed) <= cost(order, plain)
+  claim pricing.before_tax(order, blamed) <= pricing.before_tax(order, plain)
+  claim after_coupon(order, blamed) <= after_coupon(order, plain)
 
   prove every group in order.groups {
     group_saving(group, blamed) >= min(group_saving(group, plain), offers.kept_value(group, blamed))
@@ -120,6 +133,16 @@ pub proof fn a_fault_counts_toward_offers(order: Order, plain: Gone, blamed: Gon
   prove shipping(order, blamed) <= shipping(order, plain)
 }
 
+// With tax too, a fault never leaves more to pay.
+pub proof fn a_fault_never_raises_the_bill(order: Order, plain: Gone, blamed: Gone) {
+  require adds_faults(blamed, plain)
+  claim cost(order, blamed) <= cost(order, plain)
+
+  a_fault_counts_toward_offers(order, plain, blamed)
+  a_fault_counts_toward_offers(order, tax.only_taxed(order, plain), tax.only_taxed(order, blamed))
+  tax.less_kept_has_less_tax(order, plain, blamed)
+}
+
 // After any earlier returns, saying that more of a parcel's items are faulty never pays less.
 pub proof fn a_fault_never_pays_less(earlier: Ledger, plain: Parcel, blamed: Parcel) {
   require blamed.lines.size == plain.lines.size
@@ -136,7 +159,7 @@ pub proof fn a_fault_never_pays_less(earlier: Ledger, plain: Parcel, blamed: Par
       == plain.lines.find_where(line => line.item == id and line.remedy.pays_back)
   }
 
-  a_fault_counts_toward_offers(
+  a_fault_never_raises_the_bill(
     earlier.order,
     Quote(earlier, plain).after,
     Quote(earlier, blamed).after,
@@ -157,4 +180,24 @@ pub proof fn the_giver_gets_what_the_gifts_would_alone(
   claim Quote(earlier, parcel).refund.to_giver == Quote(earlier, gifts).refund.total
 
   pricing.cost_only_falls(earlier.order, Quote(earlier, gifts).after, Quote(earlier, parcel).after)
+}
+
+// A return of untaxed items, exchanges and repairs moves no tax, except that the last item to go
+// brings the shipping's share of it.
+pub proof fn an_untaxed_item_changes_no_tax(earlier: Ledger, parcel: Parcel) {
+  require every line in parcel.lines {
+    line.remedy is :exchange | :repair or not tax.is_taxed(earlier.order.groups, line.item)
+  }
+
+  spec order = earlier.order
+  spec quote = Quote(earlier, parcel)
+  spec is_last = kept_value(order, quote.after) == 0 and kept_value(order, quote.before) > 0
+  claim quote.refund.tax
+    == if is_last {
+      share(tax.paid(order), tax.taxed_shipping(order), tax.taxed_part(order))
+    } else {
+      0
+    }
+
+  tax.untaxed_items_move_no_tax(order, quote.before, quote.after)
 }

@@ -3,6 +3,7 @@ import ./ledger { Ledger, Refund }
 import ./order { Gone, Item, Order, extends }
 import ./parcel { Line, Parcel, gone_after, reason_after }
 import ./pricing { cost, paid }
+import ./tax
 
 pub data Quote {
   order: Order,
@@ -29,6 +30,11 @@ pub fn Quote.new(earlier: Ledger, parcel: Parcel) -> Quote {
 
   // Her part and the giver's are never negative.
   claim result.refund.to_shopper() >= 0 and result.refund.to_giver >= 0
+
+  // The tax that comes back is the fall in the tax on what's kept, and is never a charge.
+  claim result.refund.tax
+    == tax.on_kept(result.order, result.before) - tax.on_kept(result.order, result.after)
+  claim result.refund.tax >= 0
 
   // The refund that's quoted is the one that recording the parcel gives.
   claim earlier.after(parcel).refunds == earlier.refunds + [result.refund]

@@ -4,8 +4,10 @@
 // share of the tax that was paid, and that share only falls.
 import ./money { Amount, Sum, share }
 import ./offers { GroupValue, OrderValue }
-import ./order { Gone, Group, Order, Tax, whole_rate }
+import ./order { Gone, Group, Item, Order, Tax, extends, whole_rate }
 import ./pricing { after_coupon, after_offers }
+
+part lemmas/tax
 
 pub fn paid(order: Order) -> Sum { charged(order.tax, taxed_part(order)) }
 
@@ -38,6 +40,10 @@ pub fn taxed_shipping(order: Order) -> Amount {
 
 // The tax that belongs to the price of what's kept.
 pub fn on_kept(order: Order, gone: Gone) -> Sum {
+  claim result == share(paid(order), kept_part(order, gone), taxed_part(order))
+  claim result <= paid(order)
+  claim never panics
+
   if order.tax == :included { return 0 }
 
   // Every recorded return prices the order several times, so these are worked out just once here.
@@ -58,13 +64,30 @@ fn part_left(order: Order, gone: Gone, goods: OrderValue, shipping: Amount) -> S
 
 // What the taxed items that have gone would get, before tax and shipping, if no others had gone.
 pub fn refund_alone(order: Order, gone: Gone) -> Int {
+  claim result >= 0
+
+  proof pricing.before_tax_only_falls(order, Gone(), only_taxed(order, gone))
   after_coupon(order, Gone()) - after_coupon(order, only_taxed(order, gone))
 }
 
-fn only_taxed(order: Order, gone: Gone) -> Gone {
+pub fn only_taxed(order: Order, gone: Gone) -> Gone {
+  claim every id: Int {
+    result.get(id) == if is_taxed(order.groups, id) { gone.get(id) } else { none }
+  }
+
   var taxed = Gone()
-  for group in order.groups {
-    for item in group.items {
+  for at, group in order.groups {
+    invariant every id: Int {
+      taxed.get(id) == if is_taxed(order.groups[..at], id) { gone.get(id) } else { none }
+    }
+
+    spec earlier = taxed
+    for done, item in group.items {
+      invariant every id: Int {
+        taxed.get(id)
+          == if has_taxed(group.items[..done], id) { gone.get(id) } else { earlier.get(id) }
+      }
+
       if not item.is_untaxed and gone.get(item.id) is some(reason) { taxed[item.id] = reason }
     }
   }
