@@ -109,10 +109,5 @@ pub proof fn nothing_kept_costs_nothing(order: Order, gone: Gone) {
 
   claim cost(order, gone) == 0 and tax.on_kept(order, gone) == 0
 
-  prove every group in order.groups {
-    offers.kept_value(group, gone) == 0 and offers.group_cost(group, gone) == 0
-  }
-
   prove kept_value(order, gone) == 0 and after_offers(order, gone) == 0
-  prove tax.kept_part(order, gone) == 0
 }

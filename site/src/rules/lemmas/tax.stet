@@ -39,6 +39,11 @@ pub proof fn the_whole_order_has_all_its_tax(order: Order) {
   claim on_kept(order, Gone()) == paid(order)
 
   pricing.before_tax_only_falls(order, only_taxed(order, Gone()), Gone())
+  prove every group in order.groups {
+    taxed_share(group) <= taxed_value(group, Gone()) <= offers.kept_value(group, Gone())
+  }
+
+  prove order.groups.sum(group => taxed_share(group)) <= kept_prices(order, Gone())
   prove taxed_goods(order) <= kept_prices(order, Gone()) <= pricing.kept_value(order, Gone())
 }
 
