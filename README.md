@@ -6,7 +6,7 @@ A shop's returns guide, as a web page with no server. It works out a refund, sto
 2. Tick what's going back. Say when it came, whether it's opened, and whether it's faulty or a gift.
 3. Read your options, your deadlines and the working of your refund. Record the return, and later ones take it into account.
 
-The Shop policy tab edits the deadlines, what each category allows, and how a mixed payment is refunded. A number of days is a whole number from 0 to 3,650, and applies when you press Enter or leave its field. Anything else is refused beside that field. Everything is saved in the browser, and nothing is sent anywhere.
+The Shop policy tab edits the deadlines, what each category allows, and how a mixed payment is refunded. A number of days is a whole number from 0 to 3,650, and applies when you press Enter or leave its field. Anything else is refused beside that field, or at the foot of the page once you've left that screen. Everything is saved in the browser, and nothing is sent anywhere.
 
 It's written in Stet, whose pages are experimental. These need Node 22.15 or later, and the tests need Chromium.
 
@@ -45,6 +45,8 @@ Prices include tax, unless you say that it was added at checkout. Then you give 
 - Each share, step and tax is rounded to the cent, with halves going up.
 - **No return charges tax,** and the tax paid back never exceeds the tax paid.
 - **Sending back an untaxed item changes no tax,** except the shipping's with the last item.
+- The split, the giver's part, the tip's figure and the verdict that nothing would be paid all count tax. The tip is given when that figure is under half the item's price as listed.
+- A rate may have a percent sign or a decimal comma. A blank rate or amount is refused. If you go back to tax included, your marks are kept, but count for nothing and aren't shown.
 - The receipt and the slip have a line for any tax that comes back. If tax was added, even at $0.00, the list marks the untaxed items and the repriced bill has a row for tax.
 
 ## What's saved
@@ -61,7 +63,7 @@ Prices include tax, unless you say that it was added at checkout. Then you give 
 
 ## What's proved
 
-These hold for every order, policy and sequence of returns. The files are in site/src/rules.
+These hold for every order, with tax or without, and for every policy and sequence of returns. The files are in site/src/rules.
 
 ### The policy screen's promises
 
@@ -71,8 +73,8 @@ These hold for every order, policy and sequence of returns. The files are in sit
 | Sending items separately gives the same total. | The same items, refunded or credited for the same reasons, give the same total however they're divided or ordered. | `same_returns_same_total`, in promises.stet |
 | A faulty item is never refused under a change-of-mind rule. | Its packaging, a gift, a final sale and what the grid allows for a change of mind make no difference to its options, and reporting a fault never closes one. If it's ticked during its warranty, and hasn't been paid for already, it's in the return as faulty. A refund that's asked for in time is given. | rulings.stet, and `a_faulty_item_goes_back`, in purchase.stet |
 | It still counts toward offers. | Sending it back never raises the shipping. It shrinks a bundle's, a multi-buy's or a fixed coupon's saving only to the price that's left to take it off. A percentage coupon whose minimum was met is still given in full on what's kept. What's left of one that was already tapering off is only tested. | `a_fault_counts_toward_offers`, in promises.stet, and `Purchase.next_parcel` |
-| A lost offer never takes back more than the price of what you send. | That holds for each offer, and for all of them together, after any earlier returns. Nothing else is taken from a refund. | `a_lost_offer_takes_no_more_than_is_sent`, in promises.stet, and `Quote.new` |
-| Send everything back, and everything is paid back. | Once every item has been refunded or credited, the total is all that was paid. | `sending_everything_repays_everything`, in promises.stet |
+| A lost offer never takes back more than the price of what you send. | That holds for each offer, and for all of them together, after any earlier returns. Nothing else is taken from a refund, and only its tax is added. | `a_lost_offer_takes_no_more_than_is_sent`, in promises.stet, and `Quote.new` |
+| Send everything back, and everything is paid back. | Once every item has been refunded or credited, the total is all that was paid. That includes all of any tax that the form accepts. | `sending_everything_repays_everything`, in promises.stet |
 | Recorded returns stay as they are. | Their refunds are worked out without the current policy, and later returns don't change them or their split. A slip gives the same refund. Sending adds just the return that was shown, undoing removes just the latest, and nothing else that a purchase does can change its returns, or its order once it has one. That the page doesn't replace a whole purchase by mistake is only tested. | `Purchase`, its `send`, `cancel_last` and `slip`, and `a_refund_is_settled_when_sent`, in ledger.stet |
 | Each window lasts as long as those above it, and the grid and a final sale set the most that a change of mind gets. | A change of mind gets a remedy exactly when those allow it, up to and including its last day, except that a gift gets no refund. | `a_change_of_mind_follows_the_policy`, in rulings.stet, and `Purchase.can_have` |
 | The warranty gives an exchange or a repair, or credit for what can't be repaired, and lasts as long as any other window. | All of those are open for the warranty's days, and an exchange until the shop's longest window ends. Nothing is open after that. A fault's refund and credit are open exactly within their own windows. | `a_fault_is_put_right`, `a_fault_is_repaid_within_its_windows` and the two lemmas on the warranty, in rulings.stet |
@@ -84,6 +86,9 @@ That a change of policy applies at once, and that each field edits its own setti
 | Rule | Where |
 |-|-|
 | After any earlier returns, a return's total is never less for saying that an item in it is faulty, if the remedies are the same. | `a_fault_never_pays_less`, in promises.stet |
+| No return charges tax, and the tax paid back never exceeds the tax paid. A return's tax is the fall in the tax on what's kept. | `Ledger` and `Quote.new` |
+| A return of only untaxed items, exchanges and repairs moves no tax, unless it pays for the last item. Then it brings just the shipping's share. | `an_untaxed_item_changes_no_tax`, in promises.stet |
+| The form never accepts more tax than the order's taxed part. | `Draft.order` |
 | The shopper's part of a return and the giver's are never negative, and add up to its total. So do their parts of all the returns so far. | `Ledger`, `Quote.new`, `Refund.to_shopper` and `Ledger.to_shopper` |
 | A return keeps which of its items she called gifts. If it lists no item twice, the giver's part is what its refunded gifts would get alone. If it refunds no gift, it's all hers. | `Purchase.next_parcel`, `the_giver_gets_what_the_gifts_would_alone`, in promises.stet, and `Ledger.record` |
 | While a change-of-mind exchange stays recorded, its replacement never counts as fresher than the item that was sent. Nothing else makes an item count as less fresh than she says. | `a_replacement_is_no_fresher`, in purchase.stet, and `Purchase.freshest`, `counted_answers` and `can_have` |
@@ -107,12 +112,12 @@ That a change of policy applies at once, and that each field edits its own setti
 
 ## What's only tested
 
-- **The size of each discount.** The pricing is compared with a slow, separate model on generated orders, and with cases worked out by hand.
+- **The size of each discount, of the taxed parts and of the tax,** and that lost free shipping isn't taxed. The pricing is compared with a slow, separate model on generated orders, and with cases worked out by hand.
 - **The split in proportion,** the split of a return that mixes refunds with credit, and that a fault gives the card no less. These use generated orders too.
-- That the working adds up to the refund, that its shortfalls and its split can be checked from the figures in its notes, and that the tip on keeping an item is right.
+- That the working adds up to the refund, that its shortfalls, its tax and its split can be checked from the figures in its notes, and that the tip on keeping an item is right.
 - **The page.** desk.tests makes many returns from two tabs, and compares the options and refunds that are shown with the rules' own. two_tabs.tests tries each change from a tab that's out of date. The other page tests use figures worked out by hand.
 - **That damage to one order spares the others.** rescue.tests makes slips at every point in an order's text. damage.tests tries each kind of damage on the page, and checks that the text is kept.
-- The wording of the verdicts, of a replacement's questions, and of a refused number of days.
+- The wording of the verdicts, of a replacement's questions, and of a refused number of days or figure for tax.
 - That a half-typed order isn't lost without a question, and that a slip prints by itself.
 - The rest of reading the order form, the samples' ids, saving, and that recording a return clears the ticks and the remedies that were picked.
 
