@@ -15,21 +15,25 @@ It's written in Stet, whose pages are experimental. These need Node 22.15 or lat
     stet prove          # proves the claims
     stet release        # writes the site to site/dist
 
+## A question for the owner
+
+**Should each return pay its own postage?** The ticket on postage takes it off every change of mind. But SPEC.md says that returning items separately gives the same total as returning them together, and two labels would cost more than one. The ticket doesn't lift that rule, so it stands, and **an order pays postage once.** A shop that charges for every label will pay less for a second return than the page says. To charge each one, SPEC.md and the policy screen's promise would have to say "before postage".
+
 ## How a refund is worked out
 
-A refund is the fall in the price of what you keep. These rules go beyond the brief:
+A refund is the fall in the price of what you keep, less any return postage. These rules go beyond the brief:
 
 - **A lost offer tapers off.** If what you keep is $5 short of a $20 coupon's minimum, you lose $5. Free shipping works the same way, and a broken bundle loses at most the price of what's missing. If offers simply ended, a small second return could be worth less than nothing, and separate returns could only match a joint one by billing the shopper. A multi-buy such as 3 for 2 is made again from what's kept.
 - **A return may pay nothing,** as the sample's $6 filters do, since they break a bundle. The verdicts on its refunded and credited items say so, and it can still be recorded.
 - **Minimums are measured after earlier savings:** a coupon's after bundles and multi-buys, and free shipping's after the coupon too.
 - **A faulty item still counts toward offers,** at its full price. A saving shrinks only if it's a percentage, or is more than what's left to take it off. So it may get more than its share of what was paid: under 3 for 2, it's refunded even if it was the free one.
 - **A fault has its own deadlines,** which are never shorter than a change of mind's. Its verdict names the remedies that are open. After the warranty, it can be refused.
-- **Shipping that was paid comes back** with the last item. There are no return or restocking fees.
+- **Shipping that was paid comes back** with the last item. There's no restocking fee.
 - **An unwanted gift** gets store credit or an exchange. A faulty one can also be refunded, to whoever paid.
 - **The giver's part of a return** is what its refunded gifts would get if they were sent alone, and the rest is yours. Where the page says what you get or have had, it gives your part, with the giver's beside it. Totals, and their division between card and store credit, cover both parts. A recorded return keeps its parts whatever you answer later.
 - **An exchange is like for like.** It moves no money, as a repair doesn't, and restarts no deadline. So a replacement's date is the day that the original arrived.
 - **After a change-of-mind exchange, the replacement counts as no fresher than the item that was sent,** in the order unopened, opened, used. That lasts through any later exchange or repair, and ends if that exchange is undone. An exchange for a fault sets no limit, and no limit affects a faulty item.
-- **If one return has both refunds and store credit,** the refunded items get what they'd get alone, and the rest is credit. So when remedies are mixed, the card's part can depend on what's sent first, though the total can't.
+- **If one return has both refunds and store credit,** the refunded items get what they'd get alone, after any postage that they'd pay alone, and the rest is credit. So when remedies are mixed, the card's part can depend on what's sent first, though the total can't.
 - **After the split changes, a refund makes up for earlier ones.** So after a card-first return, a refund "in the proportions paid" can all be store credit.
 - Prices are in dollars. An order has up to 200 items, of up to $1,000,000 each.
 
@@ -49,12 +53,29 @@ Prices include tax, unless you say that it was added at checkout. Then you give 
 - A rate may have a percent sign or a decimal comma. A blank rate or amount is refused. If you go back to tax included, your marks are kept, but count for nothing and aren't shown.
 - The receipt and the slip have a line for any tax that comes back. If tax was added, even at $0.00, the list marks the untaxed items and the repriced bill has a row for tax.
 
+## Return postage
+
+The policy's postage is a flat sum from $0 to $100, to the cent, and is $0 in the sample policy. Anything else, or a blank, is refused as a number of days is.
+
+- **It comes off a return that refunds or credits an unwanted item,** gift or not, however many items go. Faulty items, exchanges and repairs travel free.
+- **It takes no more than the return pays beyond what its faulty items would get alone.** So it never leaves you owing, and leaves the giver's part alone.
+- It isn't taxed, and changes no offer, no tax that comes back and no price of what you keep. The split, the tip's figure and the verdict that nothing would be paid all go by what's left.
+- **Sending everything back repays everything less postage.**
+- The receipt and the slip have a line for any postage. The bar has a part for all of the order's postage, if there is any.
+
+Sending items separately has to give the same total as sending them together, so later returns depart from the first two rules:
+
+- **An order pays postage once.** Returns in a row at one price pay, between them, what they'd pay as one return. If a $4 coaster paid $4.00 of $5.95, the next change of mind pays $1.95, and later ones pay nothing.
+- **A faulty return can settle postage that a change of mind paid only in part.** If the coaster is followed by a faulty lamp that brings back $5 of shipping, the $1.95 comes off that return, as it would if they'd gone together. It comes from the giver's part only if yours can't cover it. If they'd have paid less together, the difference comes back. An order with only faults, exchanges and repairs never pays any.
+- **A recorded return keeps the price that it was sent at.** After the price changes, the next return is judged by itself, and what the order has already paid counts toward the new price. So $5.95 and then $9 takes $3.05 more, and a lower price takes nothing and gives nothing back.
+
 ## What's saved
 
 - **No later version may change the amounts of a recorded return.** They aren't saved, but worked out again, so new pricing has to leave the old in place for those returns.
 - Returns that were recorded before gifts and conditions were saved with them are shown as all yours, and their exchanges set no limit.
 - Orders that were saved before the page had sales tax open with tax included. The fifth sample, Picnic day, isn't added to orders that are already saved.
-- **A tab on an older version drops what it doesn't know** at its next save, from every order, and so does a rollback. That can be an order's tax and its taxed and untaxed marks, or a return's gifts and conditions. Recorded returns are then worked out without them.
+- Policies and returns that were saved before the page had postage open with $0.
+- **A tab on an older version drops what it doesn't know** at its next save, from every order, and so does a rollback. That can be an order's tax and its taxed and untaxed marks, or a return's gifts, conditions and postage. Recorded returns are then worked out without them. The policy's postage goes in the same way, if that tab saves the policy.
 - A browser has no lock on its storage, so one of two saves from different tabs within a few milliseconds can be lost. So can a number that's still being typed at a reload.
 - **A damaged order never costs a sound one.** The page shows every sound order, with its answers and returns, and says how many couldn't be read. It shows the samples if none can be read, or once the last is deleted. Until then, a damaged sample stays out, like any other order.
 - An order is damaged if it doesn't fit its types, if two of its items have one id, if it has tax that the form would refuse, or if a delivery date is so late that a deadline of 3,650 days couldn't be drawn. If two orders have one id, both are kept.
