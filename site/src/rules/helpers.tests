@@ -1,5 +1,5 @@
 import time { Date }
-import ./money { Price }
+import ./money { Postage, Price }
 import ./order { Gone, Group, Item, Offer, Order, Reason }
 import ./parcel { Line, Parcel, Remedy, Split }
 
@@ -19,6 +19,12 @@ pub fn parcel_of(
   remedy: Remedy = :refund,
   reason: Reason = :unwanted,
   split: Split = :in_proportion,
+  postage: Postage = 0,
 ) -> Parcel {
-  Parcel { sent: day("2027-01-08"), lines: ids.map(item => Line { item, reason, remedy }), split }
+  Parcel {
+    sent: day("2027-01-08"),
+    lines: ids.map(item => Line { item, reason, remedy }),
+    split,
+    postage,
+  }
 }

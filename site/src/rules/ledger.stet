@@ -1,7 +1,10 @@
-// The refunds from one order. A refund is the fall in the price of what's kept, so the total
-// depends only on what has gone, and not on how it was divided among parcels.
+// The refunds from one order. A refund is the fall in the price of what's kept, less postage. At
+// one price of postage, the total depends only on what has gone, and not on how it was divided
+// among parcels.
+import ./money { Postage }
 import ./order { Gone, Order, extends }
 import ./parcel { Parcel, Split, gone_after, reason_after, reason_in }
+import ./postage { Run }
 import ./pricing { cost, paid, paid_by_card, paid_by_credit }
 import ./tax
 
@@ -12,9 +15,13 @@ pub data Refund {
   credit_restored: Int,
   // The part of the total, on the card or as store credit, that goes to whoever paid for a gift.
   to_giver: Int,
-  // The part of the total that's sales tax.
+  // The sales tax that comes back.
   tax: Int,
+  // What has been taken off the total for postage. It's negative if some is given back.
+  postage: Int,
 }
+
+pub fn Refund.before_postage(self) -> Int { @total + @postage }
 
 pub fn Refund.to_shopper(self) -> Int {
   claim @to_giver + result == @total
@@ -35,10 +42,13 @@ pub type Ledger {
   pub readonly order: Order,
   pub readonly gone: Gone,
   pub readonly refunds: List<Refund>,
+  run: Run,
 }
-  // Refunds never exceed what was paid, and every cent is either refunded or pays for what's kept.
+  // Refunds never exceed what was paid, and every cent is refunded, pays for postage or pays for
+  // what's kept.
   claim @refunds.sum(refund => refund.total) <= paid(@order)
-  claim @refunds.sum(refund => refund.total) == paid(@order) - cost(@order, @gone)
+  claim @refunds.sum(refund => refund.total) + @refunds.sum(refund => refund.postage)
+    == paid(@order) - cost(@order, @gone)
   // Neither way of paying is repaid more than it paid, so store credit never turns into cash.
   claim @refunds.sum(refund => refund.to_card) <= paid_by_card(@order)
   claim @refunds.sum(refund => refund.credit_restored) <= paid_by_credit(@order)
@@ -52,18 +62,26 @@ pub type Ledger {
       and refund.credit_restored >= 0
       and refund.to_card + refund.credit_restored <= refund.total
       and 0 <= refund.to_giver <= refund.total
-      and 0 <= refund.tax <= refund.total
+      and 0 <= refund.tax <= refund.before_postage()
   }
 
-pub fn Ledger.new(order: Order) -> Ledger { Ledger { order, gone: Gone(), refunds: [] } }
+pub fn Ledger.new(order: Order) -> Ledger {
+  Ledger { order, gone: Gone(), refunds: [], run: Run {} }
+}
 
 pub fn Ledger.refunded(self) -> Int { @refunds.sum(refund => refund.total) }
+pub fn Ledger.postage(self) -> Int { @refunds.sum(refund => refund.postage) }
 pub fn Ledger.to_giver(self) -> Int { @refunds.sum(refund => refund.to_giver) }
 
 pub fn Ledger.to_shopper(self) -> Int {
   claim result >= 0 and @to_giver() >= 0 and result + @to_giver() == @refunded()
 
   @refunds.sum(refund => refund.to_shopper())
+}
+
+// The run that a parcel joins or begins, if it's sent at this price of postage.
+pub fn Ledger.run_at(self, price: Postage) -> Run {
+  if price == @run.price { @run } else { Run { price, start: @gone, paid_before: @postage() } }
 }
 
 pub fn Ledger.record(edit self, parcel: Parcel) -> Refund {
@@ -98,18 +116,21 @@ pub fn Ledger.record(edit self, parcel: Parcel) -> Refund {
     result.to_giver == 0
   }
 
+  run = @run_at(parcel.postage)
   cost_before = cost(@order, @gone)
   after = gone_after(@gone, parcel.lines)
   proof pricing.cost_only_falls(@order, @gone, after)
-  total = cost_before - cost(@order, after)
+  postage_due = run.paid(@order, after) - @postage()
+  total = cost_before - cost(@order, after) - postage_due
 
   // The items that are refunded get what they'd get if they went alone, and the rest is credit.
   after_refunds = gone_after(@gone, parcel.lines.filter(line => line.remedy == :refund))
   prove if parcel.lines.all(line => line.remedy == :refund) { identical(after_refunds, after) }
   proof pricing.cost_only_falls(@order, @gone, after_refunds)
-  repaid = min(total, cost_before - cost(@order, after_refunds))
+  refunds_postage = run.paid(@order, after_refunds) - @postage()
+  repaid = min(total, cost_before - cost(@order, after_refunds) - refunds_postage)
 
-  // In the same way, the giver gets what the refunded gifts would get alone, and the rest is hers.
+  // The giver gets what the refunded gifts would get alone before postage, and the rest is hers.
   after_gifts = gone_after(@gone, parcel.lines.filter(line => line.repays_giver()))
   proof pricing.cost_only_falls(@order, @gone, after_gifts)
   to_giver = min(total, cost_before - cost(@order, after_gifts))
@@ -122,9 +143,18 @@ pub fn Ledger.record(edit self, parcel: Parcel) -> Refund {
   to_card = (card_due - card_so_far).clamp(0, repaid)
 
   tax_back = tax.on_kept(@order, @gone) - tax.on_kept(@order, after)
-  refund = Refund { total, to_card, credit_restored: repaid - to_card, to_giver, tax: tax_back }
+  refund = Refund {
+    total,
+    to_card,
+    credit_restored: repaid - to_card,
+    to_giver,
+    tax: tax_back,
+    postage: postage_due,
+  }
+
   @refunds.push(refund)
   @gone = after
+  @run = run
   refund
 }
 

@@ -3,7 +3,7 @@ import ./order { Coupon }
 
 fn refund(to_card: Int, credit_restored: Int = 0, credit_issued: Int = 0) -> Refund {
   total = to_card + credit_restored + credit_issued
-  Refund { total, to_card, credit_restored, to_giver: 0, tax: 0 }
+  Refund { total, to_card, credit_restored, to_giver: 0, tax: 0, postage: 0 }
 }
 
 // Three items at $10, paid with $20 by card and $10 of store credit.

@@ -204,25 +204,32 @@ test "after earlier returns, one more item gives no less if it's faulty, in all 
   scene: Scene,
   splits: [parcel.Split; 9],
   remedies: [parcel.Remedy; 9],
+  price: SmallAmount?,
 ) {
+  postage = price else 0
   var ledger = Ledger(scene.order())
   for id, pick in scene.picks {
-    unwanted = Quote(ledger, parcel_of([id], split: splits[id])).refund
-    faulty = Quote(ledger, parcel_of([id], reason: :faulty, split: splits[id])).refund
+    unwanted = Quote(ledger, parcel_of([id], split: splits[id], postage: postage)).refund
+    faulty =
+      Quote(ledger, parcel_of([id], reason: :faulty, split: splits[id], postage: postage)).refund
     expect faulty.total >= unwanted.total and faulty.to_card >= unwanted.to_card
     reason = pick.returned else continue
-    _ = ledger.record(parcel_of([id], remedy: remedies[id], reason: reason, split: splits[id]))
+    _ = ledger.record(
+      parcel_of([id], remedy: remedies[id], reason: reason, split: splits[id], postage: postage)
+    )
   }
 }
 
 test "one at a time, the card gets what it would have got from one parcel" (
   scene: Scene,
   split: parcel.Split,
+  price: SmallAmount?,
 ) {
+  postage = price else 0
   var separately = Ledger(scene.order()), together = Ledger(scene.order())
-  var whole = parcel_of([], split: split)
+  var whole = parcel_of([], split: split, postage: postage)
   for id, reason in scene.gone() {
-    single = parcel_of([id], reason: reason, split: split)
+    single = parcel_of([id], reason: reason, split: split, postage: postage)
     _ = separately.record(single)
     whole.lines.insert(0, single.lines[0])
   }
@@ -245,6 +252,63 @@ test "among mixed remedies, the refunds get what they'd get alone, in the propor
 
   paid = untouched.cost()
   repaid = paid - only_refunds.cost()
+  restored = if paid == 0 { 0 } else { repaid * min(scene.order().store_credit, paid) / paid }
+  refund = Quote(Ledger(scene.order()), mixed).refund
+  expect (refund.to_card, refund.credit_restored) == (repaid - restored, restored)
+}
+
+// What the model pays for one return of just these of a scene's items. Postage takes its price, but
+// no more than the return pays beyond what its faulty items would get alone.
+pub fn Scene.refund_of(self, ids: [Int], postage: Int) -> Int {
+  var sent = Scene { ..self }, faults = Scene { ..self }, whole = Scene { ..self }
+  for id, pick in @picks {
+    whole.picks[id].returned = none
+    if not ids.has(id) { sent.picks[id].returned = none }
+    if not ids.has(id) or pick.returned != :faulty { faults.picks[id].returned = none }
+  }
+
+  (pays, faults_get) = (whole.cost() - sent.cost(), whole.cost() - faults.cost())
+  has_unwanted = sent.picks.any(it => it.returned == :unwanted)
+  if has_unwanted { pays - min(postage, pays - faults_get) } else { pays }
+}
+
+type Turn = Int where 0 <= it <= 3
+
+test "with postage, the returns so far have had what the model gives one return of it all" (
+  scene: Scene,
+  postage: SmallAmount,
+  turns: [Turn; 9],
+  remedies: [parcel.Remedy; 9],
+) {
+  tight = scene.tightened()
+  var ledger = Ledger(tight.order()), free = Ledger(tight.order()), sent = List<Int>()
+  for turn in 0..=3 {
+    var next = parcel_of([], postage: postage)
+    for item, reason in tight.gone() {
+      if turns[item] != turn { continue }
+      next.lines.push(parcel.Line { item, reason, remedy: remedies[item] })
+      if remedies[item] is :refund | :credit { sent.push(item) }
+    }
+
+    refund = ledger.record(next)
+    expect ledger.refunded() == tight.refund_of(sent, postage)
+    as_before = free.record(parcel.Parcel { ..next, postage: 0 })
+    expect (refund.total + refund.postage, refund.tax) == (as_before.total, as_before.tax)
+  }
+}
+
+test "with postage, the refunds get what they'd get alone, in the proportions paid" (
+  scene: Scene,
+  postage: SmallAmount,
+  remedies: [parcel.Remedy; 9],
+) {
+  var mixed = parcel_of([], postage: postage)
+  for item, reason in scene.gone() {
+    mixed.lines.push(parcel.Line { item, reason, remedy: remedies[item] })
+  }
+
+  paid = pricing.paid(scene.order())
+  repaid = scene.refund_of(scene.gone().keys().filter(id => remedies[id] == :refund), postage)
   restored = if paid == 0 { 0 } else { repaid * min(scene.order().store_credit, paid) / paid }
   refund = Quote(Ledger(scene.order()), mixed).refund
   expect (refund.to_card, refund.credit_restored) == (repaid - restored, restored)

@@ -6,6 +6,9 @@ pub const max_amount = 100_000_000
 pub type Amount = Int where 0 <= it <= max_amount
 pub type Price = Int where 1 <= it <= max_amount
 
+// The price of a return's label, which is up to $100.
+pub type Postage = Int where 0 <= it <= 10_000
+
 // More than any order's amounts can add up to.
 pub type Sum = Int where 0 <= it <= max_amount * max_amount
 

@@ -1,5 +1,6 @@
 // One return: the items that go back together, and what the shopper asked for each.
 import time { Date }
+import ./money { Postage }
 import ./order { Gone, Reason }
 import ./policy { Condition }
 
@@ -30,8 +31,9 @@ pub data Line {
 
 pub fn Line.repays_giver(self) -> Bool { @is_gift and @remedy == :refund }
 
-// A parcel remembers its split, so that a later change of policy doesn't rewrite its refund.
-pub data Parcel { sent: Date, lines: List<Line>, split: Split }
+// A parcel remembers its split and the price of postage, so that a later change of policy doesn't
+// rewrite its refund.
+pub data Parcel { sent: Date, lines: List<Line>, split: Split, postage: Postage = 0 }
 
 pub fn Parcel.pays_back(self) -> Bool { @lines.any(line => line.remedy.pays_back) }
 pub fn Parcel.has(self, item: Int) -> Bool { @lines.any(line => line.item == item) }

@@ -1,5 +1,6 @@
 // The shop's returns policy. The defaults are the sample shop's.
 import json { Json }
+import ./money { Postage }
 import ./order { Category }
 import ./parcel { Remedy, Split }
 
@@ -71,6 +72,7 @@ pub data Policy is Json {
   warranty_days: Days = 365,
   final_sale: Allowance = :nothing,
   split: Split = :in_proportion,
+  postage: Postage = 0,
   // Only the categories that the shop has edited are here.
   edited_terms: Map<Category, Terms> = Map(),
 }

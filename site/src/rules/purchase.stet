@@ -252,7 +252,7 @@ spec fn Purchase.is_waiting(self, id: Int) -> Bool {
 
 // The ticked items that can go back today.
 pub fn Purchase.next_parcel(self, policy: Policy, today: Date) -> Parcel {
-  claim result.sent == today and result.split == policy.split
+  claim result.sent == today and result.split == policy.split and result.postage == policy.postage
 
   // An item that's waiting is left out only if it has no option open.
   claim every item in @order.items() {
@@ -292,7 +292,7 @@ pub fn Purchase.next_parcel(self, policy: Policy, today: Date) -> Parcel {
     })
   }
 
-  Parcel { sent: today, lines, split: policy.split }
+  Parcel { sent: today, lines, split: policy.split, postage: policy.postage }
 }
 
 // From what she enters to what goes: a faulty item can't be kept out of the return during its

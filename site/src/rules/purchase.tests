@@ -42,6 +42,7 @@ test "a parcel can't be sent twice, or after the policy has changed what it woul
   var purchase = both_ticked()
   shown = purchase.next_parcel(usual, today)
   expect not purchase.send(shown, Policy { split: :card_first }, today)
+  expect not purchase.send(shown, Policy { postage: 595 }, today)
   expect purchase.send(shown, usual, today)
   purchase.ticked = [0, 1]
   expect not purchase.send(shown, usual, today)
@@ -192,4 +193,24 @@ test "saved returns keep their tax, from a rate or an amount" {
     ].join("")
   )
   expect saved.ledger().refunds.map(it => (it.total, it.to_card, it.tax)) == [(6863, 3933, 363)]
+}
+
+test "saved returns keep their postage, and one that was saved without any has none" {
+  saved = json.decode<Purchase>(
+    [
+      `{"id":100,"title":"Mine","delivered":"2027-01-01","order":{"groups":[{"items":[`,
+      `{"id":1,"name":"Rug","price":9000},{"id":2,"name":"Coaster","price":400},`,
+      `{"id":3,"name":"Vase","price":2000},{"id":4,"name":"Lamp","price":4000}]}]},"parcels":[`,
+      `{"sent":"2027-01-02","split":"in_proportion","lines":[`,
+      `{"item":1,"reason":"unwanted","remedy":"refund"}]},`,
+      `{"sent":"2027-01-03","split":"in_proportion","postage":595,"lines":[`,
+      `{"item":2,"reason":"unwanted","remedy":"refund"}]},`,
+      `{"sent":"2027-01-04","split":"in_proportion","postage":595,"lines":[`,
+      `{"item":3,"reason":"unwanted","remedy":"credit"}]},`,
+      `{"sent":"2027-01-05","split":"in_proportion","postage":900,"lines":[`,
+      `{"item":4,"reason":"unwanted","remedy":"refund"}]}]}`,
+    ].join("")
+  )
+  expect saved.ledger().refunds.map(it => (it.total, it.to_card, it.postage))
+    == [(9000, 9000, 0), (0, 0, 400), (1805, 0, 195), (3695, 3695, 305)]
 }

@@ -2,6 +2,7 @@
 import ./ledger { Ledger, Refund }
 import ./order { Gone, Item, Order, extends }
 import ./parcel { Line, Parcel, gone_after, reason_after }
+import ./postage { Run }
 import ./pricing { cost, paid }
 import ./tax
 
@@ -12,18 +13,23 @@ pub data Quote {
   after: Gone,
   refund: Refund,
   earlier_refunds: List<Refund>,
+  run: Run,
 }
 
 pub fn Quote.new(earlier: Ledger, parcel: Parcel) -> Quote {
   claim identical(result.order, earlier.order) and result.parcel == parcel
   claim identical(result.before, earlier.gone) and extends(result.after, result.before)
-  claim result.refund.total == cost(result.order, result.before) - cost(result.order, result.after)
+  claim result.refund.before_postage()
+    == cost(result.order, result.before) - cost(result.order, result.after)
   claim every id: Int {
     result.after.get(id) == reason_after(earlier.gone, parcel.lines, id)
   }
 
-  // What's been paid back, this return and what's kept come to just what was paid.
-  claim earlier.refunded() + result.refund.total + cost(earlier.order, result.after)
+  // What's been paid back, this return, the postage and what's kept come to just what was paid.
+  claim earlier.refunded()
+      + result.refund.total
+      + result.all_postage()
+      + cost(earlier.order, result.after)
     == paid(earlier.order)
   claim earlier.refunded() + result.refund.total <= paid(earlier.order)
   claim result.refund.to_card >= 0 and result.refund.to_credit() >= 0
@@ -48,8 +54,12 @@ pub fn Quote.new(earlier: Ledger, parcel: Parcel) -> Quote {
     after: later.gone,
     refund,
     earlier_refunds: earlier.refunds,
+    run: earlier.run_at(parcel.postage),
   }
 }
+
+pub fn Quote.earlier_postage(self) -> Int { @earlier_refunds.sum(refund => refund.postage) }
+pub fn Quote.all_postage(self) -> Int { @earlier_postage() + @refund.postage }
 
 // The parcel's lines with their items.
 pub fn Quote.contents(self) -> List<(Item, Line)> {
@@ -61,8 +71,9 @@ pub fn Quote.contents(self) -> List<(Item, Line)> {
 
 // How much smaller the refund would be if this item stayed at home.
 fn Quote.added_by(self, id: Int) -> Int {
-  others = @parcel.lines.filter(line => line.item != id)
-  cost(@order, gone_after(@before, others)) - cost(@order, @after)
+  without = gone_after(@before, @parcel.lines.filter(line => line.item != id))
+  postage_added = @all_postage() - @run.paid(@order, without)
+  cost(@order, without) - cost(@order, @after) - postage_added
 }
 
 pub data Bargain { item: Item, cost: Int }
