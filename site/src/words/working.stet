@@ -1,4 +1,5 @@
-// Explains a refund as a sum: the items that go back, each offer whose value changes, and the tax.
+// Explains a refund as a sum: the items that go back, each offer whose value changes, the tax and
+// the postage.
 import ../rules/money { dollars }
 import ../rules/offers
 import ../rules/order { Gone, Group, Order }
@@ -30,6 +31,7 @@ pub fn working(quote: Quote) -> List<Step> {
   if coupon_step(quote) is some(step) { changes.push(step) }
   changes.push(shipping_step(quote))
   if quote.order.tax != :included { changes.push(tax_step(quote)) }
+  if quote.refund.postage != 0 { changes.push(postage_step(quote)) }
   item_steps(quote) + changes.filter(step => step.amount != 0)
 }
 
@@ -136,6 +138,38 @@ fn what_is_taxed(order: Order, gone: Gone) -> Text {
   shipping = tax.taxed_shipping(order)
   with_shipping = if shipping == 0 { "" } else { ", counting {dollars(shipping)} of shipping" }
   "{part}{with_shipping}, as {reason}"
+}
+
+fn postage_step(quote: Quote) -> Step {
+  label_costs = "The label for a change of mind costs {dollars(quote.parcel.postage)}"
+  (earlier, all) = (dollars(quote.earlier_postage()), dollars(quote.all_postage()))
+  follows_change_of_mind = quote.run.only_faults(quote.before).size < quote.before.size
+  note = if follows_change_of_mind {
+    [
+      "{label_costs}. Separate returns pay just what they would together,",
+      "which takes this order’s postage from {earlier} to {all}.",
+    ].join(" ")
+  } else if quote.earlier_postage() > 0 {
+    "{label_costs}, and earlier returns paid {earlier} of that.{postage_limit(quote)}"
+  } else {
+    "{label_costs}, however many items go.{postage_limit(quote)}"
+  }
+
+  Step { label: "Return postage", amount: -quote.refund.postage, note }
+}
+
+// A further sentence, if the return can't cover the postage that's due.
+fn postage_limit(quote: Quote) -> Text {
+  if quote.all_postage() == quote.parcel.postage { return "" }
+
+  // Postage has taken all the rest, so the total is what the faulty items would get.
+  beyond = if quote.refund.total == 0 {
+    ""
+  } else {
+    " beyond the {dollars(quote.refund.total)} that its faulty items would get alone"
+  }
+
+  " It takes no more than this return pays{beyond}."
 }
 
 // Explains how the refund was divided between the card and store credit.

@@ -1,8 +1,9 @@
 import ../rules/helpers { day, order_of, parcel_of }
-import ../rules/ledger { Ledger }
-import ../rules/model { Scene }
+import ../rules/ledger { Ledger, replay }
+import ../rules/model { Scene, SmallAmount }
+import ../rules/money { Postage }
 import ../rules/order { Coupon, Order, Reason, Shipping }
-import ../rules/parcel { Line, Remedy, Split }
+import ../rules/parcel { Line, Parcel, Remedy, Split }
 import ../rules/policy { Policy }
 import ../rules/purchase { Purchase }
 import ../rules/rulings { Answers }
@@ -13,18 +14,27 @@ fn changes(order: Order, ids: [Int], reason: Reason = :unwanted) -> List<Text> {
   steps[ids.size..].map(step => "{step.amount}: {step.note}")
 }
 
-test "the steps of every return add up to its refund" (scene: Scene, remedies: [Remedy; 9]) {
+test "the steps of every return add up to its refund" (
+  scene: Scene,
+  remedies: [Remedy; 9],
+  prices: [SmallAmount?; 3],
+) {
   var ledger = Ledger(scene.order())
   for id, reason in scene.gone() {
-    parcel = parcel_of([id], remedy: remedies[id], reason: reason)
+    parcel = parcel_of([id], remedy: remedies[id], reason: reason, postage: prices[id / 3] else 0)
     explained = working(Quote(ledger, parcel)).sum(step => step.amount)
     expect explained == ledger.record(parcel).total
   }
 }
 
 // The second of two parcels that share out a scene's returns.
-fn second_return(scene: Scene, remedies: [Remedy], is_second: [Bool]) -> Quote {
-  var parcels = [parcel_of([]), parcel_of([])]
+fn second_return(
+  scene: Scene,
+  remedies: [Remedy],
+  is_second: [Bool],
+  postage: Postage = 0,
+) -> Quote {
+  var parcels = [parcel_of([], postage: postage), parcel_of([], postage: postage)]
   for item, reason in scene.gone() {
     parcels[if is_second[item] { 1 } else { 0 }].lines.push(Line {
       item,
@@ -58,13 +68,15 @@ test "a tip says just what keeping its item would cost, and is never about a fau
   scene: Scene,
   remedies: [Remedy; 9],
   is_second: [Bool; 9],
+  price: SmallAmount?,
 ) {
-  quote = second_return(scene, remedies, is_second)
+  postage = price else 0
+  quote = second_return(scene, remedies, is_second, postage: postage)
   bargain = quote.bargain() else return
   expect scene.picks[bargain.item.id].returned == :unwanted
   var keeping = copy scene
   keeping.picks[bargain.item.id].returned = none
-  expect second_return(keeping, remedies, is_second).refund.total
+  expect second_return(keeping, remedies, is_second, postage: postage).refund.total
     == quote.refund.total - bargain.cost
 }
 
@@ -145,6 +157,34 @@ test "the tax's step says what's still taxed, and why" {
   expect changes(order, [0, 1, 2]).last()
     == "763: {paid} $0.00, as you keep nothing. {falls} $0.00."
   expect changes(order, [2], reason: :faulty) == []
+}
+
+// The last step of the last of these returns, from a $4 coaster, a $40 lamp and a $20 vase.
+fn last_step(parcels: [Parcel]) -> Text {
+  last = parcels.size - 1
+  quote = Quote(replay(order_of([400, 4000, 2000]), parcels[..last]), parcels[last])
+  step = working(quote).last() else panic("a return has a step")
+  "{step.amount}: {step.note}"
+}
+
+test "the step for postage says why it's that much" {
+  costs = "The label for a change of mind costs"
+  (coaster, lamp) = (parcel_of([0], postage: 595), parcel_of([1], postage: 595))
+  faulty_lamp = parcel_of([1], reason: :faulty, postage: 595)
+  flat = "{costs} $5.95, however many items go."
+  limit = "It takes no more than this return pays"
+  expect last_step([lamp]) == "-595: {flat}"
+  expect last_step([coaster]) == "-400: {flat} {limit}."
+  expect last_step([faulty_lamp, coaster]) == "-400: {flat} {limit}."
+  expect last_step([Parcel { ..coaster, lines: coaster.lines + faulty_lamp.lines }])
+    == "-400: {flat} {limit} beyond the $40.00 that its faulty items would get alone."
+  expect last_step([coaster, lamp])
+    == "-195: {costs} $5.95. Separate returns pay just what they would together, which takes this order’s postage from $4.00 to $5.95."
+  expect last_step([lamp, parcel_of([2], postage: 900)])
+    == "-305: {costs} $9.00, and earlier returns paid $5.95 of that."
+  expect last_step([lamp, parcel_of([0], postage: 1200)])
+    == "-400: {costs} $12.00, and earlier returns paid $5.95 of that. {limit}."
+  expect last_step([lamp, coaster]) == "400: Refund"
 }
 
 // The sums of money that a reader would find in some text, in cents.
