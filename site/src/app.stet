@@ -10,7 +10,7 @@ import ./views/history { History }
 import ./views/items { Items }
 import ./views/next_return { NextReturn, RunningTotal }
 import ./views/orders { OrderButtons, Orders }
-import ./views/policy_editor { DaysNotice, PolicyEditor }
+import ./views/policy_editor { RefusalNotice, PolicyEditor }
 import ./views/repricing { Repricing }
 
 // Undoing a return, discarding an order or restoring the policy always takes a yes.
@@ -55,7 +55,7 @@ view Page() {
     <footer>
       "This is a guide. All that you enter stays in this browser, and nothing is sent to a shop."
     </footer>
-    <DaysNotice is_field_shown={@screen == :policy}/>
+    <RefusalNotice is_field_shown={@screen == :policy}/>
     <dialog.ConfirmDialog/>
     <toasts.ToastList/>
   </div>

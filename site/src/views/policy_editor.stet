@@ -3,7 +3,8 @@ import icons { Icon }
 import notices { Notice, Notices }
 import widgets/dialog
 import ../desk
-import ../rules/money { dollars }
+import ../rules/draft { Usd }
+import ../rules/money { Postage, dollars }
 import ../rules/parcel { Split }
 import ../rules/policy { Days, Policy, max_days }
 import ./category_terms { AllowanceField, CategoryTerms }
@@ -106,22 +107,28 @@ view Money(policy: Policy) {
         on.set={desk.change_policy(it => it.final_sale = value)}
       />
     </label>
+    <PostageField postage={policy.postage} on.set={desk.change_policy(it => it.postage = value)}/>
+    <small>"Postage comes off a change of mind, once for each order."</small>
   </section>
 }
 
 const in_days = ", in days"
 const days_range = "This takes a whole number from 0 to {max_days.with_commas()}."
+const postage_label = "Return postage"
+const postage_range = "This takes a sum from $0 to $100, to the cent."
 
-// The label of the DaysField that a notice is about. Stet's notice gives that, and says only that
-// the field isn't valid.
-fn refused_field(notice: Notice) -> Text? {
-  (label, some(_)) = notice.text.cut_text(in_days) else return none
-  if notice.kind == :invalid { label } else { none }
+// The label of the field that a notice is about, and what that field takes. Stet's notice gives the
+// label, and says only that the field isn't valid.
+fn refusal(notice: Notice) -> (Text, Text)? {
+  if notice.kind != :invalid { return none }
+  if notice.text.starts_with(postage_label) { return (postage_label, postage_range) }
+  (name, some(_)) = notice.text.cut_text(in_days) else return none
+  ("{name}{in_days}", days_range)
 }
 
 view DaysField(label: Str, days: Days, on.set: Days) {
-  <div class="days-field">
-    <label class="days">
+  <div>
+    <label class="number">
       {label}
       <span class="input">
         <input
@@ -133,25 +140,69 @@ view DaysField(label: Str, days: Days, on.set: Days) {
         <span>"days"</span>
       </span>
     </label>
-    <p class="refusal">
-      if notices.all.first_where(it => refused_field(it) == label) is some(notice) {
-        {days_range}
+    <Refusal field="{label}{in_days}"/>
+  </div>
+}
+
+type PostageUsd = Usd where 0 <= it <= 100
+
+view PostageField(postage: Postage, on.set: Postage) {
+  // Stet gives no notice for a blank.
+  var was_blank = false
+  live shown: PostageUsd? = PostageUsd(Usd.units(postage))
+
+  fn take_entry(entry: PostageUsd?) {
+    @was_blank = entry is none
+    if entry is some(sum) { on.set(sum.units) }
+  }
+
+  <div>
+    <label class="number">
+      {postage_label}
+      <span class="input">
+        <span>"$"</span>
+        <input
+          aria-label={postage_label}
+          inputmode="decimal"
+          value={@shown}
+          on.change={take_entry(value)}
+        />
+      </span>
+    </label>
+    if @was_blank {
+      <p class="refusal" role="alert">
+        {postage_range}
+        <button class="plain" aria-label="Dismiss" on.click={@was_blank = false}>
+          <Icon name={icons.x}/>
+        </button>
+      </p>
+    } else {
+      <Refusal field={postage_label}/>
+    }
+  </div>
+}
+
+view Refusal(field: Str) {
+  <p class="refusal">
+    for notice in notices.all key notice.id {
+      if refusal(notice) is some((label, range)) and label == field {
+        {range}
         <notices.Button class="plain" aria-label="Dismiss" notice={notice} choice={:dismiss}>
           <Icon name={icons.x}/>
         </notices.Button>
       }
-    </p>
-  </div>
+    }
+  </p>
 }
 
 // A refusal outlasts its screen, so this goes in the page's frame. While the field is there to show
 // it, it's only read aloud from here. Other notices pass over this view.
-pub view DaysNotice(is_field_shown: Bool) {
-  <Notices class={if is_field_shown { "sr-only" } else { "days-notice" }}>
+pub view RefusalNotice(is_field_shown: Bool) {
+  <Notices class={if is_field_shown { "sr-only" } else { "refusal-notice" }}>
     view show(notice) {
-      if refused_field(notice) is some(label) {
+      if refusal(notice) is some((label, range)) {
         <p class="alert danger">
-          "{label}{in_days}: {days_range} "
+          "{label}: {range} "
           if not is_field_shown { <notices.Buttons notice={notice}/> }
         </p>
       }
@@ -171,7 +222,9 @@ view Promises() {
       <li>
         "A lost offer never takes back more than the price of what you send, so a return never leaves you owing."
       </li>
-      <li>"Send everything back, and everything is paid back, shipping included."</li>
+      <li>
+        "Send everything back, and everything is paid back, shipping included, less any return postage."
+      </li>
       <li>"Returns that are already recorded stay as they are."</li>
     </ul>
   </section>

@@ -75,17 +75,61 @@ test "a refusal is just under its own field, and neither covers nor moves the gr
   tab.type("Credit or exchange, in days", "3651")
   grid = tab.bounding_box(css(".categories"))
   tab.press("enter")
-  expect tab.texts(css(".refusal")) == ["", days_range, "", "", ""]
+  expect tab.texts(css(".refusal")) == ["", days_range, "", "", "", ""]
   field = tab.bounding_box("Credit or exchange, in days")
   refusal = tab.bounding_boxes(css(".refusal"))[1]
   expect field.y + field.height <= refusal.y
   expect refusal.y + refusal.height <= tab.bounding_box("The same for a gift, in days").y
-  expect tab.bounding_box(css(".categories")) == grid and not tab.is_visible(css(".days-notice"))
+  expect tab.bounding_box(css(".categories")) == grid and not tab.is_visible(css(".refusal-notice"))
   tab.click("Return something")
-  expect tab.is_visible(css(".days-notice"))
+  expect tab.is_visible(css(".refusal-notice"))
   tab.click("Shop policy")
   tab.click("Dismiss")
   expect not tab.screen().contains(days_range)
+}
+
+test "postage that isn't a sum from $0 to $100 is refused beside its field" {
+  tab = open_order("Coffee corner")
+  tab.click("Shop policy")
+  tab.type("Return postage", "5.95")
+  tab.press("enter")
+  saved = tab.stored(:local, "policy")
+  finish = each("enter", "tab")
+  for refused in ["-1", "100.01", "", "5.955", "some"] {
+    tab.type("Return postage", refused)
+    tab.press(finish)
+    expect tab.texts(css(".refusal")) == ["", "", "", "", "", postage_range]
+    expect not tab.screen().contains("isn't valid") and tab.stored(:local, "policy") == saved
+  }
+
+  tab.click("Return something")
+  expect tab.has_text(css(".refusal-notice"), "Return postage: {postage_range}")
+  expect refund(tab) == "$67.10 $52.83 $14.27"
+}
+
+test "postage takes both ends of its range, and the sample policy has none" {
+  tab = open_order("Coffee corner")
+  tab.click("Shop policy")
+  expect tab.value("Return postage") == "0.00"
+  tab.type("Return postage", each("some", ""))
+  tab.press("enter")
+  for (taken, to_card) in [("100", "$0.00"), ("0", "$57.51"), ("5.95", "$52.83")] {
+    tab.type("Return postage", taken)
+    tab.press("enter")
+    expect tab.texts(css(".effect strong"))[0] == "{to_card} to the card"
+    expect not tab.screen().contains(postage_range)
+  }
+
+  tab.click("Restore the sample policy")
+  tab.click("Restore")
+  expect tab.value("Return postage") == "0.00" and tab.is_disabled("Restore the sample policy")
+}
+
+test "a policy that was saved before there was postage has none" {
+  tab = open_order("Coffee corner")
+  tab.store(:local, "policy", `{"refund_days":20,"split":"card_first","edited_terms":[]}`)
+  tab.reload()
+  expect refund(tab) == "$73.05 $73.05 $0.00"
 }
 
 test "a policy that can't be saved still says so" {
