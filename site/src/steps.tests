@@ -16,6 +16,10 @@ pub fn add_lamps(tab: BrowserTab) {
   tab.click("Save order")
 }
 
+pub fn tick(tab: BrowserTab, names: [Str]) {
+  for name in names { tab.click("Send back {name}") }
+}
+
 pub fn set_condition(tab: BrowserTab, item: Int, condition: Str) {
   tab.click(css("#item-{item} button", text: condition))
 }
@@ -45,8 +49,11 @@ pub fn refund(tab: BrowserTab) -> Text {
   tab.texts(css(".paper .headline strong, .paper dd")).join(" ")
 }
 
-// The amount of each line for tax on the receipt, or on a slip.
-pub fn tax_lines(tab: BrowserTab) -> List<Text> {
+pub fn tax_lines(tab: BrowserTab) -> List<Text> { lines_for(tab, "Sales tax") }
+pub fn postage_lines(tab: BrowserTab) -> List<Text> { lines_for(tab, "Return postage") }
+
+// The amount of each line with this label on the receipt, or on a slip.
+fn lines_for(tab: BrowserTab, label: Str) -> List<Text> {
   cells = tab.texts(css(".working span"))
-  cells.chunks(2).list().filter(line => line[0] == "Sales tax").map(line => copy line[1])
+  cells.chunks(2).list().filter(line => line[0] == label).map(line => copy line[1])
 }

@@ -1,12 +1,8 @@
 // Sales tax as the page shows it, with figures that were worked out by hand.
-import test_tabs { BrowserTab, css }
-import ./steps { choose, flip, open_order, refund, tax_lines, verdict }
+import test_tabs { css }
+import ./steps { choose, flip, open_order, refund, tax_lines, tick, verdict }
 
 with test_tabs
-
-fn tick(tab: BrowserTab, names: [Str]) {
-  for name in names { tab.click("Send back {name}") }
-}
 
 test "Picnic day marks its untaxed items, and its bill has a row for tax" {
   tab = open_order("Picnic day")

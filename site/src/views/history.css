@@ -1,5 +1,6 @@
 .part-refunded { --fill: var(--ink-1); }
 .part-next { --fill: var(--primary-text); }
+.part-postage { --fill: var(--destructive); }
 .part-kept { --fill: light-dark(#d9cdb4, #6b6457); }
 
 .bar { display: flex; gap: 2px; height: 1.1rem; overflow: hidden; border-radius: 0.4rem; }

@@ -34,6 +34,7 @@ pub view History() {
 table Part | label: Str {
   refunded | "Already paid back"
   next     | "This return"
+  postage  | "Return postage"
   kept     | "What you keep"
 }
 
@@ -41,6 +42,7 @@ fn amount(part: Part) -> Int {
   match part {
     :refunded => desk.ledger.refunded()
     :next => desk.next_return.refund.total
+    :postage => desk.next_return.all_postage()
     :kept => pricing.cost(desk.current.order, desk.next_return.after)
   }
 }
@@ -52,7 +54,7 @@ view MoneyBar(paid: Int) {
     }
   </div>
   <dl class="legend">
-    for part in Part.all {
+    for part in Part.all if part != :postage or amount(part) > 0 {
       <div class="part-{part.name}"><dt>{part.label}</dt><dd>{dollars(amount(part))}</dd></div>
     }
   </dl>

@@ -1,0 +1,130 @@
+// Return postage as the page shows it, with figures that were worked out by hand.
+import test_tabs { BrowserTab, css }
+import ./steps { choose, flip, open_order, postage_lines, refund, tax_lines, tick, verdict }
+
+with test_tabs
+
+fn set_postage(tab: BrowserTab, sum: Str) {
+  tab.click("Shop policy")
+  tab.type("Return postage", sum)
+  tab.click("Return something")
+}
+
+fn with_postage(title: Str) -> BrowserTab {
+  tab = open_order(title)
+  set_postage(tab, "5.95")
+  tab
+}
+
+// Enters her own order, which begins with a $40 lamp.
+fn lamp_order(coaster: Bool = false, shipping: Str = "0") -> BrowserTab {
+  tab = with_postage("Coffee corner")
+  tab.click("Enter your own order")
+  tab.type("Item", "Lamp")
+  tab.type("Price each", "40")
+  if coaster {
+    tab.click("Add an item")
+    tab.type(css(".item-line + .item-line .name input"), "Coaster")
+    tab.type(css(".item-line + .item-line .money input"), "4")
+  }
+
+  tab.type("Usual shipping fee", shipping)
+  tab.click("Save order")
+  tab
+}
+
+// What has been paid back, this return, any postage, and the price of what's kept.
+fn bar(tab: BrowserTab) -> Text { tab.texts(css(".legend dd")).join(" ") }
+
+test "postage comes off the dripper and grinder, and at $0 nothing speaks of it" {
+  tab = with_postage("Coffee corner")
+  expect refund(tab) == "$67.10 $52.83 $14.27" and postage_lines(tab) == ["−$5.95"]
+  expect bar(tab) == "$0.00 $67.10 $5.95 $114.95"
+  expect tab.attribute(css(".bar .part-postage"), "style") == "width: 3%;"
+  expect tab.has_text(css(".tip"), "Ceramic dripper and you’d get back only $10.05 less")
+  set_postage(tab, "0")
+  expect refund(tab) == "$73.05 $57.51 $15.54" and bar(tab) == "$0.00 $73.05 $114.95"
+  expect not tab.screen().lower_ascii().contains("postage")
+}
+
+test "faults and exchanges travel free" {
+  tab = with_postage("Coffee corner")
+  for item in [1, 4] { flip(tab, item, "It’s faulty") }
+  expect refund(tab).starts_with("$117.00 ") and not tab.screen().contains("postage")
+  flip(tab, 1, "It’s faulty")
+  tick(tab, ["Burr grinder"])
+  choose(tab, 1, "exchange")
+  expect refund(tab) == "free of charge" and not tab.screen().contains("postage")
+}
+
+test "postage changes neither the tax nor the price of what's kept" {
+  tab = with_postage("Picnic day")
+  tick(tab, ["Portable speaker"])
+  expect refund(tab) == "$41.68 $34.42 $7.26" and tax_lines(tab) == ["$3.63"]
+  expect tab.texts(css(".repricing .total")) == ["Total", "$172.12", "$124.49"]
+}
+
+test "postage comes out of her part, and not the giver's" {
+  tab = with_postage("Picnic day")
+  tick(tab, ["Wicker basket", "Picnic blanket", "Portable speaker"])
+  flip(tab, 4, "It’s faulty")
+  flip(tab, 4, "It was a gift to me")
+  for (item, remedy) in [(4, "refund"), (2, "credit"), (1, "exchange")] {
+    choose(tab, item, remedy)
+  }
+
+  expect refund(tab) == "$13.53 $52.74 $24.66"
+  expect tab.texts(css(".giver")) == ["The giver gets $63.87, which makes $77.40 in all."]
+}
+
+test "an unwanted gift's credit pays postage" {
+  tab = with_postage("Birthday presents")
+  tick(tab, ["Face serum"])
+  expect refund(tab) == "$36.05 $0.00 $36.05"
+}
+
+test "postage takes all of a cheap item's refund, and none of a faulty one's" {
+  tab = lamp_order(coaster: true)
+  tick(tab, ["Coaster"])
+  expect refund(tab) == "$0.00 $0.00 $0.00" and postage_lines(tab) == ["−$4.00"]
+  expect verdict(tab, 1) == "It can go back, but nothing would be paid."
+  expect tab.has_text(css(".tip"), "Coaster and you’d get back just as much")
+  tick(tab, ["Lamp"])
+  flip(tab, 0, "It’s faulty")
+  expect refund(tab) == "$40.00 $40.00 $0.00" and postage_lines(tab) == ["−$4.00"]
+}
+
+test "sending everything back repays everything less postage" {
+  tab = lamp_order(shipping: "5")
+  tick(tab, ["Lamp"])
+  expect refund(tab) == "$39.05 $39.05 $0.00"
+  tab.click("Shop policy")
+  expect tab.has_text(css(".promises"), "shipping included, less any return postage.")
+}
+
+test "a recorded return keeps its postage, until it's undone" {
+  tab = with_postage("Coffee corner")
+  tab.click("Record this return")
+  set_postage(tab, "9")
+  tab.reload()
+  expect bar(tab) == "$67.10 $0.00 $5.95 $114.95"
+  tab.click("Slip for return 1")
+  expect tab.texts(css("dialog .headline strong")) == ["$67.10"]
+  expect postage_lines(tab) == ["−$5.95"]
+  tab.click("Close")
+  tab.click("Undo return 1")
+  tab.click("Undo it")
+  expect refund(tab).starts_with("$64.05 ") and postage_lines(tab) == ["−$9.00"]
+}
+
+test "the dripper and grinder get the same from two tabs, one at a time, as they do together" {
+  (one, other) = (with_postage("Coffee corner"), open_order("Coffee corner"))
+  tick(one, ["Burr grinder"])
+  expect refund(one).starts_with("$7.05 ") and postage_lines(one) == ["−$5.95"]
+  one.click("Record this return")
+  tick(other, ["Burr grinder"])
+  expect refund(other).starts_with("$60.05 ") and postage_lines(other) == []
+  expect bar(other) == "$7.05 $60.05 $5.95 $114.95"
+  other.click("Record this return")
+  expect one.is_visible("You’ve had $67.10 back")
+}
