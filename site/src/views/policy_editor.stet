@@ -115,7 +115,7 @@ view Money(policy: Policy) {
 const in_days = ", in days"
 const days_range = "This takes a whole number from 0 to {max_days.with_commas()}."
 const postage_label = "Return postage"
-const postage_range = "This takes a sum from $0 to $100, to the cent."
+const postage_range = "This takes $0 to $100, to the cent."
 
 // The label of the field that a notice is about, and what that field takes. Stet's notice gives the
 // label, and says only that the field isn't valid.

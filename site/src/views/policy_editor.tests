@@ -107,6 +107,17 @@ test "postage that isn't a sum from $0 to $100 is refused beside its field" {
   expect refund(tab) == "$67.10 $52.83 $14.27"
 }
 
+test "a refusal of postage doesn't move the grid" {
+  set_time_limit(120s)
+  tab = open_order("Coffee corner")
+  tab.resize(each(960, 360), 740)
+  tab.click("Shop policy")
+  tab.type("Return postage", "some")
+  grid = tab.bounding_box(css(".categories"))
+  tab.press("enter")
+  expect tab.screen().contains(postage_range) and tab.bounding_box(css(".categories")) == grid
+}
+
 test "postage takes both ends of its range, and the sample policy has none" {
   tab = open_order("Coffee corner")
   tab.click("Shop policy")
