@@ -42,13 +42,13 @@ pub type Ledger {
   pub readonly order: Order,
   pub readonly gone: Gone,
   pub readonly refunds: List<Refund>,
-  run: Run,
+  pub readonly postage: Postage,
+  pub readonly run: Run,
 }
   // Refunds never exceed what was paid, and every cent is refunded, pays for postage or pays for
   // what's kept.
   claim @refunds.sum(refund => refund.total) <= paid(@order)
-  claim @refunds.sum(refund => refund.total) + @refunds.sum(refund => refund.postage)
-    == paid(@order) - cost(@order, @gone)
+  claim @refunds.sum(refund => refund.total) + @postage == paid(@order) - cost(@order, @gone)
   // Neither way of paying is repaid more than it paid, so store credit never turns into cash.
   claim @refunds.sum(refund => refund.to_card) <= paid_by_card(@order)
   claim @refunds.sum(refund => refund.credit_restored) <= paid_by_credit(@order)
@@ -56,7 +56,14 @@ pub type Ledger {
   claim @refunds.sum(refund => refund.tax) <= tax.paid(@order)
   claim @refunds.sum(refund => refund.tax)
     == tax.on_kept(@order, Gone()) - tax.on_kept(@order, @gone)
-  // Nobody is ever charged for a return, in tax or otherwise.
+  // The order's postage is that of all its returns, and is what the latest run has brought it to.
+  claim @postage == @refunds.sum(refund => refund.postage) and @postage == @run.paid(@order, @gone)
+  claim every id: Int { @gone.has(id) or not @run.start.has(id) }
+  // An order with only faults, exchanges and repairs pays no postage.
+  claim if (every id: Int { @gone.get(id) != :unwanted }) {
+    @run.paid_before == 0 and every refund in @refunds { refund.postage == 0 }
+  }
+  // Nobody is ever charged for a return, in tax, postage or otherwise.
   claim every refund in @refunds {
     refund.to_card >= 0
       and refund.credit_restored >= 0
@@ -66,11 +73,10 @@ pub type Ledger {
   }
 
 pub fn Ledger.new(order: Order) -> Ledger {
-  Ledger { order, gone: Gone(), refunds: [], run: Run {} }
+  Ledger { order, gone: Gone(), refunds: [], postage: 0, run: Run {} }
 }
 
 pub fn Ledger.refunded(self) -> Int { @refunds.sum(refund => refund.total) }
-pub fn Ledger.postage(self) -> Int { @refunds.sum(refund => refund.postage) }
 pub fn Ledger.to_giver(self) -> Int { @refunds.sum(refund => refund.to_giver) }
 
 pub fn Ledger.to_shopper(self) -> Int {
@@ -81,12 +87,23 @@ pub fn Ledger.to_shopper(self) -> Int {
 
 // The run that a parcel joins or begins, if it's sent at this price of postage.
 pub fn Ledger.run_at(self, price: Postage) -> Run {
-  if price == @run.price { @run } else { Run { price, start: @gone, paid_before: @postage() } }
+  claim result.price == price and result.paid(@order, @gone) == @postage
+
+  if price == @run.price { return @run }
+
+  begun = Run { price, start: @gone, paid_before: @postage }
+  proof postage.faults_travel_free(begun, @order, @gone)
+  begun
 }
 
 pub fn Ledger.record(edit self, parcel: Parcel) -> Refund {
   claim identical(@order, old @order) and @refunds == old @refunds + [result]
   claim every id: Int { @gone.get(id) == reason_after(old @gone, parcel.lines, id) }
+
+  // A return never takes the order's postage past its own price, and at $0 it moves none.
+  claim identical(@run, (old self).run_at(parcel.postage))
+  claim @postage <= max(old @postage, parcel.postage)
+  claim if parcel.postage == 0 { result.postage == 0 }
 
   // A return of only refunds gives no new store credit.
   claim if parcel.lines.all(line => line.remedy == :refund) { result.credit_issued() == 0 }
@@ -120,14 +137,21 @@ pub fn Ledger.record(edit self, parcel: Parcel) -> Refund {
   cost_before = cost(@order, @gone)
   after = gone_after(@gone, parcel.lines)
   proof pricing.cost_only_falls(@order, @gone, after)
-  postage_due = run.paid(@order, after) - @postage()
+  proof postage.postage_takes_no_more_than_is_paid(run, @order, @gone, after)
+  proof if (every id: Int { after.get(id) != :unwanted }) {
+    postage.faults_travel_free(run, @order, after)
+  }
+
+  all_postage = run.paid(@order, after)
+  postage_due = all_postage - @postage
   total = cost_before - cost(@order, after) - postage_due
 
   // The items that are refunded get what they'd get if they went alone, and the rest is credit.
   after_refunds = gone_after(@gone, parcel.lines.filter(line => line.remedy == :refund))
   prove if parcel.lines.all(line => line.remedy == :refund) { identical(after_refunds, after) }
   proof pricing.cost_only_falls(@order, @gone, after_refunds)
-  refunds_postage = run.paid(@order, after_refunds) - @postage()
+  proof postage.postage_takes_no_more_than_is_paid(run, @order, @gone, after_refunds)
+  refunds_postage = run.paid(@order, after_refunds) - @postage
   repaid = min(total, cost_before - cost(@order, after_refunds) - refunds_postage)
 
   // The giver gets what the refunded gifts would get alone before postage, and the rest is hers.
@@ -154,6 +178,7 @@ pub fn Ledger.record(edit self, parcel: Parcel) -> Refund {
 
   @refunds.push(refund)
   @gone = after
+  @postage = all_postage
   @run = run
   refund
 }
@@ -171,12 +196,25 @@ pub spec fn accounts_for(ledger: Ledger, order: Order, parcels: [Parcel]) -> Boo
     and every id: Int { ledger.gone.get(id) == reason_in(parcels, id) }
 }
 
+// Says that a ledger's postage is no more than the highest of the parcels' prices, and that parcels
+// at one price are one run.
+pub spec fn posts_once(ledger: Ledger, parcels: [Parcel]) -> Bool {
+  every price: Postage {
+    (if parcels.all(parcel => parcel.postage <= price) { ledger.postage <= price })
+      and (if parcels.all(parcel => parcel.postage == price) {
+        identical(ledger.run_at(price), Run { price })
+      })
+  }
+}
+
 pub fn replay(order: Order, parcels: [Parcel]) -> Ledger {
   claim accounts_for(result, order, parcels)
+  claim posts_once(result, parcels)
 
   var ledger = Ledger(order)
   for at, parcel in parcels {
     invariant accounts_for(ledger, order, parcels[..at])
+    invariant posts_once(ledger, parcels[..at])
 
     _ = ledger.record(parcel)
   }
@@ -225,24 +263,29 @@ fn card_share(repaid: Int, by_card: Int, by_credit: Int, split: Split) -> Int {
 }
 
 // However two shoppers divide the same items among parcels, and in whatever order they send them,
-// they get the same total as long as they give the same reasons.
-pub proof fn same_items_same_total(one: Ledger, other: Ledger) {
+// they get the same total as long as they give the same reasons, and postage is at the same price.
+// Before postage, they get the same whatever its price.
+pub proof fn same_items_same_total(one: Ledger, other: Ledger, price: Postage) {
   require identical(one.order, other.order)
   require every id: Int { one.gone.get(id) == other.gone.get(id) }
-  claim one.refunded() == other.refunded()
+  claim one.refunded() + one.postage == other.refunded() + other.postage
+  claim if identical(one.run_at(price), other.run_at(price)) { one.refunded() == other.refunded() }
 
+  spec run = one.run_at(price)
+  postage.postage_takes_no_more_than_is_paid(run, one.order, one.gone, other.gone)
+  postage.postage_takes_no_more_than_is_paid(run, one.order, other.gone, one.gone)
   pricing.cost_only_falls(one.order, one.gone, other.gone)
   pricing.cost_only_falls(one.order, other.gone, one.gone)
 }
 
 // The same rule for the calls that the page makes. Nothing needs to run this, since it's proved.
 pub fn separately_equals_together(start: Ledger, first: Parcel, second: Parcel) -> Bool {
-  claim result
+  claim if first.postage == second.postage { result }
 
   var separately = copy start, together = copy start
   _ = separately.record(first)
   _ = separately.record(second)
   _ = together.record(Parcel { ..second, lines: first.lines + second.lines })
-  proof same_items_same_total(separately, together)
+  proof same_items_same_total(separately, together, second.postage)
   separately.refunded() == together.refunded()
 }

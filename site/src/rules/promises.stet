@@ -1,9 +1,10 @@
 // What the policy screen promises about money. Nothing here runs, and `stet prove` proves it.
 import ./ledger { Ledger, same_items_same_total }
-import ./money { share }
+import ./money { Postage, share }
 import ./offers { discount_on, group_saving }
 import ./order { Gone, Group, Order, adds_faults, extends }
-import ./parcel { Line, Parcel, reason_in }
+import ./parcel { Line, Parcel, reason_after, reason_in }
+import ./postage
 import ./pricing {
   after_coupon, after_offers, cost, coupon_saving, earned_coupon, faulty_value, kept_value,
   shipping,
@@ -13,18 +14,31 @@ import ./quote { Quote }
 import ./tax
 
 // Two shoppers who have sent back the same items of an order, for the same reasons, have had the
-// same total, whatever parcels they went in.
-pub proof fn same_returns_same_total(one: Purchase, other: Purchase) {
+// same total, whatever parcels they went in. If the price of postage differed, that holds before
+// postage.
+pub proof fn same_returns_same_total(one: Purchase, other: Purchase, price: Postage) {
   require identical(one.order, other.order)
   require every id: Int { reason_in(one.parcels, id) == reason_in(other.parcels, id) }
-  claim one.ledger().refunded() == other.ledger().refunded()
+  claim if one.parcels.all(it => it.postage == price)
+      and other.parcels.all(it => it.postage == price) {
+    one.ledger().refunded() == other.ledger().refunded()
+  }
 
-  same_items_same_total(one.ledger(), other.ledger())
+  claim one.ledger().refunded() + one.ledger().postage
+    == other.ledger().refunded() + other.ledger().postage
+
+  same_items_same_total(one.ledger(), other.ledger(), price)
 }
 
-pub proof fn sending_everything_repays_everything(purchase: Purchase) {
+// However many returns she makes, she pays for no more than one label, at the highest price.
+pub proof fn an_order_pays_postage_once(purchase: Purchase, highest: Postage) {
+  require purchase.parcels.all(parcel => parcel.postage <= highest)
+  claim 0 <= purchase.ledger().postage <= highest
+}
+
+pub proof fn sending_everything_repays_everything_less_postage(purchase: Purchase) {
   require every item in purchase.order.items() { reason_in(purchase.parcels, item.id) is not none }
-  claim purchase.ledger().refunded() == pricing.paid(purchase.order)
+  claim purchase.ledger().refunded() == pricing.paid(purchase.order) - purchase.ledger().postage
 
   // That includes all of any tax that the form accepts.
   spec is_accepted = tax.paid(purchase.order) <= tax.taxed_part(purchase.order)
@@ -62,7 +76,7 @@ pub proof fn a_lost_offer_takes_no_more_than_is_sent(order: Order, before: Gone,
   claim lost_coupon <= sent and lost_shipping <= sent
   claim lost_in_groups + lost_coupon + lost_shipping <= sent
 
-  // Nothing else is taken from a refund, and only its tax is added.
+  // Before postage, nothing else is taken from a refund, and only its tax is added.
   spec tax_back = tax.on_kept(order, before) - tax.on_kept(order, after)
   claim tax_back >= 0
   claim cost(order, before) - cost(order, after)
@@ -145,7 +159,7 @@ pub proof fn a_fault_never_raises_the_bill(order: Order, plain: Gone, blamed: Go
 
 // After any earlier returns, saying that more of a parcel's items are faulty never pays less.
 pub proof fn a_fault_never_pays_less(earlier: Ledger, plain: Parcel, blamed: Parcel) {
-  require blamed.lines.size == plain.lines.size
+  require blamed.lines.size == plain.lines.size and blamed.postage == plain.postage
   require every at in 0..plain.lines.size {
     blamed.lines[at] == plain.lines[at]
       or blamed.lines[at] == Line { ..plain.lines[at], reason: :faulty }
@@ -159,14 +173,19 @@ pub proof fn a_fault_never_pays_less(earlier: Ledger, plain: Parcel, blamed: Par
       == plain.lines.find_where(line => line.item == id and line.remedy.pays_back)
   }
 
+  spec run = earlier.run_at(plain.postage)
+  spec plain_gone = Quote(earlier, plain).after
+  spec blamed_gone = Quote(earlier, blamed).after
+  a_fault_never_raises_the_bill(earlier.order, plain_gone, blamed_gone)
   a_fault_never_raises_the_bill(
     earlier.order,
-    Quote(earlier, plain).after,
-    Quote(earlier, blamed).after,
+    run.only_faults(plain_gone),
+    run.only_faults(blamed_gone),
   )
 }
 
-// The giver's part of a return is what its refunded gifts would get if they were sent alone.
+// The giver's part of a return is what its refunded gifts would get if they were sent alone, before
+// postage. It's less only if the whole return is.
 pub proof fn the_giver_gets_what_the_gifts_would_alone(
   earlier: Ledger,
   parcel: Parcel,
@@ -177,9 +196,58 @@ pub proof fn the_giver_gets_what_the_gifts_would_alone(
   }
 
   require gifts.lines == parcel.lines.filter(line => line.is_gift and line.remedy == :refund)
-  claim Quote(earlier, parcel).refund.to_giver == Quote(earlier, gifts).refund.total
+  require gifts.postage == parcel.postage
 
-  pricing.cost_only_falls(earlier.order, Quote(earlier, gifts).after, Quote(earlier, parcel).after)
+  spec refund = Quote(earlier, parcel).refund
+  spec alone = Quote(earlier, gifts).refund
+  claim refund.to_giver == min(alone.before_postage(), refund.total)
+  claim if alone.postage == 0 { refund.to_giver == alone.total }
+
+  prove extends(Quote(earlier, parcel).after, Quote(earlier, gifts).after)
+  postage.postage_takes_no_more_than_is_paid(
+    earlier.run_at(parcel.postage),
+    earlier.order,
+    Quote(earlier, gifts).after,
+    Quote(earlier, parcel).after,
+  )
+}
+
+// An order's first change of mind pays the price of postage, but no more than the return pays
+// beyond what its faulty items would get alone. Those would pay none.
+pub proof fn postage_spares_the_faulty_items(earlier: Ledger, parcel: Parcel, faults: Parcel) {
+  require every id: Int { earlier.gone.get(id) != :unwanted }
+  require every one in parcel.lines {
+    every other in parcel.lines { one.item != other.item or one == other }
+  }
+
+  require faults.lines == parcel.lines.filter(line => line.reason == :faulty)
+
+  spec refund = Quote(earlier, parcel).refund
+  spec alone = Quote(earlier, faults).refund
+  claim alone.postage == 0 and refund.total >= alone.total
+  claim refund.postage == min(parcel.postage, refund.before_postage() - alone.total)
+
+  spec run = earlier.run_at(parcel.postage)
+  spec (all, faulty) = (Quote(earlier, parcel).after, Quote(earlier, faults).after)
+  only_the_faults_go(earlier.gone, parcel.lines, all, faulty)
+  postage.faults_travel_free(earlier.run_at(faults.postage), earlier.order, faulty)
+  postage.first_postage(run, earlier.order, all, faulty)
+}
+
+proof fn only_the_faults_go(before: Gone, lines: [Line], all: Gone, faulty: Gone) {
+  require every id: Int { before.get(id) != :unwanted }
+  require every one in lines {
+    every other in lines { one.item != other.item or one == other }
+  }
+
+  require every id: Int { all.get(id) == reason_after(before, lines, id) }
+  require every id: Int {
+    faulty.get(id) == reason_after(before, lines.filter(line => line.reason == :faulty), id)
+  }
+
+  claim every id: Int {
+    faulty.get(id) == if all.get(id) == :faulty { all.get(id) } else { none }
+  }
 }
 
 // A return of untaxed items, exchanges and repairs moves no tax, except that the last item to go

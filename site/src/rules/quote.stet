@@ -34,6 +34,12 @@ pub fn Quote.new(earlier: Ledger, parcel: Parcel) -> Quote {
   claim earlier.refunded() + result.refund.total <= paid(earlier.order)
   claim result.refund.to_card >= 0 and result.refund.to_credit() >= 0
 
+  // Postage never leaves her owing.
+  claim result.refund.total >= 0 and result.all_postage() >= 0
+  claim result.all_postage() == earlier.run_at(parcel.postage).paid(result.order, result.after)
+
+  claim result.refund.postage == result.all_postage() - earlier.postage
+
   // Her part and the giver's are never negative.
   claim result.refund.to_shopper() >= 0 and result.refund.to_giver >= 0
 
