@@ -273,7 +273,6 @@ pub proof fn same_items_same_total(one: Ledger, other: Ledger, price: Postage) {
 
   spec run = one.run_at(price)
   postage.postage_takes_no_more_than_is_paid(run, one.order, one.gone, other.gone)
-  postage.postage_takes_no_more_than_is_paid(run, one.order, other.gone, one.gone)
   pricing.cost_only_falls(one.order, one.gone, other.gone)
   pricing.cost_only_falls(one.order, other.gone, one.gone)
 }

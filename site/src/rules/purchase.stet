@@ -192,7 +192,6 @@ pub fn Purchase.slip(self, position: Size) -> Quote {
   claim result.parcel == @parcels[position] and result.refund == @ledger().refunds[position]
 
   proof a_refund_is_settled_when_sent(@order, @parcels, position)
-  prove identical(@ledger(), replay(@order, @parcels))
   Quote(@ledger_before(position), @parcels[position])
 }
 
