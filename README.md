@@ -6,7 +6,7 @@ A shop's returns guide, as a web page with no server. It works out a refund, sto
 2. Tick what's going back. Say when it came, whether it's opened, and whether it's faulty or a gift.
 3. Read your options, your deadlines and the working of your refund. Record the return, and later ones take it into account.
 
-The Shop policy tab edits the deadlines, what each category allows, and how a mixed payment is refunded. A number of days is a whole number from 0 to 3,650, and applies when you press Enter or leave its field. Anything else is refused beside that field, or at the foot of the page once you've left that screen. Everything is saved in the browser, and nothing is sent anywhere.
+The Shop policy tab edits the deadlines, what each category allows, how a mixed payment is refunded, and return postage. A number of days is a whole number from 0 to 3,650, and applies when you press Enter or leave its field. Anything else is refused beside that field, or at the foot of the page once you've left that screen. Everything is saved in the browser, and nothing is sent anywhere.
 
 It's written in Stet, whose pages are experimental. These need Node 22.15 or later, and the tests need Chromium.
 
@@ -30,7 +30,7 @@ A refund is the fall in the price of what you keep, less any return postage. The
 - **A fault has its own deadlines,** which are never shorter than a change of mind's. Its verdict names the remedies that are open. After the warranty, it can be refused.
 - **Shipping that was paid comes back** with the last item. There's no restocking fee.
 - **An unwanted gift** gets store credit or an exchange. A faulty one can also be refunded, to whoever paid.
-- **The giver's part of a return** is what its refunded gifts would get if they were sent alone, and the rest is yours. Where the page says what you get or have had, it gives your part, with the giver's beside it. Totals, and their division between card and store credit, cover both parts. A recorded return keeps its parts whatever you answer later.
+- **The giver's part of a return** is what its refunded gifts would get if they were sent alone, before any postage, and the rest is yours. Where the page says what you get or have had, it gives your part, with the giver's beside it. Totals, and their division between card and store credit, cover both parts. A recorded return keeps its parts whatever you answer later.
 - **An exchange is like for like.** It moves no money, as a repair doesn't, and restarts no deadline. So a replacement's date is the day that the original arrived.
 - **After a change-of-mind exchange, the replacement counts as no fresher than the item that was sent,** in the order unopened, opened, used. That lasts through any later exchange or repair, and ends if that exchange is undone. An exchange for a fault sets no limit, and no limit affects a faulty item.
 - **If one return has both refunds and store credit,** the refunded items get what they'd get alone, after any postage that they'd pay alone, and the rest is credit. So when remedies are mixed, the card's part can depend on what's sent first, though the total can't.
@@ -55,7 +55,7 @@ Prices include tax, unless you say that it was added at checkout. Then you give 
 
 ## Return postage
 
-The policy's postage is a flat sum from $0 to $100, to the cent, and is $0 in the sample policy. Anything else, or a blank, is refused as a number of days is.
+The policy's postage is a flat sum from $0 to $100, to the cent, and is $0 in the sample policy. It applies when you press Enter or leave its field. Anything else, even a blank, is refused beside the field.
 
 - **It comes off a return that refunds or credits an unwanted item,** gift or not, however many items go. Faulty items, exchanges and repairs travel free.
 - **It takes no more than the return pays beyond what its faulty items would get alone.** So it never leaves you owing, and leaves the giver's part alone.
@@ -67,7 +67,7 @@ Sending items separately has to give the same total as sending them together, so
 
 - **An order pays postage once.** Returns in a row at one price pay, between them, what they'd pay as one return. If a $4 coaster paid $4.00 of $5.95, the next change of mind pays $1.95, and later ones pay nothing.
 - **A faulty return can settle postage that a change of mind paid only in part.** If the coaster is followed by a faulty lamp that brings back $5 of shipping, the $1.95 comes off that return, as it would if they'd gone together. It comes from the giver's part only if yours can't cover it. If they'd have paid less together, the difference comes back. An order with only faults, exchanges and repairs never pays any.
-- **A recorded return keeps the price that it was sent at.** After the price changes, the next return is judged by itself, and what the order has already paid counts toward the new price. So $5.95 and then $9 takes $3.05 more, and a lower price takes nothing and gives nothing back.
+- **A recorded return keeps the price that it was sent at.** After the price changes, the next return is judged by itself, and what the order has already paid counts toward the new price. So $5.95 and then $9 takes $3.05 more, and $5.95 and then $3 takes nothing more and gives nothing back.
 
 ## What's saved
 
@@ -84,19 +84,19 @@ Sending items separately has to give the same total as sending them together, so
 
 ## What's proved
 
-These hold for every order, with tax or without, and for every policy and sequence of returns. The files are in site/src/rules.
+These hold for every order, with tax and postage or without, and for every policy and sequence of returns. The files are in site/src/rules.
 
 ### The policy screen's promises
 
 | Promise | What's proved | Where |
 |-|-|-|
-| Refunds never come to more than was paid. | Every recorded return is counted. Their refunds, the next one and the price of what's kept come to exactly what was paid, and none of those is negative. | `Purchase.ledger`, `Quote.new` and `Ledger` |
-| Sending items separately gives the same total. | The same items, refunded or credited for the same reasons, give the same total however they're divided or ordered. | `same_returns_same_total`, in promises.stet |
+| Refunds never come to more than was paid. | Every recorded return is counted. Their refunds, the next one, the order's postage and the price of what's kept come to exactly what was paid, and none of those is negative. | `Purchase.ledger`, `Quote.new` and `Ledger` |
+| Sending items separately gives the same total. | The same items, refunded or credited for the same reasons, give the same total however they're divided or ordered, if all are sent at one price of postage. At any prices, they give the same before postage. | `same_returns_same_total`, in promises.stet |
 | A faulty item is never refused under a change-of-mind rule. | Its packaging, a gift, a final sale and what the grid allows for a change of mind make no difference to its options, and reporting a fault never closes one. If it's ticked during its warranty, and hasn't been paid for already, it's in the return as faulty. A refund that's asked for in time is given. | rulings.stet, and `a_faulty_item_goes_back`, in purchase.stet |
 | It still counts toward offers. | Sending it back never raises the shipping. It shrinks a bundle's, a multi-buy's or a fixed coupon's saving only to the price that's left to take it off. A percentage coupon whose minimum was met is still given in full on what's kept. What's left of one that was already tapering off is only tested. | `a_fault_counts_toward_offers`, in promises.stet, and `Purchase.next_parcel` |
-| A lost offer never takes back more than the price of what you send. | That holds for each offer, and for all of them together, after any earlier returns. Nothing else is taken from a refund, and only its tax is added. | `a_lost_offer_takes_no_more_than_is_sent`, in promises.stet, and `Quote.new` |
-| Send everything back, and everything is paid back. | Once every item has been refunded or credited, the total is all that was paid. That includes all of any tax that the form accepts. | `sending_everything_repays_everything`, in promises.stet |
-| Recorded returns stay as they are. | Their refunds are worked out without the current policy, and later returns don't change them or their split. A slip gives the same refund. Sending adds just the return that was shown, undoing removes just the latest, and nothing else that a purchase does can change its returns, or its order once it has one. That the page doesn't replace a whole purchase by mistake is only tested. | `Purchase`, its `send`, `cancel_last` and `slip`, and `a_refund_is_settled_when_sent`, in ledger.stet |
+| A lost offer never takes back more than the price of what you send. | That holds for each offer, and for all of them together, after any earlier returns. Nothing else but postage is taken from a refund, and only its tax is added. | `a_lost_offer_takes_no_more_than_is_sent`, in promises.stet, and `Quote.new` |
+| Send everything back, and everything is paid back, less any return postage. | Once every item has been refunded or credited, the total is all that was paid, less the order's postage. All of any tax that the form accepts is counted in it. | `sending_everything_repays_everything_less_postage`, in promises.stet |
+| Recorded returns stay as they are. | Their refunds are worked out without the current policy, and later returns don't change them, their postage or their split. A slip gives the same refund. Sending adds just the return that was shown, undoing removes just the latest, and nothing else that a purchase does can change its returns, or its order once it has one. That the page doesn't replace a whole purchase by mistake is only tested. | `Purchase`, its `send`, `cancel_last` and `slip`, and `a_refund_is_settled_when_sent`, in ledger.stet |
 | Each window lasts as long as those above it, and the grid and a final sale set the most that a change of mind gets. | A change of mind gets a remedy exactly when those allow it, up to and including its last day, except that a gift gets no refund. | `a_change_of_mind_follows_the_policy`, in rulings.stet, and `Purchase.can_have` |
 | The warranty gives an exchange or a repair, or credit for what can't be repaired, and lasts as long as any other window. | All of those are open for the warranty's days, and an exchange until the shop's longest window ends. Nothing is open after that. A fault's refund and credit are open exactly within their own windows. | `a_fault_is_put_right`, `a_fault_is_repaid_within_its_windows` and the two lemmas on the warranty, in rulings.stet |
 
@@ -106,12 +106,16 @@ That a change of policy applies at once, and that each field edits its own setti
 
 | Rule | Where |
 |-|-|
-| After any earlier returns, a return's total is never less for saying that an item in it is faulty, if the remedies are the same. | `a_fault_never_pays_less`, in promises.stet |
+| After any earlier returns, a return's total is never less for saying that an item in it is faulty, if the remedies and the price of postage are the same. | `a_fault_never_pays_less`, in promises.stet |
+| Postage never leaves her owing. Before postage, a return pays just the fall in the price of what's kept, so postage changes no offer and no tax. | `Ledger` and `Quote.new` |
+| An order with only faults, exchanges and repairs pays no postage. Nor does a return that's sent at $0, or one of only exchanges and repairs. | `Ledger`, `Ledger.record` and `Quote.new` |
+| A return is sent at the policy's price of postage. The order's first change of mind pays that, or what the return pays beyond what its faulty items would get alone, whichever is less. | `Purchase.next_parcel`, and `postage_spares_the_faulty_items`, in promises.stet |
+| All of an order's postage comes to no more than the highest price that one of its returns was sent at. | `an_order_pays_postage_once`, in promises.stet |
 | No return charges tax, and the tax paid back never exceeds the tax paid. A return's tax is the fall in the tax on what's kept. | `Ledger` and `Quote.new` |
 | A return of only untaxed items, exchanges and repairs moves no tax, unless it pays for the last item. Then it brings just the shipping's share. | `an_untaxed_item_changes_no_tax`, in promises.stet |
 | The form never accepts more tax than the order's taxed part. | `Draft.order` |
 | The shopper's part of a return and the giver's are never negative, and add up to its total. So do their parts of all the returns so far. | `Ledger`, `Quote.new`, `Refund.to_shopper` and `Ledger.to_shopper` |
-| A return keeps which of its items she called gifts. If it lists no item twice, the giver's part is what its refunded gifts would get alone. If it refunds no gift, it's all hers. | `Purchase.next_parcel`, `the_giver_gets_what_the_gifts_would_alone`, in promises.stet, and `Ledger.record` |
+| A return keeps which of its items she called gifts. If it lists no item twice, the giver's part is what its refunded gifts would get alone. Only where they'd settle an earlier return's postage is it their amount before postage, or the whole return if that's less. If it refunds no gift, it's all hers. | `Purchase.next_parcel`, `the_giver_gets_what_the_gifts_would_alone`, in promises.stet, and `Ledger.record` |
 | While a change-of-mind exchange stays recorded, its replacement never counts as fresher than the item that was sent. Nothing else makes an item count as less fresh than she says. | `a_replacement_is_no_fresher`, in purchase.stet, and `Purchase.freshest`, `counted_answers` and `can_have` |
 | That limit makes no difference to a faulty item's options. | `Purchase.can_have` |
 | A return holds just the ticked items that have an option open and haven't been paid for, each once, and with the shopper's reason. | `Purchase.next_parcel` |
@@ -134,11 +138,12 @@ That a change of policy applies at once, and that each field edits its own setti
 ## What's only tested
 
 - **The size of each discount, of the taxed parts and of the tax,** and that lost free shipping isn't taxed. The pricing is compared with a slow, separate model on generated orders, and with cases worked out by hand.
+- **How much postage a return pays after its price has changed,** within the limit above, which uses cases worked out by hand. Postage at one price is also compared with the slow model.
 - **The split in proportion,** the split of a return that mixes refunds with credit, and that a fault gives the card no less. These use generated orders too.
 - That the working adds up to the refund, that its shortfalls, its tax and its split can be checked from the figures in its notes, and that the tip on keeping an item is right.
 - **The page.** desk.tests makes many returns from two tabs, and compares the options and refunds that are shown with the rules' own. two_tabs.tests tries each change from a tab that's out of date. The other page tests use figures worked out by hand.
 - **That damage to one order spares the others.** rescue.tests makes slips at every point in an order's text. damage.tests tries each kind of damage on the page, and checks that the text is kept.
-- The wording of the verdicts, of a replacement's questions, and of a refused number of days or figure for tax.
+- The wording of the verdicts, of a replacement's questions, of the note on postage, and of a refused number of days or figure for tax or postage.
 - That a half-typed order isn't lost without a question, and that a slip prints by itself.
 - The rest of reading the order form, the samples' ids, saving, and that recording a return clears the ticks and the remedies that were picked.
 
