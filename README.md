@@ -84,56 +84,60 @@ Sending items separately has to give the same total as sending them together, so
 
 ## What's proved
 
-These hold for every order, with tax and postage or without, and for every policy and sequence of returns. The files are in site/src/rules.
+These hold for every order, policy and sequence of returns, with or without tax and postage. "Where the proofs stop", below, gives the limits that they share. The last column names the claims, which are in site/src/rules.
 
 ### The policy screen's promises
 
 | Promise | What's proved | Where |
 |-|-|-|
-| Refunds never come to more than was paid. | Every recorded return is counted. Their refunds, the next one, the order's postage and the price of what's kept come to exactly what was paid, and none of those is negative. | `Purchase.ledger`, `Quote.new` and `Ledger` |
-| Sending items separately gives the same total. | The same items, refunded or credited for the same reasons, give the same total however they're divided or ordered, if all are sent at one price of postage. At any prices, they give the same before postage. | `same_returns_same_total`, in promises.stet |
-| A faulty item is never refused under a change-of-mind rule. | Its packaging, a gift, a final sale and what the grid allows for a change of mind make no difference to its options, and reporting a fault never closes one. If it's ticked during its warranty, and hasn't been paid for already, it's in the return as faulty. A refund that's asked for in time is given. | rulings.stet, and `a_faulty_item_goes_back`, in purchase.stet |
-| It still counts toward offers. | Sending it back never raises the shipping. It shrinks a bundle's, a multi-buy's or a fixed coupon's saving only to the price that's left to take it off. A percentage coupon whose minimum was met is still given in full on what's kept. What's left of one that was already tapering off is only tested. | `a_fault_counts_toward_offers`, in promises.stet, and `Purchase.next_parcel` |
-| A lost offer never takes back more than the price of what you send. | That holds for each offer, and for all of them together, after any earlier returns. Nothing else but postage is taken from a refund, and only its tax is added. | `a_lost_offer_takes_no_more_than_is_sent`, in promises.stet, and `Quote.new` |
-| Send everything back, and everything is paid back, less any return postage. | Once every item has been refunded or credited, the total is all that was paid, less the order's postage. All of any tax that the form accepts is counted in it. | `sending_everything_repays_everything_less_postage`, in promises.stet |
-| Recorded returns stay as they are. | Their refunds are worked out without the current policy, and later returns don't change them, their postage or their split. A slip gives the same refund. Sending adds just the return that was shown, undoing removes just the latest, and nothing else that a purchase does can change its returns, or its order once it has one. That the page doesn't replace a whole purchase by mistake is only tested. | `Purchase`, its `send`, `cancel_last` and `slip`, and `a_refund_is_settled_when_sent`, in ledger.stet |
-| Each window lasts as long as those above it, and the grid and a final sale set the most that a change of mind gets. | A change of mind gets a remedy exactly when those allow it, up to and including its last day, except that a gift gets no refund. | `a_change_of_mind_follows_the_policy`, in rulings.stet, and `Purchase.can_have` |
-| The warranty gives an exchange or a repair, or credit for what can't be repaired, and lasts as long as any other window. | All of those are open for the warranty's days, and an exchange until the shop's longest window ends. Nothing is open after that. A fault's refund and credit are open exactly within their own windows. | `a_fault_is_put_right`, `a_fault_is_repaid_within_its_windows` and the two lemmas on the warranty, in rulings.stet |
+| Refunds never come to more than was paid. | The recorded refunds, the next one, the order's postage and the price of what you keep add up to exactly what was paid. None of those is negative. | `Purchase.ledger`, `Quote.new` and `Ledger` |
+| Sending items separately gives the same total. | The same items, refunded or credited for the same reasons, give the same total however you divide or order them. If the price of postage changes between returns, only the total before postage is the same. | `same_returns_same_total`, in promises.stet |
+| A faulty item is never refused under a change-of-mind rule. | Its options don't depend on its packaging, on whether it's a gift or a final sale, or on what the shop allows for a change of mind. Reporting a fault never closes an option. If you tick it during its warranty, it goes in the return as faulty, unless it has already been refunded or credited. If you ask for a refund in time, it goes as a refund. | rulings.stet, and `a_faulty_item_goes_back`, in purchase.stet |
+| A faulty item still counts toward offers. | Sending it back never raises the shipping. You keep the saving from a bundle, a multi-buy or a fixed coupon, up to the price that's left to take it off. If a percentage coupon's minimum was met, you still get that percentage off what you keep. A percentage coupon that was already tapering off is only tested. | `a_fault_counts_toward_offers`, in promises.stet, and `Purchase.next_parcel` |
+| A lost offer never takes back more than the price of what you send. | That holds for each offer, and for all of them together. Only lost offers and postage are taken off a refund. | `a_lost_offer_takes_no_more_than_is_sent`, in promises.stet, and `Quote.new` |
+| Send everything back, and everything is paid back, less any return postage. | Once every item has been refunded or credited, the returns add up to all that was paid, tax included, less the order's postage. | `sending_everything_repays_everything_less_postage`, in promises.stet |
+| Recorded returns stay as they are. | Neither a change of policy nor a later return changes a recorded return's amounts, and its slip gives the same ones. Recording adds just the return that was shown, and undoing removes just the latest. An order that has a return can't be corrected. | `Purchase`, its `send`, `cancel_last` and `slip`, and `a_refund_is_settled_when_sent`, in ledger.stet |
+| A change of mind gets what the policy says. | A remedy is open exactly when the item's category, its condition and any final sale allow it, up to and including its last day. Each window lasts at least as long as those above it on the screen. An unwanted gift gets no refund. | `a_change_of_mind_follows_the_policy`, in rulings.stet, and `Purchase.can_have` |
+| A fault gets what the policy says. | During the warranty, it can be exchanged. It can also be repaired, or credited if it can't be repaired. A refund is open until the later of the two refund deadlines, and store credit until the last deadline for a refund or credit. An exchange is open until the shop's longest window ends, and nothing is open after that. | `a_fault_is_put_right`, `a_fault_is_repaid_within_its_windows` and the two lemmas on the warranty, in rulings.stet |
 
-That a change of policy applies at once, and that each field edits its own setting, is only tested.
-
-### Other rules
+### Money
 
 | Rule | Where |
 |-|-|
-| After any earlier returns, a return's total is never less for saying that an item in it is faulty, if the remedies and the price of postage are the same. | `a_fault_never_pays_less`, in promises.stet |
-| Postage never leaves her owing. Before postage, a return pays just the fall in the price of what's kept, so postage changes no offer and no tax. | `Ledger` and `Quote.new` |
-| An order with only faults, exchanges and repairs pays no postage. Nor does a return that's sent at $0, or one of only exchanges and repairs. | `Ledger`, `Ledger.record` and `Quote.new` |
-| A return is sent at the policy's price of postage. The order's first change of mind pays that, or what the return pays beyond what its faulty items would get alone, whichever is less. | `Purchase.next_parcel`, and `postage_spares_the_faulty_items`, in promises.stet |
-| All of an order's postage comes to no more than the highest price that one of its returns was sent at. | `an_order_pays_postage_once`, in promises.stet |
-| No return charges tax, and the tax paid back never exceeds the tax paid. A return's tax is the fall in the tax on what's kept. | `Ledger` and `Quote.new` |
-| A return of only untaxed items, exchanges and repairs moves no tax, unless it pays for the last item. Then it brings just the shipping's share. | `an_untaxed_item_changes_no_tax`, in promises.stet |
-| The form never accepts more tax than the order's taxed part. | `Draft.order` |
-| The shopper's part of a return and the giver's are never negative, and add up to its total. So do their parts of all the returns so far. | `Ledger`, `Quote.new`, `Refund.to_shopper` and `Ledger.to_shopper` |
-| A return keeps which of its items she called gifts. If it lists no item twice, the giver's part is what its refunded gifts would get alone. Only where they'd settle an earlier return's postage is it their amount before postage, or the whole return if that's less. If it refunds no gift, it's all hers. | `Purchase.next_parcel`, `the_giver_gets_what_the_gifts_would_alone`, in promises.stet, and `Ledger.record` |
-| While a change-of-mind exchange stays recorded, its replacement never counts as fresher than the item that was sent. Nothing else makes an item count as less fresh than she says. | `a_replacement_is_no_fresher`, in purchase.stet, and `Purchase.freshest`, `counted_answers` and `can_have` |
-| That limit makes no difference to a faulty item's options. | `Purchase.can_have` |
-| A return holds just the ticked items that have an option open and haven't been paid for, each once, and with the shopper's reason. | `Purchase.next_parcel` |
-| An item gets the remedy that was asked for if that's open. Otherwise it gets an open one, and money or credit if it can. | `Purchase.remedy_for` |
-| The card never gets back more than it paid, which is the total less the store credit that was spent. A return of only refunds gives no new store credit, one with no refunds gives the card nothing, and one of only exchanges and repairs pays nothing. | `Ledger`, `Ledger.record` and `paid_by_card` |
-| If the card or store credit is repaid first, a refund goes to the other only once that has had all it paid. | `Ledger.record` |
-| The order form gives each item its own id, so returning one can't refund another. | `Draft.order` |
-| Recording a return changes no answer, except that an exchanged or repaired item is no longer faulty. Undoing one gives its items back their ticks, reasons and remedies, and changes no other answer. | `Purchase.send` and `cancel_last` |
-| Correcting an order keeps each item's tick, answers and remedy, and a corrected date reaches each item that had the order's. The form's list of which item was which is only tested. | `Purchase.correct` |
-| Of the orders that are found in a damaged save, each one whose own text reads as sound is kept, and the rest are counted. Finding them, and what counts as sound, are only tested. | `rescue` |
-| The page undoes a return, resets or deletes an order, or restores the sample policy, only after a yes in a dialog. | site/src/app.stet |
+| Saying that an item is faulty never lowers the return's total, if the remedies and the price of postage are the same. | `a_fault_never_pays_less`, in promises.stet |
+| Postage never leaves you owing. It changes no offer, no tax and no price of what you keep. | `Ledger` and `Quote.new` |
+| An order with only faults, exchanges and repairs pays no postage. Nor does a return of only exchanges and repairs, or one that's sent while postage is $0. | `Ledger`, `Ledger.record` and `Quote.new` |
+| The first return that refunds or credits an unwanted item pays the policy's postage. It pays less only if that would cut into what its faulty items would get alone, or would leave you owing. | `Purchase.next_parcel`, and `postage_spares_the_faulty_items`, in promises.stet |
+| An order pays for no more than one label, at the highest price that any of its returns was sent at. | `an_order_pays_postage_once`, in promises.stet |
+| No return charges tax, and the tax paid back never exceeds the tax paid. A return pays back the fall in the tax on what you keep. | `Ledger` and `Quote.new` |
+| A return of only untaxed items, exchanges and repairs brings back no tax, except the shipping's with the last item. | `an_untaxed_item_changes_no_tax`, in promises.stet |
+| Your part and the giver's are never negative, and add up to the total. That holds for each return, and for all of them together. | `Ledger`, `Quote.new`, `Refund.to_shopper` and `Ledger.to_shopper` |
+| The giver's part is what the refunded gifts would get alone before postage, or the whole return if that's less. A return that refunds no gift is all yours. | `Purchase.next_parcel`, `the_giver_gets_what_the_gifts_would_alone`, in promises.stet, and `Ledger.record` |
+| The card never gets back more than it paid. A return of only refunds gives no new store credit, and one with no refunds gives the card nothing. One of only exchanges and repairs pays nothing. | `Ledger`, `Ledger.record` and `paid_by_card` |
+| If the policy refunds the card first, a refund goes to store credit only once the card has had all that it paid. The same holds the other way around. | `Ledger.record` |
+
+### Items and orders
+
+| Rule | Where |
+|-|-|
+| A return holds just the ticked items that have an option open and haven't been refunded or credited. Each goes once, with the reason that you gave and whether it was a gift. | `Purchase.next_parcel` |
+| An item gets the remedy that you asked for, if that's open. Otherwise it gets an open one, and money or credit if it can. | `Purchase.remedy_for` |
+| While a change-of-mind exchange stays recorded, its replacement never counts as fresher than the item that you sent. Nothing else overrides the condition that you give, and this limit never affects a faulty item. | `a_replacement_is_no_fresher`, in purchase.stet, and `Purchase.freshest`, `counted_answers` and `can_have` |
+| Recording a return changes none of your answers, except that an exchanged or repaired item is no longer faulty. Undoing one gives its items back their ticks, their reasons and your choice of remedy, and changes no other answer. | `Purchase.send` and `cancel_last` |
+| The order form gives each item its own id, so returning one can't refund another. It never accepts more tax than the order's taxed part. | `Draft.order` |
+| Correcting an order keeps each item's tick, answers and remedy. A corrected delivery date applies to each item that had the old one. Matching the corrected items to the old ones is only tested. | `Purchase.correct` |
+| Each sound order that's found in a damaged save is kept, and the others that are found are counted. Finding them, and telling which are sound, are only tested. | `rescue` |
+| Undoing a return, resetting or deleting an order, and restoring the sample policy each wait for a yes in a dialog. | site/src/app.stet |
 
 ### Where the proofs stop
 
-- They reach the calls that the page makes on a `Purchase` and a `Quote`. What desk.stet and the views pass to those, and draw from their answers, is only tested.
-- "What was paid" is the page's own pricing of the whole order, which the form shows so that it can be checked against a receipt.
-- They're about one version. That a later one leaves recorded amounts alone is only tested, on the saved orders in purchase.tests.
-- They're about calls that return, and don't cover a panic. The claims in app.stet also rely on Stet's experimental model of a page.
+- **Only the total is the same however you send things.** What goes to the card and what to store credit can depend on what's sent first. So can your part and the giver's.
+- **Nothing proves that the giver's part is paid as a refund.** With postage, some of it can come out as new store credit, which is bug 1 in REVIEWS.md.
+- **Postage is proved to spare faulty items and the giver only as far as the first return that refunds or credits an unwanted item.** If that one doesn't cover the label, a later return can pay the rest, even if it holds only faulty gifts.
+- **The proofs cover the rules, and not the screen.** It's only tested that the page shows the rules' own figures and deadlines, that a change of policy applies at once, and that each field and button changes just the setting, item or order that it should.
+- **"What was paid" is the page's own pricing of the order.** The form shows it, so check it against your receipt.
+- **They cover one version of the page.** That a later one leaves recorded amounts alone is only tested, on the saved orders in purchase.tests. An older one can change them, as "What's saved" explains.
+- **They don't rule out a crash,** and say nothing about what happens after one. The rule on dialogs also relies on Stet's experimental model of a page.
 
 ## What's only tested
 
