@@ -36,3 +36,43 @@ README.md names or implies each of these, so I don't count them as bugs. All use
 5. **Damage that still fits the types can drop an order's returns, with no notice.** I changed one letter of `"parcels"` in the saved text. The order opened as if nothing had gone back.
 6. **Tax at two rates comes back as if there were one.** If a $100 coat paid $10 of tax and a $100 cake paid $2, and she enters $12, the coat gets $106 and not $110.
 7. **Two tabs that save at the same instant can lose a change.** A script lost a tick in 10 of 20 tries. A person is unlikely to manage it.
+
+## January 8, 2027, at 3195518
+
+Three more bugs, in saving and in typed input. I found none in the pricing, and no way to break SPEC.md's three rules. The numbers go on from the review above, whose two bugs are still open.
+
+### What I tried
+
+All of it was on the built page, in Chromium.
+
+- **Typing a key at a time:** dates, odd prices, quantities and rates, and adding or removing rows while a field was unreadable. Also pasted emoji and control characters, arrow keys and repeated Escapes.
+- **Saved work:** storage that's blocked, storage that fills and empties with two tabs open, and coming Back to a page after another tab's return. 46 returns that were recorded on the first version, or on the one before tax, kept their amounts on this one.
+- **4,272 generated orders with 13,773 returns,** where the split and the price of postage changed between returns, and prices went up to $900,000. Every slip's total matched a model that I wrote separately. Its working and its split added up, and so did the bar.
+- **Other settings:** nine time zones, eight languages or regions, a four-page slip printed from dark mode, and screens of 320 by 568 and 667 by 320.
+
+### Bugs
+
+**3. A tab can stop saving for good, and still say that a return is recorded.** This takes full storage once, so it should be rare.
+
+- **Input.** Open Coffee corner and untick and tick the dripper, so that there's a save. Fill the site's storage, tick the kettle, and dismiss "Your changes couldn't be saved on this device". Free the room again. In a second tab, tick Winter wardrobe's coat, and close that tab. In the first, record the return, enter an order of your own, and reload.
+- **Right answer.** There's room, so both should be saved, as they are if the second tab is left out. If they can't be, she needs to hear that when she makes them.
+- **What it did.** It said "Return 1 is recorded", and showed the $141.05 return and the new order. No notice came in the next minute, and the reload asked nothing. Both were then gone. With storage blocked, too, a return that's recorded after one Dismiss brings no notice.
+
+**4. The order form erases an amount that it can't read, and then saves it as $0.**
+
+- **Input.** Enter a $40 lamp and $5 of shipping, and type `$30` in "Paid with store credit". Click "Add an item", enter a $20 vase, and save. Tick both.
+- **Right answer.** The text should stay and stop the save, as it does if she saves straight away. order_form.tests says that "an amount that can't be read isn't saved as a blank one". With the credit, the refund is $35.00 to the card and $30.00 as store credit.
+- **What it did.** The click emptied the field, the order was saved, and all $65.00 went to the card. A bar says "This page has changed, and your text may not have been saved", and quotes the text, but names no field and stops nothing. "Add a bundle", and Cancel and then "Keep editing", also erase it, and a shipping fee of `8,95` goes the same way. In a correction, it costs the old figure too: type `$180` for Coffee corner's coupon minimum, add a row and save, and the minimum is $0. The dripper and grinder then get $93.05, in place of $73.05.
+
+**5. A delivery date that's refused can replace the good one with a date that she never gave.**
+
+- **Input.** On January 8, 2027, Coffee corner's dripper arrived on 12/30/2026. Click the month in "When did it arrive?", and type tomorrow's date, `01092027`. Reload.
+- **Right answer.** The date is refused, so December 30 should stand, with its refund and the total of $73.05. options.tests expects that when the date is set all at once.
+- **What it did.** It refused the date, but saved January 9, **2026**. The verdict became "No, this can't go back unless it's faulty", the dripper was left out, and the total fell to $63.00. The warning does name that date, but after the reload the warning is gone and the date stays. Likewise, typing 28 for the day of Picnic day's January 3 leaves January 2.
+
+### For the owner to decide
+
+8. **A coupon that the page thinks wasn't earned is dropped with no word, so it can promise more than she really paid.** Enter a $60 lamp and a $40 vase as a bundle that saves $10, with $20 off from $100. A shop that measures its minimum before the bundle charged $70. The form takes the coupon, but totals $90.00, and sending both back promises $90.00. README.md leaves it to her to check the total.
+9. **A return can only be dated today, so mending a mistake can cost a refund that she has had.** An order can't be corrected until its returns are undone. Record Coffee corner's return, with $57.51 to the card, and undo it 22 days later. It can then only be recorded as $73.05 of store credit. The dialog says that the items get "the options that they have today", but not that the refund has closed.
+10. **A closed option can suggest that a fault would open it, when it wouldn't.** Home office's lamp, delivered on 12/28/2025, says "No, this can't go back unless it's faulty", but its warranty has run out. The truffles' Repair says "Only if it's faulty", but food can't be repaired. She learns that only by saying that they're faulty.
+11. **Lowering a quantity drops the last of the row, even if that's the one she ticked.** Tick Coffee corner's second mug as faulty, and correct the quantity to 1. The mug that's left isn't ticked, and the return falls from $89.05 to $73.05 with no notice.
