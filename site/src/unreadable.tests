@@ -1,5 +1,5 @@
 // What the order form does with text that it can't read.
-import test_tabs { BrowserTab, css, open_tab, role }
+import test_tabs { BrowserTab, css, open_blank_tab, open_tab, role }
 import ./steps { refund, tick }
 
 with test_tabs
@@ -55,4 +55,137 @@ test "a correction doesn't save a minimum of $180 as none" {
   tab.type("Minimum spend", "180")
   tab.click("Save order")
   expect not tab.is_visible("Save order") and refund(tab) == "$73.05 $57.51 $15.54"
+}
+
+// A form with each kind of field. Its two offers are still blank, so the order leaves them out.
+fn full_form(has_percentages: Bool) -> BrowserTab {
+  tab = open_tab("/")
+  tab.click("Enter your own order")
+  tab.type("Item", "Lamp")
+  tab.type("Price each", "40")
+  for step in ["Add a bundle", "Add a multi-buy, such as 3 for 2"] { tab.click(step) }
+  tab.click(css(".section-bundle .item-line + .item-line button"))
+  tab.type("Kind of coupon", if has_percentages { "Percent off" } else { "Dollars off" })
+  tab.type(if has_percentages { "Percent" } else { "The coupon takes off" }, "5")
+  tab.type("Sales tax", if has_percentages { "Added, as a rate" } else { "Added, as an amount" })
+  tab.type(if has_percentages { "Tax rate" } else { "Tax on the receipt" }, "2")
+  tab
+}
+
+// The label of each field for a number, and the target that finds it.
+fn number_fields(has_percentages: Bool) -> List<(Text, Text)> {
+  var labels: List<Text> = [
+    "It saves",
+    "Items in a set",
+    "Minimum spend",
+    "Usual shipping fee",
+    "Free shipping from",
+    "Paid with store credit",
+  ]
+  labels += if has_percentages {
+    ["Percent", "Tax rate"]
+  } else {
+    ["The coupon takes off", "Tax on the receipt"]
+  }
+
+  var fields = labels.map(label => (copy label, copy label))
+  for kind in ["full_price", "bundle", "multi_buy"] {
+    fields.push(("Price each", css(".section-{kind} .item-line .money input")))
+    fields.push(("Quantity", css(".section-{kind} .quantity input")))
+  }
+
+  fields
+}
+
+// Does all that she can do elsewhere in the form, and leaves it with the same fields.
+fn do_other_things(tab: BrowserTab) {
+  tab.click(css(".section-full_price button", text: "Add an item"))
+  tab.click(css(".section-full_price .item-line + .item-line button"))
+  for step in ["Shipping is taxed", "Shipping is taxed", "Cancel", "Keep editing"] {
+    tab.click(step)
+  }
+
+  for (choice, away) in [("Kind of coupon", "no_coupon"), ("Sales tax", "included")] {
+    was = tab.value(choice)
+    for kind in [away, was] { tab.type(choice, kind) }
+  }
+}
+
+test "in any field, text that can't be read stays, hides the total and is named at the save" {
+  set_time_limit(120s)
+  has_percentages = each(false, true)
+  tab = full_form(has_percentages)
+  fields = number_fields(has_percentages)
+  expect tab.count(css("dialog [inputmode]")) == fields.size
+
+  whole = total(tab)
+  for at, (label, field) in fields {
+    was = tab.value(field)
+    unreadable = ["$30", "two", "1.2345", "1 0"][at % 4]
+    tab.type(field, unreadable)
+    do_other_things(tab)
+    expect tab.value(field) == unreadable
+    expect_refusal(tab, label)
+    tab.type(field, was)
+    expect total(tab) == whole and whole != ""
+  }
+}
+
+test "every field that can't be read is named, whatever else is wrong with the order" {
+  has_percentages = each(false, true)
+  tab = full_form(has_percentages)
+  tab.type(css(".section-full_price .name input"), "")
+  for (_, field) in number_fields(has_percentages) { tab.type(field, "some") }
+  for (label, _) in number_fields(has_percentages) { expect_refusal(tab, label) }
+}
+
+test "text in a field that's no longer shown doesn't stop the save" {
+  has_percentages = each(false, true)
+  tab = full_form(has_percentages)
+  for (label, field) in number_fields(has_percentages) {
+    if label is "Minimum spend" | "Percent" | "The coupon takes off" or label.starts_with("Tax") {
+      tab.type(field, "some")
+    }
+  }
+
+  tab.type("Kind of coupon", "None")
+  tab.type("Sales tax", "Included in the prices")
+  tab.click("Save order")
+  expect tab.is_visible("1 item · $40.00")
+}
+
+test "a date with no month keeps its day and year, and stops the save" {
+  set_time_limit(120s)
+  tab = full_form(false)
+  tab.press_in("Delivered on", "backspace")
+  do_other_things(tab)
+  expect_refusal(tab, "Delivered on")
+  tab.press_in("Name of the order", "tab")
+  tab.press("2")
+  expect tab.value("Delivered on") == "2027-02-01" and total(tab) != ""
+}
+
+test "she's asked before she loses text that can't be read" {
+  tab = open_tab("/")
+  tab.click("Enter your own order")
+  tab.type("Paid with store credit", "$30")
+  tab.click("Cancel")
+  expect tab.is_visible("Keep editing")
+}
+
+test "an amount is read as her language writes it, and never as a different one" {
+  (language, expected) = each(
+    ("en-US", ["$8.95", "", "$1,000.00", "$1,234.50", "", "", "$5.50"]),
+    ("de", ["$8.95", "$8.95", "", "", "", "", "$5.50"]),
+  )
+  tab = open_blank_tab()
+  tab.set_language(language)
+  tab.visit("/")
+  tab.click("Enter your own order")
+  tab.type("Item", "Lamp")
+  for at, typed in [" 8.95 ", "8,95", "1,000", "1,234.50", "1.000", "1.234,50", "٥٫٥"] {
+    tab.type("Price each", typed)
+    expect total(tab)
+      == if expected[at] == "" { "" } else { "Total {expected[at]}, with {expected[at]} by card" }
+  }
 }
