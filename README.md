@@ -19,6 +19,11 @@ It's written in Stet, whose pages are experimental. These need Node 22.15 or lat
 
 **Should each return pay its own postage?** The ticket on postage takes it off every change of mind. But SPEC.md says that returning items separately gives the same total as returning them together, and two labels would cost more than one. The ticket doesn't lift that rule, so it stands, and **an order pays postage once.** A shop that charges for every label will pay less for a second return than the page says. To charge each one, SPEC.md and the policy screen's promise would have to say "before postage".
 
+## Entering an order
+
+- **Text that can't be read stays until you change it.** While its field is shown, the form gives no total, and saving is refused with that field's name. That goes for an incomplete date too, and for a row or an offer that's otherwise blank.
+- An amount has up to two decimals, and no dollar sign. A comma is a decimal mark if your browser's language writes it so, and otherwise can only mark thousands.
+
 ## How a refund is worked out
 
 A refund is the fall in the price of what you keep, less any return postage. These rules go beyond the brief:
@@ -148,6 +153,7 @@ These hold for every order, policy and sequence of returns, with or without tax 
 - **The page.** desk.tests makes many returns from two tabs, and compares the options and refunds that are shown with the rules' own. two_tabs.tests tries each change from a tab that's out of date. The other page tests use figures worked out by hand.
 - **That damage to one order spares the others.** rescue.tests makes slips at every point in an order's text. damage.tests tries each kind of damage on the page, and checks that the text is kept.
 - The wording of the verdicts, of a replacement's questions, of the note on postage, and of a refused number of days or figure for tax or postage.
+- **That the form keeps and names what it can't read.** unreadable.tests tries each of its fields.
 - That a half-typed order isn't lost without a question, and that a slip prints by itself.
 - The rest of reading the order form, the samples' ids, saving, and that recording a return clears the ticks and the remedies that were picked.
 

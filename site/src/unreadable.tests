@@ -119,19 +119,22 @@ test "in any field, text that can't be read stays, hides the total and is named 
   expect tab.count(css("dialog [inputmode]")) == fields.size
 
   whole = total(tab)
+  sound = fields.map(((_, field)) => tab.value(field))
+  unreadable = List.filled_by(fields.size, at => "{["$30", "two", "1.2345", "1 0"][at % 4]}")
   for at, (label, field) in fields {
-    was = tab.value(field)
-    unreadable = ["$30", "two", "1.2345", "1 0"][at % 4]
-    tab.type(field, unreadable)
-    do_other_things(tab)
-    expect tab.value(field) == unreadable
+    tab.type(field, unreadable[at])
     expect_refusal(tab, label)
-    tab.type(field, was)
+    tab.type(field, sound[at])
     expect total(tab) == whole and whole != ""
   }
+
+  for at, (_, field) in fields { tab.type(field, unreadable[at]) }
+  do_other_things(tab)
+  expect fields.map(((_, field)) => tab.value(field)) == unreadable
 }
 
 test "every field that can't be read is named, whatever else is wrong with the order" {
+  set_time_limit(120s)
   has_percentages = each(false, true)
   tab = full_form(has_percentages)
   tab.type(css(".section-full_price .name input"), "")

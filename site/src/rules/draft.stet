@@ -1,6 +1,8 @@
-// An order as it's being typed, with any of its fields still blank.
+// An order as it's being typed. Its numbers are kept as text, so what can't be read isn't lost or
+// taken for a blank.
 import time { Date }
 import unicode
+import ./figures { Mark, Usd, is_blank, read_cents, read_count }
 import ./money { Amount, Price, Sum, dollars }
 import ./order {
   Category, Coupon, Group, Item, Offer, Order, Percent, Percentage, Rate, SetSize, Shipping, Tax,
@@ -9,13 +11,11 @@ import ./order {
 import ./pricing
 import ./tax
 
-pub type Usd = Decimal(2)
-
 pub data Row {
   key id: Int,
   name: Text = "",
-  price: Usd? = none,
-  quantity: Int? = 1,
+  price: Text = "",
+  quantity: Text = "1",
   category: Category = :home,
   is_final_sale: Bool = false,
   is_untaxed: Bool = false,
@@ -23,7 +23,7 @@ pub data Row {
   earlier_ids: List<Int> = [],
 }
 
-fn Row.is_blank(self) -> Bool { unicode.trim(@name).is_empty() and @price is none }
+fn Row.is_blank(self) -> Bool { is_blank(@name) and is_blank(@price) }
 
 pub type OfferKind = full_price | bundle | multi_buy
 
@@ -31,8 +31,8 @@ pub data Section {
   key id: Int,
   kind: OfferKind,
   name: Text = "",
-  saving: Usd? = none,
-  set_size: Int? = 3,
+  saving: Text = "",
+  set_size: Text = "3",
   rows: List<Row> = [],
 }
 
@@ -49,21 +49,21 @@ pub table TaxKind | label: Str {
 }
 
 pub data Draft {
+  mark: Mark = :point,
   title: Text = "",
   delivered: Date?,
   sections: List<Section> = [],
   coupon: CouponKind = :no_coupon,
-  coupon_amount: Usd? = none,
-  coupon_percent: Int? = none,
-  coupon_minimum: Usd? = none,
-  shipping_fee: Usd? = none,
-  free_from: Usd? = none,
+  coupon_amount: Text = "",
+  coupon_percent: Text = "",
+  coupon_minimum: Text = "",
+  shipping_fee: Text = "",
+  free_from: Text = "",
   tax: TaxKind = :included,
-  // This is text, so that a rate that isn't a number is refused with the same reason as any other.
   tax_rate: Text = "",
-  tax_amount: Usd? = none,
+  tax_amount: Text = "",
   is_shipping_taxed: Bool = false,
-  store_credit: Usd? = none,
+  store_credit: Text = "",
 }
 
 // What has to be mended before the draft is an order, in words for the shopper.
@@ -94,34 +94,10 @@ pub fn Draft.order(self) -> Order {
   // The form never saves tax that would be read back as damage.
   claim if succeeds { tax.paid(result) <= tax.taxed_part(result) }
 
-  var groups = List<Group>(), count = 0
-  for section in @sections {
-    invariant count == groups.flat_map(group => group.items).size
-    invariant every at, item in groups.flat_map(group => group.items) { item.id == at }
+  unreadable = @unreadable()
+  if not unreadable.is_empty() { refuse(unreadable.join(" ")) }
 
-    items = section.items(count)
-    count += items.size
-    if not items.is_empty() { groups.push(section.group(items)) }
-  }
-
-  if groups.is_empty() { refuse("Add at least one item.") }
-  shipping = Shipping {
-    fee: amount(@shipping_fee, "The shipping fee"),
-    free_from: if @free_from is none {
-      none
-    } else {
-      amount(@free_from, "The minimum for free shipping")
-    },
-    is_taxed: @is_shipping_taxed,
-  }
-
-  var order = Order {
-    groups,
-    coupon: @read_coupon(),
-    shipping,
-    store_credit: amount(@store_credit, "The store credit"),
-  }
-
+  var order = @before_tax()
   order.tax = @read_tax(tax.taxed_part(order))
   if order.store_credit > pricing.paid(order) {
     refuse("The store credit is more than the order’s total.")
@@ -130,10 +106,106 @@ pub fn Draft.order(self) -> Order {
   order
 }
 
+fn Draft.before_tax(self) -> Order {
+  claim if succeeds {
+    every at, item in result.items() { item.id == at }
+  }
+
+  var groups = List<Group>(), count = 0
+  for section in @sections {
+    invariant count == groups.flat_map(group => group.items).size
+    invariant every at, item in groups.flat_map(group => group.items) { item.id == at }
+
+    items = section.items(count, @mark)
+    count += items.size
+    if not items.is_empty() { groups.push(section.group(items, @mark)) }
+  }
+
+  if groups.is_empty() { refuse("Add at least one item.") }
+  shipping = Shipping {
+    fee: amount(@shipping_fee, @mark, "The shipping fee"),
+    free_from: if is_blank(@free_from) {
+      none
+    } else {
+      amount(@free_from, @mark, "The minimum for free shipping")
+    },
+    is_taxed: @is_shipping_taxed,
+  }
+
+  Order {
+    groups,
+    coupon: @read_coupon(),
+    shipping,
+    store_credit: amount(@store_credit, @mark, "The store credit"),
+  }
+}
+
+// Names each field that's shown and can't be read, even in a row or a section that would be
+// ignored.
+fn Draft.unreadable(self) -> List<Text> {
+  var found = List<Text?>()
+  if @delivered is none {
+    found.push(cannot_read("“Delivered on”", "Enter the delivery date."))
+  }
+
+  found.push(@unreadable_tax())
+  for section in @sections {
+    if section.kind == :bundle { found.push(@unless_amount(section.saving, "“It saves”")) }
+    if section.kind == :multi_buy {
+      found.push(@unless_count(section.set_size, "“Items in a set”"))
+    }
+
+    for row in section.rows {
+      item = if is_blank(row.name) { "an item with no name" } else { unicode.trim(row.name) }
+      found.push(@unless_amount(row.price, "“Price each” for {item}"))
+      found.push(@unless_count(row.quantity, "“Quantity” for {item}"))
+    }
+  }
+
+  if @coupon == :fixed {
+    found.push(@unless_amount(@coupon_amount, "“The coupon takes off”"))
+  }
+
+  if @coupon == :percent { found.push(@unless_count(@coupon_percent, "“Percent”")) }
+  if @coupon != :no_coupon {
+    found.push(@unless_amount(@coupon_minimum, "“Minimum spend”"))
+  }
+
+  found.push(@unless_amount(@shipping_fee, "“Usual shipping fee”"))
+  found.push(@unless_amount(@free_from, "“Free shipping from”"))
+  found.push(@unless_amount(@store_credit, "“Paid with store credit”"))
+  found.filter_map(it => copy it)
+}
+
+fn cannot_read(field: Str, advice: Str) -> Text { "{field} can’t be read. {advice}" }
+
+fn Draft.unless_amount(self, typed: Str, field: Str) -> Text? {
+  if read_cents(typed, @mark) is not none { return none }
+  cannot_read(field, "Type an amount such as 30 or 8.95, with no dollar sign.")
+}
+
+fn Draft.unless_count(self, typed: Str, field: Str) -> Text? {
+  if read_count(typed, @mark) is not none { return none }
+  cannot_read(field, "Type a whole number, in digits.")
+}
+
+fn Draft.unreadable_tax(self) -> Text? {
+  if @tax == :rate and not is_blank(@tax_rate) and read_rate(@tax_rate) is none {
+    return rate_range
+  }
+
+  if @tax != :amount { return none }
+  problem = try @unless_amount(@tax_amount, "“Tax on the receipt”")
+
+  // The tax's range isn't known until the rest of the order is sound.
+  order = @before_tax() catch _ { return problem }
+  "{problem} {tax_range(tax.taxed_part(order))}"
+}
+
 // For each item that `order` has made, the id that it had before the correction, unless it's new.
 pub fn Draft.earlier_ids(self) -> List<Int?> {
   @sections.flat_map(section => section.rows.filter(row => not row.is_blank())).flat_map(row => {
-    quantity = row.quantity else panic("the draft isn't an order")
+    quantity = read_count(row.quantity, @mark) else panic("the draft isn't an order")
     List.filled_by(quantity, at => copy row.earlier_ids.get(at))
   })
 }
@@ -141,11 +213,20 @@ pub fn Draft.earlier_ids(self) -> List<Int?> {
 fn refuse(message: Str) -> never { fail Problem { message } }
 
 // A blank amount is zero.
-fn amount(typed: Usd?, name: Str) -> Amount {
-  Amount.of(typed?.units else 0) else refuse("{name} has to be from $0 to $1,000,000.")
+fn amount(typed: Str, mark: Mark, name: Str) -> Amount {
+  Amount.of(cents_in(typed, mark)) else refuse("{name} has to be from $0 to $1,000,000.")
 }
 
-fn Section.items(self, first_id: Int) -> List<Item> {
+// `Draft.order` names an unreadable field before it gets to these two.
+fn cents_in(typed: Str, mark: Mark) -> Int {
+  read_cents(typed, mark) else refuse("“{typed}” isn’t an amount.")
+}
+
+fn count_in(typed: Str, mark: Mark) -> Int {
+  read_count(typed, mark) else refuse("“{typed}” isn’t a whole number.")
+}
+
+fn Section.items(self, first_id: Int, mark: Mark) -> List<Item> {
   claim if succeeds {
     every at, item in result { item.id == first_id + at }
   }
@@ -155,9 +236,9 @@ fn Section.items(self, first_id: Int) -> List<Item> {
     if row.is_blank() { continue }
     name = unicode.trim(row.name)
     if name.is_empty() { refuse("Give each item a name.") }
-    price =
-      Price.of(row.price?.units else 0) else refuse("Give {name} a price from $0.01 to $1,000,000.")
-    quantity = row.quantity else 0
+    price = Price.of(cents_in(row.price, mark))
+      else refuse("Give {name} a price from $0.01 to $1,000,000.")
+    quantity = count_in(row.quantity, mark)
     if quantity < 1 { refuse("Give {name} a quantity of 1 or more.") }
     if quantity > max_items - first_id - items.size {
       refuse("An order can have up to {max_items} items.")
@@ -178,20 +259,20 @@ fn Section.items(self, first_id: Int) -> List<Item> {
   items
 }
 
-fn Section.group(self, take items: List<Item>) -> Group {
+fn Section.group(self, take items: List<Item>, mark: Mark) -> Group {
   usual_name = if @kind == :bundle { "Bundle" } else { "Multi-buy" }
   name = if @name.is_blank() and @kind != :full_price { usual_name } else { @name.trim() }
-  Group { name, offer: @offer(items), items }
+  Group { name, offer: @offer(items, mark), items }
 }
 
-fn Section.offer(self, items: [Item]) -> Offer {
+fn Section.offer(self, items: [Item], mark: Mark) -> Offer {
   match @kind {
     :full_price => :full_price
     :multi_buy => :multi_buy(
-      SetSize.of(@set_size else 0) else refuse("A multi-buy’s set has from 2 to 20 items.")
+      SetSize.of(count_in(@set_size, mark)) else refuse("A multi-buy’s set has from 2 to 20 items.")
     )
     :bundle => {
-      saving = amount(@saving, "A bundle’s saving")
+      saving = amount(@saving, mark, "A bundle’s saving")
       if saving == 0 { refuse("Say how much the bundle saves.") }
       if items.size < 2 { refuse("A bundle needs at least two items.") }
       if saving > items.sum(item => item.price) {
@@ -206,14 +287,14 @@ fn Section.offer(self, items: [Item]) -> Offer {
 fn Draft.read_coupon(self) -> Coupon? {
   if @coupon == :no_coupon { return none }
 
-  minimum = amount(@coupon_minimum, "The coupon’s minimum")
+  minimum = amount(@coupon_minimum, @mark, "The coupon’s minimum")
   if @coupon == :percent {
-    percent =
-      Percent.of(@coupon_percent else 0) else refuse("A coupon takes from 1 to 100 percent off.")
+    percent = Percent.of(count_in(@coupon_percent, @mark))
+      else refuse("A coupon takes from 1 to 100 percent off.")
     return Coupon { discount: :percent(percent), minimum }
   }
 
-  off = amount(@coupon_amount, "The coupon")
+  off = amount(@coupon_amount, @mark, "The coupon")
   if off == 0 { refuse("Say how much the coupon takes off.") }
   Coupon { discount: :fixed(off), minimum }
 }
@@ -221,17 +302,19 @@ fn Draft.read_coupon(self) -> Coupon? {
 fn Draft.read_tax(self, taxed_part: Sum) -> Tax {
   match @tax {
     :included => :included
-    :rate => :rate(
-      read_rate(@tax_rate)
-        else refuse("The tax rate has to be a number from 0 to 30, with up to three decimals.")
-    )
+    :rate => :rate(read_rate(@tax_rate) else refuse(rate_range))
     :amount => {
-      if @tax_amount?.units is some(cents) and 0 <= cents <= taxed_part { return :amount(cents) }
-      refuse(
-        "Give the tax to the cent, from $0 up to the taxed part, which is {dollars(taxed_part)}."
-      )
+      cents = cents_in(@tax_amount, @mark)
+      if is_blank(@tax_amount) or cents < 0 or cents > taxed_part { refuse(tax_range(taxed_part)) }
+      :amount(cents)
     }
   }
+}
+
+const rate_range = "The tax rate has to be a number from 0 to 30, with up to three decimals."
+
+fn tax_range(taxed_part: Sum) -> Text {
+  "Give the tax to the cent, from $0 up to the taxed part, which is {dollars(taxed_part)}."
 }
 
 // Some phones' keypads have only a comma for the decimal mark, and no rate has thousands.
@@ -248,7 +331,7 @@ pub fn Draft.from_order(title: Str, delivered: Date, order: Order) -> Draft {
     delivered,
     sections: List.filled_by(order.groups.size, id => section_for(id, order.groups[id])),
     shipping_fee: unless_zero(order.shipping.fee),
-    free_from: order.shipping.free_from.map(cents => Usd.units(cents)),
+    free_from: order.shipping.free_from.map(cents => as_typed(cents)) else "",
     is_shipping_taxed: order.shipping.is_taxed,
     store_credit: unless_zero(order.store_credit),
   }
@@ -256,29 +339,31 @@ pub fn Draft.from_order(title: Str, delivered: Date, order: Order) -> Draft {
   match order.tax {
     :included => {}
     :rate(rate) => (draft.tax, draft.tax_rate) = (:rate, rate_text(rate))
-    :amount(cents) => (draft.tax, draft.tax_amount) = (:amount, Usd.units(cents))
+    :amount(cents) => (draft.tax, draft.tax_amount) = (:amount, as_typed(cents))
   }
 
   coupon = order.coupon else return draft
   draft.coupon_minimum = unless_zero(coupon.minimum)
   match coupon.discount {
-    :fixed(off) => (draft.coupon, draft.coupon_amount) = (:fixed, Usd.units(off))
-    :percent(percent) => (draft.coupon, draft.coupon_percent) = (:percent, percent)
+    :fixed(off) => (draft.coupon, draft.coupon_amount) = (:fixed, as_typed(off))
+    :percent(percent) => (draft.coupon, draft.coupon_percent) = (:percent, "{percent}")
   }
 
   draft
 }
 
-fn unless_zero(cents: Amount) -> Usd? {
-  if cents == 0 { none } else { Usd.units(cents) }
+fn as_typed(cents: Int) -> Text { Usd.units(cents).text() }
+
+fn unless_zero(cents: Amount) -> Text {
+  if cents == 0 { "" } else { as_typed(cents) }
 }
 
 fn section_for(id: Int, group: Group) -> Section {
   section = Section { id, kind: :full_price, name: group.name, rows: rows_for(group.items) }
   match group.offer {
     :full_price => section
-    :bundle(saving) => Section { ..section, kind: :bundle, saving: Usd.units(saving) }
-    :multi_buy(set_size) => Section { ..section, kind: :multi_buy, set_size }
+    :bundle(saving) => Section { ..section, kind: :bundle, saving: as_typed(saving) }
+    :multi_buy(set_size) => Section { ..section, kind: :multi_buy, set_size: "{set_size}" }
   }
 }
 
@@ -290,8 +375,8 @@ fn rows_for(items: [Item]) -> List<Row> {
     rows.push(Row {
       id: at,
       name: item.name,
-      price: Usd.units(item.price),
-      quantity: at + 1 - start,
+      price: as_typed(item.price),
+      quantity: "{at + 1 - start}",
       category: item.category,
       is_final_sale: item.is_final_sale,
       is_untaxed: item.is_untaxed,

@@ -2,9 +2,9 @@ import ./helpers { day }
 import ./samples { samples }
 
 const today = day("2027-01-08")
-const mug = Row { id: 1, name: " Mug ", price: 12.50 }
+const mug = Row { id: 1, name: " Mug ", price: "12.50" }
 
-fn draft_of(row: Row, kind: OfferKind = :full_price, saving: Usd? = none) -> Draft {
+fn draft_of(row: Row, kind: OfferKind = :full_price, saving: Str = "") -> Draft {
   Draft {
     delivered: today,
     sections: [Section { id: 1, kind, saving, rows: [row, Row { id: 2 }] }],
@@ -25,7 +25,7 @@ fn without_ids(take order: Order) -> Order {
 }
 
 test "a quantity becomes separate items, with ids that no other section uses" {
-  var draft = draft_of(Row { ..mug, quantity: 2 })
+  var draft = draft_of(Row { ..mug, quantity: "2" })
   draft.add_section(:bundle)
   draft.sections.push(Section { id: 3, kind: :multi_buy, rows: [mug] })
   expect draft.order().items() == List.filled_by(3, id => Item { id, name: "Mug", price: 1250 })
@@ -47,7 +47,7 @@ test "no two items of a sample share an id" {
 }
 
 test "the limit of 200 items is for all of the sections together" {
-  var draft = draft_of(Row { ..mug, quantity: 199 })
+  var draft = draft_of(Row { ..mug, quantity: "199" })
   draft.sections.push(Section { id: 2, kind: :multi_buy, rows: [mug] })
   expect problem(draft) == "none"
   draft.sections[1].rows.push(mug)
@@ -57,31 +57,32 @@ test "the limit of 200 items is for all of the sections together" {
 test "an item's mistakes are named" {
   expect problem(Draft.blank(today)) == "Add at least one item."
   expect problem(draft_of(Row { ..mug, name: " " })) == "Give each item a name."
-  expect problem(draft_of(Row { ..mug, price: -1.00 })).starts_with("Give Mug a price")
-  expect problem(draft_of(Row { ..mug, price: none })).starts_with("Give Mug a price")
-  expect problem(draft_of(Row { ..mug, quantity: 0 })) == "Give Mug a quantity of 1 or more."
-  expect problem(draft_of(Row { ..mug, quantity: 200 })) == "none"
-  expect problem(draft_of(Row { ..mug, quantity: 201 })) == "An order can have up to 200 items."
+  expect problem(draft_of(Row { ..mug, price: "-1.00" })).starts_with("Give Mug a price")
+  expect problem(draft_of(Row { ..mug, price: "" })).starts_with("Give Mug a price")
+  expect problem(draft_of(Row { ..mug, quantity: "0" })) == "Give Mug a quantity of 1 or more."
+  expect problem(draft_of(Row { ..mug, quantity: "200" })) == "none"
+  expect problem(draft_of(Row { ..mug, quantity: "201" })) == "An order can have up to 200 items."
 }
 
 test "mistakes in offers and payment are named" {
-  pair = Row { ..mug, quantity: 2 }
+  pair = Row { ..mug, quantity: "2" }
   expect problem(draft_of(pair, kind: :bundle)) == "Say how much the bundle saves."
-  expect problem(draft_of(mug, kind: :bundle, saving: 1.00)) == "A bundle needs at least two items."
-  expect problem(draft_of(pair, kind: :bundle, saving: 25.01)).contains("can’t save more")
-  expect problem(Draft { ..draft_of(mug), coupon: :percent, coupon_percent: 101 })
+  expect problem(draft_of(mug, kind: :bundle, saving: "1.00"))
+    == "A bundle needs at least two items."
+  expect problem(draft_of(pair, kind: :bundle, saving: "25.01")).contains("can’t save more")
+  expect problem(Draft { ..draft_of(mug), coupon: :percent, coupon_percent: "101" })
     .contains("1 to 100")
-  expect problem(Draft { ..draft_of(mug), shipping_fee: -0.01 }).starts_with("The shipping fee")
-  expect problem(Draft { ..draft_of(mug), store_credit: 12.50 }) == "none"
-  expect problem(Draft { ..draft_of(mug), store_credit: 12.51 })
+  expect problem(Draft { ..draft_of(mug), shipping_fee: "-0.01" }).starts_with("The shipping fee")
+  expect problem(Draft { ..draft_of(mug), store_credit: "12.50" }) == "none"
+  expect problem(Draft { ..draft_of(mug), store_credit: "12.51" })
     .starts_with("The store credit is more")
 }
 
-const mugs = Row { ..mug, price: 9.99, quantity: 3 }
+const mugs = Row { ..mug, price: "9.99", quantity: "3" }
 
 fn at_rate(typed: Str) -> Draft { Draft { ..draft_of(mugs), tax: :rate, tax_rate: typed } }
 
-fn with_tax(row: Row, typed: Usd?) -> Draft {
+fn with_tax(row: Row, typed: Str) -> Draft {
   Draft { ..draft_of(row), tax: :amount, tax_amount: typed }
 }
 
@@ -100,26 +101,25 @@ test "every rate reads back from its text" (rate: Rate) {
 }
 
 test "an amount of tax is from $0 up to the taxed part, however large that is" {
-  expect with_tax(mugs, 0.00).order().tax == :amount(0)
-  expect with_tax(mugs, 29.97).order().tax == :amount(2997)
-  refused: List<Usd?> = [29.98, -0.01, none]
-  for typed in refused {
+  expect with_tax(mugs, "0.00").order().tax == :amount(0)
+  expect with_tax(mugs, "29.97").order().tax == :amount(2997)
+  for typed in ["29.98", "-0.01", "", "2.475", "some"] {
     expect problem(with_tax(mugs, typed)).ends_with("which is $29.97.")
   }
 
-  expect problem(with_tax(Row { ..mugs, is_untaxed: true }, 0.01)).ends_with("which is $0.00.")
-  yachts = Row { ..mugs, price: 1_000_000.00, quantity: 200 }
-  expect problem(with_tax(yachts, 200_000_000.00)) == "none"
+  expect problem(with_tax(Row { ..mugs, is_untaxed: true }, "0.01")).ends_with("which is $0.00.")
+  yachts = Row { ..mugs, price: "1000000.00", quantity: "200" }
+  expect problem(with_tax(yachts, "200000000.00")) == "none"
 }
 
 test "store credit can pay for tax" {
-  expect problem(Draft { ..with_tax(mugs, 2.47), store_credit: 32.44 }) == "none"
-  expect problem(Draft { ..with_tax(mugs, 2.47), store_credit: 32.45 })
+  expect problem(Draft { ..with_tax(mugs, "2.47"), store_credit: "32.44" }) == "none"
+  expect problem(Draft { ..with_tax(mugs, "2.47"), store_credit: "32.45" })
     .starts_with("The store credit is more")
 }
 
 test "twins come back as two rows if only one is taxed" {
-  var draft = with_tax(mug, 1.00)
+  var draft = with_tax(mug, "1.00")
   draft.sections[0].rows.push(Row { ..mug, id: 3, is_untaxed: true })
   expect Draft.from_order("", today, draft.order()).order() == draft.order()
 }

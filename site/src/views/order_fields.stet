@@ -1,6 +1,6 @@
 // The order form's fields for one offer and its items.
 import icons { Icon }
-import ../rules/draft { OfferKind, Row, Section, Usd }
+import ../rules/draft { OfferKind, Row, Section }
 import ../rules/order { Category }
 
 table heading(kind: OfferKind) -> Str {
@@ -81,12 +81,12 @@ view RowFields(edit row: Row, has_tax: Bool, on.remove) {
   </div>
 }
 
-pub view MoneyField(label: Str, edit amount: Usd?, blank: Str = "0.00", ...input) {
+pub view MoneyField(label: Str, edit amount: Text, blank: Str = "0.00") {
   <label class="money">
     {label}
     <span class="input">
       <span>"$"</span>
-      <input aria-label={label} inputmode="decimal" placeholder={blank} value={edit @amount} .../>
+      <input aria-label={label} inputmode="decimal" placeholder={blank} value={edit @amount}/>
     </span>
   </label>
 }

@@ -1,9 +1,12 @@
 // The dialog for entering an order, or correcting one.
+import browser
 import icons { Icon }
 import router
+import time { Date }
 import widgets/dialog
 import ../desk
 import ../rules/draft { CouponKind, Draft, Problem, TaxKind }
+import ../rules/figures { Mark }
 import ../rules/money { dollars }
 import ../rules/order { Order }
 import ../rules/pricing
@@ -16,14 +19,26 @@ const discard_question = "Discard what you’ve typed?"
 const out_of_date = "This order now has a return, or was changed or deleted in another tab."
 
 fn save(form: Draft, existing: Purchase?) {
+  order = form.order()
   if date_problem(form.delivered, desk.today) is some(message) { fail Problem { message } }
   delivered = form.delivered else panic("a missing date is a problem")
   title = if form.title.is_blank() { "My order" } else { form.title.trim() }
-  order = form.order()
   shown = existing else return desk.add_order(title, delivered, order)
   if not desk.correct_order(shown, title, delivered, order, form.earlier_ids()) {
     fail Problem { message: out_of_date }
   }
+}
+
+// `locale.decimal_mark` gives the page's, which is always a point.
+fn her_decimal_mark() -> Mark {
+  numbers = NumberFormat(navigator.language) catch _ { return :point }
+  if numbers.format(1.5).has(',') { :comma } else { :point }
+}
+
+fn first_draft(existing: Purchase?) -> Draft {
+  draft = existing.map(it => Draft.from_order(it.title, it.delivered, it.order))
+    else Draft.blank(desk.today)
+  Draft { ..draft, mark: her_decimal_mark() }
 }
 
 fn finished(form: Draft) -> Order? {
@@ -44,8 +59,7 @@ view Total(form: Draft) {
 
 // `existing` is the order to correct, as it was when the form opened.
 pub view OrderForm(existing: Purchase? = none, on.close) {
-  var original = existing.map(it => Draft.from_order(it.title, it.delivered, it.order))
-    else Draft.blank(desk.today)
+  var original = first_draft(existing)
   var form = @original
   var problem: Text? = none
 
@@ -65,11 +79,6 @@ pub view OrderForm(existing: Purchase? = none, on.close) {
     on.close()
   }
 
-  // An amount that isn't a sum of money stops the form before `submit` can say why.
-  fn show_problem() {
-    _ = @form.order() catch found { @problem = found.message }
-  }
-
   action leave() {
     skip if running
 
@@ -80,7 +89,7 @@ pub view OrderForm(existing: Purchase? = none, on.close) {
   }
 
   <dialog.AlertDialog class="order-form" aria-label="Order" on.close={leave()}>
-    <form on.submit={submit(existing)} on.input={@problem = none}>
+    <form novalidate on.submit={submit(existing)} on.input={@problem = none}>
       <hgroup>
         <h2>
           if existing is none { "Enter your order" } else { "Edit this order" }
@@ -92,9 +101,17 @@ pub view OrderForm(existing: Purchase? = none, on.close) {
           "Name of the order"
           <input placeholder="My order" maxlength="60" value={edit @form.title}/>
         </label>
-        <label>"Delivered on" <input type="date" value={edit @form.delivered}/></label>
+        <label>
+          "Delivered on"
+          // If this had a `value`, Stet would erase an incomplete date at the next click.
+          <input
+            type="date"
+            on.mount={if @form.delivered is some(date) { element.value = "{date}" }}
+            on.input={@form.delivered = Date.parse(value)}
+          />
+        </label>
       </div>
-      <TaxFields form={edit @form} on.unreadable={show_problem()}/>
+      <TaxFields form={edit @form}/>
       <Sections form={edit @form}/>
       <CouponFields form={edit @form}/>
       <div class="fields">
@@ -116,7 +133,7 @@ pub view OrderForm(existing: Purchase? = none, on.close) {
 }
 
 // These come before the items, whose "Untaxed" boxes appear once tax is added.
-view TaxFields(edit form: Draft, on.unreadable) {
+view TaxFields(edit form: Draft) {
   <div class="fields">
     <label>
       "Sales tax"
@@ -134,15 +151,7 @@ view TaxFields(edit form: Draft, on.unreadable) {
       </label>
     }
     if @form.tax == :amount {
-      <MoneyField
-        label="Tax on the receipt"
-        blank=""
-        amount={edit @form.tax_amount}
-        on.invalid={
-          event.prevent_default()
-          on.unreadable()
-        }
-      />
+      <MoneyField label="Tax on the receipt" blank="" amount={edit @form.tax_amount}/>
     }
     if @form.tax != :included {
       <label class="taxed-shipping">

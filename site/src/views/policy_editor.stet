@@ -3,7 +3,7 @@ import icons { Icon }
 import notices { Notice, Notices }
 import widgets/dialog
 import ../desk
-import ../rules/draft { Usd }
+import ../rules/figures { Usd }
 import ../rules/money { Postage, dollars }
 import ../rules/parcel { Split }
 import ../rules/policy { Days, Policy, max_days }
