@@ -344,3 +344,65 @@ test "editing an order gives back its tax as she typed it, and can take it off a
   tab.click("Save order")
   expect tab.is_visible("3 items · $39.97") and not tab.screen().lower_ascii().contains("tax")
 }
+
+// A $60 lamp and a $40 vase in a bundle that saves $10, with $20 off.
+fn bundle_with_coupon() -> BrowserTab {
+  tab = open_form()
+  tab.click("Add a bundle")
+  tab.type("It saves", "10")
+  enter(tab, "bundle", "Lamp", "60")
+  enter(tab, "bundle", "Vase", "40")
+  tab.type("Kind of coupon", "Dollars off")
+  tab.type("The coupon takes off", "20")
+  tab
+}
+
+test "an order that falls short of its coupon's minimum is refused, with both figures" {
+  tab = bundle_with_coupon()
+  for (typed, minimum) in [("100", "$100.00"), ("90.01", "$90.01")] {
+    tab.type("Minimum spend", typed)
+    tab.click("Save order")
+    expect tab.stored(:local, "purchases") is none
+    for words in ["$90.00", minimum, "lower the minimum", "remove the coupon"] {
+      expect tab.has_text(role(:alert), words)
+    }
+  }
+
+  tab.type("Minimum spend", "90")
+  expect tab.texts(css("output")) == ["Total $70.00, with $70.00 by card"]
+  tab.click("Save order")
+  for name in ["Lamp", "Vase"] { tab.click("Send back {name}") }
+  expect refund(tab) == "$70.00 $70.00 $0.00"
+}
+
+test "a correction that falls short of the coupon's minimum is refused" {
+  tab = open_tab("/")
+  for step in ["Edit this order", "Remove item Burr grinder", "Save order"] { tab.click(step) }
+  expect tab.stored(:local, "purchases") is none
+  expect tab.has_text(role(:alert), "$119.00") and tab.has_text(role(:alert), "$175.00")
+}
+
+test "an order that was saved short of its minimum keeps its return, but can't be saved so again" {
+  tab = open_tab("/")
+  tab.store(
+    :local,
+    "purchases",
+    [
+      `{"purchases":[{"id":100,"title":"Mine","delivered":"2027-03-01","order":{"groups":[`,
+      `{"name":"Bundle","offer":{"bundle":1000},"items":[{"id":0,"name":"Lamp","price":6000},`,
+      `{"id":1,"name":"Vase","price":4000}]}],"coupon":{"discount":{"fixed":2000},"minimum":10000}},`,
+      `"parcels":[{"sent":"2027-03-01","split":"in_proportion","lines":[`,
+      `{"item":0,"reason":"unwanted","remedy":"refund"},`,
+      `{"item":1,"reason":"unwanted","remedy":"refund"}]}]}],"next_id":101}`,
+    ].join(""),
+  )
+  tab.reload()
+  expect tab.texts(role(:alert)) == []
+  tab.click("Slip for return 1")
+  expect tab.texts(css("dialog .headline strong")) == ["$90.00"]
+  for step in ["Close", "Undo return 1", "Undo it", "Edit this order", "Save order"] {
+    tab.click(step)
+  }
+
+  expect tab.is_visible("Save order") and tab.has_text(role(:alert), "$100.00")
+}
