@@ -4,9 +4,10 @@ import time { Date }
 import unicode
 import ./figures { Mark, Usd, is_blank, read_cents, read_count }
 import ./money { Amount, Price, Sum, dollars }
+import ./offers { discount_on }
 import ./order {
-  Category, Coupon, Group, Item, Offer, Order, Percent, Percentage, Rate, SetSize, Shipping, Tax,
-  max_items, rate_text,
+  Category, Coupon, Gone, Group, Item, Offer, Order, Percent, Percentage, Rate, SetSize, Shipping,
+  Tax, max_items, rate_text,
 }
 import ./pricing
 import ./tax
@@ -93,6 +94,13 @@ pub fn Draft.order(self) -> Order {
 
   // The form never saves tax that would be read back as damage.
   claim if succeeds { tax.paid(result) <= tax.taxed_part(result) }
+
+  // A coupon that she gave always comes off the total, or she'd be promised more than she paid.
+  claim if succeeds and @coupon != :no_coupon {
+    result.coupon is some(coupon)
+      and pricing.coupon_saving(result, Gone())
+        == discount_on(pricing.after_offers(result, Gone()), coupon.discount)
+  }
 
   unreadable = @unreadable()
   if not unreadable.is_empty() { refuse(unreadable.join(" ")) }
