@@ -23,6 +23,8 @@ It's written in Stet, whose pages are experimental. These need Node 22.15 or lat
 
 - **Text that can't be read stays until you change it.** While its field is shown, the form gives no total, and saving is refused with that field's name. That goes for an incomplete date too, and for a row or an offer that's otherwise blank.
 - An amount has up to two decimals, and no dollar sign. A comma is a decimal mark if your browser's language writes it so, and otherwise can only mark thousands.
+- **An order or a correction is refused if it falls short of its coupon's minimum,** after bundles and multi-buys. If your shop gave the coupon anyway, lower the minimum. An order that was saved before this rule is still priced without its coupon, and the form refuses it until that's mended.
+- **Free shipping that isn't reached is accepted with no warning,** and the order is priced with the usual fee. If your shop measures that minimum differently and shipped free, the page can promise back a fee that you never paid. Likewise, a multi-buy with less than one set saves nothing. So check the form's total against your receipt.
 
 ## How a refund is worked out
 
@@ -129,7 +131,7 @@ These hold for every order, policy and sequence of returns, with or without tax 
 | An item gets the remedy that you asked for, if that's open. Otherwise it gets an open one, and money or credit if it can. | `Purchase.remedy_for` |
 | While a change-of-mind exchange stays recorded, its replacement never counts as fresher than the item that you sent. Nothing else overrides the condition that you give, and this limit never affects a faulty item. | `a_replacement_is_no_fresher`, in purchase.stet, and `Purchase.freshest`, `counted_answers` and `can_have` |
 | Recording a return changes none of your answers, except that an exchanged or repaired item is no longer faulty. Undoing one gives its items back their ticks, their reasons and your choice of remedy, and changes no other answer. | `Purchase.send` and `cancel_last` |
-| The order form gives each item its own id, so returning one can't refund another. It never accepts more tax than the order's taxed part. | `Draft.order` |
+| The order form gives each item its own id, so returning one can't refund another. It never accepts more tax than the order's taxed part, or a coupon that the order's total would leave out. | `Draft.order` |
 | Correcting an order keeps each item's tick, answers and remedy. A corrected delivery date applies to each item that had the old one. Matching the corrected items to the old ones is only tested. | `Purchase.correct` |
 | Each sound order that's found in a damaged save is kept, and the others that are found are counted. Finding them, and telling which are sound, are only tested. | `rescue` |
 | Undoing a return, resetting or deleting an order, and restoring the sample policy each wait for a yes in a dialog. | site/src/app.stet |

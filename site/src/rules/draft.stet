@@ -106,6 +106,11 @@ pub fn Draft.order(self) -> Order {
   if not unreadable.is_empty() { refuse(unreadable.join(" ")) }
 
   var order = @before_tax()
+  spend = pricing.after_offers(order, Gone())
+  if order.coupon is some(coupon) and spend < coupon.minimum {
+    refuse(short_of_minimum(spend, coupon.minimum))
+  }
+
   order.tax = @read_tax(tax.taxed_part(order))
   if order.store_credit > pricing.paid(order) {
     refuse("The store credit is more than the order’s total.")
@@ -305,6 +310,15 @@ fn Draft.read_coupon(self) -> Coupon? {
   off = amount(@coupon_amount, @mark, "The coupon")
   if off == 0 { refuse("Say how much the coupon takes off.") }
   Coupon { discount: :fixed(off), minimum }
+}
+
+// Shops measure a minimum in different ways, so hers may have given the coupon all the same.
+fn short_of_minimum(spend: Int, minimum: Amount) -> Text {
+  [
+    "After any bundles and multi-buys, the items come to {dollars(spend)},",
+    "which is short of the coupon’s minimum of {dollars(minimum)}.",
+    "You can lower the minimum, or remove the coupon.",
+  ].join(" ")
 }
 
 fn Draft.read_tax(self, taxed_part: Sum) -> Tax {

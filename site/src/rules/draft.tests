@@ -78,6 +78,21 @@ test "mistakes in offers and payment are named" {
     .starts_with("The store credit is more")
 }
 
+test "a coupon's minimum has to be met after a multi-buy, but free shipping's needn't be" {
+  three = Draft {
+    ..draft_of(Row { ..mug, quantity: "3" }, kind: :multi_buy),
+    coupon: each(CouponKind.fixed, :percent),
+    coupon_amount: "5",
+    coupon_percent: "10",
+    shipping_fee: "4",
+    free_from: "100",
+  }
+
+  expect problem(Draft { ..three, coupon_minimum: "25" }) == "none"
+  expect problem(Draft { ..three, coupon_minimum: "25.01" })
+    .contains("come to $25.00, which is short of the coupon’s minimum of $25.01.")
+}
+
 const mugs = Row { ..mug, price: "9.99", quantity: "3" }
 
 fn at_rate(typed: Str) -> Draft { Draft { ..draft_of(mugs), tax: :rate, tax_rate: typed } }

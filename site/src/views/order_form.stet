@@ -70,7 +70,8 @@ pub view OrderForm(existing: Purchase? = none, on.close) {
   }
 
   fn submit(replacing: Purchase?) {
-    if replacing is not none and @form == @original { return on.close() }
+    is_unchanged = replacing is not none and @form == @original
+    if is_unchanged and finished(@form) is not none { return on.close() }
     save(@form, replacing) catch found {
       @problem = found.message
       return

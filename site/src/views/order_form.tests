@@ -78,6 +78,7 @@ test "an order can be corrected, and saving it unchanged keeps its ticks" {
   tab.click("Edit this order")
   tab.click("Remove item Burr grinder")
   tab.click("Remove the offer and its items")
+  tab.type("Kind of coupon", "None")
   tab.click("Save order")
   expect tab.texts(css(".order small"))[0] == "2 items · $40.95"
   expect tab.is_visible("Nothing is going back yet")
@@ -87,6 +88,7 @@ test "an order can't be corrected once another tab has recorded a return" {
   tab = open_tab("/")
   tab.click("Edit this order")
   tab.click("Remove item Burr grinder")
+  tab.type("Minimum spend", "100")
   other = open_tab("/")
   other.click("Record this return")
   expect not other.is_visible("Edit this order")
@@ -230,7 +232,10 @@ test "through any correction, ticks and answers stay with their own items" {
       tab.click(css(".section-bundle button", text: "Add an item"))
       enter(tab, "bundle", "Scale", "20")
     }
-    :remove_unticked => tab.click("Remove item Gooseneck kettle")
+    :remove_unticked => {
+      tab.click("Remove item Gooseneck kettle")
+      tab.type("Minimum spend", "100")
+    }
     :remove_ticked => {
       tab.click("Remove item Ceramic dripper")
       _ = expected.remove(0)
