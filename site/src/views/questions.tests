@@ -1,0 +1,43 @@
+// Typing an item's delivery date over another, a key at a time.
+import test_tabs { BrowserTab, css, role }
+import ../steps { open_order, option, refund, verdict }
+
+with test_tabs
+
+const dripper = "#item-1 [type=date]"
+
+fn leave(tab: BrowserTab) { tab.click(css("h1")) }
+
+fn go_to_month(tab: BrowserTab) { tab.press_in("Send back Ceramic dripper", "tab") }
+
+fn type_keys(tab: BrowserTab, digits: Str) {
+  for digit in digits.chars { tab.press("{digit}") }
+}
+
+test "tomorrow's date, typed over December 31, leaves December 31" {
+  set_time_limit(120s)
+  tab = open_order("Coffee corner")
+  tab.type(css(dripper), "2026-12-31")
+  leave(tab)
+  go_to_month(tab)
+  type_keys(tab, "03022027")
+  expect tab.has_text(role(:alert), "can’t be in the future. These options are for Dec 31, 2026.")
+  tab.reload()
+  expect tab.value(css(dripper)) == "2026-12-31" and refund(tab).starts_with("$73.05 ")
+  expect verdict(tab, 1) == "Yes, for store credit or an exchange."
+}
+
+test "a refused date doesn't leave January 20, and Enter saves a good one" {
+  set_time_limit(120s)
+  tab = open_order("Coffee corner")
+  go_to_month(tab)
+  type_keys(tab, "12202027")
+  tab.reload()
+  expect tab.value(css(dripper)) == "2027-02-20"
+  go_to_month(tab)
+  type_keys(tab, "02252027")
+  tab.press("enter")
+  expect option(tab, 1, "refund") == "Until Mar 27, 2027, 26 days left"
+  tab.reload()
+  expect option(tab, 1, "refund") == "Until Mar 27, 2027, 26 days left"
+}
