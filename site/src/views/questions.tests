@@ -1,4 +1,5 @@
 // Typing an item's delivery date over another, a key at a time.
+import random
 import test_tabs { BrowserTab, css, role }
 import ../steps { open_order, option, refund, verdict }
 
@@ -40,4 +41,36 @@ test "a refused date doesn't leave January 20, and Enter saves a good one" {
   expect option(tab, 1, "refund") == "Until Mar 27, 2027, 26 days left"
   tab.reload()
   expect option(tab, 1, "refund") == "Until Mar 27, 2027, 26 days left"
+}
+
+const keys: List<Str> = ["0", "1", "2", "3", "2026", "up", "down", "right", "backspace"]
+
+test "whatever she types, only a good date that she finishes with is ever saved" {
+  set_time_limit(120s)
+  var dice = random.new(u64(each(0..4)))
+  tab = open_order("Coffee corner")
+  other = open_order("Coffee corner")
+  for round in 0..8 {
+    saved = tab.stored(:local, "purchases")
+    before = other.value(css(dripper))
+    deadline = option(tab, 1, "refund")
+    go_to_month(tab)
+    for _ in 0..1 + dice.below(6) {
+      key = keys[dice.below(keys.size)]
+      if key[0].is_digit() { type_keys(tab, key) } else { tab.press(key) }
+      expect tab.stored(:local, "purchases") == saved
+    }
+
+    typed = tab.value(css(dripper))
+    if round % 2 == 0 { tab.press("enter") } else { leave(tab) }
+    if "2000-01-01" <= typed <= "2027-03-01" {
+      expect other.value(css(dripper)) == typed and tab.texts(role(:alert)) == []
+      expect option(tab, 1, "refund") == option(other, 1, "refund")
+    } else {
+      named = Date.parse(before) else panic("the saved date is whole")
+      expect tab.stored(:local, "purchases") == saved and option(tab, 1, "refund") == deadline
+      expect tab.has_text(css("#item-1 .warning"), " {named.day}, {named.year}.")
+      tab.reload()
+    }
+  }
 }
