@@ -26,6 +26,10 @@ It's written in Stet, whose pages are experimental. These need Node 22.15 or lat
 - **An order or a correction is refused if it falls short of its coupon's minimum,** after bundles and multi-buys. If your shop gave the coupon anyway, lower the minimum. An order that was saved before this rule is still priced without its coupon, and the form refuses it until that's mended.
 - **Free shipping that isn't reached is accepted with no warning,** and the order is priced with the usual fee. If your shop measures that minimum differently and shipped free, the page can promise back a fee that you never paid. Likewise, a multi-buy with less than one set saves nothing. So check the form's total against your receipt.
 
+## An item's delivery date
+
+The options follow a good date as you type it, but it's only saved when you press Enter or leave the field. Until then, the browser asks before a reload. One that you click in the browser's calendar is saved at once. If a date is incomplete, in the future or before 2000, the one from before you began typing stands, and a warning names it.
+
 ## How a refund is worked out
 
 A refund is the fall in the price of what you keep, less any return postage. These rules go beyond the brief:
@@ -156,6 +160,7 @@ These hold for every order, policy and sequence of returns, with or without tax 
 - **That damage to one order spares the others.** rescue.tests makes slips at every point in an order's text. damage.tests tries each kind of damage on the page, and checks that the text is kept.
 - The wording of the verdicts, of a replacement's questions, of the note on postage, and of a refused number of days or figure for tax or postage.
 - **That the form keeps and names what it can't read.** unreadable.tests tries each of its fields.
+- **That only a good, finished delivery date is saved.** questions.tests types drawn runs of keys. The browser's calendar has only been tried by hand.
 - That a half-typed order isn't lost without a question, and that a slip prints by itself.
 - The rest of reading the order form, the samples' ids, saving, and that recording a return clears the ticks and the remedies that were picked.
 

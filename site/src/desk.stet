@@ -56,12 +56,32 @@ live stand_in: Saved? = if @rescued is some(found) and not @saved.has_failed {
 // Each tab can have a different order open.
 live open_id = storage.slot("open-order", 1, area: :session)
 
+// The page goes by a delivery date that she's still typing, but doesn't save it. These are by item.
+var typed_dates = Map<Int, Date>()
+
 pub live shop_policy = @saved_policy.value
 pub live is_policy_unreadable = @saved_policy.is_unreadable
 pub live purchases = (@stand_in else @saved.value).purchases
-pub live current = @purchases.first_where(it => it.id == @open_id.value) else @purchases[0]
+pub live opened = @purchases.first_where(it => it.id == @open_id.value) else @purchases[0]
+pub live current = with_dates(@opened, @typed_dates)
 pub live ledger = @current.ledger()
 pub live next_return = Quote(@ledger, @current.next_parcel(@shop_policy, @today))
+
+fn with_dates(take purchase: Purchase, dates: Map<Int, Date>) -> Purchase {
+  for item, delivered in dates {
+    purchase.answers[item] = Answers { ..purchase.answers_for(item), delivered }
+  }
+
+  purchase
+}
+
+pub fn try_date(item: Int, date: Date?) {
+  if date is some(typed) {
+    @typed_dates[item] = typed
+  } else if @typed_dates.has(item) {
+    _ = @typed_dates.swap_remove(item)
+  }
+}
 
 fn local_today() -> Date { locale.local_date(Clock.now()) else time.date(Clock.now()) }
 

@@ -30,6 +30,7 @@ pub fn flip(tab: BrowserTab, item: Int, switch: Str) {
 
 pub fn set_date(tab: BrowserTab, item: Int, date: Str) {
   tab.type(css("#item-{item} [type=date]"), date)
+  tab.press("enter")
 }
 
 pub fn choose(tab: BrowserTab, item: Int, remedy: Str) {

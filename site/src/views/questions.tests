@@ -74,3 +74,38 @@ test "whatever she types, only a good date that she finishes with is ever saved"
     }
   }
 }
+
+test "the refund follows a date as it's typed, and a click on Record saves both" {
+  tab = open_order("Coffee corner")
+  tab.type(css(dripper), "2026-12-31")
+  expect refund(tab) == "$73.05 $49.60 $23.45" and tab.stored(:local, "purchases") is none
+  tab.click("Record this return")
+  tab.reload()
+  tab.click("Slip for return 1")
+  expect tab.texts(css("dialog dd")) == ["$49.60", "$23.45"] and tab.browser_messages() == []
+}
+
+test "the browser asks before a reload loses a good date that she's still typing" {
+  tab = open_order("Coffee corner")
+  tab.type(css(dripper), "2027-02-25")
+  tab.reload()
+  expect tab.browser_messages() == ["Leave site?"]
+}
+
+test "going to another window partway through a date saves nothing" {
+  set_time_limit(120s)
+  tab = open_order("Coffee corner")
+  go_to_month(tab)
+  tab.press("1")
+  tab.fire_event(css(dripper), "blur")
+  expect tab.value(css(dripper)) == "2027-01-20" and tab.stored(:local, "purchases") is none
+}
+
+test "a date that was being typed is forgotten if another tab unticks its item" {
+  tab = open_order("Coffee corner")
+  tab.type(css(dripper), "2027-02-25")
+  other = open_order("Coffee corner")
+  for _ in 0..2 { other.click("Send back Ceramic dripper") }
+  expect tab.value(css(dripper)) == "2027-02-20"
+  expect option(tab, 1, "refund") == "Until Mar 22, 2027, 21 days left"
+}
