@@ -1,5 +1,10 @@
 // What happens to her changes while the browser has no room for them, and afterward.
-import test_tabs { BrowserTab, css, open_tab, role }
+import json { Json }
+import random
+import test_tabs { BrowserTab, css, open_tab, role, wait }
+import ./rules/order { Category }
+import ./rules/policy { Policy }
+import ./rules/purchase { Purchase }
 import ./steps { add_lamps, open_order, tick }
 
 with test_tabs
@@ -39,4 +44,94 @@ test "a return that's recorded while storage is still full has the warning besid
   dismiss_all(tab)
   tab.click("Record this return")
   expect is_warned(tab)
+}
+
+// Each change is made once, so it can be looked for in what's saved.
+type Change = add(title: Text) | tick(order: Text, item: Int) | no_returns(Category)
+
+fn make(tab: BrowserTab, change: Change) {
+  match change {
+    :add(title) => {
+      tab.click("Enter your own order")
+      for (field, text) in [
+        ("Name of the order", title[..]),
+        ("Item", "Rug"),
+        ("Price each", "9"),
+      ] {
+        tab.type(field, text)
+      }
+
+      tab.click("Save order")
+    }
+    :tick(order, item) => {
+      open(tab, order)
+      tab.click(css("#item-{item} .heading input"))
+    }
+    :no_returns(category) => {
+      tab.click("Shop policy")
+      tab.type("{category.label}, unopened", "No return")
+      tab.click("Return something")
+    }
+  }
+}
+
+data Orders is Json { purchases: List<Purchase> = [] }
+
+fn is_saved(tab: BrowserTab, change: Change) -> Bool {
+  orders = json.decode<Orders>(tab.stored(:local, "purchases") else "\{}").purchases
+  policy = json.decode<Policy>(tab.stored(:local, "policy") else "\{}")
+  match change {
+    :add(title) => orders.count(it => it.title == title) == 1
+    :tick(order, item) => orders.any(it => it.title == order and it.ticked.has(item))
+    :no_returns(category) => policy.terms(category).unopened == :nothing
+  }
+}
+
+fn says_dropped(tab: BrowserTab, change: Change) -> Bool {
+  subject = match change {
+    :add(_) => return false
+    :tick(order, _) => order[..]
+    :no_returns(_) => "policy"
+  }
+
+  tab.screen().lines().any(line => line.contains("dropped") and line.contains(subject))
+}
+
+test "as storage fills and empties under two tabs, each change is saved or its tab says it isn't" {
+  set_time_limit(120s)
+  var dice = random.new(u64(each(0..12)))
+  var to_make: List<Change> = [
+    :add("Hall"), :add("Study"), :add("Attic"), :no_returns(:home), :no_returns(:beauty),
+    :no_returns(:clothing),
+  ]
+  for item in 1..=3 {
+    to_make += [:tick("Winter wardrobe", item), :tick("Picnic day", item)]
+  }
+
+  dice.shuffle(edit to_make)
+
+  tabs = [open_tab("/"), open_tab("/")]
+  var made = List<(Int, Change)>(), once_saved = List<Change>()
+  for change in to_make {
+    is_full = dice.below(2) == 0
+    for tab in tabs { tab.set_storage_full(is_full) }
+    turn = dice.below(2)
+    make(tabs[turn], change)
+    made.push((turn, change))
+    expect is_full or is_saved(tabs[turn], change)
+    expect once_saved.all(it => is_saved(tabs[turn], it))
+    once_saved = made.map(it => copy it.1).filter(it => is_saved(tabs[turn], it))
+    for (by, earlier) in made {
+      expect once_saved.has(earlier) or is_warned(tabs[by]) or says_dropped(tabs[by], earlier)
+    }
+  }
+
+  for tab in tabs { tab.set_storage_full(false) }
+  wait(5s)
+  for (by, change) in made {
+    expect is_saved(tabs[by], change)
+      or (says_dropped(tabs[by], change) and not once_saved.has(change))
+  }
+
+  expect not tabs.any(is_warned)
 }
