@@ -87,6 +87,8 @@ Sending items separately has to give the same total as sending them together, so
 - Orders that were saved before the page had sales tax open with tax included. The fifth sample, Picnic day, isn't added to orders that are already saved.
 - Policies and returns that were saved before the page had postage open with $0.
 - **A tab on an older version drops what it doesn't know** at its next save, from every order, and so does a rollback. That can be an order's tax and its taxed and untaxed marks, or a return's gifts, conditions and postage. Recorded returns are then worked out without them. The policy's postage goes in the same way, if that tab saves the policy.
+- **If storage is full or blocked, your changes wait in the tab,** and a warning stays in view until they're saved. The tab tries again at each change, and every two seconds. Closing or reloading it before then loses them.
+- **What other tabs saved meanwhile is kept.** If one changed the same order, or both changed the policy, the saved one stands. The tab then says which unsaved changes it dropped, until you dismiss that. Its changes to other orders, and its new orders, are saved.
 - A browser has no lock on its storage, so one of two saves from different tabs within a few milliseconds can be lost. So can a number that's still being typed at a reload.
 - **A damaged order never costs a sound one.** The page shows every sound order, with its answers and returns, and says how many couldn't be read. It shows the samples if none can be read, or once the last is deleted. Until then, a damaged sample stays out, like any other order.
 - An order is damaged if it doesn't fit its types, if two of its items have one id, if it has tax that the form would refuse, or if a delivery date is so late that a deadline of 3,650 days couldn't be drawn. If two orders have one id, both are kept.
@@ -138,6 +140,7 @@ These hold for every order, policy and sequence of returns, with or without tax 
 | The order form gives each item its own id, so returning one can't refund another. It never accepts more tax than the order's taxed part, or a coupon that the order's total would leave out. | `Draft.order` |
 | Correcting an order keeps each item's tick, answers and remedy. A corrected delivery date applies to each item that had the old one. Matching the corrected items to the old ones is only tested. | `Purchase.correct` |
 | Each sound order that's found in a damaged save is kept, and the others that are found are counted. Finding them, and telling which are sound, are only tested. | `rescue` |
+| When a tab catches up after a failed save, each order that another tab added or changed is kept. Each that it added or changed itself is kept too, or is listed as dropped. That only a clash is dropped, and what happens to deleted orders and the policy, are only tested. | `merge` |
 | Undoing a return, resetting or deleting an order, and restoring the sample policy each wait for a yes in a dialog. | site/src/app.stet |
 
 ### Where the proofs stop
@@ -157,6 +160,7 @@ These hold for every order, policy and sequence of returns, with or without tax 
 - **The split in proportion,** the split of a return that mixes refunds with credit, and that a fault gives the card no less. These use generated orders too.
 - That the working adds up to the refund, that its shortfalls, its tax and its split can be checked from the figures in its notes, and that the tip on keeping an item is right.
 - **The page.** desk.tests makes many returns from two tabs, and compares the options and refunds that are shown with the rules' own. two_tabs.tests tries each change from a tab that's out of date. The other page tests use figures worked out by hand.
+- **Saving when storage is full.** full_storage.tests has two tabs make drawn changes as it fills and empties, and checks that each is saved, or that its tab says it isn't.
 - **That damage to one order spares the others.** rescue.tests makes slips at every point in an order's text. damage.tests tries each kind of damage on the page, and checks that the text is kept.
 - The wording of the verdicts, of a replacement's questions, of the note on postage, and of a refused number of days or figure for tax or postage.
 - **That the form keeps and names what it can't read.** unreadable.tests tries each of its fields.
@@ -167,7 +171,7 @@ These hold for every order, policy and sequence of returns, with or without tax 
 ## What's checked as the page runs
 
 - Saved data is checked for damage as it's read.
-- A tick, an answer, a return, an undo or a correction does nothing if another tab has deleted the order, corrected it or changed its returns since it was shown. A correction can then be saved as a new order.
+- A tick, an answer, a return, an undo or a correction does nothing if another tab has deleted the order, corrected it or changed its returns since it was shown, and the page says so. A correction can then be saved as a new order.
 
 ## The code
 

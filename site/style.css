@@ -14,6 +14,16 @@ html, body { background: var(--desk); }
 .page > main > .alert { margin-bottom: 1rem; }
 .page > footer { margin-top: 2.5rem; color: var(--muted-foreground); font-size: 0.875rem; text-align: center; }
 
+:is(.page, dialog) > .unsaved {
+  position: sticky;
+  top: 0.5rem;
+  z-index: 10;
+  margin-bottom: 1rem;
+  box-shadow: 0 4px 18px rgb(0 0 0 / 25%);
+}
+
+.page:has(> .unsaved) { --pinned-top: 4.5rem; }
+
 .masthead { display: flex; flex-wrap: wrap; align-items: center; gap: 1rem; margin-bottom: 1.5rem; }
 .masthead hgroup { flex: 1 1 14rem; }
 .masthead h1 { font-size: clamp(1.7rem, 4vw, 2.3rem); line-height: 1.05; }
@@ -78,9 +88,9 @@ html, body { background: var(--desk); }
 @media screen and (width >= 60rem) {
   #refund {
     position: sticky;
-    top: 1rem;
+    top: var(--pinned-top, 1rem);
     grid-area: 2 / 2 / span 2;
-    max-height: calc(100dvh - 2rem);
+    max-height: calc(100dvh - var(--pinned-top, 1rem) - 1rem);
     overflow-y: auto;
     scrollbar-width: thin;
   }

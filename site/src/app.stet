@@ -12,6 +12,7 @@ import ./views/next_return { NextReturn, RunningTotal }
 import ./views/orders { OrderButtons, Orders }
 import ./views/policy_editor { RefusalNotice, PolicyEditor }
 import ./views/repricing { Repricing }
+import ./views/unsaved { Unsaved }
 
 // Undoing a return, discarding an order or restoring the policy always takes a yes.
 claim before Purchase.cancel_last(_) { dialog.confirm returned true }
@@ -43,6 +44,7 @@ view Page() {
         view label(each) { {each.label} }
       </tabs.Tabs>
     </header>
+    <Unsaved/>
     <main>
       <Damage/>
       <tabs.Panel id="screens">

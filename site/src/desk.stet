@@ -3,6 +3,8 @@ import json { Json }
 import locale
 import storage
 import time { Date }
+import widgets/toasts
+import ./rules/merge { merge }
 import ./rules/order { Category, Order }
 import ./rules/parcel { Parcel, Remedy }
 import ./rules/policy { Policy, Terms }
@@ -31,16 +33,29 @@ pub var today = local_today()
 // These are made once, so that their dates don't move at midnight while nothing is saved yet.
 var first_samples = samples(@today)
 
+// Once a save has failed, each of these slots holds her unsaved changes, and hears no other tab.
 live saved =
-  storage.slot("purchases", Saved { purchases: @first_samples }, from_text: read_if_sound)
+  storage.slot("purchases", Saved { purchases: @first_samples }, from_text: read_if_sound, shows_notice: false)
 
+live saved_policy = storage.slot("policy", Policy {}, shows_notice: false)
+pub live are_orders_unsaved = @saved.has_failed
+pub live has_unsaved = @are_orders_unsaved or @saved_policy.has_failed
+
+// These two never save, so they always have what's in storage.
 live saved_text = storage.slot<Text>("purchases", "", from_text: as_written)
-live saved_policy = storage.slot("policy", Policy {})
+live stored_policy = storage.slot("policy", Policy {})
+
+// What was in storage under her unsaved changes.
+var earlier_text = ""
+var earlier_policy = Policy {}
 
 pub live rescued: Rescued? = if @saved.is_unreadable { rescue(@saved_text.value) } else { none }
 
 // This takes the place of a damaged save. If saving it fails, the slot holds it, with her changes.
-live stand_in: Saved? = if @rescued is some(found) and not @saved.has_failed {
+live stand_in: Saved? =
+  if @rescued is some(found) and not @saved.has_failed { made_sound(found) } else { none }
+
+fn made_sound(found: Rescued) -> Saved {
   Saved {
     purchases: if found.purchases.is_empty() {
       @first_samples
@@ -49,12 +64,10 @@ live stand_in: Saved? = if @rescued is some(found) and not @saved.has_failed {
     },
     next_id: max(first_own_id, found.next_id else first_own_id),
   }
-} else {
-  none
 }
 
 // Each tab can have a different order open.
-live open_id = storage.slot("open-order", 1, area: :session)
+live open_id = storage.slot("open-order", 1, area: :session, shows_notice: false)
 
 // The page goes by a delivery date that she's still typing, but doesn't save it. These are by item.
 var typed_dates = Map<Int, Date>()
@@ -93,9 +106,69 @@ task follow_the_date {
   }
 }
 
-pub fn change_policy(change: pure fn(edit Policy)) { @saved_policy.change(it => change(edit it)) }
+// No event says that there's room again.
+task keep_trying_to_save {
+  run while @has_unsaved
+  restart on @saved_text.value, @stored_policy.value
 
-pub fn restore_policy() { @saved_policy.set(Policy {}) }
+  loop {
+    catch_up_orders()
+    catch_up_policy()
+    await sleep(2s)
+  }
+}
+
+fn say_dropped(subject: Str) {
+  text = "Your unsaved changes to {subject} were dropped, to keep what another tab has saved."
+  toasts.show(text, kind: :warning, duration: 0s)
+}
+
+// Tries to save any unsaved policy, unless another tab has saved one since.
+fn catch_up_policy() {
+  @stored_policy.read_again()
+  (earlier, mine, theirs) = (@earlier_policy, @saved_policy.value, @stored_policy.value)
+  if @saved_policy.has_failed {
+    if mine != earlier and theirs != earlier and mine != theirs { say_dropped("the policy") }
+    @saved_policy.set(if theirs == earlier { mine } else { theirs })
+    @stored_policy.read_again()
+  }
+
+  @earlier_policy = @stored_policy.value
+}
+
+// Tries to save any unsaved changes to the orders, along with what other tabs have saved since.
+fn catch_up_orders() {
+  @saved_text.read_again()
+  if @saved.has_failed {
+    @saved.set(if @saved_text.value == @earlier_text { @saved.value } else { merge_saves() })
+    @saved_text.read_again()
+  }
+
+  @earlier_text = @saved_text.value
+}
+
+fn read_or_rescue(text: Str) -> Saved { read_if_sound(text) else made_sound(rescue(text)) }
+
+fn merge_saves() -> Saved {
+  (earlier, mine, theirs) = (read_or_rescue(@earlier_text), @saved.value, read_or_rescue(@saved_text.value))
+  merged = merge(earlier.purchases, mine.purchases, theirs.purchases, max(mine.next_id, theirs.next_id))
+  for title in merged.dropped { say_dropped("“{title}”") }
+  if merged.moved.get(@open_id.value) is some(id) { open(id) }
+
+  // Between them, the tabs may have deleted every order.
+  left = if merged.purchases.is_empty() { samples(@today) } else { merged.purchases }
+  Saved { purchases: left, next_id: merged.next_id }
+}
+
+pub fn change_policy(change: pure fn(edit Policy)) {
+  catch_up_policy()
+  @saved_policy.change(it => change(edit it))
+}
+
+pub fn restore_policy() {
+  catch_up_policy()
+  @saved_policy.set(Policy {})
+}
 
 pub fn change_terms(category: Category, change: pure fn(edit Terms)) {
   change_policy(it => it.change_terms(category, terms => change(edit terms)))
@@ -105,8 +178,8 @@ pub fn open(id: Int) { @open_id.set(id) }
 
 // The slot copies damaged text to "purchases.unread" before it saves over it.
 fn change_saved<R: Owned>(change: pure fn(edit Saved) -> R) -> R {
+  catch_up_orders()
   @saved.read_again()
-  @saved_text.read_again()
   mended = copy @stand_in
   @saved.change(all => {
     if mended is some(sound) { all = sound }
@@ -138,6 +211,10 @@ pub fn is_sample(id: Int) -> Bool { id < first_own_id }
 
 // A sample goes back to how it began, with fresh dates. A shopper's own order is deleted.
 pub fn discard_order(id: Int) {
+  // While she was being asked, another tab's order may have taken the id of an unsaved one.
+  catch_up_orders()
+  if @opened.id != id { return }
+
   fresh = samples(@today)
   change_saved(all => {
     position = all.purchases.find_where(it => it.id == id) else return
@@ -161,12 +238,16 @@ fn change_purchase<R: Owned>(shown: Purchase, change: pure fn(edit Purchase) -> 
   })
 }
 
-pub fn tick(item: Int, is_ticked: Bool) {
-  _ = change_purchase(@current, it => it.tick(item, is_ticked))
+fn change_current(change: pure fn(edit Purchase)) {
+  if change_purchase(@current, it => change(edit it)) is none {
+    toasts.show("This order has just changed, so that wasn’t saved.", kind: :warning)
+  }
 }
 
+pub fn tick(item: Int, is_ticked: Bool) { change_current(it => it.tick(item, is_ticked)) }
+
 pub fn answer(item: Int, change: pure fn(edit Answers)) {
-  _ = change_purchase(@current, it => {
+  change_current(it => {
     var answers = it.answers_for(item)
     change(edit answers)
     it.answers[item] = answers
@@ -174,7 +255,7 @@ pub fn answer(item: Int, change: pure fn(edit Answers)) {
 }
 
 pub fn wish(item: Int, remedy: Remedy) {
-  _ = change_purchase(@current, it => it.wishes[item] = remedy)
+  change_current(it => it.wishes[item] = remedy)
 }
 
 // Returns false if the parcel that was shown is out of date.

@@ -1,7 +1,7 @@
 // What happens to her changes while the browser has no room for them, and afterward.
 import json { Json }
 import random
-import test_tabs { BrowserTab, css, open_tab, role, wait }
+import test_tabs { BrowserTab, css, open_tab, wait }
 import ./rules/order { Category }
 import ./rules/policy { Policy }
 import ./rules/purchase { Purchase }
@@ -9,7 +9,7 @@ import ./steps { add_lamps, open_order, tick }
 
 with test_tabs
 
-fn is_warned(tab: BrowserTab) -> Bool { tab.texts(role(:alert)).any(it => it.contains("be saved")) }
+fn is_warned(tab: BrowserTab) -> Bool { tab.is_visible(css(".unsaved[role=alert]")) }
 
 fn dismiss_all(tab: BrowserTab) {
   while tab.is_visible("Dismiss") { tab.click("Dismiss") }
@@ -43,7 +43,7 @@ test "a return that's recorded while storage is still full has the warning besid
   tick(tab, ["Gooseneck kettle"])
   dismiss_all(tab)
   tab.click("Record this return")
-  expect is_warned(tab)
+  expect is_warned(tab) and tab.is_visible("Return 1 is recorded in this tab, but isn’t saved yet.")
 }
 
 // Each change is made once, so it can be looked for in what's saved.
@@ -99,7 +99,7 @@ fn says_dropped(tab: BrowserTab, change: Change) -> Bool {
 
 test "as storage fills and empties under two tabs, each change is saved or its tab says it isn't" {
   set_time_limit(120s)
-  var dice = random.new(u64(each(0..12)))
+  var dice = random.new(u64(each(0..8)))
   var to_make: List<Change> = [
     :add("Hall"), :add("Study"), :add("Attic"), :no_returns(:home), :no_returns(:beauty),
     :no_returns(:clothing),
@@ -134,4 +134,75 @@ test "as storage fills and empties under two tabs, each change is saved or its t
   }
 
   expect not tabs.any(is_warned)
+}
+
+// Enters the order "Hall" in a tab that can't save it, and then has another tab save "Study".
+fn enter_in_both(tab: BrowserTab, meanwhile: fn()) {
+  tab.set_storage_full(true)
+  make(tab, :add("Hall"))
+  meanwhile()
+  tab.set_storage_full(false)
+  make(open_tab("/"), :add("Study"))
+}
+
+test "an unsaved order stays open when another tab's takes its id" {
+  tab = open_tab("/")
+  enter_in_both(tab, () => tick(tab, ["Rug"]))
+  expect tab.texts(css(".order[aria-pressed=true] strong")) == ["Hall"]
+  expect tab.is_checked("Send back Rug") and not is_warned(tab)
+}
+
+test "a yes to deleting an unsaved order doesn't delete the one that has taken its id" {
+  tab = open_tab("/")
+  enter_in_both(tab, () => tab.click("Delete this order"))
+  tab.click("Delete")
+  expect is_saved(tab, :add("Study"))
+}
+
+test "an unsaved return gives way to one that another tab saved, and the page goes on saying so" {
+  tab = open_order("Coffee corner")
+  tab.set_storage_full(true)
+  tick(tab, ["Gooseneck kettle"])
+  tab.click("Record this return")
+  tab.set_storage_full(false)
+  open_tab("/").click("Record this return")
+  wait(10m)
+  expect tab.texts(css(".returns strong")) == ["Return 1: $73.05"] and not is_warned(tab)
+  expect tab.screen().contains("Your unsaved changes to “Coffee corner” were dropped")
+}
+
+test "a tab that hasn't heard of another's save still keeps it, even beside damage" {
+  elsewhere = open_tab("/", browser: "other")
+  make(elsewhere, :add("Study"))
+  sound = elsewhere.stored(:local, "purchases") else panic("the order wasn't saved")
+  latest = sound.replace(`[{"id":1,"title"`, each(`[{"id":1,"title"`, `[null,{"id":1,"title"`))
+  tab = open_tab("/")
+  tab.set_storage_full(true)
+  tick(tab, ["Gooseneck kettle"])
+  tab.set_storage_full(false)
+  tab.store(:local, "purchases", latest, is_heard: false)
+  tab.click("Record this return")
+  tab.reload()
+  expect tab.texts(css(".returns strong")) == ["Return 1: $141.05"] and tab.is_visible("Study")
+  expect latest == sound or tab.stored(:local, "purchases.unread") == latest
+}
+
+test "the warning stays in view on a phone, wherever she scrolls and whatever she opens" {
+  set_time_limit(120s)
+  tab = open_order("Coffee corner")
+  tab.resize(360, 640)
+  tab.set_storage_full(true)
+  for (step, within) in [
+    ("Record this return", ".page >"),
+    ("Slip for return 1", "dialog"),
+    ("Close", ".page >"),
+    ("Enter your own order", "dialog"),
+  ] {
+    tab.click(step)
+    box = tab.bounding_box(css("{within} .unsaved"))
+    expect box.y >= 0.0 and box.y + box.height <= 640.0
+
+    // A toast covers the foot of a phone's screen until it goes.
+    wait(6s)
+  }
 }

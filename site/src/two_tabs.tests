@@ -76,3 +76,12 @@ test "nothing is saved from a tab whose order another has changed since it was s
 
   expect got_through == []
 }
+
+test "a tick that's turned down from a tab that's out of date isn't dropped without a word" {
+  elsewhere = open_tab("/", browser: "other")
+  elsewhere.click("Record this return")
+  tab = open_tab("/")
+  tab.store(:local, "purchases", elsewhere.stored(:local, "purchases"), is_heard: false)
+  tab.click("Send back Paper filters")
+  expect tab.is_visible("This order has just changed, so that wasn’t saved.")
+}

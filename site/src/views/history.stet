@@ -10,6 +10,7 @@ import ../rules/pricing
 import ../rules/quote { Quote }
 import ../words/names { item_name }
 import ./receipt { Receipt }
+import ./unsaved { Unsaved }
 
 pub view History() {
   live paid = pricing.paid(desk.current.order)
@@ -99,6 +100,7 @@ view PastReturn(number: Int, parcel: Parcel, total: Int) {
 
 view Slip(number: Int, quote: Quote, on.close) {
   <dialog.Dialog aria-label="Return slip" on.close={on.close()}>
+    <Unsaved/>
     <div class="slip">
       <hgroup>
         <h2>"{desk.current.title}, return {number}"</h2>

@@ -10,10 +10,12 @@ import ../words/working { givers_part, headline }
 import ./receipt { Receipt }
 
 fn record() {
-  if desk.send(desk.next_return.parcel) {
-    toasts.show("Return {desk.current.parcels.size} is recorded.", kind: :success)
-  } else {
+  if not desk.send(desk.next_return.parcel) {
     toasts.show("This return has just changed. Check it, and try again.", kind: :warning)
+  } else if desk.are_orders_unsaved {
+    toasts.show("Return {desk.current.parcels.size} is recorded in this tab, but isn’t saved yet.", kind: :warning)
+  } else {
+    toasts.show("Return {desk.current.parcels.size} is recorded.", kind: :success)
   }
 }
 

@@ -14,6 +14,7 @@ import ../rules/purchase { Purchase }
 import ../rules/tax
 import ../words/reasons { date_problem }
 import ./order_fields { MoneyField, SectionFields }
+import ./unsaved { Unsaved }
 
 const discard_question = "Discard what you’ve typed?"
 const out_of_date = "This order now has a return, or was changed or deleted in another tab."
@@ -121,6 +122,7 @@ pub view OrderForm(existing: Purchase? = none, on.close) {
         <MoneyField label="Paid with store credit" amount={edit @form.store_credit}/>
       </div>
       <footer>
+        <Unsaved/>
         if @problem is some(message) { <p class="alert danger" role="alert">{message}</p> }
         <Total form={@form}/>
         <button type="button" on.click={leave()}>"Cancel"</button>

@@ -148,7 +148,7 @@ test "a policy that can't be saved still says so" {
   tab.click("Shop policy")
   tab.set_storage_full(true)
   tab.click("Electronics can be repaired")
-  expect tab.has_text(role(:alert), "couldn't be saved")
+  expect tab.has_text(role(:alert), "couldn’t be saved")
 }
 
 test "a category that takes no returns still takes a faulty item" {
