@@ -128,3 +128,47 @@ test "the dripper and grinder get the same from two tabs, one at a time, as they
   other.click("Record this return")
   expect one.is_visible("You’ve had $67.10 back")
 }
+
+// The coaster has gone for nothing. The lamp is a faulty gift, and the vase is for store credit.
+fn lamp_and_vase(store_credit: Str) -> BrowserTab {
+  tab = with_postage("Coffee corner")
+  tab.click("Enter your own order")
+  for (name, price) in [("Coaster", "5"), ("Lamp", "40"), ("Vase", "20")] {
+    tab.type(css(".item-line:nth-last-child(2) .name input"), name)
+    tab.type(css(".item-line:nth-last-child(2) .money input"), price)
+    tab.click("Add an item")
+  }
+
+  tab.type("Kind of coupon", "Percent off")
+  tab.type("Percent", "20")
+  tab.type("Usual shipping fee", "7")
+  tab.type("Free shipping from", "52")
+  tab.type("Paid with store credit", store_credit)
+  tab.click("Save order")
+  tick(tab, ["Coaster"])
+  tab.click("Record this return")
+  expect tab.texts(css(".returns strong")) == ["Return 1: $0.00"]
+  tick(tab, ["Lamp", "Vase"])
+  for switch in ["It’s faulty", "It was a gift to me"] { flip(tab, 1, switch) }
+  choose(tab, 1, "refund")
+  choose(tab, 2, "credit")
+  tab
+}
+
+test "the giver's part is all refunded, on the receipt and on the slip" {
+  (store_credit, shares) = each(("", "$36.00 $10.05"), ("13", "$27.00 $19.05"))
+  tab = lamp_and_vase(store_credit)
+  expect refund(tab) == "$10.05 {shares}"
+  expect tab.texts(css(".giver")) == ["The giver gets $36.00, which makes $46.05 in all."]
+  expect tab.has_text(css(".split-notes"), "$10.05 is new store credit")
+  tab.click("Record this return")
+  tab.reload()
+  tab.click("Slip for return 2")
+  expect tab.texts(css("dialog dd")).join(" ") == shares
+}
+
+test "if the lamp isn't a gift, it gets what it would alone, after postage" {
+  tab = lamp_and_vase("")
+  flip(tab, 1, "It was a gift to me")
+  expect refund(tab) == "$46.05 $32.00 $14.05"
+}
