@@ -1,9 +1,11 @@
 // What the policy screen promises about money. Nothing here runs, and `stet prove` proves it.
+import time { Date }
 import ./ledger { Ledger, same_items_same_total }
 import ./money { Postage, share }
 import ./offers { discount_on, group_saving }
 import ./order { Gone, Group, Order, adds_faults, extends }
 import ./parcel { Line, Parcel, reason_after, reason_in }
+import ./policy { Policy }
 import ./postage
 import ./pricing {
   after_coupon, after_offers, cost, coupon_saving, earned_coupon, faulty_value, kept_value,
@@ -210,6 +212,14 @@ pub proof fn the_giver_gets_what_the_gifts_would_alone(
     Quote(earlier, gifts).after,
     Quote(earlier, parcel).after,
   )
+}
+
+// In any return that she can record, the giver's part goes back the way that the order was paid. So
+// new store credit is never more than her own part.
+pub proof fn the_givers_part_is_refunded(purchase: Purchase, policy: Policy, today: Date) {
+  spec refund = Quote(purchase.ledger(), purchase.next_parcel(policy, today)).refund
+  claim refund.to_card + refund.credit_restored >= refund.to_giver
+  claim refund.credit_issued() <= refund.to_shopper()
 }
 
 // An order's first change of mind pays the price of postage, but no more than the return pays
