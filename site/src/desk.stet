@@ -34,8 +34,12 @@ pub var today = local_today()
 var first_samples = samples(@today)
 
 // Once a save has failed, each of these slots holds her unsaved changes, and hears no other tab.
-live saved =
-  storage.slot("purchases", Saved { purchases: @first_samples }, from_text: read_if_sound, shows_notice: false)
+live saved = storage.slot(
+  "purchases",
+  Saved { purchases: @first_samples },
+  from_text: read_if_sound,
+  shows_notice: false,
+)
 
 live saved_policy = storage.slot("policy", Policy {}, shows_notice: false)
 pub live are_orders_unsaved = @saved.has_failed
@@ -52,8 +56,11 @@ var earlier_policy = Policy {}
 pub live rescued: Rescued? = if @saved.is_unreadable { rescue(@saved_text.value) } else { none }
 
 // This takes the place of a damaged save. If saving it fails, the slot holds it, with her changes.
-live stand_in: Saved? =
-  if @rescued is some(found) and not @saved.has_failed { made_sound(found) } else { none }
+live stand_in: Saved? = if @rescued is some(found) and not @saved.has_failed {
+  made_sound(found)
+} else {
+  none
+}
 
 fn made_sound(found: Rescued) -> Saved {
   Saved {
@@ -108,10 +115,10 @@ task follow_the_date {
 
 // No event says that there's room again.
 task keep_trying_to_save {
-  run while @has_unsaved
   restart on @saved_text.value, @stored_policy.value
 
   loop {
+    await until @has_unsaved
     catch_up_orders()
     catch_up_policy()
     await sleep(2s)
@@ -150,8 +157,10 @@ fn catch_up_orders() {
 fn read_or_rescue(text: Str) -> Saved { read_if_sound(text) else made_sound(rescue(text)) }
 
 fn merge_saves() -> Saved {
-  (earlier, mine, theirs) = (read_or_rescue(@earlier_text), @saved.value, read_or_rescue(@saved_text.value))
-  merged = merge(earlier.purchases, mine.purchases, theirs.purchases, max(mine.next_id, theirs.next_id))
+  (earlier, mine, theirs) =
+    (read_or_rescue(@earlier_text), @saved.value, read_or_rescue(@saved_text.value))
+  merged =
+    merge(earlier.purchases, mine.purchases, theirs.purchases, max(mine.next_id, theirs.next_id))
   for title in merged.dropped { say_dropped("“{title}”") }
   if merged.moved.get(@open_id.value) is some(id) { open(id) }
 
@@ -254,9 +263,7 @@ pub fn answer(item: Int, change: pure fn(edit Answers)) {
   })
 }
 
-pub fn wish(item: Int, remedy: Remedy) {
-  change_current(it => it.wishes[item] = remedy)
-}
+pub fn wish(item: Int, remedy: Remedy) { change_current(it => it.wishes[item] = remedy) }
 
 // Returns false if the parcel that was shown is out of date.
 pub fn send(shown: Parcel) -> Bool {

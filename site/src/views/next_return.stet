@@ -13,7 +13,10 @@ fn record() {
   if not desk.send(desk.next_return.parcel) {
     toasts.show("This return has just changed. Check it, and try again.", kind: :warning)
   } else if desk.are_orders_unsaved {
-    toasts.show("Return {desk.current.parcels.size} is recorded in this tab, but isn’t saved yet.", kind: :warning)
+    toasts.show(
+      "Return {desk.current.parcels.size} is recorded in this tab, but isn’t saved yet.",
+      kind: :warning,
+    )
   } else {
     toasts.show("Return {desk.current.parcels.size} is recorded.", kind: :success)
   }
