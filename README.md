@@ -42,9 +42,10 @@ A refund is the fall in the price of what you keep, less any return postage. The
 - **Shipping that was paid comes back** with the last item. There's no restocking fee.
 - **An unwanted gift** gets store credit or an exchange. A faulty one can also be refunded, to whoever paid.
 - **The giver's part of a return** is what its refunded gifts would get if they were sent alone, before any postage, and the rest is yours. Where the page says what you get or have had, it gives your part, with the giver's beside it. Totals, and their division between card and store credit, cover both parts. A recorded return keeps its parts whatever you answer later.
+- **The giver's part is always paid as a refund,** divided by the policy's split. So new store credit never exceeds your own part.
 - **An exchange is like for like.** It moves no money, as a repair doesn't, and restarts no deadline. So a replacement's date is the day that the original arrived.
 - **After a change-of-mind exchange, the replacement counts as no fresher than the item that was sent,** in the order unopened, opened, used. That lasts through any later exchange or repair, and ends if that exchange is undone. An exchange for a fault sets no limit, and no limit affects a faulty item.
-- **If one return has both refunds and store credit,** the refunded items get what they'd get alone, after any postage that they'd pay alone, and the rest is credit. So when remedies are mixed, the card's part can depend on what's sent first, though the total can't.
+- **If one return has both refunds and store credit,** the refunded items get what they'd get alone, after any postage that they'd pay alone, but never less than the giver's part. The rest is credit. So when remedies are mixed, the card's part can depend on what's sent first, though the total can't.
 - **After the split changes, a refund makes up for earlier ones.** So after a card-first return, a refund "in the proportions paid" can all be store credit.
 - Prices are in dollars. An order has up to 200 items, of up to $1,000,000 each.
 
@@ -85,8 +86,9 @@ Sending items separately has to give the same total as sending them together, so
 - **No later version may change the amounts of a recorded return.** They aren't saved, but worked out again, so new pricing has to leave the old in place for those returns.
 - Returns that were recorded before gifts and conditions were saved with them are shown as all yours, and their exchanges set no limit.
 - Orders that were saved before the page had sales tax open with tax included. The fifth sample, Picnic day, isn't added to orders that are already saved.
+- Returns that were recorded before the giver's part was always refunded keep their split, even if some of that part became new store credit.
 - Policies and returns that were saved before the page had postage open with $0.
-- **A tab on an older version drops what it doesn't know** at its next save, from every order, and so does a rollback. That can be an order's tax and its taxed and untaxed marks, or a return's gifts, conditions and postage. Recorded returns are then worked out without them. The policy's postage goes in the same way, if that tab saves the policy.
+- **A tab on an older version drops what it doesn't know** at its next save, from every order, and so does a rollback. That can be an order's tax and its taxed and untaxed marks, or a return's gifts, conditions and postage, and that it refunded the giver in full. Recorded returns are then worked out without them. The policy's postage goes in the same way, if that tab saves the policy.
 - **If storage is full or blocked, your changes wait in the tab,** and a warning stays in view until they're saved. The tab tries again at each change, and every two seconds. Closing or reloading it before then loses them.
 - **What other tabs saved meanwhile is kept.** If one changed the same order, or both changed the policy, the saved one stands. The tab then says which unsaved changes it dropped, until you dismiss that. Its changes to other orders, and its new orders, are saved.
 - A browser has no lock on its storage, so one of two saves from different tabs within a few milliseconds can be lost. So can a number that's still being typed at a reload.
@@ -126,6 +128,7 @@ These hold for every order, policy and sequence of returns, with or without tax 
 | A return of only untaxed items, exchanges and repairs brings back no tax, except the shipping's with the last item. | `an_untaxed_item_changes_no_tax`, in promises.stet |
 | Your part and the giver's are never negative, and add up to the total. That holds for each return, and for all of them together. | `Ledger`, `Quote.new`, `Refund.to_shopper` and `Ledger.to_shopper` |
 | The giver's part is what the refunded gifts would get alone before postage, or the whole return if that's less. A return that refunds no gift is all yours. | `Purchase.next_parcel`, `the_giver_gets_what_the_gifts_would_alone`, in promises.stet, and `Ledger.record` |
+| In any return that you can record, the giver's part is paid as a refund, so new store credit never exceeds your own part. | `the_givers_part_is_refunded`, in promises.stet, and `Purchase.send` |
 | The card never gets back more than it paid. A return of only refunds gives no new store credit, and one with no refunds gives the card nothing. One of only exchanges and repairs pays nothing. | `Ledger`, `Ledger.record` and `paid_by_card` |
 | If the policy refunds the card first, a refund goes to store credit only once the card has had all that it paid. The same holds the other way around. | `Ledger.record` |
 
@@ -146,7 +149,6 @@ These hold for every order, policy and sequence of returns, with or without tax 
 ### Where the proofs stop
 
 - **Only the total is the same however you send things.** What goes to the card and what to store credit can depend on what's sent first. So can your part and the giver's.
-- **Nothing proves that the giver's part is paid as a refund.** With postage, some of it can come out as new store credit, which is bug 1 in REVIEWS.md.
 - **Postage is proved to spare faulty items and the giver only as far as the first return that refunds or credits an unwanted item.** If that one doesn't cover the label, a later return can pay the rest, even if it holds only faulty gifts.
 - **The proofs cover the rules, and not the screen.** It's only tested that the page shows the rules' own figures and deadlines, that a change of policy applies at once, and that each field and button changes just the setting, item or order that it should.
 - **"What was paid" is the page's own pricing of the order.** The form shows it, so check it against your receipt.

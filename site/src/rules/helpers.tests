@@ -26,5 +26,6 @@ pub fn parcel_of(
     lines: ids.map(item => Line { item, reason, remedy }),
     split,
     postage,
+    refunds_giver_in_full: true,
   }
 }

@@ -133,6 +133,9 @@ pub fn Ledger.record(edit self, parcel: Parcel) -> Refund {
     result.to_giver == 0
   }
 
+  // None of the giver's part is new store credit.
+  claim if parcel.refunds_giver_in_full { result.to_card + result.credit_restored >= result.to_giver }
+
   run = @run_at(parcel.postage)
   cost_before = cost(@order, @gone)
   after = gone_after(@gone, parcel.lines)
@@ -152,12 +155,15 @@ pub fn Ledger.record(edit self, parcel: Parcel) -> Refund {
   proof pricing.cost_only_falls(@order, @gone, after_refunds)
   proof postage.postage_takes_no_more_than_is_paid(run, @order, @gone, after_refunds)
   refunds_postage = run.paid(@order, after_refunds) - @postage
-  repaid = min(total, cost_before - cost(@order, after_refunds) - refunds_postage)
+  var repaid = min(total, cost_before - cost(@order, after_refunds) - refunds_postage)
 
   // The giver gets what the refunded gifts would get alone before postage, and the rest is hers.
   after_gifts = gone_after(@gone, parcel.lines.filter(line => line.repays_giver()))
   proof pricing.cost_only_falls(@order, @gone, after_gifts)
   to_giver = min(total, cost_before - cost(@order, after_gifts))
+
+  // The postage that the refunds would pay alone can be hers to pay, and not the giver's.
+  if parcel.refunds_giver_in_full { repaid = max(repaid, to_giver) }
 
   // Dividing the running total keeps one parcel's rounding from adding to another's.
   card_so_far = @refunds.sum(refund => refund.to_card)

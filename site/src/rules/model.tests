@@ -313,3 +313,32 @@ test "with postage, the refunds get what they'd get alone, in the proportions pa
   refund = Quote(Ledger(scene.order()), mixed).refund
   expect (refund.to_card, refund.credit_restored) == (repaid - restored, restored)
 }
+
+test "a return is divided as it used to be, unless that gave her the giver's part as credit" (
+  scene: Scene,
+  postage: SmallAmount,
+  turns: [Turn; 9],
+  is_gift: [Bool; 9],
+  wants_credit: [Bool; 9],
+) {
+  tight = scene.tightened()
+  var ledger = Ledger(tight.order())
+  for turn in 0..=3 {
+    var next = parcel_of([], postage: postage)
+    for item, reason in tight.gone() {
+      remedy: parcel.Remedy = if wants_credit[item] { :credit } else { :refund }
+      if turns[item] == turn {
+        next.lines.push(parcel.Line { item, reason, remedy, is_gift: is_gift[item] })
+      }
+    }
+
+    was = Quote(ledger, parcel.Parcel { ..next, refunds_giver_in_full: false }).refund
+    now = ledger.record(next)
+    if was.credit_issued() <= was.to_shopper() {
+      expect now == was
+    } else {
+      expect (now.total, now.to_giver, now.credit_issued())
+        == (was.total, was.to_giver, was.to_shopper())
+    }
+  }
+}

@@ -33,7 +33,15 @@ pub fn Line.repays_giver(self) -> Bool { @is_gift and @remedy == :refund }
 
 // A parcel remembers its split and the price of postage, so that a later change of policy doesn't
 // rewrite its refund.
-pub data Parcel { sent: Date, lines: List<Line>, split: Split, postage: Postage = 0 }
+pub data Parcel {
+  sent: Date,
+  lines: List<Line>,
+  split: Split,
+  postage: Postage = 0,
+  // Earlier versions could give some of the giver's part as new store credit. A return that one of
+  // them recorded lacks this, and keeps its amounts.
+  refunds_giver_in_full: Bool = false,
+}
 
 pub fn Parcel.pays_back(self) -> Bool { @lines.any(line => line.remedy.pays_back) }
 pub fn Parcel.has(self, item: Int) -> Bool { @lines.any(line => line.item == item) }

@@ -252,6 +252,7 @@ spec fn Purchase.is_waiting(self, id: Int) -> Bool {
 // The ticked items that can go back today.
 pub fn Purchase.next_parcel(self, policy: Policy, today: Date) -> Parcel {
   claim result.sent == today and result.split == policy.split and result.postage == policy.postage
+  claim result.refunds_giver_in_full
 
   // An item that's waiting is left out only if it has no option open.
   claim every item in @order.items() {
@@ -291,7 +292,13 @@ pub fn Purchase.next_parcel(self, policy: Policy, today: Date) -> Parcel {
     })
   }
 
-  Parcel { sent: today, lines, split: policy.split, postage: policy.postage }
+  Parcel {
+    sent: today,
+    lines,
+    split: policy.split,
+    postage: policy.postage,
+    refunds_giver_in_full: true,
+  }
 }
 
 // From what she enters to what goes: a faulty item can't be kept out of the return during its

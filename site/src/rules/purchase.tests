@@ -215,7 +215,8 @@ test "saved returns keep their postage, and one that was saved without any has n
     == [(9000, 9000, 0), (0, 0, 400), (1805, 0, 195), (3695, 3695, 305)]
 }
 
-test "a saved return that gave her some of the giver's part as store credit stays as it was" {
+test "a saved return keeps its split, whether or not it refunded all of the giver's part" {
+  (field, to_card) = each(("", 3200), (`"refunds_giver_in_full":true,`, 3600))
   saved = json.decode<Purchase>(
     [
       `{"id":100,"title":"Mine","delivered":"2027-03-01","order":{"groups":[{"items":[`,
@@ -224,13 +225,13 @@ test "a saved return that gave her some of the giver's part as store credit stay
       `"shipping":{"fee":700,"free_from":5200}},"parcels":[`,
       `{"sent":"2027-03-01","split":"in_proportion","postage":595,"lines":[`,
       `{"item":0,"reason":"unwanted","remedy":"refund"}]},`,
-      `{"sent":"2027-03-01","split":"in_proportion","postage":595,"lines":[`,
+      `{` + field + `"sent":"2027-03-01","split":"in_proportion","postage":595,"lines":[`,
       `{"item":1,"reason":"faulty","remedy":"refund","is_gift":true},`,
       `{"item":2,"reason":"unwanted","remedy":"credit"}]}]}`,
     ].join("")
   )
   for purchase in [saved, json.decode<Purchase>(json.encode(saved))] {
     refund = purchase.slip(1).refund
-    expect (refund.to_card, refund.to_credit(), refund.to_giver) == (3200, 1405, 3600)
+    expect (refund.to_card, refund.to_credit(), refund.to_giver) == (to_card, 4605 - to_card, 3600)
   }
 }
