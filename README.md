@@ -15,10 +15,6 @@ It's written in Stet, whose pages are experimental. These need Node 22.15 or lat
     stet prove          # proves the claims
     stet release        # writes the site to site/dist
 
-## A question for the owner
-
-**Should each return pay its own postage?** The ticket on postage takes it off every change of mind. But SPEC.md says that returning items separately gives the same total as returning them together, and two labels would cost more than one. The ticket doesn't lift that rule, so it stands, and **an order pays postage once.** A shop that charges for every label will pay less for a second return than the page says. To charge each one, SPEC.md and the policy screen's promise would have to say "before postage".
-
 ## Entering an order
 
 - **Text that can't be read stays until you change it.** While its field is shown, the form gives no total, and saving is refused with that field's name. That goes for an incomplete date too, and for a row or an offer that's otherwise blank.
