@@ -32,11 +32,25 @@ test "a window that isn't a number of days changes nothing" {
   tab = open_order("Coffee corner")
   typed = each("", "-1", "soon", "3651")
   edit_policy(tab, [("Refund, in days", typed)])
-  if typed != "" {
-    expect tab.has_text(role(:alert), "Refund, in days: This takes a whole number")
-  }
-
+  expect tab.has_text(role(:alert), "Refund, in days: This takes a whole number")
   expect option(tab, 1, "refund") == "Until Mar 22, 2027, 21 days left"
+}
+
+test "any number that's left blank is refused, however she leaves it" {
+  set_time_limit(120s)
+  finish = each("enter", "tab", "Return something")
+  tab = open_order("Coffee corner")
+  windows = ["Refund", "Credit or exchange", "The same for a gift", "Money back", "Warranty"]
+  var fields: List<(Text, Text)> = [(postage_label, postage_range)]
+  for name in windows { fields.push(("{name}{in_days}", days_range)) }
+  for (field, range) in fields {
+    tab.click("Shop policy")
+    tab.type(field, "")
+    if finish == "Return something" { tab.click(finish) } else { tab.press(finish) }
+    expect tab.has_text(role(:alert), range) and tab.stored(:local, "policy") is none
+    tab.click("Dismiss")
+    expect not tab.screen().contains(range)
+  }
 }
 
 test "a window of 3651 days is told the range" {
