@@ -126,34 +126,45 @@ fn refusal(notice: Notice) -> (Text, Text)? {
   ("{name}{in_days}", days_range)
 }
 
+// Stet gives no notice for a blank. This has the label and the range of each field that got one.
+var blanks = Map<Text, Text>()
+
+fn forget_blank(field: Str) { @blanks.retain((label, _) => label != field) }
+
 view DaysField(label: Str, days: Days, on.set: Days) {
+  live field = "{label}{in_days}"
+  live shown: Days? = days
+
+  fn take_entry(entry: Days?) {
+    forget_blank(@field)
+    if entry is some(number) { on.set(number) } else { @blanks[@field] = days_range }
+  }
+
   <div>
     <label class="number">
       {label}
       <span class="input">
         <input
-          aria-label="{label}{in_days}"
+          aria-label={@field}
           inputmode="numeric"
-          value={days}
-          on.change={on.set(value)}
+          value={@shown}
+          on.change={take_entry(value)}
         />
         <span>"days"</span>
       </span>
     </label>
-    <Refusal field="{label}{in_days}"/>
+    <Refusal field={@field}/>
   </div>
 }
 
 type PostageUsd = Usd where 0 <= it <= 100
 
 view PostageField(postage: Postage, on.set: Postage) {
-  // Stet gives no notice for a blank.
-  var was_blank = false
   live shown: PostageUsd? = PostageUsd(Usd.units(postage))
 
   fn take_entry(entry: PostageUsd?) {
-    @was_blank = entry is none
-    if entry is some(sum) { on.set(sum.units) }
+    forget_blank(postage_label)
+    if entry is some(sum) { on.set(sum.units) } else { @blanks[postage_label] = postage_range }
   }
 
   <div>
@@ -169,20 +180,24 @@ view PostageField(postage: Postage, on.set: Postage) {
         />
       </span>
     </label>
-    if @was_blank {
-      <p class="refusal" role="alert">
-        {postage_range}
-        <button class="plain" aria-label="Dismiss" on.click={@was_blank = false}>
-          <Icon name={icons.x}/>
-        </button>
-      </p>
-    } else {
-      <Refusal field={postage_label}/>
-    }
+    <Refusal field={postage_label}/>
   </div>
 }
 
 view Refusal(field: Str) {
+  if @blanks.get(field) is some(range) {
+    <p class="refusal" role="alert">
+      {range}
+      <button class="plain" aria-label="Dismiss" on.click={forget_blank(field)}>
+        <Icon name={icons.x}/>
+      </button>
+    </p>
+  } else {
+    <InvalidEntry field={field}/>
+  }
+}
+
+view InvalidEntry(field: Str) {
   <p class="refusal">
     for notice in notices.all key notice.id {
       if refusal(notice) is some((label, range)) and label == field {
@@ -198,16 +213,24 @@ view Refusal(field: Str) {
 // A refusal outlasts its screen, so this goes in the page's frame. While the field is there to show
 // it, it's only read aloud from here. Other notices pass over this view.
 pub view RefusalNotice(is_field_shown: Bool) {
-  <Notices class={if is_field_shown { "sr-only" } else { "refusal-notice" }}>
-    view show(notice) {
-      if refusal(notice) is some((label, range)) {
-        <p class="alert danger">
-          "{label}: {range} "
-          if not is_field_shown { <notices.Buttons notice={notice}/> }
-        </p>
+  <div class={if is_field_shown { "sr-only" } else { "refusal-notice" }}>
+    <Notices>
+      view show(notice) {
+        if refusal(notice) is some((label, range)) {
+          <p class="alert danger">
+            "{label}: {range} "
+            if not is_field_shown { <notices.Buttons notice={notice}/> }
+          </p>
+        }
       }
+    </Notices>
+    for label, range in @blanks if not is_field_shown key label {
+      <p class="alert danger" role="alert">
+        "{label}: {range} "
+        <button on.click={forget_blank(label)}>"Dismiss"</button>
+      </p>
     }
-  </Notices>
+  </div>
 }
 
 view Promises() {
