@@ -139,7 +139,7 @@ These hold for every order, policy and sequence of returns, with or without tax 
 | The order form gives each item its own id, so returning one can't refund another. It never accepts more tax than the order's taxed part, or a coupon that the order's total would leave out. | `Draft.order` |
 | Correcting an order keeps each item's tick, answers and remedy. A corrected delivery date applies to each item that had the old one. Matching the corrected items to the old ones is only tested. | `Purchase.correct` |
 | Each sound order that's found in a damaged save is kept, and the others that are found are counted. Finding them, and telling which are sound, are only tested. | `rescue` |
-| When a tab catches up after a failed save, each order that another tab added or changed is kept. Each that it added or changed itself is kept too, or is listed as dropped. That only a clash is dropped, and what happens to deleted orders and the policy, are only tested. | `merge` |
+| When a tab's unsaved orders are merged with the saved ones, each that another tab added or changed is kept. Each that it added or changed itself is kept too, or is listed as dropped. Keeping track of what was saved before, telling you, dropping only a clash, and what happens to deleted orders and the policy are only tested. | `merge` |
 | Undoing a return, resetting or deleting an order, and restoring the sample policy each wait for a yes in a dialog. | site/src/app.stet |
 
 ### Where the proofs stop
@@ -155,7 +155,7 @@ These hold for every order, policy and sequence of returns, with or without tax 
 
 - **The size of each discount, of the taxed parts and of the tax,** and that lost free shipping isn't taxed. The pricing is compared with a slow, separate model on generated orders, and with cases worked out by hand.
 - **How much postage a return pays after its price has changed,** within the limit above, which uses cases worked out by hand. Postage at one price is also compared with the slow model.
-- **The split in proportion,** the split of a return that mixes refunds with credit, and that a fault gives the card no less. These use generated orders too.
+- **The split in proportion,** the split of a return that mixes refunds with credit, that the giver's part changes a split only if it would otherwise be new store credit, and that a fault gives the card no less. These use generated orders too.
 - That the working adds up to the refund, that its shortfalls, its tax and its split can be checked from the figures in its notes, and that the tip on keeping an item is right.
 - **The page.** desk.tests makes many returns from two tabs, and compares the options and refunds that are shown with the rules' own. two_tabs.tests tries each change from a tab that's out of date. The other page tests use figures worked out by hand.
 - **Saving when storage is full.** full_storage.tests has two tabs make drawn changes as it fills and empties, and checks that each is saved, or that its tab says it isn't.
@@ -175,4 +175,4 @@ These hold for every order, policy and sequence of returns, with or without tax 
 
 In site/src, rules/ has the rules, with no vars or views. desk.stet has the saved state, words/ has the explanations, and views/ has the parts of the page.
 
-The page uses Stet's look, icons, tabs, dialogs, toasts, notices and data table. It leaves out the `Select` of widgets/menus, since no option needs markup and the browser's own select does the job.
+The page uses Stet's look, icons, tabs, dialogs, toasts, notices and data table. It leaves out the `Select` of widgets/menus, since no option needs markup and the browser's own select does the job. The warning of unsaved changes isn't a toast, since a toast can be dismissed.
