@@ -134,7 +134,9 @@ pub fn Ledger.record(edit self, parcel: Parcel) -> Refund {
   }
 
   // None of the giver's part is new store credit.
-  claim if parcel.refunds_giver_in_full { result.to_card + result.credit_restored >= result.to_giver }
+  claim if parcel.refunds_giver_in_full {
+    result.to_card + result.credit_restored >= result.to_giver
+  }
 
   run = @run_at(parcel.postage)
   cost_before = cost(@order, @gone)
