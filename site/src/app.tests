@@ -1,6 +1,6 @@
 import json
 import test_tabs { css, open_tab, role }
-import ./steps { refund, set_condition, verdict }
+import ./steps { enter_order, open_with, pick_order, refund, set_condition, verdict }
 
 with test_tabs
 
@@ -18,11 +18,11 @@ test "the sample orders show what was paid, and when they came" {
 test "each order keeps its own ticks, through a reload" {
   tab = open_tab("/")
   tab.click("Send back Stoneware mug (2 of 2)")
-  tab.click(css(".order strong", text: "Winter wardrobe"))
+  pick_order(tab, "Winter wardrobe")
   tab.click("Send back Wool coat")
   tab.reload()
   expect tab.is_checked("Send back Wool coat") and not tab.is_checked("Send back Flannel shirt")
-  tab.click(css(".order strong", text: "Coffee corner"))
+  pick_order(tab, "Coffee corner")
   expect tab.is_checked("Send back Stoneware mug (2 of 2)")
   expect not tab.is_checked("Send back Stoneware mug (1 of 2)")
 }
@@ -38,10 +38,7 @@ test "a sample can be reset" {
 
 test "a shopper's own order can be deleted" {
   tab = open_tab("/")
-  tab.click("Enter your own order")
-  tab.type("Item", "Lamp")
-  tab.type("Price each", "40")
-  tab.click("Save order")
+  enter_order(tab, [("Lamp", "40")])
   expect tab.is_visible("My order")
   tab.click("Delete this order")
   tab.click("Delete")
@@ -49,10 +46,7 @@ test "a shopper's own order can be deleted" {
 }
 
 test "returns that were saved without gifts or conditions are all hers, and set no limit" {
-  tab = open_tab("/")
-  tab.store(
-    :local,
-    "purchases",
+  tab = open_with(
     [
       `{"purchases":[{"id":100,"title":"Mine","order":{"groups":[{"items":[`,
       `{"id":0,"name":"Lamp","price":4000},`,
@@ -63,9 +57,8 @@ test "returns that were saved without gifts or conditions are all hers, and set 
       `"wishes":[],"parcels":[{"sent":"2027-02-21","lines":[`,
       `{"item":0,"reason":"faulty","remedy":"refund"},`,
       `{"item":1,"reason":"unwanted","remedy":"exchange"}],"split":"in_proportion"}]}],"next_id":101}`,
-    ].join(""),
+    ].join("")
   )
-  tab.reload()
   set_condition(tab, 1, "Unopened")
   expect verdict(tab, 1) == "Yes, you can have a refund."
   tab.reload()
@@ -74,9 +67,7 @@ test "returns that were saved without gifts or conditions are all hers, and set 
 }
 
 test "the page says so when what was saved is damaged" {
-  tab = open_tab("/")
-  tab.store(:local, "purchases", each("nonsense", `{"purchases":[]}`))
-  tab.reload()
+  tab = open_with(each("nonsense", `{"purchases":[]}`))
   expect tab.has_text(role(:alert), "couldn’t be read")
   expect refund(tab) == "$73.05 $57.51 $15.54"
 }
@@ -118,13 +109,9 @@ test "the largest order that the form takes is priced, split and shown in full" 
   })
 
   order = `{"store_credit":100000000,"groups":[` + groups.join(",") + "]}"
-  tab = open_tab("/")
-  tab.store(
-    :local,
-    "purchases",
-    `{"purchases":[{"id":1,"title":"Fleet","delivered":"2027-03-01","order":` + order + "}]}",
+  tab = open_with(
+    `{"purchases":[{"id":1,"title":"Fleet","delivered":"2027-03-01","order":` + order + "}]}"
   )
-  tab.reload()
   tab.click("Send back Yacht (200 of 200)")
   expect refund(tab) == "$999,999.99 $995,000.00 $4,999.99"
   expect tab.texts(css(".repricing .total")) == ["Total", "$199,999,999.00", "$198,999,999.01"]
@@ -141,11 +128,8 @@ test "the longest bill, with the most tax, still ends in its total" {
   )
   terms = `"coupon":{"discount":{"fixed":100}},"tax":{"amount":19999999900}`
   order = `{` + terms + `,"groups":[` + groups.join(",") + "]}"
-  tab = open_tab("/")
-  tab.store(
-    :local,
-    "purchases",
-    `{"purchases":[{"id":1,"title":"Fleet","delivered":"2027-03-01","order":` + order + "}]}",
+  tab = open_with(
+    `{"purchases":[{"id":1,"title":"Fleet","delivered":"2027-03-01","order":` + order + "}]}"
   )
   tab.click("Send back Yacht (200 of 200)")
   expect tab.texts(css(".repricing .total")) == ["Total", "$399,999,998.00", "$397,999,998.00"]

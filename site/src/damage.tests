@@ -1,7 +1,7 @@
 // What the page does with saved orders that have been damaged.
 import json
-import test_tabs { BrowserTab, css, open_tab, role }
-import ./steps { add_lamps, verdict }
+import test_tabs { css, open_tab, role }
+import ./steps { add_lamps, open_with, order_titles, pick_order, verdict }
 
 with test_tabs
 
@@ -19,15 +19,6 @@ fn lamps(id: Int, title: Str) -> Text {
 
 fn save_of(orders: [Text]) -> Text { `{"purchases":[` + orders.join(",") + `],"next_id":103}` }
 
-fn open_with(saved: Str) -> BrowserTab {
-  tab = open_tab("/")
-  tab.store(:local, "purchases", saved)
-  tab.reload()
-  tab
-}
-
-fn titles(tab: BrowserTab) -> List<Text> { tab.texts(css(".order strong")) }
-
 test "a sound order is shown and saved beside two damaged ones, whose text is kept" {
   saved = save_of([
     lamps(100, "Hall"),
@@ -35,12 +26,12 @@ test "a sound order is shown and saved beside two damaged ones, whose text is ke
     lamps(102, "Attic").replace(`"id":1,`, `"id":0,`),
   ])
   tab = open_with(saved)
-  expect titles(tab) == ["Hall"]
+  expect order_titles(tab) == ["Hall"]
   expect tab.texts(role(:alert)) == ["2 orders couldn’t be read."]
   add_lamps(tab)
   tab.reload()
-  expect titles(tab) == ["Hall", "My order"]
-  tab.click(css(".order strong", text: "Hall"))
+  expect order_titles(tab) == ["Hall", "My order"]
+  pick_order(tab, "Hall")
   expect tab.texts(css(".returns strong")) == ["Return 1: $40.00"]
   expect tab.stored(:local, "purchases.unread") == saved
 }
@@ -78,16 +69,16 @@ test "no damage to an order, wherever it's listed, costs her another or its answ
     orders[damaged] = orders[damaged].replace(was, now)
     tab.store(:local, "purchases.unread", none)
     tab.store(:local, "purchases", save_of(orders))
-    expect titles(tab) == sound
+    expect order_titles(tab) == sound
     expect tab.texts(role(:alert)) == ["1 order couldn’t be read."]
     for name in sound {
-      tab.click(css(".order strong", text: name))
+      pick_order(tab, name)
       expect tab.texts(css(".returns strong")) == ["Return 1: $40.00"]
       expect verdict(tab, 1) == "Yes, for store credit or an exchange."
       tab.click("Send back Lamp (2 of 2)")
     }
 
-    expect titles(tab) == sound and tab.stored(:local, "purchases.unread") == save_of(orders)
+    expect order_titles(tab) == sound and tab.stored(:local, "purchases.unread") == save_of(orders)
   }
 }
 
@@ -95,7 +86,7 @@ test "a saved amount of tax is sound up to the taxed part" {
   taxed = lamps(100, "Hall").replace(`"groups"`, `"tax":{"amount":8000},"groups"`)
   half_taxed = taxed.replace("Hall", "Study").replace(`"id":1,`, `"id":1,"is_untaxed":true,`)
   tab = open_with(save_of([taxed, half_taxed]))
-  expect titles(tab) == ["Hall"] and tab.texts(css(".returns strong")) == ["Return 1: $80.00"]
+  expect order_titles(tab) == ["Hall"] and tab.texts(css(".returns strong")) == ["Return 1: $80.00"]
 }
 
 test "the samples are shown if no order can be read" {
@@ -112,7 +103,7 @@ test "deleting the only sound order brings the samples back" {
   tab.click("Delete this order")
   tab.click("Delete")
   tab.reload()
-  expect titles(tab)
+  expect order_titles(tab)
     == ["Coffee corner", "Winter wardrobe", "Birthday presents", "Home office", "Picnic day"]
 }
 
@@ -125,7 +116,7 @@ test "the latest date that's sound has its options drawn under the longest polic
 test "damage around the orders costs none, and a new order gets an id of its own" {
   tab = open_with(save_of([lamps(100, "Hall")]).replace(`103}`, each(`"x"}`, "1", `100}`)))
   add_lamps(tab)
-  expect titles(tab) == ["Hall", "My order"] and tab.count(css(".item")) == 4
+  expect order_titles(tab) == ["Hall", "My order"] and tab.count(css(".item")) == 4
 }
 
 test "a tab that hasn't heard of a damaged save keeps the sound orders in it" {
@@ -134,7 +125,7 @@ test "a tab that hasn't heard of a damaged save keeps the sound orders in it" {
   tab.store(:local, "purchases", latest, is_heard: false)
   tab.click("Record this return")
   tab.reload()
-  expect titles(tab) == ["Hall", "Study"] and tab.count(css(".returns li")) == 2
+  expect order_titles(tab) == ["Hall", "Study"] and tab.count(css(".returns li")) == 2
   expect tab.stored(:local, "purchases.unread") == latest
 }
 
@@ -144,11 +135,12 @@ test "with no room to keep the damaged text, nothing is saved over it, and her c
   tab.set_storage_full(true)
   tab.click("Record this return")
   add_lamps(tab)
-  expect titles(tab) == ["Hall", "My order"] and tab.stored(:local, "purchases") == saved
+  expect order_titles(tab) == ["Hall", "My order"] and tab.stored(:local, "purchases") == saved
   tab.set_storage_full(false)
   tab.click("Send back Lamp (1 of 4)")
   tab.reload()
-  expect titles(tab) == ["Hall", "My order"] and tab.stored(:local, "purchases.unread") == saved
+  expect order_titles(tab) == ["Hall", "My order"]
+    and tab.stored(:local, "purchases.unread") == saved
 }
 
 test "changes made while storage is full are all saved once there's room, damaged or not" {
@@ -159,15 +151,15 @@ test "changes made while storage is full are all saved once there's room, damage
   tab.set_storage_full(false)
   tab.click("Send back Lamp (1 of 4)")
   tab.reload()
-  tab.click(css(".order strong", text: "Hall"))
-  expect tab.count(css(".returns li")) == 2 and titles(tab).has("My order")
+  pick_order(tab, "Hall")
+  expect tab.count(css(".returns li")) == 2 and order_titles(tab).has("My order")
 }
 
 test "a damaged policy is reported by itself, and costs no order" {
   tab = open_with(save_of([lamps(100, "Hall")]))
   tab.store(:local, "policy", "nonsense")
   tab.reload()
-  expect titles(tab) == ["Hall"]
+  expect order_titles(tab) == ["Hall"]
   expect tab.texts(role(:alert))
     == ["The saved policy couldn’t be read, so the sample policy is used."]
 }
@@ -176,7 +168,7 @@ test "orders that have come to share an id can each be opened and changed" {
   orders: List<Text> = [lamps(100, "Hall"), lamps(100, "Study"), lamps(each(100, 101), "Attic")]
   tab = open_with(save_of(if each(false, true) { orders + ["null"] } else { orders }))
   for name in ["Hall", "Study", "Attic"] {
-    tab.click(css(".order strong", text: name))
+    pick_order(tab, name)
     expect tab.texts(css(".order[aria-pressed=true] strong")) == [name]
     expect tab.count(css(".returns li")) == 1
     tab.click("Record this return")

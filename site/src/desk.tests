@@ -6,7 +6,9 @@ import ./rules/helpers { day }
 import ./rules/money { dollars }
 import ./rules/order { Item }
 import ./rules/policy { Condition }
-import ./steps { choose, flip, open_order, option, refund, set_condition, set_date }
+import ./steps {
+  choose, enter_order, flip, open_order, option, pick_order, refund, set_condition, set_date,
+}
 
 with test_tabs
 
@@ -109,7 +111,7 @@ test "every sample item can be sent back if it's faulty, even as a used gift" {
 }
 
 fn returns_of(tab: BrowserTab, title: Str) -> List<Text> {
-  tab.click(css(".order strong", text: title))
+  pick_order(tab, title)
   tab.texts(css(".returns strong"))
 }
 
@@ -117,11 +119,7 @@ test "adding, resetting or deleting an order leaves the returns of the others al
   tab = open_order("Coffee corner")
   tab.click("Record this return")
   for (name, price) in [("Lamp", "40"), ("Rug", "90")] {
-    tab.click("Enter your own order")
-    tab.type("Name of the order", name)
-    tab.type("Item", name)
-    tab.type("Price each", price)
-    tab.click("Save order")
+    enter_order(tab, [(name, price)], fields: [("Name of the order", name)])
     tab.click("Send back {name}")
     tab.click("Record this return")
   }

@@ -5,7 +5,7 @@ import test_tabs { BrowserTab, css, open_tab, wait }
 import ./rules/order { Category }
 import ./rules/policy { Policy }
 import ./rules/purchase { Purchase }
-import ./steps { add_lamps, open_order, tick }
+import ./steps { add_lamps, edit_policy, enter_order, open_order, pick_order, tick }
 
 with test_tabs
 
@@ -14,8 +14,6 @@ fn is_warned(tab: BrowserTab) -> Bool { tab.is_visible(css(".unsaved[role=alert]
 fn dismiss_all(tab: BrowserTab) {
   while tab.is_visible("Dismiss") { tab.click("Dismiss") }
 }
-
-fn open(tab: BrowserTab, title: Str) { tab.click(css(".order strong", text: title)) }
 
 test "a tab saves again once there's room, and keeps the tick that another saved meanwhile" {
   tab = open_order("Coffee corner")
@@ -31,9 +29,9 @@ test "a tab saves again once there's room, and keeps the tick that another saved
   add_lamps(tab)
   tab.reload()
   expect tab.is_visible("My order")
-  open(tab, "Coffee corner")
+  pick_order(tab, "Coffee corner")
   expect tab.texts(css(".returns strong")) == ["Return 1: $141.05"]
-  open(tab, "Winter wardrobe")
+  pick_order(tab, "Winter wardrobe")
   expect tab.is_checked("Send back Wool coat") and not is_warned(tab)
 }
 
@@ -51,27 +49,12 @@ type Change = add(title: Text) | tick(order: Text, item: Int) | no_returns(Categ
 
 fn make(tab: BrowserTab, change: Change) {
   match change {
-    :add(title) => {
-      tab.click("Enter your own order")
-      for (field, text) in [
-        ("Name of the order", title[..]),
-        ("Item", "Rug"),
-        ("Price each", "9"),
-      ] {
-        tab.type(field, text)
-      }
-
-      tab.click("Save order")
-    }
+    :add(title) => enter_order(tab, [("Rug", "9")], fields: [("Name of the order", title[..])])
     :tick(order, item) => {
-      open(tab, order)
+      pick_order(tab, order)
       tab.click(css("#item-{item} .heading input"))
     }
-    :no_returns(category) => {
-      tab.click("Shop policy")
-      tab.type("{category.label}, unopened", "No return")
-      tab.click("Return something")
-    }
+    :no_returns(category) => edit_policy(tab, [("{category.label}, unopened", "No return")])
   }
 }
 

@@ -1,40 +1,17 @@
 // Return postage as the page shows it, with figures that were worked out by hand.
 import test_tabs { BrowserTab, css }
-import ./steps { choose, flip, open_order, postage_lines, refund, tax_lines, tick, verdict }
+import ./steps {
+  bar, choose, edit_policy, enter_order, flip, open_order, postage_lines, refund, tax_lines, tick,
+  verdict,
+}
 
 with test_tabs
 
-fn set_postage(tab: BrowserTab, sum: Str) {
-  tab.click("Shop policy")
-  tab.type("Return postage", sum)
-  tab.click("Return something")
-}
-
 fn with_postage(title: Str) -> BrowserTab {
   tab = open_order(title)
-  set_postage(tab, "5.95")
+  edit_policy(tab, [("Return postage", "5.95")])
   tab
 }
-
-// Enters her own order, which begins with a $40 lamp.
-fn lamp_order(coaster: Bool = false, shipping: Str = "0") -> BrowserTab {
-  tab = with_postage("Coffee corner")
-  tab.click("Enter your own order")
-  tab.type("Item", "Lamp")
-  tab.type("Price each", "40")
-  if coaster {
-    tab.click("Add an item")
-    tab.type(css(".item-line + .item-line .name input"), "Coaster")
-    tab.type(css(".item-line + .item-line .money input"), "4")
-  }
-
-  tab.type("Usual shipping fee", shipping)
-  tab.click("Save order")
-  tab
-}
-
-// What has been paid back, this return, any postage, and the price of what's kept.
-fn bar(tab: BrowserTab) -> Text { tab.texts(css(".legend dd")).join(" ") }
 
 test "postage comes off the dripper and grinder, and at $0 nothing speaks of it" {
   tab = with_postage("Coffee corner")
@@ -42,7 +19,7 @@ test "postage comes off the dripper and grinder, and at $0 nothing speaks of it"
   expect bar(tab) == "$0.00 $67.10 $5.95 $114.95"
   expect tab.attribute(css(".bar .part-postage"), "style") == "width: 3%;"
   expect tab.has_text(css(".tip"), "Ceramic dripper and you’d get back only $10.05 less")
-  set_postage(tab, "0")
+  edit_policy(tab, [("Return postage", "0")])
   expect refund(tab) == "$73.05 $57.51 $15.54" and bar(tab) == "$0.00 $73.05 $114.95"
   expect not tab.screen().lower_ascii().contains("postage")
 }
@@ -84,7 +61,8 @@ test "an unwanted gift's credit pays postage" {
 }
 
 test "postage takes all of a cheap item's refund, and none of a faulty one's" {
-  tab = lamp_order(coaster: true)
+  tab = with_postage("Coffee corner")
+  enter_order(tab, [("Lamp", "40"), ("Coaster", "4")])
   tick(tab, ["Coaster"])
   expect refund(tab) == "$0.00 $0.00 $0.00" and postage_lines(tab) == ["−$4.00"]
   expect verdict(tab, 1) == "It can go back, but nothing would be paid."
@@ -95,7 +73,8 @@ test "postage takes all of a cheap item's refund, and none of a faulty one's" {
 }
 
 test "sending everything back repays everything less postage" {
-  tab = lamp_order(shipping: "5")
+  tab = with_postage("Coffee corner")
+  enter_order(tab, [("Lamp", "40")], fields: [("Usual shipping fee", "5")])
   tick(tab, ["Lamp"])
   expect refund(tab) == "$39.05 $39.05 $0.00"
   tab.click("Shop policy")
@@ -105,7 +84,7 @@ test "sending everything back repays everything less postage" {
 test "a recorded return keeps its postage, until it's undone" {
   tab = with_postage("Coffee corner")
   tab.click("Record this return")
-  set_postage(tab, "9")
+  edit_policy(tab, [("Return postage", "9")])
   tab.reload()
   expect bar(tab) == "$67.10 $0.00 $5.95 $114.95"
   tab.click("Slip for return 1")
@@ -132,19 +111,13 @@ test "the dripper and grinder get the same from two tabs, one at a time, as they
 // The coaster has gone for nothing. The lamp is a faulty gift, and the vase is for store credit.
 fn lamp_and_vase(store_credit: Str) -> BrowserTab {
   tab = with_postage("Coffee corner")
-  tab.click("Enter your own order")
-  for (name, price) in [("Coaster", "5"), ("Lamp", "40"), ("Vase", "20")] {
-    tab.type(css(".item-line:nth-last-child(2) .name input"), name)
-    tab.type(css(".item-line:nth-last-child(2) .money input"), price)
-    tab.click("Add an item")
-  }
-
-  tab.type("Kind of coupon", "Percent off")
-  tab.type("Percent", "20")
-  tab.type("Usual shipping fee", "7")
-  tab.type("Free shipping from", "52")
-  tab.type("Paid with store credit", store_credit)
-  tab.click("Save order")
+  enter_order(tab, [("Coaster", "5"), ("Lamp", "40"), ("Vase", "20")], fields: [
+    ("Kind of coupon", "Percent off"),
+    ("Percent", "20"),
+    ("Usual shipping fee", "7"),
+    ("Free shipping from", "52"),
+    ("Paid with store credit", store_credit),
+  ])
   tick(tab, ["Coaster"])
   tab.click("Record this return")
   expect tab.texts(css(".returns strong")) == ["Return 1: $0.00"]

@@ -1,14 +1,12 @@
 // What the order form does with text that it can't read.
 import test_tabs { BrowserTab, css, open_blank_tab, open_tab, role }
-import ./steps { refund, tick }
+import ./steps { add_row, begin_order, fill_last_row, form_total, refund, tick }
 
 with test_tabs
 
-fn total(tab: BrowserTab) -> Text { tab.texts(css("output")).join("") }
-
 fn expect_refusal(tab: BrowserTab, label: Str) {
   saved = tab.stored(:local, "purchases")
-  expect total(tab) == ""
+  expect form_total(tab) == ""
   tab.click("Save order")
   expect tab.texts(role(:alert)).any(it => it.lower_ascii().contains(label.lower_ascii()))
   expect tab.is_visible("Save order") and tab.stored(:local, "purchases") == saved
@@ -22,15 +20,13 @@ test "store credit of $30 stays through other edits, and stops the save until it
   )
   field = if label == "Quantity" { css("h3 + .item-line .quantity input") } else { "{label}" }
   tab = open_tab("/")
-  tab.click("Enter your own order")
-  tab.type("Item", "Lamp")
-  tab.type("Price each", "40")
-  tab.type("Usual shipping fee", "5")
-  tab.type("Paid with store credit", "30")
+  begin_order(tab, [("Lamp", "40")], fields: [
+    ("Usual shipping fee", "5"),
+    ("Paid with store credit", "30"),
+  ])
   tab.type(field, unreadable)
-  tab.click("Add an item")
-  tab.type(css(".item-line + .item-line .name input"), "Vase")
-  tab.type(css(".item-line + .item-line .money input"), "20")
+  add_row(tab, "full_price")
+  fill_last_row(tab, "full_price", "Vase", "20")
   for step in ["Add a bundle", "Remove the offer and its items", "Cancel", "Keep editing"] {
     tab.click(step)
   }
@@ -47,7 +43,7 @@ test "a correction doesn't save a minimum of $180 as none" {
   tab = open_tab("/")
   tab.click("Edit this order")
   tab.type("Minimum spend", "$180")
-  tab.click(css(".section-full_price button", text: "Add an item"))
+  add_row(tab, "full_price")
   expect_refusal(tab, "Minimum spend")
   other = open_tab("/")
   other.click("Edit this order")
@@ -60,9 +56,7 @@ test "a correction doesn't save a minimum of $180 as none" {
 // A form with each kind of field. Its two offers are still blank, so the order leaves them out.
 fn full_form(has_percentages: Bool) -> BrowserTab {
   tab = open_tab("/")
-  tab.click("Enter your own order")
-  tab.type("Item", "Lamp")
-  tab.type("Price each", "40")
+  begin_order(tab, [("Lamp", "40")])
   for step in ["Add a bundle", "Add a multi-buy, such as 3 for 2"] { tab.click(step) }
   tab.click(css(".section-bundle .item-line + .item-line button"))
   tab.type("Kind of coupon", if has_percentages { "Percent off" } else { "Dollars off" })
@@ -99,7 +93,7 @@ fn number_fields(has_percentages: Bool) -> List<(Text, Text)> {
 
 // Does all that she can do elsewhere in the form, and leaves it with the same fields.
 fn do_other_things(tab: BrowserTab) {
-  tab.click(css(".section-full_price button", text: "Add an item"))
+  add_row(tab, "full_price")
   tab.click(css(".section-full_price .item-line + .item-line button"))
   for step in ["Shipping is taxed", "Shipping is taxed", "Cancel", "Keep editing"] {
     tab.click(step)
@@ -118,14 +112,14 @@ test "in any field, text that can't be read stays, hides the total and is named 
   fields = number_fields(has_percentages)
   expect tab.count(css("dialog [inputmode]")) == fields.size
 
-  whole = total(tab)
+  whole = form_total(tab)
   sound = fields.map(((_, field)) => tab.value(field))
   unreadable = List.filled_by(fields.size, at => "{["$30", "two", "1.2345", "1 0"][at % 4]}")
   for at, (label, field) in fields {
     tab.type(field, unreadable[at])
     expect_refusal(tab, label)
     tab.type(field, sound[at])
-    expect total(tab) == whole and whole != ""
+    expect form_total(tab) == whole and whole != ""
   }
 
   for at, (_, field) in fields { tab.type(field, unreadable[at]) }
@@ -165,13 +159,12 @@ test "a date with no month keeps its day and year, and stops the save" {
   expect_refusal(tab, "Delivered on")
   tab.press_in("Name of the order", "tab")
   tab.press("2")
-  expect tab.value("Delivered on") == "2027-02-01" and total(tab) != ""
+  expect tab.value("Delivered on") == "2027-02-01" and form_total(tab) != ""
 }
 
 test "she's asked before she loses text that can't be read" {
   tab = open_tab("/")
-  tab.click("Enter your own order")
-  tab.type("Paid with store credit", "$30")
+  begin_order(tab, fields: [("Paid with store credit", "$30")])
   tab.click("Cancel")
   expect tab.is_visible("Keep editing")
 }
@@ -184,11 +177,10 @@ test "an amount is read as her language writes it, and never as a different one"
   tab = open_blank_tab()
   tab.set_language(language)
   tab.visit("/")
-  tab.click("Enter your own order")
-  tab.type("Item", "Lamp")
+  begin_order(tab, [("Lamp", "")])
   for at, typed in [" 8.95 ", "8,95", "1,000", "1,234.50", "1.000", "1.234,50", "٥٫٥"] {
     tab.type("Price each", typed)
-    expect total(tab)
+    expect form_total(tab)
       == if expected[at] == "" { "" } else { "Total {expected[at]}, with {expected[at]} by card" }
   }
 }

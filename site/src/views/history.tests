@@ -1,24 +1,21 @@
-import test_tabs { BrowserTab, css, open_tab }
-import ../steps { add_lamps, choose, flip, open_order, refund }
+import test_tabs { css, open_tab }
+import ../steps { add_lamps, bar, choose, flip, open_order, refund }
 
 with test_tabs
 
-// What has been returned already, what this return gives, and the price of what's kept.
-fn totals(tab: BrowserTab) -> Text { tab.texts(css(".legend dd")).join(" ") }
-
 test "two separate returns come to the same as one" {
   tab = open_order("Coffee corner")
-  expect totals(tab) == "$0.00 $73.05 $114.95"
+  expect bar(tab) == "$0.00 $73.05 $114.95"
   tab.click("Send back Burr grinder")
   tab.click("Record this return")
   expect tab.is_disabled("Send back Ceramic dripper")
   tab.click("Send back Burr grinder")
-  expect totals(tab) == "$13.00 $60.05 $114.95"
+  expect bar(tab) == "$13.00 $60.05 $114.95"
   expect tab.attribute(css(".bar .part-next"), "style") == "width: 31%;"
   expect refund(tab) == "$60.05 $47.27 $12.78"
   tab.click("Record this return")
   tab.reload()
-  expect totals(tab) == "$73.05 $0.00 $114.95"
+  expect bar(tab) == "$73.05 $0.00 $114.95"
   expect tab.texts(css(".returns strong")) == ["Return 1: $13.00", "Return 2: $60.05"]
   expect tab.texts(css(".returns small"))
     == ["Mar 1, 2027 · Ceramic dripper", "Mar 1, 2027 · Burr grinder"]
@@ -43,7 +40,7 @@ test "a repaired item can still be returned" {
   tab.click("Record this return")
   expect tab.texts(css(".item .badge")) == ["Refunded", "Repaired"]
   tab.click("Send back Burr grinder")
-  expect totals(tab) == "$13.00 $60.05 $114.95"
+  expect bar(tab) == "$13.00 $60.05 $114.95"
 }
 
 test "undoing a return asks first, and ticks its items again" {
@@ -51,10 +48,10 @@ test "undoing a return asks first, and ticks its items again" {
   tab.click("Record this return")
   tab.click("Undo return 1")
   tab.click("Cancel")
-  expect totals(tab) == "$73.05 $0.00 $114.95"
+  expect bar(tab) == "$73.05 $0.00 $114.95"
   tab.click("Undo return 1")
   tab.click("Undo it")
-  expect totals(tab) == "$0.00 $73.05 $114.95"
+  expect bar(tab) == "$0.00 $73.05 $114.95"
 }
 
 test "two tabs that both undo the latest return undo only that one" {
@@ -90,7 +87,7 @@ test "six returns of one item each repay the order, and each slip keeps what was
     expect tab.count(css(".item.gone")) == item
   }
 
-  expect totals(tab) == "$188.00 $0.00 $0.00"
+  expect bar(tab) == "$188.00 $0.00 $0.00"
   expect tab.texts(css(".returns strong")) == [
     "Return 1: $13.00", "Return 2: $48.00", "Return 3: $2.00",
     "Return 4: $84.05", "Return 5: $16.00", "Return 6: $24.95",

@@ -1,40 +1,35 @@
 import test_tabs { BrowserTab, css, open_tab, role, wait }
 import ../steps {
-  add_lamps, choose, flip, open_order, option, refund, set_condition, set_date, tax_lines,
+  add_lamps, add_row, begin_order, choose, fill_in, fill_last_row, flip, open_order, open_with,
+  option, order_titles, refund, set_condition, set_date, tax_lines,
 }
 
 with test_tabs
 
-// Fills in a section's last row, and adds another.
-fn enter(tab: BrowserTab, kind: Str, name: Str, price: Str, quantity: Str = "1") {
-  row = ".section-{kind} .item-line:nth-last-child(2)"
-  tab.type(css("{row} .name input"), name)
-  tab.type(css("{row} .money input"), price)
-  tab.type(css("{row} .quantity input"), quantity)
-  tab.click(css(".section-{kind} button", text: "Add an item"))
-}
-
-fn open_form() -> BrowserTab {
+fn open_form(items: [(Str, Str)] = [], fields: [(Str, Str)] = []) -> BrowserTab {
   tab = open_tab("/")
-  tab.click("Enter your own order")
+  begin_order(tab, items: items, fields: fields)
   tab
 }
 
 test "a shopper enters an order with every kind of offer, and returns part of it" {
-  tab = open_form()
-  tab.type("Delivered on", "2027-02-25")
-  enter(tab, "full_price", "Lamp", "40")
+  tab = open_form(items: [("Lamp", "40")], fields: [("Delivered on", "2027-02-25")])
   tab.click("Add a bundle")
   tab.type("It saves", "10")
-  enter(tab, "bundle", "Chair", "50.50", quantity: "2")
+  fill_last_row(tab, "bundle", "Chair", "50.50", quantity: "2")
   tab.click("Add a multi-buy, such as 3 for 2")
-  enter(tab, "multi_buy", "Candle", "8", quantity: "3")
-  tab.type("Kind of coupon", "Percent off")
-  tab.type("Percent", "10")
-  tab.type("Minimum spend", "100")
-  tab.type("Usual shipping fee", "9")
-  tab.type("Free shipping from", "100")
-  tab.type("Paid with store credit", "32.30")
+  fill_last_row(tab, "multi_buy", "Candle", "8", quantity: "3")
+
+  // A row that's left blank is ignored.
+  for kind in ["full_price", "bundle", "multi_buy"] { add_row(tab, kind) }
+  fill_in(tab, [
+    ("Kind of coupon", "Percent off"),
+    ("Percent", "10"),
+    ("Minimum spend", "100"),
+    ("Usual shipping fee", "9"),
+    ("Free shipping from", "100"),
+    ("Paid with store credit", "32.30"),
+  ])
   expect tab.texts(css("output")) == ["Total $132.30, with $100.00 by card"]
   tab.click("Save order")
   tab.reload()
@@ -63,8 +58,7 @@ test "a half-filled form says what's missing, and keeps what was typed" {
 }
 
 test "an amount that can't be read isn't saved as a blank one" {
-  tab = open_form()
-  enter(tab, "full_price", "Lamp", "40")
+  tab = open_form(items: [("Lamp", "40")])
   tab.type("Usual shipping fee", each("nine", "9.999"))
   tab.click("Save order")
   expect tab.count(css(".order strong")) == 5
@@ -116,7 +110,7 @@ test "neither midnight nor another tab's tick stops a correction" {
   tab.type("Name of the order", "Kitchen")
   if each(true, false) { wait(16h) } else { open_tab("/").click("Send back Paper filters") }
   tab.click("Save order")
-  expect tab.texts(css(".order strong"))[0] == "Kitchen"
+  expect order_titles(tab)[0] == "Kitchen"
 }
 
 test "the browser asks before a reload, only while the form has unsaved typing" {
@@ -229,8 +223,8 @@ test "through any correction, ticks and answers stay with their own items" {
       expected[0] = expected[0].replace("dripper", "dripper (1 of 3)")
     }
     :add => {
-      tab.click(css(".section-bundle button", text: "Add an item"))
-      enter(tab, "bundle", "Scale", "20")
+      add_row(tab, "bundle")
+      fill_last_row(tab, "bundle", "Scale", "20")
     }
     :remove_unticked => {
       tab.click("Remove item Gooseneck kettle")
@@ -275,11 +269,7 @@ fn set_tax(tab: BrowserTab, amount: Str) {
 }
 
 fn form_with_mugs() -> BrowserTab {
-  tab = open_form()
-  tab.type("Item", "Mug")
-  tab.type("Price each", "9.99")
-  tab.type("Quantity", "3")
-  tab
+  open_form(items: [("Mug", "9.99")], fields: [("Quantity", "3")])
 }
 
 test "tax can be added to an order, and its lost free shipping isn't taxed" {
@@ -355,8 +345,9 @@ fn bundle_with_coupon() -> BrowserTab {
   tab = open_form()
   tab.click("Add a bundle")
   tab.type("It saves", "10")
-  enter(tab, "bundle", "Lamp", "60")
-  enter(tab, "bundle", "Vase", "40")
+  fill_last_row(tab, "bundle", "Lamp", "60")
+  add_row(tab, "bundle")
+  fill_last_row(tab, "bundle", "Vase", "40")
   tab.type("Kind of coupon", "Dollars off")
   tab.type("The coupon takes off", "20")
   tab
@@ -388,10 +379,7 @@ test "a correction that falls short of the coupon's minimum is refused" {
 }
 
 test "an order that was saved short of its minimum keeps its return, but can't be saved so again" {
-  tab = open_tab("/")
-  tab.store(
-    :local,
-    "purchases",
+  tab = open_with(
     [
       `{"purchases":[{"id":100,"title":"Mine","delivered":"2027-03-01","order":{"groups":[`,
       `{"name":"Bundle","offer":{"bundle":1000},"items":[{"id":0,"name":"Lamp","price":6000},`,
@@ -399,9 +387,8 @@ test "an order that was saved short of its minimum keeps its return, but can't b
       `"parcels":[{"sent":"2027-03-01","split":"in_proportion","lines":[`,
       `{"item":0,"reason":"unwanted","remedy":"refund"},`,
       `{"item":1,"reason":"unwanted","remedy":"refund"}]}]}],"next_id":101}`,
-    ].join(""),
+    ].join("")
   )
-  tab.reload()
   expect tab.texts(role(:alert)) == []
   tab.click("Slip for return 1")
   expect tab.texts(css("dialog .headline strong")) == ["$90.00"]

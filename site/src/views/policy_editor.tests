@@ -1,13 +1,7 @@
-import test_tabs { BrowserTab, css, role }
-import ../steps { flip, open_order, option, refund, set_condition, verdict }
+import test_tabs { css, role }
+import ../steps { edit_policy, flip, open_order, option, refund, set_condition, verdict }
 
 with test_tabs
-
-fn edit_policy(tab: BrowserTab, changes: [(Str, Str)]) {
-  tab.click("Shop policy")
-  for (field, text) in changes { tab.type(field, text) }
-  tab.click("Return something")
-}
 
 test "each window that's edited moves its own deadline, and is saved" {
   tab = open_order("Coffee corner")
