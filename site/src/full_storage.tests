@@ -5,7 +5,7 @@ import test_tabs { BrowserTab, css, open_tab, wait }
 import ./rules/order { Category }
 import ./rules/policy { Policy }
 import ./rules/purchase { Purchase }
-import ./steps { add_lamps, edit_policy, enter_order, open_order, pick_order, tick }
+import ./steps { add_lamps, edit_policy, enter_order, open_order, order_titles, pick_order, tick }
 
 with test_tabs
 
@@ -152,6 +152,45 @@ test "an unsaved return gives way to one that another tab saved, and the page go
   wait(10m)
   expect tab.texts(css(".returns strong")) == ["Return 1: $73.05"] and not is_warned(tab)
   expect tab.screen().contains("Your unsaved changes to “Coffee corner” were dropped")
+}
+
+// Sets one number of the policy, and stays on its screen.
+fn set_number(tab: BrowserTab, field: Str, typed: Str) {
+  tab.click("Shop policy")
+  tab.type(field, typed)
+  tab.press("enter")
+}
+
+test "an unsaved policy gives way to one that another tab saved" {
+  tab = open_tab("/")
+  tab.set_storage_full(true)
+  set_number(tab, "Return postage", "5.95")
+  expect is_warned(tab)
+  tab.set_storage_full(false)
+  set_number(open_tab("/"), "Refund, in days", "20")
+  wait(3s)
+  expect tab.is_visible(
+    "Your unsaved changes to the policy were dropped, to keep what another tab has saved."
+  )
+  expect tab.value("Refund, in days") == "20" and tab.value("Return postage") == "0.00"
+  expect not is_warned(tab)
+}
+
+test "an unsaved deletion is saved once there's room, beside another tab's tick" {
+  tab = open_tab("/")
+  enter_order(tab, [("Rug", "9")])
+  tab.set_storage_full(true)
+  for step in ["Delete this order", "Delete"] { tab.click(step) }
+  expect is_warned(tab)
+  tab.set_storage_full(false)
+  tick(open_order("Winter wardrobe"), ["Wool coat"])
+  wait(3s)
+  expect not is_warned(tab)
+  tab.reload()
+  expect order_titles(tab)
+    == ["Coffee corner", "Winter wardrobe", "Birthday presents", "Home office", "Picnic day"]
+  pick_order(tab, "Winter wardrobe")
+  expect tab.is_checked("Send back Wool coat")
 }
 
 test "a tab that hasn't heard of another's save still keeps it, even beside damage" {

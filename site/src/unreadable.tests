@@ -1,6 +1,6 @@
 // What the order form does with text that it can't read.
 import test_tabs { BrowserTab, css, open_blank_tab, open_tab, role }
-import ./steps { add_row, begin_order, fill_last_row, form_total, refund, tick }
+import ./steps { add_row, begin_order, enter_order, fill_last_row, form_total, refund, tick }
 
 with test_tabs
 
@@ -134,6 +134,22 @@ test "every field that can't be read is named, whatever else is wrong with the o
   tab.type(css(".section-full_price .name input"), "")
   for (_, field) in number_fields(has_percentages) { tab.type(field, "some") }
   for (label, _) in number_fields(has_percentages) { expect_refusal(tab, label) }
+}
+
+test "one message names the unreadable fields in the form's order, with no range for the tax" {
+  tab = open_tab("/")
+  enter_order(tab, [("", "x")], fields: [
+    ("Paid with store credit", "$30"),
+    ("Sales tax", "Added, as an amount"),
+    ("Tax on the receipt", "some"),
+  ])
+  advice = "can’t be read. Type an amount such as 30 or 8.95, with no dollar sign."
+  named = [
+    "“Tax on the receipt”",
+    "“Price each” for an item with no name",
+    "“Paid with store credit”",
+  ]
+  expect tab.texts(role(:alert)) == [named.map(field => "{field} {advice}").join(" ")]
 }
 
 test "text in a field that's no longer shown doesn't stop the save" {

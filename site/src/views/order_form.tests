@@ -1,7 +1,7 @@
 import test_tabs { BrowserTab, css, open_tab, role, wait }
 import ../steps {
-  add_lamps, add_row, begin_order, choose, fill_in, fill_last_row, flip, open_order, open_with,
-  option, order_titles, refund, set_condition, set_date, tax_lines,
+  add_lamps, add_row, begin_order, choose, fill_in, fill_last_row, flip, form_total, open_order,
+  open_with, option, order_titles, refund, set_condition, set_date, tax_lines, tick,
 }
 
 with test_tabs
@@ -397,4 +397,46 @@ test "an order that was saved short of its minimum keeps its return, but can't b
   }
 
   expect tab.is_visible("Save order") and tab.has_text(role(:alert), "$100.00")
+}
+
+test "a multi-buy's set has from 2 to 20 items, and needn't be filled" {
+  tab = open_form()
+  tab.click("Add a multi-buy, such as 3 for 2")
+  fill_last_row(tab, "multi_buy", "Candle", "8", quantity: "20")
+  for (set_size, total) in [("2", "$80.00"), ("20", "$152.00")] {
+    tab.type("Items in a set", set_size)
+    expect form_total(tab) == "Total {total}, with {total} by card"
+  }
+
+  for set_size in ["1", "21", ""] {
+    tab.type("Items in a set", set_size)
+    tab.click("Save order")
+    expect tab.texts(role(:alert)) == ["A multi-buy’s set has from 2 to 20 items."]
+  }
+
+  tab.type("Items in a set", "3")
+  fill_last_row(tab, "multi_buy", "Candle", "8", quantity: "2")
+  tab.click("Save order")
+  expect tab.is_visible("2 items · $16.00")
+}
+
+test "a coupon needs an amount, which can be more than the items cost but spares the shipping" {
+  tab = open_form(items: [("Lamp", "40")], fields: [
+    ("Usual shipping fee", "5"), ("Kind of coupon", "Dollars off"),
+  ])
+  tab.click("Save order")
+  expect tab.texts(role(:alert)) == ["Say how much the coupon takes off."]
+  tab.type("The coupon takes off", "50")
+  expect form_total(tab) == "Total $5.00, with $5.00 by card"
+  tab.click("Save order")
+  tick(tab, ["Lamp"])
+  expect refund(tab) == "$5.00 $5.00 $0.00"
+}
+
+test "a shipping fee can be up to $1,000,000" {
+  tab = open_form(items: [("Lamp", "40")], fields: [("Usual shipping fee", "1,000,000")])
+  expect form_total(tab) == "Total $1,000,040.00, with $1,000,040.00 by card"
+  tab.type("Usual shipping fee", "1000000.01")
+  tab.click("Save order")
+  expect tab.texts(role(:alert)) == ["The shipping fee has to be from $0 to $1,000,000."]
 }

@@ -115,6 +115,29 @@ test "postage that isn't a sum from $0 to $100 is refused beside its field" {
   expect refund(tab) == "$67.10 $52.83 $14.27"
 }
 
+test "a blank and an unreadable number are refused together, and each until it's mended" {
+  set_time_limit(120s)
+  (for_days, for_postage) =
+    ("This takes a whole number from 0 to 3,650.", "This takes $0 to $100, to the cent.")
+  tab = open_order("Coffee corner")
+  tab.click("Shop policy")
+  for (field, typed) in [("Refund, in days", ""), ("Return postage", "some")] {
+    tab.type(field, typed)
+    tab.press("enter")
+  }
+
+  tab.click("Return something")
+  for refusal in ["Refund, in days: {for_days}", "Return postage: {for_postage}"] {
+    expect tab.has_text(css(".refusal-notice"), refusal)
+  }
+
+  tab.click("Shop policy")
+  expect tab.texts(css(".refusal")) == [for_days, "", "", "", "", for_postage]
+  tab.type("Refund, in days", "20")
+  tab.press("enter")
+  expect tab.texts(css(".refusal")) == ["", "", "", "", "", for_postage]
+}
+
 test "a refusal of postage doesn't move the grid" {
   set_time_limit(120s)
   tab = open_order("Coffee corner")

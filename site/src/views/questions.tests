@@ -1,7 +1,7 @@
 // Typing an item's delivery date over another, a key at a time.
 import random
 import test_tabs { BrowserTab, css, role }
-import ../steps { open_order, option, refund, verdict }
+import ../steps { enter_order, open_order, option, pick_order, refund, set_date, tick, verdict }
 
 with test_tabs
 
@@ -108,4 +108,35 @@ test "a date that was being typed is forgotten if another tab unticks its item" 
   for _ in 0..2 { other.click("Send back Ceramic dripper") }
   expect tab.value(css(dripper)) == "2027-02-20"
   expect option(tab, 1, "refund") == "Until Mar 22, 2027, 21 days left"
+}
+
+test "a delivery date can't be before 2000, for an item or for an order" {
+  too_early = "The delivery date can’t be before 2000."
+  tab = open_order("Coffee corner")
+  set_date(tab, 1, "1999-12-31")
+  expect tab.texts(role(:alert)) == ["{too_early} These options are for Feb 20, 2027."]
+  set_date(tab, 1, "2000-01-01")
+  tab.reload()
+  expect tab.is_visible("Left out, with no option open: Ceramic dripper.")
+  expect tab.value(css(dripper)) == "2000-01-01" and refund(tab).starts_with("$63.00 ")
+
+  enter_order(tab, [("Lamp", "40")], fields: [("Delivered on", "1999-12-31")])
+  expect tab.texts(role(:alert)) == [too_early]
+  tab.type("Delivered on", "2000-01-01")
+  tab.click("Save order")
+  expect tab.count(css("dialog")) == 0 and tab.is_visible("1 item · $40.00")
+}
+
+test "a date that she leaves for another order is saved, and for its own item alone" {
+  set_time_limit(120s)
+  tab = open_order("Coffee corner")
+  go_to_month(tab)
+  type_keys(tab, "01")
+  pick_order(tab, "Winter wardrobe")
+
+  // The beanie has the same id in its order as the dripper has in its own.
+  tick(tab, ["Merino beanie"])
+  expect tab.value(css("#item-1 [type=date]")) == "2027-02-03"
+  pick_order(tab, "Coffee corner")
+  expect tab.value(css(dripper)) == "2027-01-20" and refund(tab) == "$73.05 $49.60 $23.45"
 }
