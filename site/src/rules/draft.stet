@@ -2,12 +2,12 @@
 // taken for a blank.
 import time { Date }
 import unicode
-import ./figures { Mark, Usd, is_blank, read_cents, read_count }
+import ./figures { Mark, Usd, is_unfilled, read_cents, read_count, read_rate }
 import ./money { Amount, Price, Sum, dollars }
 import ./offers { discount_on }
 import ./order {
-  Category, Coupon, Gone, Group, Item, Offer, Order, Percent, Percentage, Rate, SetSize, Shipping,
-  Tax, max_items, rate_text,
+  Category, Coupon, Gone, Group, Item, Offer, Order, Percent, SetSize, Shipping, Tax, max_items,
+  rate_text,
 }
 import ./pricing
 import ./tax
@@ -24,7 +24,7 @@ pub data Row {
   earlier_ids: List<Int> = [],
 }
 
-fn Row.is_blank(self) -> Bool { is_blank(@name) and is_blank(@price) }
+fn Row.is_unfilled(self) -> Bool { is_unfilled(@name) and is_unfilled(@price) }
 
 pub type OfferKind = full_price | bundle | multi_buy
 
@@ -137,7 +137,7 @@ fn Draft.before_tax(self) -> Order {
   if groups.is_empty() { refuse("Add at least one item.") }
   shipping = Shipping {
     fee: amount(@shipping_fee, @mark, "The shipping fee"),
-    free_from: if is_blank(@free_from) {
+    free_from: if is_unfilled(@free_from) {
       none
     } else {
       amount(@free_from, @mark, "The minimum for free shipping")
@@ -169,7 +169,7 @@ fn Draft.unreadable(self) -> List<Text> {
     }
 
     for row in section.rows {
-      item = if is_blank(row.name) { "an item with no name" } else { unicode.trim(row.name) }
+      item = if is_unfilled(row.name) { "an item with no name" } else { unicode.trim(row.name) }
       found.push(@unless_amount(row.price, "“Price each” for {item}"))
       found.push(@unless_count(row.quantity, "“Quantity” for {item}"))
     }
@@ -203,7 +203,7 @@ fn Draft.unless_count(self, typed: Str, field: Str) -> Text? {
 }
 
 fn Draft.unreadable_tax(self) -> Text? {
-  if @tax == :rate and not is_blank(@tax_rate) and read_rate(@tax_rate) is none {
+  if @tax == :rate and not is_unfilled(@tax_rate) and read_rate(@tax_rate) is none {
     return rate_range
   }
 
@@ -217,7 +217,7 @@ fn Draft.unreadable_tax(self) -> Text? {
 
 // For each item that `order` has made, the id that it had before the correction, unless it's new.
 pub fn Draft.earlier_ids(self) -> List<Int?> {
-  @sections.flat_map(section => section.rows.filter(row => not row.is_blank())).flat_map(row => {
+  @sections.flat_map(section => section.rows.filter(row => not row.is_unfilled())).flat_map(row => {
     quantity = read_count(row.quantity, @mark) else panic("the draft isn't an order")
     List.filled_by(quantity, at => copy row.earlier_ids.get(at))
   })
@@ -246,7 +246,7 @@ fn Section.items(self, first_id: Int, mark: Mark) -> List<Item> {
 
   var items = List<Item>()
   for row in @rows {
-    if row.is_blank() { continue }
+    if row.is_unfilled() { continue }
     name = unicode.trim(row.name)
     if name.is_empty() { refuse("Give each item a name.") }
     price = Price.of(cents_in(row.price, mark))
@@ -327,7 +327,10 @@ fn Draft.read_tax(self, taxed_part: Sum) -> Tax {
     :rate => :rate(read_rate(@tax_rate) else refuse(rate_range))
     :amount => {
       cents = cents_in(@tax_amount, @mark)
-      if is_blank(@tax_amount) or cents < 0 or cents > taxed_part { refuse(tax_range(taxed_part)) }
+      if is_unfilled(@tax_amount) or cents < 0 or cents > taxed_part {
+        refuse(tax_range(taxed_part))
+      }
+
       :amount(cents)
     }
   }
@@ -337,13 +340,6 @@ const rate_range = "The tax rate has to be a number from 0 to 30, with up to thr
 
 fn tax_range(taxed_part: Sum) -> Text {
   "Give the tax to the cent, from $0 up to the taxed part, which is {dollars(taxed_part)}."
-}
-
-// Some phones' keypads have only a comma for the decimal mark, and no rate has thousands.
-fn read_rate(typed: Str) -> Rate? {
-  trimmed = unicode.trim(typed)
-  number = (trimmed.strip_suffix("%") else trimmed).trim().replace(",", ".")
-  Rate.of((try Percentage.read(number)).units)
 }
 
 // Fills in a draft, so that an order can be corrected.

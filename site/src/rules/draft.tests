@@ -111,10 +111,6 @@ test "a rate is from 0 to 30, with up to three decimals" {
   }
 }
 
-test "every rate reads back from its text" (rate: Rate) {
-  expect read_rate(rate_text(rate)) == rate
-}
-
 test "an amount of tax is from $0 up to the taxed part, however large that is" {
   expect with_tax(mugs, "0.00").order().tax == :amount(0)
   expect with_tax(mugs, "29.97").order().tax == :amount(2997)

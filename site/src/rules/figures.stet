@@ -1,16 +1,19 @@
 // Reads the numbers that she types in the order form.
 import unicode
+import ./order { Percentage, Rate }
 
 pub type Usd = Decimal(2)
 
 // Her language's decimal mark. A point is always taken as one too.
 pub type Mark = point | comma
 
-pub fn is_blank(typed: Str) -> Bool { unicode.trim(typed).is_empty() }
+// Unlike `Str.is_blank`, this takes any of Unicode's spaces for nothing, such as a pasted no-break
+// one.
+pub fn is_unfilled(typed: Str) -> Bool { unicode.trim(typed).is_empty() }
 
 // A blank is zero.
 pub fn read_cents(typed: Str, mark: Mark) -> Int? {
-  if is_blank(typed) { return 0 }
+  if is_unfilled(typed) { return 0 }
   number = try respelled(typed, mark)
 
   // Even if it's a zero, a third decimal isn't taken, since 1.000 may mean a thousand.
@@ -20,8 +23,15 @@ pub fn read_cents(typed: Str, mark: Mark) -> Int? {
 
 // A blank is zero.
 pub fn read_count(typed: Str, mark: Mark) -> Int? {
-  if is_blank(typed) { return 0 }
+  if is_unfilled(typed) { return 0 }
   (try respelled(typed, mark)).to_int()
+}
+
+// Some phones' keypads have only a comma for the decimal mark, and no rate has thousands.
+pub fn read_rate(typed: Str) -> Rate? {
+  trimmed = unicode.trim(typed)
+  number = (trimmed.strip_suffix("%") else trimmed).trim().replace(",", ".")
+  Rate.of((try Percentage.read(number)).units)
 }
 
 // The number in ASCII, with a point for its decimal mark and no commas between its thousands.

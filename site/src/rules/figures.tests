@@ -1,4 +1,5 @@
 import ./money { Amount, dollars }
+import ./order { rate_text }
 
 test "any amount reads back, as the page or either kind of language writes it" (cents: Amount) {
   plain = Usd.units(cents).text()
@@ -25,4 +26,8 @@ test "a count is a whole number" {
   for typed in ["two", "2.0", "2,0", "0,002", "9".repeat(30)] {
     for mark in Mark.all { expect read_count(typed, mark) is none }
   }
+}
+
+test "every rate reads back from its text" (rate: Rate) {
+  expect read_rate(rate_text(rate)) == rate
 }
