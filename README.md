@@ -136,7 +136,7 @@ These hold for every order, policy and sequence of returns, with or without tax 
 | An item gets the remedy that you asked for, if that's open. Otherwise it gets an open one, and money or credit if it can. | `Purchase.remedy_for` |
 | While a change-of-mind exchange stays recorded, its replacement never counts as fresher than the item that you sent. Nothing else overrides the condition that you give, and this limit never affects a faulty item. | `a_replacement_is_no_fresher`, in purchase.stet, and `Purchase.freshest`, `counted_answers` and `can_have` |
 | Recording a return changes none of your answers, except that an exchanged or repaired item is no longer faulty. Undoing one gives its items back their ticks, their reasons and your choice of remedy, and changes no other answer. | `Purchase.send` and `cancel_last` |
-| The order form gives each item its own id, so returning one can't refund another. It never accepts more tax than the order's taxed part, or a coupon that the order's total would leave out. | `Draft.order` |
+| The order form gives each item its own id, so returning one can't refund another. It never accepts more tax than the order's taxed part, or a coupon that the order's total would leave out. | `Draft.read` |
 | Correcting an order keeps each item's tick, answers and remedy. A corrected delivery date applies to each item that had the old one. Matching the corrected items to the old ones is only tested. | `Purchase.correct` |
 | Each sound order that's found in a damaged save is kept, and the others that are found are counted. Finding them, and telling which are sound, are only tested. | `rescue` |
 | When a tab's unsaved orders are merged with the saved ones, each that another tab added or changed is kept. Each that it added or changed itself is kept too, or is listed as dropped. Keeping track of what was saved before, telling you, dropping only a clash, and what happens to deleted orders and the policy are only tested. | `merge` |

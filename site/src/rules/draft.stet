@@ -2,7 +2,7 @@
 // taken for a blank.
 import time { Date }
 import unicode
-import ./figures { Mark, Usd, is_unfilled, read_cents, read_count, read_rate }
+import ./figures { Mark, Usd, is_unfilled, read_rate }
 import ./money { Amount, Price, Sum, dollars }
 import ./offers { discount_on }
 import ./order {
@@ -10,6 +10,7 @@ import ./order {
   rate_text,
 }
 import ./pricing
+import ./reader { Reader }
 import ./tax
 
 pub data Row {
@@ -23,8 +24,6 @@ pub data Row {
   // The items that this row stands for, in the order that's being corrected.
   earlier_ids: List<Int> = [],
 }
-
-fn Row.is_unfilled(self) -> Bool { is_unfilled(@name) and is_unfilled(@price) }
 
 pub type OfferKind = full_price | bundle | multi_buy
 
@@ -85,231 +84,191 @@ pub fn Draft.add_section(edit self, kind: OfferKind) {
 
 pub fn Section.add_row(edit self) { @rows.push(Row { id: (@rows.last()?.id else 0) + 1 }) }
 
-// Rows and sections that were left blank are ignored.
-pub fn Draft.order(self) -> Order {
+pub data Entered {
+  order: Order,
+  // For each of the order's items, the id that it had before the correction, unless it's new.
+  earlier_ids: List<Int?>,
+}
+
+// Reads each field that's shown, once. Rows and sections that were left blank are ignored, unless
+// they hold text that can't be read.
+pub fn Draft.read(self) -> Entered {
   // Returns go by id, so two items that shared one would both be refunded when either went back.
   claim if succeeds {
-    every at, item in result.items() { item.id == at }
+    every at, item in result.order.items() { item.id == at }
   }
 
   // The form never saves tax that would be read back as damage.
-  claim if succeeds { tax.paid(result) <= tax.taxed_part(result) }
+  claim if succeeds { tax.paid(result.order) <= tax.taxed_part(result.order) }
 
   // A coupon that she gave always comes off the total, or she'd be promised more than she paid.
   claim if succeeds and @coupon != :no_coupon {
-    result.coupon is some(coupon)
-      and pricing.coupon_saving(result, Gone())
-        == discount_on(pricing.after_offers(result, Gone()), coupon.discount)
+    result.order.coupon is some(coupon)
+      and pricing.coupon_saving(result.order, Gone())
+        == discount_on(pricing.after_offers(result.order, Gone()), coupon.discount)
   }
 
-  unreadable = @unreadable()
-  if not unreadable.is_empty() { refuse(unreadable.join(" ")) }
+  var reader = Reader(@mark), earlier_ids = List<Int?>()
+  if @delivered is none { reader.cannot_read(:delivered, "Enter the delivery date.") }
+  groups = @read_groups(edit reader, edit earlier_ids)
+  shipping = @read_shipping(edit reader)
+  coupon = @read_coupon(edit reader)
+  store_credit = reader.amount(@store_credit, :store_credit, "The store credit")
+  var order = Order { groups, coupon, shipping, store_credit }
 
-  var order = @before_tax()
+  // The tax's range isn't known until the rest of the order is sound.
+  taxed_part: Sum? = if reader.has_mistake() { none } else { tax.taxed_part(order) }
   spend = pricing.after_offers(order, Gone())
-  if order.coupon is some(coupon) and spend < coupon.minimum {
-    refuse(short_of_minimum(spend, coupon.minimum))
+  if order.coupon is some(given) and spend < given.minimum {
+    reader.refuse(short_of_minimum(spend, given.minimum))
   }
 
-  order.tax = @read_tax(tax.taxed_part(order))
+  order.tax = @read_tax(edit reader, taxed_part) else :included
+  if reader.problem() is some(message) { fail Problem { message } }
   if order.store_credit > pricing.paid(order) {
-    refuse("The store credit is more than the order’s total.")
+    fail Problem { message: "The store credit is more than the order’s total." }
   }
 
-  order
+  Entered { order, earlier_ids }
 }
 
-fn Draft.before_tax(self) -> Order {
-  claim if succeeds {
-    every at, item in result.items() { item.id == at }
-  }
+fn Draft.read_groups(self, edit reader: Reader, edit earlier_ids: List<Int?>) -> List<Group> {
+  claim every at, item in result.flat_map(group => group.items) { item.id == at }
 
   var groups = List<Group>(), count = 0
   for section in @sections {
     invariant count == groups.flat_map(group => group.items).size
     invariant every at, item in groups.flat_map(group => group.items) { item.id == at }
 
-    items = section.items(count, @mark)
-    count += items.size
-    if not items.is_empty() { groups.push(section.group(items, @mark)) }
+    group = section.read(edit reader, count, edit earlier_ids) else continue
+    count += group.items.size
+    groups.push(group)
   }
 
-  if groups.is_empty() { refuse("Add at least one item.") }
-  shipping = Shipping {
-    fee: amount(@shipping_fee, @mark, "The shipping fee"),
-    free_from: if is_unfilled(@free_from) {
-      none
-    } else {
-      amount(@free_from, @mark, "The minimum for free shipping")
-    },
-    is_taxed: @is_shipping_taxed,
+  if groups.is_empty() { reader.refuse("Add at least one item.") }
+  groups
+}
+
+// Returns none if the section has no items, or its offer is refused.
+fn Section.read(self, edit reader: Reader, first_id: Int, edit earlier_ids: List<Int?>) -> Group? {
+  claim if result is some(group) {
+    every at, item in group.items { item.id == first_id + at }
   }
 
-  Order {
-    groups,
-    coupon: @read_coupon(),
-    shipping,
-    store_credit: amount(@store_credit, @mark, "The store credit"),
-  }
-}
-
-// Names each field that's shown and can't be read, even in a row or a section that would be
-// ignored.
-fn Draft.unreadable(self) -> List<Text> {
-  var found = List<Text?>()
-  if @delivered is none {
-    found.push(cannot_read("“Delivered on”", "Enter the delivery date."))
-  }
-
-  found.push(@unreadable_tax())
-  for section in @sections {
-    if section.kind == :bundle { found.push(@unless_amount(section.saving, "“It saves”")) }
-    if section.kind == :multi_buy {
-      found.push(@unless_count(section.set_size, "“Items in a set”"))
-    }
-
-    for row in section.rows {
-      item = if is_unfilled(row.name) { "an item with no name" } else { unicode.trim(row.name) }
-      found.push(@unless_amount(row.price, "“Price each” for {item}"))
-      found.push(@unless_count(row.quantity, "“Quantity” for {item}"))
-    }
-  }
-
-  if @coupon == :fixed {
-    found.push(@unless_amount(@coupon_amount, "“The coupon takes off”"))
-  }
-
-  if @coupon == :percent { found.push(@unless_count(@coupon_percent, "“Percent”")) }
-  if @coupon != :no_coupon {
-    found.push(@unless_amount(@coupon_minimum, "“Minimum spend”"))
-  }
-
-  found.push(@unless_amount(@shipping_fee, "“Usual shipping fee”"))
-  found.push(@unless_amount(@free_from, "“Free shipping from”"))
-  found.push(@unless_amount(@store_credit, "“Paid with store credit”"))
-  found.filter_map(it => copy it)
-}
-
-fn cannot_read(field: Str, advice: Str) -> Text { "{field} can’t be read. {advice}" }
-
-fn Draft.unless_amount(self, typed: Str, field: Str) -> Text? {
-  if read_cents(typed, @mark) is not none { return none }
-  cannot_read(field, "Type an amount such as 30 or 8.95, with no dollar sign.")
-}
-
-fn Draft.unless_count(self, typed: Str, field: Str) -> Text? {
-  if read_count(typed, @mark) is not none { return none }
-  cannot_read(field, "Type a whole number, in digits.")
-}
-
-fn Draft.unreadable_tax(self) -> Text? {
-  if @tax == :rate and not is_unfilled(@tax_rate) and read_rate(@tax_rate) is none {
-    return rate_range
-  }
-
-  if @tax != :amount { return none }
-  problem = try @unless_amount(@tax_amount, "“Tax on the receipt”")
-
-  // The tax's range isn't known until the rest of the order is sound.
-  order = @before_tax() catch _ { return problem }
-  "{problem} {tax_range(tax.taxed_part(order))}"
-}
-
-// For each item that `order` has made, the id that it had before the correction, unless it's new.
-pub fn Draft.earlier_ids(self) -> List<Int?> {
-  @sections.flat_map(section => section.rows.filter(row => not row.is_unfilled())).flat_map(row => {
-    quantity = read_count(row.quantity, @mark) else panic("the draft isn't an order")
-    List.filled_by(quantity, at => copy row.earlier_ids.get(at))
-  })
-}
-
-fn refuse(message: Str) -> never { fail Problem { message } }
-
-// A blank amount is zero.
-fn amount(typed: Str, mark: Mark, name: Str) -> Amount {
-  Amount.of(cents_in(typed, mark)) else refuse("{name} has to be from $0 to $1,000,000.")
-}
-
-// `Draft.order` names an unreadable field before it gets to these two.
-fn cents_in(typed: Str, mark: Mark) -> Int {
-  read_cents(typed, mark) else refuse("“{typed}” isn’t an amount.")
-}
-
-fn count_in(typed: Str, mark: Mark) -> Int {
-  read_count(typed, mark) else refuse("“{typed}” isn’t a whole number.")
-}
-
-fn Section.items(self, first_id: Int, mark: Mark) -> List<Item> {
-  claim if succeeds {
-    every at, item in result { item.id == first_id + at }
+  figure: Int? = match @kind {
+    :full_price => none
+    :bundle => reader.cents(@saving, :saving)
+    :multi_buy => reader.count(@set_size, :set_size)
   }
 
   var items = List<Item>()
   for row in @rows {
-    if row.is_unfilled() { continue }
-    name = unicode.trim(row.name)
-    if name.is_empty() { refuse("Give each item a name.") }
-    price = Price.of(cents_in(row.price, mark))
-      else refuse("Give {name} a price from $0.01 to $1,000,000.")
-    quantity = count_in(row.quantity, mark)
-    if quantity < 1 { refuse("Give {name} a quantity of 1 or more.") }
-    if quantity > max_items - first_id - items.size {
-      refuse("An order can have up to {max_items} items.")
-    }
+    invariant every at, item in items { item.id == first_id + at }
 
-    for _ in 0..quantity {
-      items.push(Item {
-        id: first_id + items.size,
-        name,
-        price,
-        category: row.category,
-        is_final_sale: row.is_final_sale,
-        is_untaxed: row.is_untaxed,
-      })
+    (item, quantity) = row.read(edit reader, max_items - first_id - items.size) else continue
+    for twin in 0..quantity {
+      items.push(Item { ..item, id: first_id + items.size })
+      earlier_ids.push(copy row.earlier_ids.get(twin))
     }
   }
 
-  items
-}
+  if items.is_empty() { return none }
+  offer: Offer = match @kind {
+    :full_price => :full_price
+    :bundle => try bundle_of(items, figure, edit reader)
+    :multi_buy => try multi_buy_of(figure, edit reader)
+  }
 
-fn Section.group(self, take items: List<Item>, mark: Mark) -> Group {
   usual_name = if @kind == :bundle { "Bundle" } else { "Multi-buy" }
   name = if @name.is_blank() and @kind != :full_price { usual_name } else { @name.trim() }
-  Group { name, offer: @offer(items, mark), items }
+  Group { name, offer, items }
 }
 
-fn Section.offer(self, items: [Item], mark: Mark) -> Offer {
-  match @kind {
-    :full_price => :full_price
-    :multi_buy => :multi_buy(
-      SetSize.of(count_in(@set_size, mark)) else refuse("A multi-buy’s set has from 2 to 20 items.")
-    )
-    :bundle => {
-      saving = amount(@saving, mark, "A bundle’s saving")
-      if saving == 0 { refuse("Say how much the bundle saves.") }
-      if items.size < 2 { refuse("A bundle needs at least two items.") }
-      if saving > items.sum(item => item.price) {
-        refuse("A bundle can’t save more than its items cost.")
-      }
-
-      :bundle(saving)
-    }
+// The row's item, which has no id of its own yet, and how many of it there are. Returns none if the
+// row is blank or is refused.
+fn Row.read(self, edit reader: Reader, room: Int) -> (Item, Int)? {
+  name = unicode.trim(@name)
+  called = if name.is_empty() { "an item with no name" } else { name }
+  cents = reader.cents(@price, :price, item: called)
+  count = reader.count(@quantity, :quantity, item: called)
+  if name.is_empty() {
+    if not is_unfilled(@price) { reader.refuse("Give each item a name.") }
+    return none
   }
+
+  price = Price.of(cents else 0) else {
+    reader.refuse("Give {name} a price from $0.01 to $1,000,000.")
+    return none
+  }
+
+  quantity = count else 0
+  if quantity < 1 { reader.refuse("Give {name} a quantity of 1 or more.") }
+  if quantity > room { reader.refuse("An order can have up to {max_items} items.") }
+  if not (1 <= quantity <= room) { return none }
+
+  item = Item {
+    id: 0,
+    name,
+    price,
+    category: @category,
+    is_final_sale: @is_final_sale,
+    is_untaxed: @is_untaxed,
+  }
+
+  (item, quantity)
 }
 
-fn Draft.read_coupon(self) -> Coupon? {
+fn bundle_of(items: [Item], cents: Int?, edit reader: Reader) -> Offer? {
+  saving = reader.as_amount(cents, "A bundle’s saving")
+  if saving == 0 {
+    reader.refuse("Say how much the bundle saves.")
+  } else if items.size < 2 {
+    reader.refuse("A bundle needs at least two items.")
+  } else if saving > items.sum(item => item.price) {
+    reader.refuse("A bundle can’t save more than its items cost.")
+  } else {
+    return :bundle(saving)
+  }
+
+  none
+}
+
+fn multi_buy_of(count: Int?, edit reader: Reader) -> Offer? {
+  if count is some(read) and SetSize.of(read) is some(set_size) { return :multi_buy(set_size) }
+  reader.refuse("A multi-buy’s set has from 2 to 20 items.")
+  none
+}
+
+fn Draft.read_shipping(self, edit reader: Reader) -> Shipping {
+  fee = reader.amount(@shipping_fee, :shipping_fee, "The shipping fee")
+  free_from: Amount? = if is_unfilled(@free_from) {
+    none
+  } else {
+    reader.amount(@free_from, :free_from, "The minimum for free shipping")
+  }
+
+  Shipping { fee, free_from, is_taxed: @is_shipping_taxed }
+}
+
+// Returns none if there's no coupon, or it's refused.
+fn Draft.read_coupon(self, edit reader: Reader) -> Coupon? {
   if @coupon == :no_coupon { return none }
 
-  minimum = amount(@coupon_minimum, @mark, "The coupon’s minimum")
-  if @coupon == :percent {
-    percent = Percent.of(count_in(@coupon_percent, @mark))
-      else refuse("A coupon takes from 1 to 100 percent off.")
-    return Coupon { discount: :percent(percent), minimum }
+  minimum = reader.amount(@coupon_minimum, :coupon_minimum, "The coupon’s minimum")
+  if @coupon == :fixed {
+    off = reader.amount(@coupon_amount, :coupon_amount, "The coupon")
+    if off > 0 { return Coupon { discount: :fixed(off), minimum } }
+    reader.refuse("Say how much the coupon takes off.")
+  } else {
+    count = reader.count(@coupon_percent, :coupon_percent)
+    if count is some(read) and Percent.of(read) is some(percent) {
+      return Coupon { discount: :percent(percent), minimum }
+    }
+
+    reader.refuse("A coupon takes from 1 to 100 percent off.")
   }
 
-  off = amount(@coupon_amount, @mark, "The coupon")
-  if off == 0 { refuse("Say how much the coupon takes off.") }
-  Coupon { discount: :fixed(off), minimum }
+  none
 }
 
 // Shops measure a minimum in different ways, so hers may have given the coupon all the same.
@@ -321,19 +280,32 @@ fn short_of_minimum(spend: Int, minimum: Amount) -> Text {
   ].join(" ")
 }
 
-fn Draft.read_tax(self, taxed_part: Sum) -> Tax {
+// Returns none if the tax is refused, or is an amount while the taxed part isn't known.
+fn Draft.read_tax(self, edit reader: Reader, taxed_part: Sum?) -> Tax? {
   match @tax {
-    :included => :included
-    :rate => :rate(read_rate(@tax_rate) else refuse(rate_range))
+    :included => return :included
+    :rate => {
+      if read_rate(@tax_rate) is some(rate) { return :rate(rate) }
+      if is_unfilled(@tax_rate) {
+        reader.refuse(rate_range)
+      } else {
+        reader.say_of_unreadable(:tax_rate, rate_range)
+      }
+    }
     :amount => {
-      cents = cents_in(@tax_amount, @mark)
-      if is_unfilled(@tax_amount) or cents < 0 or cents > taxed_part {
-        refuse(tax_range(taxed_part))
+      typed = reader.cents(@tax_amount, :tax_amount)
+      most = try taxed_part
+      cents = typed else {
+        reader.say_of_unreadable(:tax_amount, tax_range(most))
+        return none
       }
 
-      :amount(cents)
+      if not is_unfilled(@tax_amount) and 0 <= cents <= most { return :amount(cents) }
+      reader.refuse(tax_range(most))
     }
   }
+
+  none
 }
 
 const rate_range = "The tax rate has to be a number from 0 to 30, with up to three decimals."

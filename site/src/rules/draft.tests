@@ -12,7 +12,7 @@ fn draft_of(row: Row, kind: OfferKind = :full_price, saving: Str = "") -> Draft 
 }
 
 fn problem(draft: Draft) -> Text {
-  _ = draft.order() catch found { return found.message }
+  _ = draft.read() catch found { return found.message }
   "none"
 }
 
@@ -28,13 +28,14 @@ test "a quantity becomes separate items, with ids that no other section uses" {
   var draft = draft_of(Row { ..mug, quantity: "2" })
   draft.add_section(:bundle)
   draft.sections.push(Section { id: 3, kind: :multi_buy, rows: [mug] })
-  expect draft.order().items() == List.filled_by(3, id => Item { id, name: "Mug", price: 1250 })
-  expect draft.order().groups.size == 2
+  expect draft.read().order.items()
+    == List.filled_by(3, id => Item { id, name: "Mug", price: 1250 })
+  expect draft.read().order.groups.size == 2
 }
 
 test "each sample comes back unchanged from the form" {
   for sample in samples(today) {
-    order = Draft.from_order(sample.title, today, sample.order).order()
+    order = Draft.from_order(sample.title, today, sample.order).read().order
     expect without_ids(order) == without_ids(sample.order)
   }
 }
@@ -107,13 +108,13 @@ test "a rate is from 0 to 30, with up to three decimals" {
   }
 
   for (typed, rate) in [("0", 0), ("30", 30_000), ("8.875", 8875), (" 8,25 % ", 8250)] {
-    expect at_rate(typed).order().tax == :rate(rate)
+    expect at_rate(typed).read().order.tax == :rate(rate)
   }
 }
 
 test "an amount of tax is from $0 up to the taxed part, however large that is" {
-  expect with_tax(mugs, "0.00").order().tax == :amount(0)
-  expect with_tax(mugs, "29.97").order().tax == :amount(2997)
+  expect with_tax(mugs, "0.00").read().order.tax == :amount(0)
+  expect with_tax(mugs, "29.97").read().order.tax == :amount(2997)
   for typed in ["29.98", "-0.01", "", "2.475", "some"] {
     expect problem(with_tax(mugs, typed)).ends_with("which is $29.97.")
   }
@@ -121,6 +122,15 @@ test "an amount of tax is from $0 up to the taxed part, however large that is" {
   expect problem(with_tax(Row { ..mugs, is_untaxed: true }, "0.01")).ends_with("which is $0.00.")
   yachts = Row { ..mugs, price: "1000000.00", quantity: "200" }
   expect problem(with_tax(yachts, "200000000.00")) == "none"
+}
+
+test "unreadable tax is given its range only if the rest of the order can be priced" {
+  var draft = with_tax(mugs, "some")
+  expect not problem(Draft { ..draft, shipping_fee: each("x", "-1") }).contains("taxed part")
+
+  // A blank row is no part of the order, though its quantity is named too.
+  draft.sections[0].rows[1].quantity = "x"
+  expect problem(draft).contains("which is $29.97. “Quantity” for an item with no name")
 }
 
 test "store credit can pay for tax" {
@@ -132,7 +142,7 @@ test "store credit can pay for tax" {
 test "twins come back as two rows if only one is taxed" {
   var draft = with_tax(mug, "1.00")
   draft.sections[0].rows.push(Row { ..mug, id: 3, is_untaxed: true })
-  expect Draft.from_order("", today, draft.order()).order() == draft.order()
+  expect Draft.from_order("", today, draft.read().order).read().order == draft.read().order
 }
 
 test "no draft panics" (draft: Draft) { _ = problem(draft) }

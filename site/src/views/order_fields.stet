@@ -2,6 +2,7 @@
 import icons { Icon }
 import ../rules/draft { OfferKind, Row, Section }
 import ../rules/order { Category }
+import ../rules/reader { Field }
 
 table heading(kind: OfferKind) -> Str {
   :full_price => "Items at full price"
@@ -23,10 +24,10 @@ pub view SectionFields(edit section: Section, has_tax: Bool, on.remove) {
           "Name of the offer" <input maxlength="60" value={edit @section.name}/>
         </label>
         if @section.kind == :bundle {
-          <MoneyField label="It saves" amount={edit @section.saving}/>
+          <MoneyField field={:saving} amount={edit @section.saving}/>
         } else {
           <label>
-            "Items in a set" <input inputmode="numeric" value={edit @section.set_size}/>
+            {Field.set_size.label} <input inputmode="numeric" value={edit @section.set_size}/>
           </label>
         }
       </div>
@@ -54,9 +55,9 @@ pub view SectionFields(edit section: Section, has_tax: Bool, on.remove) {
 view RowFields(edit row: Row, has_tax: Bool, on.remove) {
   <div class="line item-line">
     <label class="name">"Item" <input maxlength="80" value={edit @row.name}/></label>
-    <MoneyField label="Price each" amount={edit @row.price}/>
+    <MoneyField field={:price} amount={edit @row.price}/>
     <label class="quantity">
-      "Quantity" <input inputmode="numeric" value={edit @row.quantity}/>
+      {Field.quantity.label} <input inputmode="numeric" value={edit @row.quantity}/>
     </label>
     <label class="category">
       "Category"
@@ -81,12 +82,12 @@ view RowFields(edit row: Row, has_tax: Bool, on.remove) {
   </div>
 }
 
-pub view MoneyField(label: Str, edit amount: Text, blank: Str = "0.00") {
+pub view MoneyField(field: Field, edit amount: Text, blank: Str = "0.00") {
   <label class="money">
-    {label}
+    {field.label}
     <span class="input">
       <span>"$"</span>
-      <input aria-label={label} inputmode="decimal" placeholder={blank} value={edit @amount}/>
+      <input aria-label={field.label} inputmode="decimal" placeholder={blank} value={edit @amount}/>
     </span>
   </label>
 }

@@ -5,12 +5,13 @@ import router
 import time { Date }
 import widgets/dialog
 import ../desk
-import ../rules/draft { CouponKind, Draft, Problem, TaxKind }
+import ../rules/draft { CouponKind, Draft, Entered, Problem, TaxKind }
 import ../rules/figures { Mark }
 import ../rules/money { dollars }
 import ../rules/order { Order }
 import ../rules/pricing
 import ../rules/purchase { Purchase }
+import ../rules/reader { Field }
 import ../rules/tax
 import ../words/reasons { date_problem }
 import ./order_fields { MoneyField, SectionFields }
@@ -20,12 +21,12 @@ const discard_question = "Discard what you’ve typed?"
 const out_of_date = "This order now has a return, or was changed or deleted in another tab."
 
 fn save(form: Draft, existing: Purchase?) {
-  order = form.order()
+  Entered { order, earlier_ids } = form.read()
   if date_problem(form.delivered, desk.today) is some(message) { fail Problem { message } }
   delivered = form.delivered else panic("a missing date is a problem")
   title = if form.title.is_blank() { "My order" } else { form.title.trim() }
   shown = existing else return desk.add_order(title, delivered, order)
-  if not desk.correct_order(shown, title, delivered, order, form.earlier_ids()) {
+  if not desk.correct_order(shown, title, delivered, order, earlier_ids) {
     fail Problem { message: out_of_date }
   }
 }
@@ -43,7 +44,7 @@ fn first_draft(existing: Purchase?) -> Draft {
 }
 
 fn finished(form: Draft) -> Order? {
-  form.order() catch _ { return none }
+  form.read().order catch _ { return none }
 }
 
 // The tax and the total let her check what she has typed against her receipt.
@@ -104,7 +105,7 @@ pub view OrderForm(existing: Purchase? = none, on.close) {
           <input placeholder="My order" maxlength="60" value={edit @form.title}/>
         </label>
         <label>
-          "Delivered on"
+          {Field.delivered.label}
           // If this had a `value`, Stet would erase an incomplete date at the next click.
           <input
             type="date"
@@ -117,9 +118,9 @@ pub view OrderForm(existing: Purchase? = none, on.close) {
       <Sections form={edit @form}/>
       <CouponFields form={edit @form}/>
       <div class="fields">
-        <MoneyField label="Usual shipping fee" amount={edit @form.shipping_fee}/>
-        <MoneyField label="Free shipping from" blank="Never" amount={edit @form.free_from}/>
-        <MoneyField label="Paid with store credit" amount={edit @form.store_credit}/>
+        <MoneyField field={:shipping_fee} amount={edit @form.shipping_fee}/>
+        <MoneyField field={:free_from} blank="Never" amount={edit @form.free_from}/>
+        <MoneyField field={:store_credit} amount={edit @form.store_credit}/>
       </div>
       <footer>
         <Unsaved/>
@@ -146,15 +147,15 @@ view TaxFields(edit form: Draft) {
     </label>
     if @form.tax == :rate {
       <label>
-        "Tax rate"
+        {Field.tax_rate.label}
         <span class="input">
-          <input aria-label="Tax rate" inputmode="decimal" value={edit @form.tax_rate}/>
+          <input aria-label={Field.tax_rate.label} inputmode="decimal" value={edit @form.tax_rate}/>
           <span>"%"</span>
         </span>
       </label>
     }
     if @form.tax == :amount {
-      <MoneyField label="Tax on the receipt" blank="" amount={edit @form.tax_amount}/>
+      <MoneyField field={:tax_amount} blank="" amount={edit @form.tax_amount}/>
     }
     if @form.tax != :included {
       <label class="taxed-shipping">
@@ -196,13 +197,15 @@ view CouponFields(edit form: Draft) {
       </select>
     </label>
     if @form.coupon == :fixed {
-      <MoneyField label="The coupon takes off" amount={edit @form.coupon_amount}/>
+      <MoneyField field={:coupon_amount} amount={edit @form.coupon_amount}/>
     }
     if @form.coupon == :percent {
-      <label>"Percent" <input inputmode="numeric" value={edit @form.coupon_percent}/></label>
+      <label>
+        {Field.coupon_percent.label} <input inputmode="numeric" value={edit @form.coupon_percent}/>
+      </label>
     }
     if @form.coupon != :no_coupon {
-      <MoneyField label="Minimum spend" amount={edit @form.coupon_minimum}/>
+      <MoneyField field={:coupon_minimum} amount={edit @form.coupon_minimum}/>
     }
   </div>
 }
