@@ -1,5 +1,4 @@
 // The page's state, which is saved in the browser. Views change it only by the functions here.
-import json { Json }
 import locale
 import storage
 import time { Date }
@@ -10,36 +9,20 @@ import ./rules/parcel { Parcel, Remedy }
 import ./rules/policy { Policy, Terms }
 import ./rules/purchase { Purchase }
 import ./rules/quote { Quote }
-import ./rules/rescue { Rescued, is_sound, rescue, unused_id, with_distinct_ids }
+import ./rules/rescue { Rescued, rescue }
 import ./rules/rulings { Answers }
-import ./rules/samples { samples }
-
-// The samples have the ids below this one.
-const first_own_id = 100
-
-data Saved { purchases: List<Purchase>, next_id: Int = first_own_id } where not purchases.is_empty()
-Saved is Json
-
-fn read_if_sound(text: Str) -> Saved? {
-  all = try json.try_decode<Saved>(text)
-  if not all.purchases.all(is_sound) { return none }
-  Saved { ..all, purchases: with_distinct_ids(all.purchases, first_own_id) }
-}
+import ./rules/saved { Saved, made_sound, read_if_sound }
 
 fn as_written(text: Str) -> Text? { "{text}" }
 
 pub var today = local_today()
 
-// These are made once, so that their dates don't move at midnight while nothing is saved yet.
-var first_samples = samples(@today)
+// Samples that aren't saved yet go by this day, so that their dates don't move at midnight.
+var opening_day = @today
 
 // Once a save has failed, each of these slots holds her unsaved changes, and hears no other tab.
-live saved = storage.slot(
-  "purchases",
-  Saved { purchases: @first_samples },
-  from_text: read_if_sound,
-  shows_notice: false,
-)
+live saved =
+  storage.slot("purchases", Saved([], @opening_day), from_text: read_if_sound, shows_notice: false)
 
 live saved_policy = storage.slot("policy", Policy {}, shows_notice: false)
 pub live are_orders_unsaved = @saved.has_failed
@@ -57,20 +40,9 @@ pub live rescued: Rescued? = if @saved.is_unreadable { rescue(@saved_text.value)
 
 // This takes the place of a damaged save. If saving it fails, the slot holds it, with her changes.
 live stand_in: Saved? = if @rescued is some(found) and not @saved.has_failed {
-  made_sound(found)
+  made_sound(found, @opening_day)
 } else {
   none
-}
-
-fn made_sound(found: Rescued) -> Saved {
-  Saved {
-    purchases: if found.purchases.is_empty() {
-      @first_samples
-    } else {
-      with_distinct_ids(found.purchases, first_own_id)
-    },
-    next_id: max(first_own_id, found.next_id else first_own_id),
-  }
 }
 
 // Each tab can have a different order open.
@@ -154,7 +126,9 @@ fn catch_up_orders() {
   @earlier_text = @saved_text.value
 }
 
-fn read_or_rescue(text: Str) -> Saved { read_if_sound(text) else made_sound(rescue(text)) }
+fn read_or_rescue(text: Str) -> Saved {
+  read_if_sound(text) else made_sound(rescue(text), @opening_day)
+}
 
 fn merge_saves() -> Saved {
   (earlier, mine, theirs) =
@@ -163,10 +137,7 @@ fn merge_saves() -> Saved {
     merge(earlier.purchases, mine.purchases, theirs.purchases, max(mine.next_id, theirs.next_id))
   for title in merged.dropped { say_dropped("“{title}”") }
   if merged.moved.get(@open_id.value) is some(id) { open(id) }
-
-  // Between them, the tabs may have deleted every order.
-  left = if merged.purchases.is_empty() { samples(@today) } else { merged.purchases }
-  Saved { purchases: left, next_id: merged.next_id }
+  Saved(merged.purchases, @today, next_id: merged.next_id)
 }
 
 pub fn change_policy(change: pure fn(edit Policy)) {
@@ -197,12 +168,7 @@ fn change_saved<R: Owned>(change: pure fn(edit Saved) -> R) -> R {
 }
 
 pub fn add_order(title: Str, delivered: Date, order: Order) {
-  open(change_saved(all => {
-    id = unused_id(all.purchases, all.next_id)
-    all.next_id = id + 1
-    all.purchases.push(Purchase(id, title, order, delivered))
-    id
-  }))
+  open(change_saved(all => all.add(title, delivered, order)))
 }
 
 // Returns false if the order that was shown is out of date.
@@ -216,26 +182,13 @@ pub fn correct_order(
   change_purchase(shown, it => it.correct(title, order, delivered, earlier_ids)) else false
 }
 
-pub fn is_sample(id: Int) -> Bool { id < first_own_id }
-
-// A sample goes back to how it began, with fresh dates. A shopper's own order is deleted.
 pub fn discard_order(id: Int) {
   // While she was being asked, another tab's order may have taken the id of an unsaved one.
   catch_up_orders()
   if @opened.id != id { return }
 
-  fresh = samples(@today)
-  change_saved(all => {
-    position = all.purchases.find_where(it => it.id == id) else return
-    if fresh.first_where(it => it.id == id) is some(sample) {
-      all.purchases[position] = sample
-    } else if all.purchases.size == 1 {
-      // Damage has taken the samples, and the page needs an order to show.
-      all.purchases = fresh
-    } else {
-      _ = all.purchases.remove(position)
-    }
-  })
+  day = @today
+  change_saved(all => all.discard(id, day))
 }
 
 // Changes the saved order that `shown` is a copy of. Returns none, and does nothing, if another tab

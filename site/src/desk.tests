@@ -6,6 +6,7 @@ import ./rules/helpers { day }
 import ./rules/money { dollars }
 import ./rules/order { Item }
 import ./rules/policy { Condition }
+import ./rules/samples { samples }
 import ./steps {
   choose, enter_order, flip, open_order, option, pick_order, refund, set_condition, set_date,
 }

@@ -5,6 +5,7 @@ import ../desk
 import ../rules/money { dollars }
 import ../rules/pricing
 import ../rules/purchase { Purchase, days_between }
+import ../rules/saved { is_sample }
 import ../words/names { days_ago }
 import ./order_form { OrderForm }
 import ./picture { Picture }
@@ -50,7 +51,7 @@ pub view OrderButtons() {
         <Icon name={icons.pencil}/>"Edit this order"
       </button>
     }
-    if desk.is_sample(desk.current.id) {
+    if is_sample(desk.current.id) {
       <button class="ghost small" on.click={discard("Reset")}>
         <Icon name={icons.rotate_ccw}/>"Reset this sample"
       </button>
