@@ -1,11 +1,13 @@
-// A shop's returns guide. The rules are in rules/, the state in desk.stet, the sentences in words/
-// and the parts of the page in views/.
+// A shop's returns guide. The rules are in rules/, the shopper's actions in desk.stet, what's kept
+// in the browser in saving/, the sentences in words/ and the parts of the page in views/.
 import icons { Icon }
 import widgets/dialog
 import widgets/tabs
 import widgets/toasts
 import ./desk
 import ./rules/purchase { Purchase }
+import ./saving/saved_orders
+import ./saving/saved_policy
 import ./views/history { History }
 import ./views/items { Items }
 import ./views/next_return { NextReturn, RunningTotal }
@@ -64,7 +66,7 @@ view Page() {
 }
 
 view Damage() {
-  if desk.rescued is some(rescued) {
+  if saved_orders.rescued is some(rescued) {
     <p class="alert warning" role="alert">
       if rescued.damaged > 0 {
         {rescued.damaged.with_noun("order", "orders")}
@@ -75,7 +77,7 @@ view Damage() {
       if rescued.purchases.is_empty() { ", so the samples are shown." } else { "." }
     </p>
   }
-  if desk.is_policy_unreadable {
+  if saved_policy.is_unreadable {
     <p class="alert warning" role="alert">
       "The saved policy couldn’t be read, so the sample policy is used."
     </p>

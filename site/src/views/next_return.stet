@@ -5,6 +5,7 @@ import widgets/toasts
 import ../desk
 import ../rules/money { dollars }
 import ../rules/quote { Bargain }
+import ../saving/saved_orders
 import ../words/names { item_name }
 import ../words/working { givers_part, headline }
 import ./receipt { Receipt }
@@ -12,7 +13,7 @@ import ./receipt { Receipt }
 fn record() {
   if not desk.send(desk.next_return.parcel) {
     toasts.show("This return has just changed. Check it, and try again.", kind: :warning)
-  } else if desk.are_orders_unsaved {
+  } else if saved_orders.is_unsaved {
     toasts.show(
       "Return {desk.current.parcels.size} is recorded in this tab, but isn’t saved yet.",
       kind: :warning,

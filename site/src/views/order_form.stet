@@ -4,6 +4,7 @@ import icons { Icon }
 import router
 import time { Date }
 import widgets/dialog
+import ../calendar
 import ../desk
 import ../rules/draft { CouponKind, Draft, Entered, Problem, TaxKind }
 import ../rules/figures { Mark }
@@ -22,7 +23,7 @@ const out_of_date = "This order now has a return, or was changed or deleted in a
 
 fn save(form: Draft, existing: Purchase?) {
   Entered { order, earlier_ids } = form.read()
-  if date_problem(form.delivered, desk.today) is some(message) { fail Problem { message } }
+  if date_problem(form.delivered, calendar.today) is some(message) { fail Problem { message } }
   delivered = form.delivered else panic("a missing date is a problem")
   title = if form.title.is_blank() { "My order" } else { form.title.trim() }
   shown = existing else return desk.add_order(title, delivered, order)
@@ -39,7 +40,7 @@ fn her_decimal_mark() -> Mark {
 
 fn first_draft(existing: Purchase?) -> Draft {
   draft = existing.map(it => Draft.from_order(it.title, it.delivered, it.order))
-    else Draft.blank(desk.today)
+    else Draft.blank(calendar.today)
   Draft { ..draft, mark: her_decimal_mark() }
 }
 

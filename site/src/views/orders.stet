@@ -1,6 +1,7 @@
 // The row of orders to choose from.
 import icons { Icon }
 import widgets/dialog
+import ../calendar
 import ../desk
 import ../rules/money { dollars }
 import ../rules/pricing
@@ -78,6 +79,6 @@ view OrderCard(purchase: Purchase) {
     <small>
       "{@items.size.with_noun("item", "items")} · {dollars(pricing.paid(purchase.order))}"
     </small>
-    <small>"Delivered {days_ago(days_between(purchase.delivered, desk.today))}"</small>
+    <small>"Delivered {days_ago(days_between(purchase.delivered, calendar.today))}"</small>
   </button>
 }

@@ -3,6 +3,7 @@ import browser
 import locale
 import router
 import time { Date }
+import ../calendar
 import ../desk
 import ../rules/policy { Condition }
 import ../words/reasons { date_problem, why_limited }
@@ -32,7 +33,7 @@ pub view Questions(id: Int) {
   }
 
   fn try_date() {
-    @problem = date_problem(@typed_date, desk.today)
+    @problem = date_problem(@typed_date, calendar.today)
     desk.try_date(id, if @is_typing and @problem is none { @typed_date } else { none })
   }
 
@@ -55,7 +56,7 @@ pub view Questions(id: Int) {
       <input
         type="date"
         id="delivered-{id}"
-        max="{desk.today}"
+        max="{calendar.today}"
         value={edit @typed_date}
         on.keydown={if event.key == "Enter" { finish_date() } else { @is_typing = true }}
         on.input={if @is_typing { try_date() } else { finish_date() }}

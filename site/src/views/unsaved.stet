@@ -1,8 +1,8 @@
 // The warning that something isn't saved. A dialog can hide the page's, so it has one of its own.
-import ../desk
+import ../saving/retries
 
 pub view Unsaved() {
-  if desk.has_unsaved {
+  if retries.has_unsaved {
     <p class="alert danger unsaved" role="alert">
       "Some changes couldn’t be saved, as storage is full or blocked. "
       "Keep this tab open until there’s room."
