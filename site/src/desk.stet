@@ -3,6 +3,7 @@
 import time { Date }
 import widgets/toasts
 import ./calendar
+import ./date_entry { with_unfinished_dates }
 import ./rules/order { Category, Order }
 import ./rules/parcel { Parcel, Remedy }
 import ./rules/policy { Policy, Terms }
@@ -12,31 +13,13 @@ import ./rules/rulings { Answers }
 import ./saving/saved_orders
 import ./saving/saved_policy
 
-// The page goes by a delivery date that she's still typing, but doesn't save it. These are by item.
-var typed_dates = Map<Int, Date>()
-
 pub live shop_policy = saved_policy.in_use
 pub live purchases = saved_orders.in_use
-pub live opened = saved_orders.open_order
-pub live current = with_dates(@opened, @typed_dates)
+
+// The open order as the page shows it, which includes any date that she's still typing.
+pub live current = with_unfinished_dates(saved_orders.open_order)
 pub live ledger = @current.ledger()
 pub live next_return = Quote(@ledger, @current.next_parcel(@shop_policy, calendar.today))
-
-fn with_dates(take purchase: Purchase, dates: Map<Int, Date>) -> Purchase {
-  for item, delivered in dates {
-    purchase.answers[item] = Answers { ..purchase.answers_for(item), delivered }
-  }
-
-  purchase
-}
-
-pub fn try_date(item: Int, date: Date?) {
-  if date is some(typed) {
-    @typed_dates[item] = typed
-  } else if @typed_dates.has(item) {
-    _ = @typed_dates.swap_remove(item)
-  }
-}
 
 pub fn change_policy(change: pure fn(edit Policy)) { saved_policy.change(it => change(edit it)) }
 
@@ -66,7 +49,7 @@ pub fn correct_order(
 pub fn discard_order(id: Int) {
   // While she was being asked, another tab's order may have taken the id of an unsaved one.
   saved_orders.catch_up()
-  if @opened.id != id { return }
+  if saved_orders.open_order.id != id { return }
 
   today = calendar.today
   saved_orders.change(all => all.discard(id, today))

@@ -1,6 +1,7 @@
 // Typing an item's delivery date over another, a key at a time.
 import random
 import test_tabs { BrowserTab, css, role }
+import time { Date }
 import ../steps { enter_order, open_order, option, pick_order, refund, set_date, tick, verdict }
 
 with test_tabs
