@@ -90,7 +90,7 @@ view Guide() {
       <h2>"Pick an order"</h2>
       <Orders/>
     </section>
-    <section class="step" key={desk.current.id}>
+    <section class="step" key={desk.on_screen.id}>
       <h2>"Tick what’s going back"</h2>
       <Items/>
       <OrderButtons/>
@@ -102,7 +102,7 @@ view Guide() {
     </section>
     <div class="accounts">
       <Repricing/>
-      <History key={desk.current.id}/>
+      <History key={desk.on_screen.id}/>
     </div>
   </div>
 }

@@ -17,9 +17,9 @@ pub live shop_policy = saved_policy.in_use
 pub live purchases = saved_orders.in_use
 
 // The open order as the page shows it, which includes any date that she's still typing.
-pub live current = with_unfinished_dates(saved_orders.open_order)
-pub live ledger = @current.ledger()
-pub live next_return = Quote(@ledger, @current.next_parcel(@shop_policy, calendar.today))
+pub live on_screen = with_unfinished_dates(saved_orders.open_order)
+pub live ledger = @on_screen.ledger()
+pub live next_return = Quote(@ledger, @on_screen.next_parcel(@shop_policy, calendar.today))
 
 pub fn change_policy(change: pure fn(edit Policy)) { saved_policy.change(it => change(edit it)) }
 
@@ -64,29 +64,29 @@ fn change_purchase<R: Owned>(shown: Purchase, change: pure fn(edit Purchase) -> 
   })
 }
 
-fn change_current(change: pure fn(edit Purchase)) {
-  if change_purchase(@current, it => change(edit it)) is none {
+fn change_on_screen(change: pure fn(edit Purchase)) {
+  if change_purchase(@on_screen, it => change(edit it)) is none {
     toasts.show("This order has just changed, so that wasn’t saved.", kind: :warning)
   }
 }
 
-pub fn tick(item: Int, is_ticked: Bool) { change_current(it => it.tick(item, is_ticked)) }
+pub fn tick(item: Int, is_ticked: Bool) { change_on_screen(it => it.tick(item, is_ticked)) }
 
 pub fn answer(item: Int, change: pure fn(edit Answers)) {
-  change_current(it => {
+  change_on_screen(it => {
     var answers = it.answers_for(item)
     change(edit answers)
     it.answers[item] = answers
   })
 }
 
-pub fn wish(item: Int, remedy: Remedy) { change_current(it => it.wishes[item] = remedy) }
+pub fn wish(item: Int, remedy: Remedy) { change_on_screen(it => it.wishes[item] = remedy) }
 
 // Returns false if the parcel that was shown is out of date.
 pub fn send(shown: Parcel) -> Bool {
   calendar.check_the_date()
   (policy, date) = (@shop_policy, calendar.today)
-  change_purchase(@current, it => it.send(shown, policy, date)) else false
+  change_purchase(@on_screen, it => it.send(shown, policy, date)) else false
 }
 
 // Returns false if the order that was shown is out of date.

@@ -13,14 +13,14 @@ import ./receipt { Receipt }
 import ./unsaved { Unsaved }
 
 pub view History() {
-  live paid = pricing.paid(desk.current.order)
+  live paid = pricing.paid(desk.on_screen.order)
 
   <section class="panel" id="history" tabindex="-1">
     <h2>"Where the {dollars(@paid)} that was paid goes"</h2>
     <MoneyBar paid={@paid}/>
-    if not desk.current.parcels.is_empty() {
+    if not desk.on_screen.parcels.is_empty() {
       <ol class="returns">
-        for position, parcel in desk.current.parcels key position {
+        for position, parcel in desk.on_screen.parcels key position {
           <PastReturn
             number={position + 1}
             parcel={parcel}
@@ -44,7 +44,7 @@ fn amount(part: Part) -> Int {
     :refunded => desk.ledger.refunded()
     :next => desk.next_return.refund.total
     :postage => desk.next_return.all_postage()
-    :kept => pricing.cost(desk.current.order, desk.next_return.after)
+    :kept => pricing.cost(desk.on_screen.order, desk.next_return.after)
   }
 }
 
@@ -64,7 +64,7 @@ view MoneyBar(paid: Int) {
 action undo_last() {
   skip if running
 
-  shown = copy desk.current
+  shown = copy desk.on_screen
   question = "Undo return {shown.parcels.size}?"
   detail = "Its items will be ticked again, with the options that they have today."
   if not await dialog.confirm(question, detail: detail, accept: "Undo it") { return }
@@ -75,16 +75,16 @@ action undo_last() {
 
 view PastReturn(number: Int, parcel: Parcel, total: Int) {
   var is_slip_open = false
-  live names = desk.current.order.items()
+  live names = desk.on_screen.order.items()
     .filter(item => parcel.has(item.id))
-    .map(item => item_name(desk.current.order, item))
+    .map(item => item_name(desk.on_screen.order, item))
 
   <li>
     <div class="contents">
       <strong>"Return {number}: {dollars(total)}"</strong>
       <small>"{locale.date(parcel.sent)} · {locale.list(@names)}"</small>
     </div>
-    if number == desk.current.parcels.size {
+    if number == desk.on_screen.parcels.size {
       <button class="ghost small" aria-label="Undo return {number}" on.click={undo_last()}>
         <Icon name={icons.undo_2}/>"Undo"
       </button>
@@ -93,7 +93,11 @@ view PastReturn(number: Int, parcel: Parcel, total: Int) {
       <Icon name={icons.receipt_text}/>"Slip"
     </button>
     if @is_slip_open {
-      <Slip number={number} quote={desk.current.slip(number - 1)} on.close={@is_slip_open = false}/>
+      <Slip
+        number={number}
+        quote={desk.on_screen.slip(number - 1)}
+        on.close={@is_slip_open = false}
+      />
     }
   </li>
 }
@@ -103,7 +107,7 @@ view Slip(number: Int, quote: Quote, on.close) {
     <Unsaved/>
     <div class="slip">
       <hgroup>
-        <h2>"{desk.current.title}, return {number}"</h2>
+        <h2>"{desk.on_screen.title}, return {number}"</h2>
         <p>{locale.date(quote.parcel.sent, style: :long)}</p>
       </hgroup>
       <Receipt quote={quote}/>

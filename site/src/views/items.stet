@@ -9,7 +9,7 @@ import ./picture { Picture }
 import ./questions { Questions }
 
 pub view Items() {
-  for position, group in desk.current.order.groups key position {
+  for position, group in desk.on_screen.order.groups key position {
     <div class="group">
       if group.offer != :full_price {
         <h3><Icon name={icons.tag}/>{group.name}<span>{offer_terms(group.offer)}</span></h3>
@@ -22,11 +22,11 @@ pub view Items() {
 }
 
 view ItemRow(item: Item) {
-  live name = item_name(desk.current.order, item)
+  live name = item_name(desk.on_screen.order, item)
   live is_gone = desk.ledger.gone.has(item.id)
-  live is_ticked = desk.current.ticked.has(item.id) and not @is_gone
+  live is_ticked = desk.on_screen.ticked.has(item.id) and not @is_gone
   live last_line =
-    desk.current.parcels.flat_map(it => it.lines).last_where(it => it.item == item.id)
+    desk.on_screen.parcels.flat_map(it => it.lines).last_where(it => it.item == item.id)
 
   <li class="item" class.gone={@is_gone} id="item-{item.id}">
     <label class="heading">
@@ -43,7 +43,7 @@ view ItemRow(item: Item) {
         <small>
           {item.category.label}
           if item.is_final_sale { " · Final sale" }
-          if item.is_untaxed and desk.current.order.tax != :included { " · Untaxed" }
+          if item.is_untaxed and desk.on_screen.order.tax != :included { " · Untaxed" }
         </small>
       </span>
       if @last_line is some(line) { <span class="badge">{line.remedy.outcome}</span> }

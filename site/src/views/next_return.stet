@@ -15,19 +15,19 @@ fn record() {
     toasts.show("This return has just changed. Check it, and try again.", kind: :warning)
   } else if saved_orders.is_unsaved {
     toasts.show(
-      "Return {desk.current.parcels.size} is recorded in this tab, but isn’t saved yet.",
+      "Return {desk.on_screen.parcels.size} is recorded in this tab, but isn’t saved yet.",
       kind: :warning,
     )
   } else {
-    toasts.show("Return {desk.current.parcels.size} is recorded.", kind: :success)
+    toasts.show("Return {desk.on_screen.parcels.size} is recorded.", kind: :success)
   }
 }
 
 pub view NextReturn() {
   live planned = desk.next_return.parcel
-  live left_out = desk.current.order.items()
-    .filter(item => desk.current.ticked.has(item.id) and not @planned.has(item.id))
-    .map(item => item_name(desk.current.order, item))
+  live left_out = desk.on_screen.order.items()
+    .filter(item => desk.on_screen.ticked.has(item.id) and not @planned.has(item.id))
+    .map(item => item_name(desk.on_screen.order, item))
 
   <div class="paper">
     if @planned.lines.is_empty() {
@@ -48,7 +48,7 @@ pub view NextReturn() {
 view NothingPlanned() {
   <div class="nothing">
     <Icon name={icons.receipt_text}/>
-    if desk.current.parcels.is_empty() {
+    if desk.on_screen.parcels.is_empty() {
       <strong>"Nothing is going back yet"</strong>
       "Tick an item, and your refund is worked out here."
     } else {
@@ -62,7 +62,7 @@ view NothingPlanned() {
       if desk.ledger.to_giver() > 0 {
         <strong>"The giver has had {dollars(desk.ledger.to_giver())}"</strong>
       }
-      if desk.current.order.items().all(item => desk.ledger.gone.has(item.id)) {
+      if desk.on_screen.order.items().all(item => desk.ledger.gone.has(item.id)) {
         "Everything in this order has been returned."
       } else {
         "Tick another item to send more."
@@ -73,7 +73,7 @@ view NothingPlanned() {
 }
 
 view Tip(bargain: Bargain) {
-  name = item_name(desk.current.order, bargain.item)
+  name = item_name(desk.on_screen.order, bargain.item)
   effect = if bargain.cost == 0 { "just as much" } else { "only {dollars(bargain.cost)} less" }
 
   <p class="tip">

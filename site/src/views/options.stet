@@ -18,10 +18,10 @@ table drawing(remedy: Remedy) -> Drawing {
 }
 
 pub view Options(item: Item) {
-  live answers = desk.current.counted_answers(item.id)
-  live chosen = desk.current.remedy_for(item, desk.shop_policy, calendar.today)
+  live answers = desk.on_screen.counted_answers(item.id)
+  live chosen = desk.on_screen.remedy_for(item, desk.shop_policy, calendar.today)
   live open =
-    Remedy.all.filter(it => desk.current.can_have(item, it, desk.shop_policy, calendar.today))
+    Remedy.all.filter(it => desk.on_screen.can_have(item, it, desk.shop_policy, calendar.today))
   live is_unpaid = @chosen is some(it) and it.pays_back and desk.next_return.refund.total == 0
 
   <p class="verdict" class.refused={@open.is_empty()} role="status">
@@ -39,7 +39,7 @@ pub view Options(item: Item) {
 }
 
 view Option(item: Item, remedy: Remedy, is_chosen: Bool) {
-  live answers = desk.current.counted_answers(item.id)
+  live answers = desk.on_screen.counted_answers(item.id)
   live ruling = rulings.ruling(desk.shop_policy, item, @answers, remedy)
   live age = days_between(@answers.delivered, calendar.today)
   live is_open = @ruling.is_open(@age)

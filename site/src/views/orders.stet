@@ -32,8 +32,8 @@ pub view Orders() {
 action discard(verb: Text) {
   skip if running
 
-  id = desk.current.id
-  question = "{verb} “{desk.current.title}”?"
+  id = desk.on_screen.id
+  question = "{verb} “{desk.on_screen.title}”?"
   if await dialog.confirm(
     question,
     detail: "All that you’ve entered for it will be lost, including its returns.",
@@ -47,12 +47,12 @@ action discard(verb: Text) {
 // What can be done to the open order as a whole.
 pub view OrderButtons() {
   <div class="row order-buttons">
-    if desk.current.parcels.is_empty() {
-      <button class="ghost small" on.click={@editing = desk.current}>
+    if desk.on_screen.parcels.is_empty() {
+      <button class="ghost small" on.click={@editing = desk.on_screen}>
         <Icon name={icons.pencil}/>"Edit this order"
       </button>
     }
-    if is_sample(desk.current.id) {
+    if is_sample(desk.on_screen.id) {
       <button class="ghost small" on.click={discard("Reset")}>
         <Icon name={icons.rotate_ccw}/>"Reset this sample"
       </button>
@@ -69,7 +69,7 @@ view OrderCard(purchase: Purchase) {
 
   <button
     class="plain order"
-    aria-pressed={purchase.id == desk.current.id}
+    aria-pressed={purchase.id == desk.on_screen.id}
     on.click={desk.open(purchase.id)}
   >
     <span class="pictures">

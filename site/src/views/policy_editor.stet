@@ -27,7 +27,7 @@ pub view PolicyEditor() {
   <div class="policy">
     <div class="row whole-width">
       <p class="effect" role="status">
-        "Changes apply at once. The return from “{desk.current.title}” now gives "
+        "Changes apply at once. The return from “{desk.on_screen.title}” now gives "
         <strong>"{dollars(@refund.to_card)} to the card"</strong>
         " and "
         <strong>"{dollars(@refund.to_credit())} in store credit"</strong>

@@ -5,12 +5,12 @@ import ../rules/policy { Condition }
 import ../words/reasons { why_limited }
 
 pub view Questions(id: Int) {
-  live answers = desk.current.answers_for(id)
+  live answers = desk.on_screen.answers_for(id)
   var date_warning: Text? = none
 
   <div class="questions">
     <label>
-      if desk.current.is_replacement(id) {
+      if desk.on_screen.is_replacement(id) {
         "When did the original arrive?"
       } else {
         "When did it arrive?"
@@ -55,7 +55,7 @@ pub view Questions(id: Int) {
       </label>
     </div>
   </div>
-  if why_limited(desk.current.freshest(id), @answers) is some(reason) {
+  if why_limited(desk.on_screen.freshest(id), @answers) is some(reason) {
     <p class="alert limit">{reason}</p>
   }
   if @date_warning is some(warning) { <p class="alert warning" role="alert">{warning}</p> }

@@ -63,7 +63,7 @@ pub view Repricing() {
     data_table.column("kept", "Kept", sortable: false, numeric: true),
   ]
   live table = data_table.table(
-    charges(desk.current.order, desk.next_return.after),
+    charges(desk.on_screen.order, desk.next_return.after),
     row => row.id,
     @columns,
     query: one_page,
