@@ -12,7 +12,8 @@ import ./views/history { History }
 import ./views/items { Items }
 import ./views/next_return { NextReturn, RunningTotal }
 import ./views/orders { OrderButtons, Orders }
-import ./views/policy_editor { RefusalNotice, PolicyEditor }
+import ./views/policy_editor { PolicyEditor }
+import ./views/policy_numbers { RefusalsAtFoot }
 import ./views/repricing { Repricing }
 import ./views/unsaved { Unsaved }
 
@@ -59,7 +60,7 @@ view Page() {
     <footer>
       "This is a guide. All that you enter stays in this browser, and nothing is sent to a shop."
     </footer>
-    <RefusalNotice is_field_shown={@screen == :policy}/>
+    <RefusalsAtFoot are_fields_shown={@screen == :policy}/>
     <dialog.ConfirmDialog/>
     <toasts.ToastList/>
   </div>

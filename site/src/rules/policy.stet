@@ -7,7 +7,7 @@ import ./parcel { Remedy, Split }
 pub const max_days = 3650
 
 // Days after delivery. The last of them is still in time.
-pub type Days = Int where 0 <= it <= max_days, "Enter a number of days from 0 to 3,650."
+pub type Days = Int where 0 <= it <= max_days
 
 pub table Condition | label: Str {
   unopened          | "Unopened"

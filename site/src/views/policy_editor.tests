@@ -1,5 +1,6 @@
 import test_tabs { css, role }
 import ../steps { edit_policy, flip, open_order, option, refund, set_condition, verdict }
+import ./policy_numbers { days_range, postage_range }
 
 with test_tabs
 
@@ -35,8 +36,8 @@ test "any number that's left blank is refused, however she leaves it" {
   finish = each("enter", "tab", "Return something")
   tab = open_order("Coffee corner")
   windows = ["Refund", "Credit or exchange", "The same for a gift", "Money back", "Warranty"]
-  var fields: List<(Text, Text)> = [(postage_label, postage_range)]
-  for name in windows { fields.push(("{name}{in_days}", days_range)) }
+  var fields: List<(Text, Text)> = [("Return postage", postage_range)]
+  for name in windows { fields.push(("{name}, in days", days_range)) }
   for (field, range) in fields {
     tab.click("Shop policy")
     tab.type(field, "")
