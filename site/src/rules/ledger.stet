@@ -139,56 +139,108 @@ pub fn Ledger.record(edit self, parcel: Parcel) -> Refund {
   }
 
   run = @run_at(parcel.postage)
-  cost_before = cost(@order, @gone)
+  bill = cost(@order, @gone)
   after = gone_after(@gone, parcel.lines)
-  proof pricing.cost_only_falls(@order, @gone, after)
-  proof postage.postage_takes_no_more_than_is_paid(run, @order, @gone, after)
   proof if (every id: Int { after.get(id) != :unwanted }) {
     postage.faults_travel_free(run, @order, after)
   }
 
-  all_postage = run.paid(@order, after)
-  postage_due = all_postage - @postage
-  total = cost_before - cost(@order, after) - postage_due
+  (total, postage_due) = @payout(run, bill, after)
+  to_giver = min(total, @gifts_alone(parcel, bill))
 
-  // The items that are refunded get what they'd get if they went alone, and the rest is credit.
-  after_refunds = gone_after(@gone, parcel.lines.filter(line => line.remedy == :refund))
-  prove if parcel.lines.all(line => line.remedy == :refund) { identical(after_refunds, after) }
-  proof pricing.cost_only_falls(@order, @gone, after_refunds)
-  proof postage.postage_takes_no_more_than_is_paid(run, @order, @gone, after_refunds)
-  refunds_postage = run.paid(@order, after_refunds) - @postage
-  var repaid = min(total, cost_before - cost(@order, after_refunds) - refunds_postage)
-
-  // The giver gets what the refunded gifts would get alone before postage, and the rest is hers.
-  after_gifts = gone_after(@gone, parcel.lines.filter(line => line.repays_giver()))
-  proof pricing.cost_only_falls(@order, @gone, after_gifts)
-  to_giver = min(total, cost_before - cost(@order, after_gifts))
-
-  // The postage that the refunds would pay alone can be hers to pay, and not the giver's.
-  if parcel.refunds_giver_in_full { repaid = max(repaid, to_giver) }
-
-  // Dividing the running total keeps one parcel's rounding from adding to another's.
-  card_so_far = @refunds.sum(refund => refund.to_card)
-  repaid_so_far = card_so_far + @refunds.sum(refund => refund.credit_restored)
-  card_due =
-    card_share(repaid_so_far + repaid, paid_by_card(@order), paid_by_credit(@order), parcel.split)
-  to_card = (card_due - card_so_far).clamp(0, repaid)
-
-  tax_back = tax.on_kept(@order, @gone) - tax.on_kept(@order, after)
+  // This much goes back the way that the order was paid, and the rest is new store credit.
+  repaid = max(min(total, @refunds_alone(parcel, run, bill)), least_repaid(parcel, to_giver))
+  to_card = @card_part(repaid, parcel.split)
   refund = Refund {
     total,
     to_card,
     credit_restored: repaid - to_card,
     to_giver,
-    tax: tax_back,
+    tax: tax.on_kept(@order, @gone) - tax.on_kept(@order, after),
     postage: postage_due,
   }
 
   @refunds.push(refund)
   @gone = after
-  @postage = all_postage
+  @postage += postage_due
   @run = run
   refund
+}
+
+// What a return that leaves `after` gone would pay, and the postage that has come off that.
+// Pricing is slow, so these helpers are all given `bill`, the price of what's kept so far.
+fn Ledger.payout(self, run: Run, bill: Int, after: Gone) -> (Int, Int) {
+  proved require extends(after, @gone) and bill == cost(@order, @gone)
+  proved require run.paid(@order, @gone) == @postage
+  claim result.0 >= 0
+
+  proof pricing.cost_only_falls(@order, @gone, after)
+  proof postage.postage_takes_no_more_than_is_paid(run, @order, @gone, after)
+  postage_due = run.paid(@order, after) - @postage
+  (bill - cost(@order, after) - postage_due, postage_due)
+}
+
+// What a parcel's refunded items would get if they went alone, after postage.
+fn Ledger.refunds_alone(self, parcel: Parcel, run: Run, bill: Int) -> Int {
+  proved require bill == cost(@order, @gone) and run.paid(@order, @gone) == @postage
+  claim result >= 0
+  claim if parcel.lines.all(line => line.remedy == :refund) {
+    result == @payout(run, bill, gone_after(@gone, parcel.lines)).0
+  }
+
+  after = gone_after(@gone, parcel.lines.filter(line => line.remedy == :refund))
+  prove if parcel.lines.all(line => line.remedy == :refund) {
+    identical(after, gone_after(@gone, parcel.lines))
+  }
+
+  @payout(run, bill, after).0
+}
+
+// What a parcel's refunded gifts would get if they went alone, before postage.
+fn Ledger.gifts_alone(self, parcel: Parcel, bill: Int) -> Int {
+  proved require bill == cost(@order, @gone)
+  claim result >= 0
+  claim if parcel.lines.all(line => @gone.has(line.item) or not line.repays_giver()) { result == 0 }
+
+  after = gone_after(@gone, parcel.lines.filter(line => line.repays_giver()))
+  proof pricing.cost_only_falls(@order, @gone, after)
+  bill - cost(@order, after)
+}
+
+// New store credit is hers, so none of the giver's part may be paid as that. The refunded items
+// alone can fall short of that part, since their figure is after postage and the giver's is before.
+fn least_repaid(parcel: Parcel, to_giver: Int) -> Int {
+  if parcel.refunds_giver_in_full { to_giver } else { 0 }
+}
+
+// Dividing the running total keeps one parcel's rounding from adding to another's.
+fn Ledger.card_part(self, repaid: Int, split: Split) -> Int {
+  proved require 0 <= repaid <= cost(@order, @gone) + @postage
+  claim 0 <= result <= repaid
+
+  spec card = @refunds.sum(refund => refund.to_card) + result
+  spec credit = @refunds.sum(refund => refund.credit_restored) + repaid - result
+  claim card <= paid_by_card(@order) and credit <= paid_by_credit(@order)
+  claim if split == :card_first and result < repaid { card == paid_by_card(@order) }
+  claim if split == :credit_first and result > 0 { credit == paid_by_credit(@order) }
+
+  card_so_far = @refunds.sum(refund => refund.to_card)
+  repaid_so_far = card_so_far + @refunds.sum(refund => refund.credit_restored)
+  due = card_share(repaid_so_far + repaid, paid_by_card(@order), paid_by_credit(@order), split)
+  (due - card_so_far).clamp(0, repaid)
+}
+
+// The card's part of all that has been repaid. In proportion, an odd cent goes to the card.
+fn card_share(repaid: Int, by_card: Int, by_credit: Int, split: Split) -> Int {
+  proved require by_card >= 0 and by_credit >= 0 and 0 <= repaid <= by_card + by_credit
+  claim repaid - by_credit <= result <= by_card
+
+  if by_credit == 0 { return repaid }
+  match split {
+    :in_proportion => repaid - Int(i128(repaid) * by_credit / (by_card + by_credit))
+    :card_first => min(repaid, by_card)
+    :credit_first => max(0, repaid - by_credit)
+  }
 }
 
 pub fn Ledger.after(self, parcel: Parcel) -> Ledger {
@@ -254,19 +306,6 @@ pub proof fn a_refund_is_settled_when_sent(order: Order, parcels: [Parcel], at: 
     replay.given(order, parcels)
       .after(n).ledger.refunds
       .starts_with(replay.given(order, parcels).after(at + 1).ledger.refunds)
-  }
-}
-
-// The card's part of all that has been repaid. In proportion, an odd cent goes to the card.
-fn card_share(repaid: Int, by_card: Int, by_credit: Int, split: Split) -> Int {
-  proved require by_card >= 0 and by_credit >= 0 and 0 <= repaid <= by_card + by_credit
-  claim repaid - by_credit <= result <= by_card
-
-  if by_credit == 0 { return repaid }
-  match split {
-    :in_proportion => repaid - Int(i128(repaid) * by_credit / (by_card + by_credit))
-    :card_first => min(repaid, by_card)
-    :credit_first => max(0, repaid - by_credit)
   }
 }
 
