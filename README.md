@@ -103,11 +103,11 @@ These hold for every order, policy and sequence of returns, with or without tax 
 |-|-|-|
 | Refunds never come to more than was paid. | The recorded refunds, the next one, the order's postage and the price of what you keep add up to exactly what was paid. None of those is negative. | `Purchase.ledger`, `Quote.new` and `Ledger` |
 | Sending items separately gives the same total. | The same items, refunded or credited for the same reasons, give the same total however you divide or order them. If the price of postage changes between returns, only the total before postage is the same. | `same_returns_same_total`, in promises.stet |
-| A faulty item is never refused under a change-of-mind rule. | Its options don't depend on its packaging, on whether it's a gift or a final sale, or on what the shop allows for a change of mind. Reporting a fault never closes an option. If you tick it during its warranty, it goes in the return as faulty, unless it has already been refunded or credited. If you ask for a refund in time, it goes as a refund. | rulings.stet, and `a_faulty_item_goes_back`, in purchase.stet |
+| A faulty item is never refused under a change-of-mind rule. | Its options don't depend on its packaging, on whether it's a gift or a final sale, or on what the shop allows for a change of mind. Reporting a fault never closes an option. If you tick it during its warranty, it goes in the return as faulty, unless it has already been refunded or credited. If you ask for a refund in time, it goes as a refund. | rulings.stet, and `a_faulty_item_goes_back`, in promises.stet |
 | A faulty item still counts toward offers. | Sending it back never raises the shipping. You keep the saving from a bundle, a multi-buy or a fixed coupon, up to the price that's left to take it off. If a percentage coupon's minimum was met, you still get that percentage off what you keep. A percentage coupon that was already tapering off is only tested. | `a_fault_counts_toward_offers`, in promises.stet, and `Purchase.next_parcel` |
 | A lost offer never takes back more than the price of what you send. | That holds for each offer, and for all of them together. Only lost offers and postage are taken off a refund. | `a_lost_offer_takes_no_more_than_is_sent`, in promises.stet, and `Quote.new` |
 | Send everything back, and everything is paid back, less any return postage. | Once every item has been refunded or credited, the returns add up to all that was paid, tax included, less the order's postage. | `sending_everything_repays_everything_less_postage`, in promises.stet |
-| Recorded returns stay as they are. | Neither a change of policy nor a later return changes a recorded return's amounts, and its slip gives the same ones. Recording adds just the return that was shown, and undoing removes just the latest. An order that has a return can't be corrected. | `Purchase`, its `send`, `cancel_last` and `slip`, and `a_refund_is_settled_when_sent`, in ledger.stet |
+| Recorded returns stay as they are. | Neither a change of policy nor a later return changes a recorded return's amounts, and its slip gives the same ones. Recording adds just the return that was shown, and undoing removes just the latest. An order that has a return can't be corrected. | `Purchase`, its `send`, `cancel_last` and `slip`, and `a_refund_is_settled_when_sent`, in lemmas/ledger.stet |
 | A change of mind gets what the policy says. | A remedy is open exactly when the item's category, its condition and any final sale allow it, up to and including its last day. Each window lasts at least as long as those above it on the screen. An unwanted gift gets no refund. | `a_change_of_mind_follows_the_policy`, in rulings.stet, and `Purchase.can_have` |
 | A fault gets what the policy says. | During the warranty, it can be exchanged. It can also be repaired, or credited if it can't be repaired. A refund is open until the later of the two refund deadlines, and store credit until the last deadline for a refund or credit. An exchange is open until the shop's longest window ends, and nothing is open after that. | `a_fault_is_put_right`, `a_fault_is_repaid_within_its_windows` and the two lemmas on the warranty, in rulings.stet |
 
@@ -115,16 +115,16 @@ These hold for every order, policy and sequence of returns, with or without tax 
 
 | Rule | Where |
 |-|-|
-| Saying that an item is faulty never lowers the return's total, if the remedies and the price of postage are the same. | `a_fault_never_pays_less`, in promises.stet |
+| Saying that an item is faulty never lowers the return's total, if the remedies and the price of postage are the same. | `a_fault_never_pays_less`, in guarantees.stet |
 | Postage never leaves you owing. It changes no offer, no tax and no price of what you keep. | `Ledger` and `Quote.new` |
 | An order with only faults, exchanges and repairs pays no postage. Nor does a return of only exchanges and repairs, or one that's sent while postage is $0. | `Ledger`, `Ledger.record` and `Quote.new` |
-| The first return that refunds or credits an unwanted item pays the policy's postage. It pays less only if that would cut into what its faulty items would get alone, or would leave you owing. | `Purchase.next_parcel`, and `postage_spares_the_faulty_items`, in promises.stet |
-| An order pays for no more than one label, at the highest price that any of its returns was sent at. | `an_order_pays_postage_once`, in promises.stet |
+| The first return that refunds or credits an unwanted item pays the policy's postage. It pays less only if that would cut into what its faulty items would get alone, or would leave you owing. | `Purchase.next_parcel`, and `postage_spares_the_faulty_items`, in guarantees.stet |
+| An order pays for no more than one label, at the highest price that any of its returns was sent at. | `an_order_pays_postage_once`, in guarantees.stet |
 | No return charges tax, and the tax paid back never exceeds the tax paid. A return pays back the fall in the tax on what you keep. | `Ledger` and `Quote.new` |
-| A return of only untaxed items, exchanges and repairs brings back no tax, except the shipping's with the last item. | `an_untaxed_item_changes_no_tax`, in promises.stet |
+| A return of only untaxed items, exchanges and repairs brings back no tax, except the shipping's with the last item. | `an_untaxed_item_changes_no_tax`, in guarantees.stet |
 | Your part and the giver's are never negative, and add up to the total. That holds for each return, and for all of them together. | `Ledger`, `Quote.new`, `Refund.to_shopper` and `Ledger.to_shopper` |
-| The giver's part is what the refunded gifts would get alone before postage, or the whole return if that's less. A return that refunds no gift is all yours. | `Purchase.next_parcel`, `the_giver_gets_what_the_gifts_would_alone`, in promises.stet, and `Ledger.record` |
-| In any return that you can record, the giver's part is paid as a refund, so new store credit never exceeds your own part. | `the_givers_part_is_refunded`, in promises.stet, and `Purchase.send` |
+| The giver's part is what the refunded gifts would get alone before postage, or the whole return if that's less. A return that refunds no gift is all yours. | `Purchase.next_parcel`, `the_giver_gets_what_the_gifts_would_alone`, in guarantees.stet, and `Ledger.record` |
+| In any return that you can record, the giver's part is paid as a refund, so new store credit never exceeds your own part. | `the_givers_part_is_refunded`, in guarantees.stet, and `Purchase.send` |
 | The card never gets back more than it paid. A return of only refunds gives no new store credit, and one with no refunds gives the card nothing. One of only exchanges and repairs pays nothing. | `Ledger`, `Ledger.record` and `paid_by_card` |
 | If the policy refunds the card first, a refund goes to store credit only once the card has had all that it paid. The same holds the other way around. | `Ledger.record` |
 
@@ -134,7 +134,7 @@ These hold for every order, policy and sequence of returns, with or without tax 
 |-|-|
 | A return holds just the ticked items that have an option open and haven't been refunded or credited. Each goes once, with the reason that you gave and whether it was a gift. | `Purchase.next_parcel` |
 | An item gets the remedy that you asked for, if that's open. Otherwise it gets an open one, and money or credit if it can. | `Purchase.remedy_for` |
-| While a change-of-mind exchange stays recorded, its replacement never counts as fresher than the item that you sent. Nothing else overrides the condition that you give, and this limit never affects a faulty item. | `a_replacement_is_no_fresher`, in purchase.stet, and `Purchase.freshest`, `counted_answers` and `can_have` |
+| While a change-of-mind exchange stays recorded, its replacement never counts as fresher than the item that you sent. Nothing else overrides the condition that you give, and this limit never affects a faulty item. | `a_replacement_is_no_fresher`, in guarantees.stet, and `Purchase.freshest`, `counted_answers` and `can_have` |
 | Recording a return changes none of your answers, except that an exchanged or repaired item is no longer faulty. Undoing one gives its items back their ticks, their reasons and your choice of remedy, and changes no other answer. | `Purchase.send` and `cancel_last` |
 | The order form gives each item its own id, so returning one can't refund another. It never accepts more tax than the order's taxed part, or a coupon that the order's total would leave out. | `Draft.read` |
 | Correcting an order keeps each item's tick, answers and remedy. A corrected delivery date applies to each item that had the old one. Matching the corrected items to the old ones is only tested. | `Purchase.correct` |

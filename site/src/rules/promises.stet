@@ -1,18 +1,20 @@
-// What the policy screen promises about money. Nothing here runs, and `stet prove` proves it.
+// The promises that the policy screen lists. Nothing here runs, and `stet prove` proves it.
+//
+// Refunds staying within what was paid, and recorded returns staying as they are, are claims on
+// `Ledger` and `Purchase` themselves. The options that an item gets are proved in rulings.stet.
 import time { Date }
 import ./ledger { Ledger, same_items_same_total }
-import ./money { Postage, share }
+import ./money { Postage }
 import ./offers { discount_on, group_saving }
-import ./order { Gone, Group, Order, adds_faults, extends }
-import ./parcel { Line, Parcel, reason_after, reason_in }
+import ./order { Gone, Group, Item, Order, adds_faults, extends }
+import ./parcel { Parcel, reason_in }
 import ./policy { Policy }
-import ./postage
 import ./pricing {
   after_coupon, after_offers, cost, coupon_saving, earned_coupon, faulty_value, kept_value,
   shipping,
 }
 import ./purchase { Purchase }
-import ./quote { Quote }
+import ./rulings { Answers }
 import ./tax
 
 // Two shoppers who have sent back the same items of an order, for the same reasons, have had the
@@ -32,10 +34,22 @@ pub proof fn same_returns_same_total(one: Purchase, other: Purchase, price: Post
   same_items_same_total(one.ledger(), other.ledger(), price)
 }
 
-// However many returns she makes, she pays for no more than one label, at the highest price.
-pub proof fn an_order_pays_postage_once(purchase: Purchase, highest: Postage) {
-  require purchase.parcels.all(parcel => parcel.postage <= highest)
-  claim 0 <= purchase.ledger().postage <= highest
+// `same_returns_same_total` needs all of an order's returns to share a price of postage. This holds
+// after any earlier returns, at whatever prices: her next two, at one price, give what one would.
+pub proof fn separately_equals_together(
+  earlier: Ledger,
+  first: Parcel,
+  second: Parcel,
+  both: Parcel,
+) {
+  require both.lines == first.lines + second.lines
+  require first.postage == both.postage and second.postage == both.postage
+
+  spec separately = earlier.after(first).after(second)
+  spec together = earlier.after(both)
+  claim separately.refunded() == together.refunded()
+
+  same_items_same_total(separately, together, both.postage)
 }
 
 pub proof fn sending_everything_repays_everything_less_postage(purchase: Purchase) {
@@ -104,6 +118,38 @@ pub proof fn a_lost_offer_takes_no_more_than_is_sent(order: Order, before: Gone,
   tax.tax_only_falls(order, before, after)
 }
 
+// From what she enters to what goes: a faulty item can't be kept out of the return during its
+// warranty, or be denied a refund that she asks for in time.
+pub proof fn a_faulty_item_goes_back(
+  purchase: Purchase,
+  policy: Policy,
+  today: Date,
+  group: Group,
+  item: Item,
+  said: Answers,
+) {
+  require purchase.order.groups.has(group)
+    and group.items.has(item)
+    and purchase.is_waiting(item.id)
+  require purchase.answers.get(item.id) == said and said.is_faulty
+
+  spec age = today.day_number() - said.delivered.day_number()
+  spec lines = purchase.next_parcel(policy, today).lines
+  claim if age <= policy.warranty_days {
+    any line in lines { line.item == item.id and line.reason == :faulty }
+  }
+
+  claim if age <= policy.fault_refund_days and purchase.wishes.get(item.id) == :refund {
+    any line in lines {
+      line.item == item.id and line.reason == :faulty and line.remedy == :refund
+    }
+  }
+
+  prove purchase.order.items().has(item)
+  prove if age <= policy.warranty_days { purchase.can_have(item, :exchange, policy, today) }
+  prove if age <= policy.fault_refund_days { purchase.can_have(item, :refund, policy, today) }
+}
+
 // A faulty item counts toward each offer at least as much as it would if it were kept, whatever
 // else has gone back. A saving can't be more than what's left to take it off.
 pub proof fn a_fault_counts_toward_offers(order: Order, plain: Gone, blamed: Gone) {
@@ -147,135 +193,4 @@ pub proof fn a_fault_counts_toward_offers(order: Order, plain: Gone, blamed: Gon
   prove after_coupon(order, blamed) + faulty_value(order, blamed)
     >= after_coupon(order, plain) + faulty_value(order, plain)
   prove shipping(order, blamed) <= shipping(order, plain)
-}
-
-// With tax too, a fault never leaves more to pay.
-pub proof fn a_fault_never_raises_the_bill(order: Order, plain: Gone, blamed: Gone) {
-  require adds_faults(blamed, plain)
-  claim cost(order, blamed) <= cost(order, plain)
-
-  a_fault_counts_toward_offers(order, plain, blamed)
-  a_fault_counts_toward_offers(order, tax.only_taxed(order, plain), tax.only_taxed(order, blamed))
-  tax.less_kept_has_less_tax(order, plain, blamed)
-}
-
-// After any earlier returns, saying that more of a parcel's items are faulty never pays less.
-pub proof fn a_fault_never_pays_less(earlier: Ledger, plain: Parcel, blamed: Parcel) {
-  require blamed.lines.size == plain.lines.size and blamed.postage == plain.postage
-  require every at in 0..plain.lines.size {
-    blamed.lines[at] == plain.lines[at]
-      or blamed.lines[at] == Line { ..plain.lines[at], reason: :faulty }
-  }
-
-  claim Quote(earlier, blamed).refund.total >= Quote(earlier, plain).refund.total
-
-  // Both parcels pay for an item on the same line.
-  prove every id: Int {
-    blamed.lines.find_where(line => line.item == id and line.remedy.pays_back)
-      == plain.lines.find_where(line => line.item == id and line.remedy.pays_back)
-  }
-
-  spec run = earlier.run_at(plain.postage)
-  spec plain_gone = Quote(earlier, plain).after
-  spec blamed_gone = Quote(earlier, blamed).after
-  a_fault_never_raises_the_bill(earlier.order, plain_gone, blamed_gone)
-  a_fault_never_raises_the_bill(
-    earlier.order,
-    run.only_faults(plain_gone),
-    run.only_faults(blamed_gone),
-  )
-}
-
-// The giver's part of a return is what its refunded gifts would get if they were sent alone, before
-// postage. It's less only if the whole return is.
-pub proof fn the_giver_gets_what_the_gifts_would_alone(
-  earlier: Ledger,
-  parcel: Parcel,
-  gifts: Parcel,
-) {
-  require every one in parcel.lines {
-    every other in parcel.lines { one.item != other.item or one == other }
-  }
-
-  require gifts.lines == parcel.lines.filter(line => line.is_gift and line.remedy == :refund)
-  require gifts.postage == parcel.postage
-
-  spec refund = Quote(earlier, parcel).refund
-  spec alone = Quote(earlier, gifts).refund
-  claim refund.to_giver == min(alone.before_postage(), refund.total)
-  claim if alone.postage == 0 { refund.to_giver == alone.total }
-
-  prove extends(Quote(earlier, parcel).after, Quote(earlier, gifts).after)
-  postage.postage_takes_no_more_than_is_paid(
-    earlier.run_at(parcel.postage),
-    earlier.order,
-    Quote(earlier, gifts).after,
-    Quote(earlier, parcel).after,
-  )
-}
-
-// In any return that she can record, the giver's part goes back the way that the order was paid. So
-// new store credit is never more than her own part.
-pub proof fn the_givers_part_is_refunded(purchase: Purchase, policy: Policy, today: Date) {
-  spec refund = Quote(purchase.ledger(), purchase.next_parcel(policy, today)).refund
-  claim refund.to_card + refund.credit_restored >= refund.to_giver
-  claim refund.credit_issued() <= refund.to_shopper()
-}
-
-// An order's first change of mind pays the price of postage, but no more than the return pays
-// beyond what its faulty items would get alone. Those would pay none.
-pub proof fn postage_spares_the_faulty_items(earlier: Ledger, parcel: Parcel, faults: Parcel) {
-  require every id: Int { earlier.gone.get(id) != :unwanted }
-  require every one in parcel.lines {
-    every other in parcel.lines { one.item != other.item or one == other }
-  }
-
-  require faults.lines == parcel.lines.filter(line => line.reason == :faulty)
-
-  spec refund = Quote(earlier, parcel).refund
-  spec alone = Quote(earlier, faults).refund
-  claim alone.postage == 0 and refund.total >= alone.total
-  claim refund.postage == min(parcel.postage, refund.before_postage() - alone.total)
-
-  spec run = earlier.run_at(parcel.postage)
-  spec (all, faulty) = (Quote(earlier, parcel).after, Quote(earlier, faults).after)
-  only_the_faults_go(earlier.gone, parcel.lines, all, faulty)
-  postage.faults_travel_free(earlier.run_at(faults.postage), earlier.order, faulty)
-  postage.first_postage(run, earlier.order, all, faulty)
-}
-
-proof fn only_the_faults_go(before: Gone, lines: [Line], all: Gone, faulty: Gone) {
-  require every id: Int { before.get(id) != :unwanted }
-  require every one in lines {
-    every other in lines { one.item != other.item or one == other }
-  }
-
-  require every id: Int { all.get(id) == reason_after(before, lines, id) }
-  require every id: Int {
-    faulty.get(id) == reason_after(before, lines.filter(line => line.reason == :faulty), id)
-  }
-
-  claim every id: Int {
-    faulty.get(id) == if all.get(id) == :faulty { all.get(id) } else { none }
-  }
-}
-
-// A return of untaxed items, exchanges and repairs moves no tax, except that the last item to go
-// brings the shipping's share of it.
-pub proof fn an_untaxed_item_changes_no_tax(earlier: Ledger, parcel: Parcel) {
-  require every line in parcel.lines {
-    line.remedy is :exchange | :repair or not tax.is_taxed(earlier.order.groups, line.item)
-  }
-
-  spec order = earlier.order
-  spec quote = Quote(earlier, parcel)
-  spec is_last = kept_value(order, quote.after) == 0 and kept_value(order, quote.before) > 0
-  claim quote.refund.tax
-    == if is_last {
-      share(tax.paid(order), tax.taxed_shipping(order), tax.taxed_part(order))
-    } else {
-      0
-    }
-
-  tax.untaxed_items_move_no_tax(order, quote.before, quote.after)
 }

@@ -3,12 +3,14 @@
 import json { Json }
 import time { Date }
 import ./ledger { Ledger, a_refund_is_settled_when_sent, accounts_for, replay }
-import ./order { Group, Item, Order }
+import ./order { Item, Order }
 import ./parcel { Line, Parcel, Remedy, reason_in }
 import ./policy { Condition, Policy }
 import ./pricing { paid }
 import ./quote { Quote }
 import ./rulings { Answers, ruling }
+
+part lemmas/purchase
 
 pub type Purchase {
   pub key id: Int,
@@ -40,22 +42,9 @@ pub fn Purchase.new(
   Purchase { id, title, order, delivered, ticked }
 }
 
-pub spec fn Purchase.with_id(self, id: Int) -> Purchase { Purchase { ..self, id } }
-
 // Whether this is the purchase that was shown, apart from its ticks, answers and wishes.
 pub fn Purchase.is_still(self, shown: Purchase) -> Bool {
   self == Purchase { ..shown, ticked: @ticked, answers: @answers, wishes: @wishes }
-}
-
-// Says that an item has what she said of it before a correction, or nothing if it's new. One that
-// came with the rest of the order has the corrected date.
-spec fn Purchase.inherits(self, id: Int, before: Purchase, earlier_id: Int?) -> Bool {
-  was = earlier_id else return not (@ticked.has(id) or @wishes.has(id) or @answers.has(id))
-  said = before.answers_for(was)
-  arrived = if said.delivered == before.delivered { @delivered } else { said.delivered }
-  @ticked.has(id) == before.ticked.has(was)
-    and @wishes.get(id) == before.wishes.get(was)
-    and @answers_for(id) == Answers { ..said, delivered: arrived }
 }
 
 // Refunds were worked out from the order as it was, so one that has any returns can't be corrected.
@@ -116,18 +105,6 @@ pub fn Purchase.answers_for(self, id: Int) -> Answers {
 
 pub fn Purchase.is_replacement(self, id: Int) -> Bool {
   @parcels.any(parcel => parcel.lines.any(line => line.item == id and line.remedy == :exchange))
-}
-
-// Says that a recorded return exchanged an item for a change of mind, in this condition.
-spec fn Purchase.was_exchanged_as(self, id: Int, condition: Condition) -> Bool {
-  any parcel in @parcels {
-    any line in parcel.lines {
-      line.item == id
-        and line.reason == :unwanted
-        and line.remedy == :exchange
-        and line.condition == condition
-    }
-  }
 }
 
 // The freshest that an item can count as. Without this limit, an exchange would turn a used item
@@ -244,11 +221,6 @@ pub fn Purchase.remedy_for(self, item: Item, policy: Policy, today: Date) -> Rem
   none
 }
 
-// Says that an item is ticked, and that no recorded return has paid for it.
-spec fn Purchase.is_waiting(self, id: Int) -> Bool {
-  @ticked.has(id) and reason_in(@parcels, id) is none
-}
-
 // The ticked items that can go back today.
 pub fn Purchase.next_parcel(self, policy: Policy, today: Date) -> Parcel {
   claim result.sent == today and result.split == policy.split and result.postage == policy.postage
@@ -299,55 +271,6 @@ pub fn Purchase.next_parcel(self, policy: Policy, today: Date) -> Parcel {
     postage: policy.postage,
     refunds_giver_in_full: true,
   }
-}
-
-// From what she enters to what goes: a faulty item can't be kept out of the return during its
-// warranty, or be denied a refund that she asks for in time.
-pub proof fn a_faulty_item_goes_back(
-  purchase: Purchase,
-  policy: Policy,
-  today: Date,
-  group: Group,
-  item: Item,
-  said: Answers,
-) {
-  require purchase.order.groups.has(group)
-    and group.items.has(item)
-    and purchase.is_waiting(item.id)
-  require purchase.answers.get(item.id) == said and said.is_faulty
-
-  spec age = today.day_number() - said.delivered.day_number()
-  spec lines = purchase.next_parcel(policy, today).lines
-  claim if age <= policy.warranty_days {
-    any line in lines { line.item == item.id and line.reason == :faulty }
-  }
-
-  claim if age <= policy.fault_refund_days and purchase.wishes.get(item.id) == :refund {
-    any line in lines {
-      line.item == item.id and line.reason == :faulty and line.remedy == :refund
-    }
-  }
-
-  prove purchase.order.items().has(item)
-  prove if age <= policy.warranty_days { purchase.can_have(item, :exchange, policy, today) }
-  prove if age <= policy.fault_refund_days { purchase.can_have(item, :refund, policy, today) }
-}
-
-// For as long as a change-of-mind exchange stays recorded, the replacement counts as no fresher
-// than the item that she sent, whatever she says or sends later.
-pub proof fn a_replacement_is_no_fresher(
-  earlier: Purchase,
-  policy: Policy,
-  today: Date,
-  line: Line,
-  later: Purchase,
-) {
-  require later.parcels.has(earlier.next_parcel(policy, today))
-  require earlier.next_parcel(policy, today).lines.has(line) and line.remedy == :exchange
-  require not earlier.answers_for(line.item).is_faulty
-
-  spec sent = earlier.counted_answers(line.item).condition
-  claim not later.counted_answers(line.item).condition.is_fresher_than(sent)
 }
 
 // Sends the parcel that she was shown. It's refused if that's no longer the one that would go, as
