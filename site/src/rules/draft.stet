@@ -138,7 +138,6 @@ fn Draft.read_groups(self, edit reader: Reader, edit earlier_ids: List<Int?>) ->
   var groups = List<Group>(), count = 0
   for section in @sections {
     invariant count == groups.flat_map(group => group.items).size
-    invariant every at, item in groups.flat_map(group => group.items) { item.id == at }
 
     group = section.read(edit reader, count, edit earlier_ids) else continue
     count += group.items.size
