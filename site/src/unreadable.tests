@@ -16,6 +16,7 @@ test "store credit of $30 stays through other edits, and stops the save until it
   (label, unreadable, mended) = each(
     ("Paid with store credit", "$30", "30"),
     ("Usual shipping fee", "8,95", "5"),
+    ("Usual shipping fee", "9.999", "5"),
     ("Quantity", "two", "1"),
   )
   field = if label == "Quantity" { css("h3 + .item-line .quantity input") } else { "{label}" }

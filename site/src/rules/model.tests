@@ -314,7 +314,7 @@ test "with postage, the refunds get what they'd get alone, in the proportions pa
   expect (refund.to_card, refund.credit_restored) == (repaid - restored, restored)
 }
 
-test "a return is divided as it used to be, unless that gave her the giver's part as credit" (
+test "refunding the giver in full changes a split only if her credit would pass her own part" (
   scene: Scene,
   postage: SmallAmount,
   turns: [Turn; 9],

@@ -57,13 +57,6 @@ test "a half-filled form says what's missing, and keeps what was typed" {
   expect tab.count(css("dialog")) == 0 and tab.count(css(".order strong")) == 5
 }
 
-test "an amount that can't be read isn't saved as a blank one" {
-  tab = open_form(items: [("Lamp", "40")])
-  tab.type("Usual shipping fee", each("nine", "9.999"))
-  tab.click("Save order")
-  expect tab.count(css(".order strong")) == 5
-}
-
 test "an order can be corrected, and saving it unchanged keeps its ticks" {
   tab = open_tab("/")
   tab.click("Edit this order")

@@ -48,14 +48,6 @@ test "any number that's left blank is refused, however she leaves it" {
   }
 }
 
-test "a window of 3651 days is told the range" {
-  tab = open_order("Coffee corner")
-  tab.click("Shop policy")
-  tab.type("Refund, in days", "3651")
-  tab.press("enter")
-  expect tab.has_text(role(:alert), "This takes a whole number from 0 to 3,650.")
-}
-
 test "every window gives the range for what it refuses, and takes both ends of it" {
   set_time_limit(120s)
   tab = open_order("Coffee corner")
@@ -68,7 +60,8 @@ test "every window gives the range for what it refuses, and takes both ends of i
     before = tab.stored(:local, "policy")
     tab.type(field, refused)
     tab.press(finish)
-    expect tab.screen().contains("from 0 to 3,650") and not tab.screen().contains("isn't valid")
+    expect tab.has_text(role(:alert), "This takes a whole number from 0 to 3,650.")
+    expect not tab.screen().contains("isn't valid")
     expect tab.stored(:local, "policy") == before
     tab.type(field, taken)
     tab.press(finish)
