@@ -6,7 +6,7 @@ pub live has_unsaved = saved_orders.is_unsaved or saved_policy.is_unsaved
 
 // No event says that there's room again, though any save that gets through is a sign of it.
 task keep_trying_to_save {
-  restart on saved_orders.stored_text, saved_policy.stored_text
+  restart on saved_orders.stored_text, saved_policy.in_storage
 
   loop {
     await until @has_unsaved

@@ -13,7 +13,7 @@ live waiting = backlog(key, @slot)
 pub live in_use = @slot.value
 pub live is_unsaved = @slot.has_failed
 pub live is_unreadable = @slot.is_unreadable
-pub live stored_text = @waiting.stored_text
+pub live in_storage = read(@waiting.stored_text)
 
 pub fn change(make_change: pure fn(edit Policy)) {
   catch_up()
