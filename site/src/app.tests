@@ -1,6 +1,6 @@
 import json
 import test_tabs { css, open_tab, role }
-import ./steps { enter_order, open_with, pick_order, refund, set_condition, verdict }
+import ./steps { enter_order, flip, open_with, pick_order, refund, set_condition, verdict }
 
 with test_tabs
 
@@ -13,6 +13,18 @@ test "the sample orders show what was paid, and when they came" {
     "4 items · $526.00", "Delivered 200 days ago",
     "5 items · $172.12", "Delivered 5 days ago",
   ]
+}
+
+test "the README's example runs as it's shown" {
+  tab = open_tab("/")
+  for item in [1, 4] { expect verdict(tab, item) == "Yes, you can have a refund." }
+  expect tab.texts(css(".working .amount")) == ["$28.00", "$89.00", "−$15.00", "−$20.00", "−$8.95"]
+  expect refund(tab) == "$73.05 $57.51 $15.54"
+  flip(tab, 4, "It’s faulty")
+  expect refund(tab).starts_with("$102.00 ")
+  flip(tab, 4, "It’s faulty")
+  tab.click("Record this return")
+  expect tab.is_visible("Return 1: $73.05")
 }
 
 test "each order keeps its own ticks, through a reload" {
